@@ -1,0 +1,61 @@
+// What the census taker knows about a village.
+
+// Ages run from 0 to 119. Anyone who outlives that stays at 119.
+pub const age_count = 120
+pub const oldest = age_count - 1
+
+// The most people that a future can follow, at home and away together.
+pub const max_people = 1_000_000
+
+pub type Age = Int where 0 <= it <= oldest
+
+// A band of ages, which includes both ends.
+pub data Ages { first: Age, last: Age } where first <= last
+
+pub const all_ages = Ages { first: 0, last: oldest }
+
+pub Ages is Shown {
+  fn text(self) -> Text {
+    if @first == @last {
+      "{@first}"
+    } else if @last == oldest {
+      "{@first}+"
+    } else {
+      "{@first}-{@last}"
+    }
+  }
+}
+
+// How many people of one sex there are at each age.
+pub type Cohorts = [u32; age_count]
+
+pub const nobody: Cohorts = [0; age_count]
+
+// Whatever is kept by sex is a pair, with these indexes.
+pub const women = 0
+pub const men = 1
+
+pub type People = [Cohorts; 2]
+
+pub fn count_aged(people: People, ages: Ages) -> Int {
+  people[women][ages.first..ages.last + 1].sum(n => Int(n))
+    + people[men][ages.first..ages.last + 1].sum(n => Int(n))
+}
+
+// Shares a band's people among its ages as evenly as whole people allow. Those who are left over
+// are spaced across the band, so that it's made neither younger nor older.
+pub fn spread(edit cohorts: Cohorts, ages: Ages, count: u32) {
+  width = ages.last - ages.first + 1
+  for step in 0..width {
+    before = (count * step + width / 2) / width
+    through = (count * (step + 1) + width / 2) / width
+    cohorts[ages.first + step] = u32(through - before)
+  }
+}
+
+pub data Village {
+  name: Text = "",
+  census_year: u16 = 0,
+  home: People = [nobody; 2],
+  away: People = [nobody; 2],  // They have left, and may return.
+}

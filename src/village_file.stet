@@ -1,0 +1,130 @@
+// Reads the file that the census taker writes. README.md describes its lines.
+import ./village { Age, Ages, People, Village, all_ages, max_people, men, oldest, women }
+
+// What's wrong with a file. It has no line if the fault is in the file as a whole.
+pub data Mistake { line_number: Int?, message: Text }
+
+pub Mistake is Shown {
+  fn text(self) -> Text {
+    if @line_number is some(number) { "line {number}: {@message}" } else { @message }
+  }
+}
+
+// What's wrong with the line that's being read.
+data BadLine { message: Text }
+
+// The word that starts a line, and an example of the rest.
+table Keyword | example: Str | is_required: Bool {
+  village     | "Upper Tarn" | true
+  year        | "2027"       | true
+  people      | "5-9 12 11"  | true
+  away        | "20-24 3 5"  | false
+}
+
+type Reader {
+  village: Village = Village {},
+  seen: Set<Keyword> = Set(),
+  covered: Set<(Keyword, Int)> = Set(),  // The ages that each kind of line has been given for.
+  headcount: Int = 0,
+}
+
+pub fn parse(text: Str) -> Village {
+  var reader = Reader {}
+  for index, line in text.trim_prefix("\u{feff}").lines() {
+    (content, _comment) = line.cut('#')
+    reader.read_line(content.words().list()) catch BadLine(bad) {
+      fail Mistake { line_number: index + 1, message: bad.message }
+    }
+  }
+
+  reader.check_whole()
+  reader.village
+}
+
+fn Reader.read_line(edit self, words: [Str]) {
+  first = words.first() else return
+  keyword = Keyword.from_name(first) else {
+    known = Keyword.all.map(each => each.name).join(", ")
+    fail BadLine { message: "a line can't start with \"{first}\", only with one of: {known}" }
+  }
+
+  match (keyword, words[1..]) {
+    (:village, [_, ..]) => {
+      @check_first(keyword)
+      @village.name = words[1..].join(" ")
+    }
+    (:year, [year]) => {
+      @check_first(keyword)
+      @village.census_year = u16(parse_whole(year, "a year", u16.max_value()))
+    }
+    (:people | :away, [ages, female, male]) => @read_census(keyword, ages, [female, male])
+    else => fail BadLine { message: "expected a line like \"{keyword.name} {keyword.example}\"" }
+  }
+
+  @seen.add(keyword)
+}
+
+fn Reader.check_first(self, keyword: Keyword) {
+  if @seen.has(keyword) {
+    fail BadLine { message: "there's already a {keyword.name} line" }
+  }
+}
+
+// Reads a line's ages, which no earlier line of its kind may have had.
+fn Reader.cover(edit self, keyword: Keyword, word: Str) -> Ages {
+  ages = parse_ages(word)
+  for age in ages.first..=ages.last {
+    if @covered.has((keyword, age)) {
+      fail BadLine { message: "an earlier {keyword.name} line already covers age {age}" }
+    }
+
+    @covered.add((keyword, age))
+  }
+
+  ages
+}
+
+fn Reader.read_census(edit self, keyword: Keyword, band: Str, counts: [Str; 2]) {
+  ages = @cover(keyword, band)
+
+  // Spreading "80+" over all of its ages would fill the village with centenarians.
+  if band.ends_with("+") {
+    fail BadLine { message: "a count needs the band's oldest age too, as in 80-89" }
+  }
+
+  for sex in [women, men] {
+    count = parse_whole(counts[sex], "a number of people", max_people)
+    @headcount += count
+    if @headcount > max_people {
+      fail BadLine { message: "the census has over {max_people.with_commas()} people" }
+    }
+
+    edit people = if keyword is :away { @village.away } else { @village.home }
+    village.spread(edit people[sex], ages, u32(count))
+  }
+}
+
+fn Reader.check_whole(self) {
+  for keyword in Keyword.all {
+    if keyword.is_required and not @seen.has(keyword) {
+      message = "there's no {keyword.name} line, such as \"{keyword.name} {keyword.example}\""
+      fail Mistake { line_number: none, message }
+    }
+  }
+}
+
+fn parse_whole(word: Str, what: Str, most: Int) -> Int {
+  if word.parse_digits(10) is some(number) and number <= most { return Int(number) }
+  fail BadLine { message: "\"{word}\" isn't {what} from 0 to {most.with_commas()}" }
+}
+
+fn parse_age(word: Str) -> Age { parse_whole(word, "an age", oldest) }
+
+// Reads "7", "5-9" or "65+".
+fn parse_ages(word: Str) -> Ages {
+  if word.strip_suffix("+") is some(first) { return Ages { first: parse_age(first), last: oldest } }
+  (from, to) = word.cut('-')
+  (first, last) = (parse_age(from), parse_age(to else from))
+  if first > last { fail BadLine { message: "the ages {word} run backwards" } }
+  Ages { first, last }
+}
