@@ -6,6 +6,10 @@ const hamlet = """
   year 2027
   people 5 2 1
   people 63 1 1
+  births 0+ 0%
+  deaths 0+ 0% 0%
+  departures 0+ 0% 0%
+  returns 0+ 0% 0%
   """
 
 fn with_tool(scene: fn()) {

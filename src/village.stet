@@ -53,9 +53,34 @@ pub fn spread(edit cohorts: Cohorts, ages: Ages, count: u32) {
   }
 }
 
+pub type Percent = Decimal(4)
+pub type Chance = Percent where 0 <= it <= 100
+
+// The chance that something happens to a person in a year, at each age.
+pub type Rates = [Chance; age_count]
+
+const never_happens: Rates = [0; age_count]
+
+pub type Multiple = Decimal(2)
+pub type Factor = Multiple where 1 <= it <= 1_000_000
+
+// In a year with a bad harvest, everyone's chance of leaving is multiplied by the factor.
+pub data BadHarvest { chance: Chance, factor: Factor }
+
+// Returns whether a chance of leaving is still at most 100% in a bad year.
+pub fn BadHarvest.can_raise(self, departure: Chance) -> Bool {
+  departure.units * @factor.units <= Percent(100).units * Multiple(1).units
+}
+
 pub data Village {
   name: Text = "",
   census_year: u16 = 0,
   home: People = [nobody; 2],
-  away: People = [nobody; 2],  // They have left, and may return.
+  away: People = [nobody; 2],     // They have left, and may return.
+  births: Rates = never_happens,  // These are by the mother's age.
+  boys: Chance = 51.2,            // The share of babies who are boys.
+  deaths: [Rates; 2] = [never_happens; 2],
+  departures: [Rates; 2] = [never_happens; 2],
+  returns: [Rates; 2] = [never_happens; 2],
+  bad_harvest: BadHarvest = BadHarvest { chance: 0, factor: 1 },
 }

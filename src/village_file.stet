@@ -1,5 +1,8 @@
 // Reads the file that the census taker writes. README.md describes its lines.
-import ./village { Age, Ages, People, Village, all_ages, max_people, men, oldest, women }
+import ./village {
+  Age, Ages, BadHarvest, Chance, Factor, Multiple, Percent, Village, all_ages, max_people, men,
+  oldest, women,
+}
 
 // What's wrong with a file. It has no line if the fault is in the file as a whole.
 pub data Mistake { line_number: Int?, message: Text }
@@ -14,11 +17,17 @@ pub Mistake is Shown {
 data BadLine { message: Text }
 
 // The word that starts a line, and an example of the rest.
-table Keyword | example: Str | is_required: Bool {
-  village     | "Upper Tarn" | true
-  year        | "2027"       | true
-  people      | "5-9 12 11"  | true
-  away        | "20-24 3 5"  | false
+table Keyword | example: Str      | is_required: Bool {
+  village     | "Upper Tarn"      | true
+  year        | "2027"            | true
+  people      | "5-9 12 11"       | true
+  away        | "20-24 3 5"       | false
+  births      | "20-29 14%"       | true
+  boys        | "51.2%"           | false
+  deaths      | "65-74 2.4% 3.1%" | true
+  departures  | "15-24 5% 6%"     | true
+  returns     | "20-39 6% 7%"     | true
+  harvest     | "12% x3"          | false
 }
 
 type Reader {
@@ -58,6 +67,23 @@ fn Reader.read_line(edit self, words: [Str]) {
       @village.census_year = u16(parse_whole(year, "a year", u16.max_value()))
     }
     (:people | :away, [ages, female, male]) => @read_census(keyword, ages, [female, male])
+    (:births, [band, rate]) => {
+      ages = @cover(keyword, band)
+      @village.births[ages.first..ages.last + 1].fill(parse_chance(rate))
+    }
+    (:boys, [share]) => {
+      @check_first(keyword)
+      @village.boys = parse_chance(share)
+    }
+    (:deaths | :departures | :returns, [ages, female, male]) =>
+      @read_rates(keyword, ages, [female, male])
+    (:harvest, [chance, factor]) => {
+      @check_first(keyword)
+      @village.bad_harvest = BadHarvest {
+        chance: parse_chance(chance),
+        factor: parse_factor(factor),
+      }
+    }
     else => fail BadLine { message: "expected a line like \"{keyword.name} {keyword.example}\"" }
   }
 
@@ -104,10 +130,36 @@ fn Reader.read_census(edit self, keyword: Keyword, band: Str, counts: [Str; 2]) 
   }
 }
 
+fn Reader.read_rates(edit self, keyword: Keyword, band: Str, chances: [Str; 2]) {
+  ages = @cover(keyword, band)
+  edit rates = if keyword is :deaths {
+    @village.deaths
+  } else if keyword is :departures {
+    @village.departures
+  } else {
+    @village.returns
+  }
+
+  for sex in [women, men] {
+    rates[sex][ages.first..ages.last + 1].fill(parse_chance(chances[sex]))
+  }
+}
+
 fn Reader.check_whole(self) {
   for keyword in Keyword.all {
     if keyword.is_required and not @seen.has(keyword) {
       message = "there's no {keyword.name} line, such as \"{keyword.name} {keyword.example}\""
+      fail Mistake { line_number: none, message }
+    }
+  }
+
+  for age in 0..=oldest {
+    if not @covered.has((:deaths, age)) {
+      fail Mistake { line_number: none, message: "no deaths line covers age {age}" }
+    }
+
+    if @village.departures.any(rates => not @village.bad_harvest.can_raise(rates[age])) {
+      message = "a bad harvest would raise the chance of leaving at age {age} above 100%"
       fail Mistake { line_number: none, message }
     }
   }
@@ -127,4 +179,27 @@ fn parse_ages(word: Str) -> Ages {
   (first, last) = (parse_age(from), parse_age(to else from))
   if first > last { fail BadLine { message: "the ages {word} run backwards" } }
   Ages { first, last }
+}
+
+// The sign is required, since 0.05 might mean either 5% or a twentieth of 1%.
+fn parse_chance(word: Str) -> Chance {
+  if word.strip_suffix("%") is some(number)
+      and Percent.read(number) is some(percent)
+      and Chance.of(percent) is some(chance) {
+    return chance
+  }
+
+  fail BadLine { message: "\"{word}\" isn't a chance from 0% to 100%, with up to 4 decimal places" }
+}
+
+fn parse_factor(word: Str) -> Factor {
+  if word.strip_prefix("x") is some(number)
+      and Multiple.read(number) is some(multiple)
+      and Factor.of(multiple) is some(factor) {
+    return factor
+  }
+
+  fail BadLine {
+    message: "\"{word}\" isn't a factor from x1 to x1000000, with up to 2 decimal places",
+  }
 }

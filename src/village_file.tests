@@ -1,5 +1,13 @@
 // The fewest lines that make a village.
-const least = "village Upper Tarn\nyear 2027\npeople 30 1 2\n"
+const least = """
+  village Upper Tarn
+  year 2027
+  people 30 1 2
+  births 30 10%
+  deaths 0+ 1% 2%
+  departures 30 4% 5%
+  returns 30 6% 7%
+  """
 
 // Returns what's wrong with a village that has these lines first.
 fn refusal(lines: Str) -> Text {
@@ -8,7 +16,7 @@ fn refusal(lines: Str) -> Text {
 }
 
 test "a census has single ages and bands, at home and away" {
-  read = parse("{least}people 0-4 10 5\naway 0-1 2 4")
+  read = parse("{least}\npeople 0-4 10 5\naway 0-1 2 4")
   expect read.name == "Upper Tarn" and read.census_year == 2027
   expect read.home[women][..6] == [2, 2, 2, 2, 2, 0] and read.home[men][..6] == [1, 1, 1, 1, 1, 0]
   expect read.home[women][30] == 1 and read.home[men][30] == 2
@@ -55,4 +63,39 @@ test "a missing line is named" {
     line_number: none,
     message: "there's no year line, such as \"year 2027\"",
   }
+}
+
+test "rates are kept by age and sex, and are 0 where none is given" {
+  read = parse("{least}\nbirths 31-32 0.0001%\nreturns 118+ 100% 0%\nboys 50%\nharvest 12.5% x2.25")
+  expect read.births[29..34] == [0, 10, 0.0001, 0.0001, 0]
+  expect read.deaths[women].all(rate => rate == 1) and read.deaths[men].all(rate => rate == 2)
+  expect read.departures[women][29..32] == [0, 4, 0] and read.departures[men][30] == 5
+  expect read.returns[women][117..] == [0, 100, 100] and read.returns[men][30] == 7
+  expect read.boys == 50 and read.bad_harvest == BadHarvest { chance: 12.5, factor: 2.25 }
+}
+
+test "a chance is a percentage" {
+  chance = each("0.05", "-1%", "100.0001%", "0.00001%", "%", "five%", "99999999999999999999%")
+  expect refusal("births 20 {chance}")
+    == "line 1: \"{chance}\" isn't a chance from 0% to 100%, with up to 4 decimal places"
+}
+
+test "a bad harvest never keeps people at home" {
+  factor = each("3", "x0.99", "x", "x1.001")
+  expect refusal("harvest 10% {factor}").starts_with("line 1: \"{factor}\" isn't a factor")
+}
+
+test "a bad harvest can drive away everyone, and no more" {
+  expect refusal("harvest 10% x20") == "accepted"
+  expect refusal("harvest 10% x20.01")
+    == "a bad harvest would raise the chance of leaving at age 30 above 100%"
+}
+
+test "every age needs a death rate, and only one" {
+  expect parse(least.replace("0+", "0-99")) fails Mistake {
+    message: "no deaths line covers age 100",
+    ..,
+  }
+
+  expect refusal("deaths 65+ 5% 5%") == "line 6: an earlier deaths line already covers age 65"
 }

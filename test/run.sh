@@ -18,9 +18,10 @@ expect_text() {
   grep -qF -- "$2" "$1" || { echo "expected '$2' in $1, but got: $(cat "$1")"; exit 1; }
 }
 
-printf 'village Tarn\nyear 2027\npeople 20-29 4 3\n' > tarn
-expect_exit 0 "$PROGRAM" tarn
-expect_text out 'Tarn has 7 people'
+example="$(dirname "$0")/../examples/upper-tarn.txt"
+
+expect_exit 0 "$PROGRAM" "$example"
+expect_text out 'Upper Tarn has 300 people'
 
 expect_exit 2 "$PROGRAM" missing
 expect_text err 'no such file or folder'
