@@ -1,0 +1,58 @@
+// The random numbers. Each draw is a hash of its year's key and a ticket that says whom it's for,
+// so it doesn't depend on which draws came before it. That lets a lane skip or reorder draws, and
+// still get the ones that a plain run does.
+import random
+import ./village { Age, Chance, Percent, age_count }
+
+// Every draw is below this, so a cutoff of `certain` always happens and one of 0 never does.
+pub const certain: u32 = 1 << 30
+
+pub type Cutoff = u32 where it <= certain
+
+// Two outcomes that exclude each other. A draw below `first` is the first of them, and any other
+// draw below `either` is the second.
+pub data Cutoffs { first: Cutoff, either: Cutoff } where first <= either
+
+// Returns a part of a span of draws, to the nearest draw.
+pub fn portion(span: Cutoff, chance: Chance) -> Cutoff {
+  claim result <= span
+
+  whole = Percent(100).units
+  u32((Int(span) * chance.units + whole / 2) / whole)
+}
+
+// Chooses all the draws of one year in one future.
+pub data Key { low: u32, high: u32 }
+
+// Gives one future's keys, year after year.
+pub type Keys { source: random.Rng }
+
+pub fn Keys.new(seed: Int, future: Int) -> Keys { Keys { source: random.stream(seed, future) } }
+
+pub fn Keys.next_year(edit self) -> Key {
+  bits = @source.next()
+  Key { low: u32.wrap(bits), high: u32(bits >> 32) }
+}
+
+// What a draw decides.
+pub type Question = harvest | baby | fate_at_home | fate_away
+
+// This leaves room for village.max_people in a single cohort.
+const person_bits = 20
+
+// Returns the ticket of a cohort's first person. The others follow it.
+pub fn first_ticket(question: Question, sex: Int, age: Age) -> u32 {
+  require 0 <= sex < 2
+
+  u32(((Int(question) * 2 + sex) * age_count + age) << person_bits)
+}
+
+// Two rounds of xor, shift and multiply, with half of the key going into each. It has only 32-bit
+// operations, which every kind of vector has.
+pub inline fn draw(key: Key, ticket: u32) -> u32 {
+  claim result < certain
+
+  start = (ticket *% 0x9e37_79b9) +% key.low
+  stirred = (start ^ (start >> 16)) *% 0x21f0_aaad
+  ((stirred ^ (stirred >> 15) ^ key.high) *% 0x735a_2d97) >> 2
+}
