@@ -4,18 +4,27 @@
 import cli
 import io
 import system
+import ./odds { Odds }
+import ./plain
+import ./report
 import ./village
 import ./village_file
 
 // Projects a village's census through thousands of random futures.
 data Options {
   file: cli.FileOrDash,  // the village's census, rates and thresholds
+  years: Years = 30,     // how many years to look ahead
+  seed: Int = 1,         // another seed gives other futures
+  ledger: Futures?,      // print only the yearly accounts of future N, counting from 1
 }
 
 Options is cli.Cli { file as "FILE" }
 
+type Years = u16 where it >= 1
+type Futures = u32 where it >= 1
+
 // The ways that a run can fail. Each one holds the message for the user.
-type Failure = bad_input(Text) | write_failed(Text)
+type Failure = outgrown | bad_input(Text) | write_failed(Text)
 
 fn read_village(file: cli.FileOrDash) -> village.Village {
   bytes = io.reader_or_stdin(file.path()).read_all() catch e { fail Failure.bad_input("{e}") }
@@ -23,9 +32,20 @@ fn read_village(file: cli.FileOrDash) -> village.Village {
   village_file.parse(text) catch mistake { fail Failure.bad_input("{mistake}") }
 }
 
+fn project(place: village.Village, options: Options) -> Text {
+  if options.ledger is some(number) {
+    return report.ledger(
+      place,
+      plain.follow(place, Odds(place), options.seed, number - 1, options.years),
+    )
+  }
+
+  "{place.name} has {village.headcount(place.home)} people\n"
+}
+
 fn run(options: Options) {
   place = read_village(options.file)
-  output = "{place.name} has {village.count_aged(place.home, village.all_ages)} people\n"
+  output = project(place, options) catch _outgrown { fail Failure.outgrown }
   io.with_stdout(printer => printer(output)) catch e {
     fail Failure.write_failed("the output is incomplete: {e.text()}")
   }
@@ -40,6 +60,10 @@ fn main() -> u8 {
   options = cli.read<Options>("village-futures") catch e { return cli.report(e) }
   run(options) catch failure {
     return match failure {
+      :outgrown => report_error(
+        1,
+        "a future grew past {village.max_people.with_commas()} people, so check the birth rates or look fewer years ahead",
+      )
       :bad_input(message) => report_error(2, message)
       :write_failed(message) => report_error(3, message)
     }

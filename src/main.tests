@@ -37,6 +37,22 @@ test "a bad file is refused" with scenarios {
   })
 }
 
+test "a ledger has one future's accounts" with scenarios {
+  with_tool(() => {
+    write_file(
+      "lean",
+      "{hamlet.replace("departures 0+ 0% 0%", "departures 6 50% 0%")}\nharvest 100% x2",
+    )
+    expect run_command("lean --ledger 1 --years 2").stdout == """
+      Year  Births  Arrivals  Deaths  Departures  Population  Harvest
+      2027                                                 5
+      2028       0         0       0           0           5  bad
+      2029       0         0       0           2           3  bad
+
+      """
+  })
+}
+
 test "a reader that goes away ends the tool with 141" with scenarios {
   with_tool(() => {
     process = start_command("hamlet")

@@ -37,6 +37,12 @@ pub const men = 1
 
 pub type People = [Cohorts; 2]
 
+pub fn headcount(people: People) -> Int {
+  claim result == people[women].sum() + people[men].sum()
+
+  people[women].sum(n => Int(n)) + people[men].sum(n => Int(n))
+}
+
 pub fn count_aged(people: People, ages: Ages) -> Int {
   people[women][ages.first..ages.last + 1].sum(n => Int(n))
     + people[men][ages.first..ages.last + 1].sum(n => Int(n))

@@ -1,0 +1,117 @@
+// The plain run, which follows one future a person at a time. This is what defines a future.
+import ./dice { Cutoffs, Key, Keys, first_ticket }
+import ./history { Flows, History, Outgrown, Year, is_balanced }
+import ./odds { ByAge, Odds }
+import ./village {
+  Cohorts, People, Village, age_count, headcount, max_people, men, nobody, oldest, women,
+}
+
+pub fn follow(village: Village, odds: Odds, seed: Int, future: Int, years: u16) -> History {
+  claim if succeeds {
+    result.years.size == years + 1
+      and is_balanced(result.years)
+      and result.years[0].population == headcount(village.home)
+      and result.years[years].population == headcount(result.home_at_end)
+  }
+
+  var keys = Keys.new(seed, future), home = village.home, away = village.away
+  var record: List<Year> = [Year { population: headcount(home) }]
+  for _ in 0..years {
+    key = keys.next_year()
+    had_bad_harvest = dice.draw(key, first_ticket(:harvest, 0, 0)) < odds.bad_harvest
+    flows = live_year(edit home, edit away, odds, key, had_bad_harvest)
+    if headcount(home) + headcount(away) > max_people { fail Outgrown {} }
+    record.push(Year { population: headcount(home), flows, had_bad_harvest })
+  }
+
+  History { years: record, home_at_end: home }
+}
+
+// Every draw is for someone as they were at the start of the year, so the year's babies meet their
+// first risks in the next.
+fn live_year(
+  edit home: People,
+  edit away: People,
+  odds: Odds,
+  key: Key,
+  had_bad_harvest: Bool,
+) -> Flows {
+  claim headcount(home)
+    == headcount(old home) + result.births + result.arrivals - result.deaths - result.departures
+
+  var boys: u32 = 0, girls: u32 = 0
+  for age in 0..age_count {
+    (sons, daughters) =
+      split(home[women][age], odds.babies[age], key, first_ticket(:baby, women, age))
+    boys += sons
+    girls += daughters
+  }
+
+  at_home = if had_bad_harvest { odds.in_bad_year } else { odds.in_good_year }
+  female = grow_older(
+    edit home[women],
+    edit away[women],
+    women,
+    girls,
+    at_home[women],
+    odds.away[women],
+    key,
+  )
+  male = grow_older(edit home[men], edit away[men], men, boys, at_home[men], odds.away[men], key)
+  Flows {
+    births: female.births + male.births,
+    arrivals: female.arrivals + male.arrivals,
+    deaths: female.deaths + male.deaths,
+    departures: female.departures + male.departures,
+  }
+}
+
+// Takes one sex through a year.
+fn grow_older(
+  edit home: Cohorts,
+  edit away: Cohorts,
+  sex: Int,
+  babies: u32,
+  home_odds: ByAge,
+  away_odds: ByAge,
+  key: Key,
+) -> Flows {
+  claim home.sum()
+    == (old home).sum() + result.births + result.arrivals - result.deaths - result.departures
+
+  var flows = Flows { births: babies }, next_home = nobody, next_away = nobody
+  next_home[0] = babies
+  for age in 0..age_count {
+    invariant next_home.sum()
+      == home[..age].sum() + flows.births + flows.arrivals - flows.deaths - flows.departures
+
+    (died, left) = split(home[age], home_odds[age], key, first_ticket(:fate_at_home, sex, age))
+    (died_away, returned) =
+      split(away[age], away_odds[age], key, first_ticket(:fate_away, sex, age))
+
+    // No cohort loses more people than it has.
+    prove died + left <= home[age] and died_away + returned <= away[age]
+    next_age = min(age + 1, oldest)
+    next_home[next_age] += home[age] - died - left + returned
+    next_away[next_age] += away[age] - died_away - returned + left
+    flows.arrivals += returned
+    flows.deaths += died
+    flows.departures += left
+  }
+
+  (home, away) = (next_home, next_away)
+  flows
+}
+
+// Draws once for each person in a cohort, and returns how many met each of the two outcomes.
+fn split(count: u32, cutoffs: Cutoffs, key: Key, ticket: u32) -> (u32, u32) {
+  claim result.0 + result.1 <= count
+
+  var first: u32 = 0, second: u32 = 0
+  for person in 0..count {
+    drawn = dice.draw(key, ticket + person)
+    if drawn < cutoffs.first { first += 1 } else if drawn < cutoffs.either { second += 1 }
+  }
+
+  (first, second)
+}

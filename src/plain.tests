@@ -1,0 +1,45 @@
+import ./samples { village_with }
+
+fn future_of(lines: Str, years: u16) -> History {
+  place = village_with(lines)
+  follow(place, Odds(place), 1, 0, years)
+}
+
+test "everyone grows a year older, and the oldest stay in the last cohort" {
+  end = future_of("people 5 2 3\npeople 116-119 4 0", 2).home_at_end
+  expect end[women][5..9] == [0, 0, 2, 0] and end[men][7] == 3
+  expect end[women][116..] == [0, 0, 1, 3]
+}
+
+test "only women at home have babies, who start at age 0" {
+  future = future_of("people 20 3 5\naway 20 7 7\nbirths 20 100%\nboys 100%", 2)
+  expect future.years.map(year => year.flows.births) == [0, 3, 0]
+  expect future.home_at_end[men][..3] == [0, 3, 0] and future.home_at_end[women][1] == 0
+}
+
+test "those who leave grow older while they're away, and can return" {
+  future = future_of("people 20 3 5\ndepartures 20 100% 0%\nreturns 22 100% 100%", 4)
+  expect future.years.map(year => year.population) == [8, 5, 5, 8, 8]
+  expect future.years[1].flows == Flows { departures: 3 }
+  expect future.years[3].flows == Flows { arrivals: 3 }
+  expect future.home_at_end[women][24] == 3
+}
+
+test "the dead neither leave nor return, and a death away isn't the village's" {
+  future = future_of(
+    "people 20 3 5\naway 20 1 1\ndeaths 0+ 100% 100%\ndepartures 0+ 100% 100%\nreturns 0+ 100% 100%",
+    2,
+  )
+  expect future.years.map(year => year.flows) == [Flows {}, Flows { deaths: 8 }, Flows {}]
+}
+
+test "a bad harvest drives more away" {
+  year = future_of("people 20 50 50\ndepartures 0+ 1% 1%\nharvest 100% x100", 1).years[1]
+  expect year.had_bad_harvest and year.flows == Flows { departures: 100 }
+}
+
+test "a future that outgrows the limit fails" {
+  lines = "people 20 1 0\nbirths 20-21 100%\naway 50 999998 0"
+  expect future_of(lines, 1).years[1].population == 2
+  expect future_of(lines, 2) fails Outgrown {}
+}

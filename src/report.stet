@@ -1,0 +1,24 @@
+// The text that the village assembly reads.
+import unicode
+import ./history { History }
+import ./village { Village }
+
+// Returns one future's accounts, with a row for each year.
+pub fn ledger(village: Village, history: History) -> Text {
+  var rows: List<List<Text>> = [
+    ["Year", "Births", "Arrivals", "Deaths", "Departures", "Population", "Harvest"],
+  ]
+  for at, year in history.years {
+    flows = [year.flows.births, year.flows.arrivals, year.flows.deaths, year.flows.departures]
+    var row: List<Text> = ["{village.census_year + at}"]
+    for flow in flows {
+      row.push(if at == 0 { "" } else { "{flow}" })
+    }
+
+    row.push("{year.population}")
+    if year.had_bad_harvest { row.push("bad") }
+    rows.push(row)
+  }
+
+  unicode.format_table(rows, [:left, :right, :right, :right, :right, :right])
+}
