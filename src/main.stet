@@ -4,8 +4,8 @@
 import cli
 import io
 import system
+import ./lanes
 import ./odds { Odds }
-import ./plain
 import ./report
 import ./village
 import ./village_file
@@ -34,10 +34,8 @@ fn read_village(file: cli.FileOrDash) -> village.Village {
 
 fn project(place: village.Village, options: Options) -> Text {
   if options.ledger is some(number) {
-    return report.ledger(
-      place,
-      plain.follow(place, Odds(place), options.seed, number - 1, options.years),
-    )
+    histories = lanes.follow(place, Odds(place), options.seed, number - 1, 1, options.years)
+    return report.ledger(place, histories[0])
   }
 
   "{place.name} has {village.headcount(place.home)} people\n"

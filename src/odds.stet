@@ -2,16 +2,26 @@
 import ./dice { Cutoff, Cutoffs, certain, portion }
 import ./village { BadHarvest, Chance, Multiple, Percent, Village, age_count, men, oldest, women }
 
-pub type ByAge = [Cutoffs; age_count]
+// The cutoffs for one cohort. A draw below `dies` is a death, wherever the person is and whatever
+// the harvest, and any other draw below the cutoff that applies is a move.
+pub data Fate { dies: Cutoff, leaves: Cutoff, leaves_in_bad_year: Cutoff, returns: Cutoff }
+  where dies <= leaves and dies <= leaves_in_bad_year and dies <= returns
 
-const no_chance: ByAge = [Cutoffs { first: 0, either: 0 }; age_count]
+pub fn Fate.at_home(self, had_bad_harvest: Bool) -> Cutoffs {
+  Cutoffs { first: @dies, either: if had_bad_harvest { @leaves_in_bad_year } else { @leaves } }
+}
+
+pub fn Fate.away(self) -> Cutoffs { Cutoffs { first: @dies, either: @returns } }
+
+pub type Fates = [Fate; age_count]
+
+const stays = Fate { dies: 0, leaves: 0, leaves_in_bad_year: 0, returns: 0 }
+const no_baby = Cutoffs { first: 0, either: 0 }
 
 pub data Odds {
   bad_harvest: Cutoff,
-  babies: ByAge = no_chance,                  // A woman has a boy, or a girl.
-  in_good_year: [ByAge; 2] = [no_chance; 2],  // Someone at home dies, or leaves.
-  in_bad_year: [ByAge; 2] = [no_chance; 2],
-  away: [ByAge; 2] = [no_chance; 2],  // Someone who is away dies, or returns.
+  babies: [Cutoffs; age_count] = [no_baby; age_count],  // A woman has a boy, or a girl.
+  fates: [Fates; 2] = [[stays; age_count]; 2],
 }
 
 pub fn Odds.new(village: Village) -> Odds {
@@ -20,20 +30,19 @@ pub fn Odds.new(village: Village) -> Odds {
     baby = portion(certain, village.births[age])
     odds.babies[age] = Cutoffs { first: portion(baby, village.boys), either: baby }
     for sex in [women, men] {
-      (death, departure) = (village.deaths[sex][age], village.departures[sex][age])
-      odds.in_good_year[sex][age] = dies_or_moves(death, departure)
-      odds.in_bad_year[sex][age] = dies_or_moves(death, raised(departure, village.bad_harvest))
-      odds.away[sex][age] = dies_or_moves(death, village.returns[sex][age])
+      // Only those who survive the year can move, so any two chances fit together.
+      dies = portion(certain, village.deaths[sex][age])
+      (survives, departure) = (certain - dies, village.departures[sex][age])
+      odds.fates[sex][age] = Fate {
+        dies,
+        leaves: dies + portion(survives, departure),
+        leaves_in_bad_year: dies + portion(survives, raised(departure, village.bad_harvest)),
+        returns: dies + portion(survives, village.returns[sex][age]),
+      }
     }
   }
 
   odds
-}
-
-// Only those who survive the year can move, so any two chances fit together.
-fn dies_or_moves(death: Chance, move: Chance) -> Cutoffs {
-  dies = portion(certain, death)
-  Cutoffs { first: dies, either: dies + portion(certain - dies, move) }
 }
 
 fn raised(departure: Chance, harvest: BadHarvest) -> Chance {

@@ -8,10 +8,11 @@ test "rates become cutoffs" {
   eighth = certain / 8
   expect odds.bad_harvest == eighth
   expect odds.babies[20] == Cutoffs { first: eighth, either: 4 * eighth }
-  expect odds.in_good_year[men][20] == Cutoffs { first: 4 * eighth, either: 5 * eighth }
-  expect odds.in_bad_year[men][20] == Cutoffs { first: 4 * eighth, either: certain }
-  expect odds.away[men][20] == Cutoffs { first: 4 * eighth, either: 6 * eighth }
-  expect odds.in_bad_year[women] == no_chance and odds.babies[21] == no_chance[21]
+  fate = odds.fates[men][20]
+  expect fate.at_home(false) == Cutoffs { first: 4 * eighth, either: 5 * eighth }
+  expect fate.at_home(true) == Cutoffs { first: 4 * eighth, either: certain }
+  expect fate.away() == Cutoffs { first: 4 * eighth, either: 6 * eighth }
+  expect odds.fates[women] == [stays; age_count] and odds.babies[21] == no_baby
 }
 
 test "a bad harvest never lowers the chance of leaving" (departure: Chance, harvest: BadHarvest) {

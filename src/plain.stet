@@ -1,12 +1,13 @@
 // The plain run, which follows one future a person at a time. This is what defines a future.
 import ./dice { Cutoffs, Key, Keys, first_ticket }
 import ./history { Flows, History, Outgrown, Year, is_balanced }
-import ./odds { ByAge, Odds }
+import ./odds { Odds }
 import ./village {
   Cohorts, People, Village, age_count, headcount, max_people, men, nobody, oldest, women,
 }
 
 pub fn follow(village: Village, odds: Odds, seed: Int, future: Int, years: u16) -> History {
+  require village.is_within_limit()
   claim if succeeds {
     result.years.size == years + 1
       and is_balanced(result.years)
@@ -47,17 +48,8 @@ fn live_year(
     girls += daughters
   }
 
-  at_home = if had_bad_harvest { odds.in_bad_year } else { odds.in_good_year }
-  female = grow_older(
-    edit home[women],
-    edit away[women],
-    women,
-    girls,
-    at_home[women],
-    odds.away[women],
-    key,
-  )
-  male = grow_older(edit home[men], edit away[men], men, boys, at_home[men], odds.away[men], key)
+  female = grow_older(edit home[women], edit away[women], women, girls, odds, key, had_bad_harvest)
+  male = grow_older(edit home[men], edit away[men], men, boys, odds, key, had_bad_harvest)
   Flows {
     births: female.births + male.births,
     arrivals: female.arrivals + male.arrivals,
@@ -72,9 +64,9 @@ fn grow_older(
   edit away: Cohorts,
   sex: Int,
   babies: u32,
-  home_odds: ByAge,
-  away_odds: ByAge,
+  odds: Odds,
   key: Key,
+  had_bad_harvest: Bool,
 ) -> Flows {
   claim home.sum()
     == (old home).sum() + result.births + result.arrivals - result.deaths - result.departures
@@ -85,9 +77,10 @@ fn grow_older(
     invariant next_home.sum()
       == home[..age].sum() + flows.births + flows.arrivals - flows.deaths - flows.departures
 
-    (died, left) = split(home[age], home_odds[age], key, first_ticket(:fate_at_home, sex, age))
-    (died_away, returned) =
-      split(away[age], away_odds[age], key, first_ticket(:fate_away, sex, age))
+    fate = odds.fates[sex][age]
+    (died, left) =
+      split(home[age], fate.at_home(had_bad_harvest), key, first_ticket(:fate_at_home, sex, age))
+    (died_away, returned) = split(away[age], fate.away(), key, first_ticket(:fate_away, sex, age))
 
     // No cohort loses more people than it has.
     prove died + left <= home[age] and died_away + returned <= away[age]

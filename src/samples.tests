@@ -1,4 +1,5 @@
 // Villages for the tests to share.
+import random
 import ./village { Village }
 import ./village_file
 
@@ -14,4 +15,33 @@ pub fn village_with(lines: Str) -> Village {
   }
 
   village_file.parse(text)
+}
+
+// Returns a small village with people at the ends of life, and rates that are often extreme.
+pub fn odd_village(seed: Int) -> Village {
+  var rng = random.new(seed)
+  var lines = "boys {odd_chance(edit rng, 100)}\nharvest {odd_chance(edit rng, 100)} x2\n"
+  for ages in ["0", "1-3", "4-116", "117-118", "119"] {
+    lines.add("""
+      people {ages} {rng.below(6)} {rng.below(6)}
+      away {ages} {rng.below(3)} {rng.below(3)}
+      births {ages} {odd_chance(edit rng, 100)}
+      deaths {ages} {odd_chance(edit rng, 100)} {odd_chance(edit rng, 100)}
+      departures {ages} {odd_chance(edit rng, 50)} {odd_chance(edit rng, 50)}
+      returns {ages} {odd_chance(edit rng, 100)} {odd_chance(edit rng, 100)}
+
+      """)
+  }
+
+  village_with(lines)
+}
+
+fn odd_chance(edit rng: random.Rng, most: Int) -> Text {
+  percent = match rng.below(5) {
+    0 => 0
+    1 => most
+    else => rng.below(most)
+  }
+
+  "{percent}%"
 }

@@ -90,3 +90,5 @@ pub data Village {
   returns: [Rates; 2] = [never_happens; 2],
   bad_harvest: BadHarvest = BadHarvest { chance: 0, factor: 1 },
 }
+
+pub fn Village.is_within_limit(self) -> Bool { headcount(@home) + headcount(@away) <= max_people }

@@ -1,0 +1,70 @@
+import ./samples { odd_village, upper_tarn, village_with }
+
+type Count = u8 where it <= width
+type FewYears = u16 where it <= 4
+
+test "each lane is the plain run, in an odd village" (
+  shape: Int,
+  seed: Int,
+  first: u32,
+  count: Count,
+  years: FewYears,
+) {
+  place = odd_village(shape)
+  odds = Odds(place)
+  expect follow(place, odds, seed, first, count, years)
+    == follow_plainly(place, odds, seed, first, count, years)
+}
+
+test "each lane is the plain run, in Upper Tarn" {
+  place = upper_tarn()
+  odds = Odds(place)
+  expect follow(place, odds, 1, 64, width, 30) == follow_plainly(place, odds, 1, 64, width, 30)
+}
+
+test "a lane fails when it outgrows the limit, and not before" {
+  place = village_with("people 20 1 0\nbirths 21 100%\naway 0-99 499999 500000")
+  expect follow(place, Odds(place), 1, 0, 1, 1).size == 1
+  expect follow(place, Odds(place), 1, 0, 1, 2) fails Outgrown {}
+}
+
+// The plain run shares the dice and the odds, so this compares the lanes with arithmetic instead.
+test "events come at their rates, and vary as independent people's do" {
+  place = village_with(
+    "people 30 20 20\naway 30 25 25\nbirths 30 30%\ndeaths 0+ 20% 20%\ndepartures 30 12.5% 12.5%\nreturns 30 50% 50%"
+  )
+  odds = Odds(place)
+  var flows = List<Flows>()
+  for batch in 0..64 {
+    for future in follow(place, odds, 1, u32(batch * width), width, 1) {
+      flows.push(future.years[1].flows)
+    }
+  }
+
+  expect is_binomial(flows.map(year => year.births), 20, 0.3)
+  expect is_binomial(flows.map(year => year.deaths), 40, 0.2)
+  expect is_binomial(flows.map(year => year.departures), 40, 0.8 * 0.125)
+  expect is_binomial(flows.map(year => year.arrivals), 50, 0.8 * 0.5)
+}
+
+test "bad harvests come at their rate, and the years don't depend on each other" {
+  place = village_with("people 30 1 1\nharvest 25% x2")
+  var counts = List<Int>()
+  for batch in 0..16 {
+    for future in follow(place, Odds(place), 1, u32(batch * width), width, 12) {
+      counts.push(future.years.count(year => year.had_bad_harvest))
+    }
+  }
+
+  expect is_binomial(counts, 12, 0.25)
+}
+
+// Returns whether the counts' mean and variance are within four standard errors of a binomial's.
+fn is_binomial(counts: [Int], trials: Int, chance: F64) -> Bool {
+  (size, mean) = (F64(counts.size), F64(trials) * chance)
+  variance = mean * (1.0 - chance)
+  seen_mean = F64(counts.sum()) / size
+  seen_variance = counts.sum(count => (F64(count) - mean).powi(2)) / size
+  (seen_mean - mean).abs() < 4.0 * (variance / size).sqrt()
+    and (seen_variance - variance).abs() < 4.0 * variance * (2.0 / size).sqrt()
+}
