@@ -1,0 +1,62 @@
+// Counts how many futures gave each number of people, and finds the likely range.
+import ./village { max_people }
+
+pub type Headcount = Int where 0 <= it <= max_people
+
+// Its size goes by how widely the futures differ, and not by how many there are.
+pub type Tally { futures: Map<Headcount, Size> = Map() }
+
+pub fn Tally.new() -> Tally { Tally {} }
+
+pub fn Tally.add(edit self, people: Headcount) { @futures.get_or_insert(people, 0) += 1 }
+
+pub fn Tally.merge(edit self, other: Tally) {
+  for people, futures in other.futures { @futures.get_or_insert(people, 0) += futures }
+}
+
+// Returns how many futures had fewer people than this.
+fn Tally.below(self, limit: Int) -> Int {
+  claim result >= 0
+  claim if limit <= 0 { result == 0 }
+
+  var found = 0
+  for people, futures in @futures {
+    if people < limit { found += futures }
+  }
+
+  found
+}
+
+pub fn Tally.size(self) -> Int { @below(max_people + 1) }
+
+pub data Range { low: Headcount, middle: Headcount, high: Headcount }
+
+pub fn Tally.likely_range(self) -> Range {
+  require @size() > 0
+
+  // At most 1 future in 10 is on either side of the range, and it couldn't be any narrower.
+  claim 10 * @below(result.low) <= @size() < 10 * @below(result.low + 1)
+  claim 10 * (@size() - @below(result.high + 1)) <= @size() < 10 * (@size() - @below(result.high))
+
+  // At most half are on either side of the middle.
+  claim 2 * @below(result.middle) <= @size() <= 2 * @below(result.middle + 1)
+
+  (last, tail) = (@size() - 1, @size() / 10)
+  Range { low: @at_rank(tail), middle: @at_rank(last / 2), high: @at_rank(last - tail) }
+}
+
+// Returns what would be at this index, if all the futures' numbers were sorted.
+fn Tally.at_rank(self, rank: Int) -> Headcount {
+  require 0 <= rank < @size()
+  claim @below(result) <= rank < @below(result + 1)
+
+  var low = 0, high = max_people + 1
+  while high - low > 1 {
+    invariant 0 <= low < high <= max_people + 1 and @below(low) <= rank < @below(high)
+
+    middle = (low + high) / 2
+    if @below(middle) <= rank { low = middle } else { high = middle }
+  }
+
+  low
+}
