@@ -1,11 +1,11 @@
 // Follows a batch of futures side by side, one in each SIMD lane. Each gets the draws that the
 // plain run gives it, so the two agree person for person.
-import ./dice { Cutoffs, Key, Keys, certain, first_ticket }
-import ./history { Flows, History, Outgrown, Year }
+import ./dice { Key, Keys, certain, first_ticket }
+import ./history { Counts, Flows, History, Outgrown, Year }
 import ./odds { Odds }
 import ./plain
 import ./village {
-  Age, People, Village, age_count, headcount, max_people, men, nobody, oldest, women,
+  Age, Ages, People, Village, age_count, all_ages, max_people, men, nobody, oldest, women,
 }
 
 // This is two vectors with AVX-512, and four with AVX2.
@@ -41,25 +41,35 @@ pub fn follow(
 
   var batch = Batch { home: copies(village.home, count), away: copies(village.away, count) }
   var sources = List.filled_by(count, lane => Keys.new(seed, first + lane))
-  var records = List.filled_by(count, _ => List<Year>())
-  for edit record in records { record.push(Year { population: headcount(village.home) }) }
-
+  census = Year { counts: Counts(village, village.home) }
+  var records = List<List<Year>>.filled(count, [census])
   var keys = KeyRows { low: zeros, high: zeros }
-  for _ in 0..years {
+  for last in 0..years {
     for lane, edit source in sources {
       key = source.next_year()
       (keys.low[lane], keys.high[lane]) = (key.low, key.high)
     }
 
     events = batch.live_year(odds, keys)
-    (at_home, away) = (total(batch.home), total(batch.away))
+    (population, away) = (total(batch.home, all_ages), total(batch.away, all_ages))
+    schoolchildren = total(batch.home, village.schoolchildren)
+    (workers, elders) = (total(batch.home, village.workers), total(batch.home, village.elders))
     for lane, edit record in records {
-      if at_home[lane] + away[lane] > max_people { fail Outgrown {} }
-      record.push(Year {
-        population: at_home[lane],
+      if population[lane] + away[lane] > max_people { fail Outgrown {} }
+      year = Year {
+        counts: Counts {
+          population: population[lane],
+          schoolchildren: schoolchildren[lane],
+          workers: workers[lane],
+          elders: elders[lane],
+        },
         flows: events.flows(lane),
         had_bad_harvest: events.bad_harvest[lane] != 0,
-      })
+      }
+
+      // The population was counted afresh, and the flows as they happened.
+      if not year.follows_from(record[last]) { panic("someone appeared or vanished in a lane") }
+      record.push(year)
     }
   }
 
@@ -117,10 +127,10 @@ fn Events.flows(self, lane: Int) -> Flows {
   }
 }
 
-simd fn total(rows: Rows) -> Row {
+simd fn total(rows: Rows, ages: Ages) -> Row {
   var sum = zeros
   for sex in 0..2 {
-    for age in 0..age_count { add(edit sum, rows[sex][age]) }
+    for age in ages.first..=ages.last { add(edit sum, rows[sex][age]) }
   }
 
   sum

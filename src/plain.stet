@@ -1,6 +1,6 @@
 // The plain run, which follows one future a person at a time. This is what defines a future.
 import ./dice { Cutoffs, Key, Keys, first_ticket }
-import ./history { Flows, History, Outgrown, Year, is_balanced }
+import ./history { Counts, Flows, History, Outgrown, Year }
 import ./odds { Odds }
 import ./village {
   Cohorts, People, Village, age_count, headcount, max_people, men, nobody, oldest, women,
@@ -10,19 +10,30 @@ pub fn follow(village: Village, odds: Odds, seed: Int, future: Int, years: u16) 
   require village.is_within_limit()
   claim if succeeds {
     result.years.size == years + 1
-      and is_balanced(result.years)
-      and result.years[0].population == headcount(village.home)
-      and result.years[years].population == headcount(result.home_at_end)
+      and result.years[0].counts.population == headcount(village.home)
+      and result.years[years].counts.population == headcount(result.home_at_end)
+  }
+
+  claim if succeeds {
+    every at, year in result.years {
+      at == 0
+        or year.counts.population
+          == result.years[at - 1].counts.population
+            + year.flows.births
+            + year.flows.arrivals
+            - year.flows.deaths
+            - year.flows.departures
+    }
   }
 
   var keys = Keys.new(seed, future), home = village.home, away = village.away
-  var record: List<Year> = [Year { population: headcount(home) }]
+  var record: List<Year> = [Year { counts: Counts(village, home) }]
   for _ in 0..years {
     key = keys.next_year()
     had_bad_harvest = dice.draw(key, first_ticket(:harvest, 0, 0)) < odds.bad_harvest
     flows = live_year(edit home, edit away, odds, key, had_bad_harvest)
     if headcount(home) + headcount(away) > max_people { fail Outgrown {} }
-    record.push(Year { population: headcount(home), flows, had_bad_harvest })
+    record.push(Year { counts: Counts(village, home), flows, had_bad_harvest })
   }
 
   History { years: record, home_at_end: home }

@@ -19,7 +19,7 @@ test "only women at home have babies, who start at age 0" {
 
 test "those who leave grow older while they're away, and can return" {
   future = future_of("people 20 3 5\ndepartures 20 100% 0%\nreturns 22 100% 100%", 4)
-  expect future.years.map(year => year.population) == [8, 5, 5, 8, 8]
+  expect future.years.map(year => year.counts.population) == [8, 5, 5, 8, 8]
   expect future.years[1].flows == Flows { departures: 3 }
   expect future.years[3].flows == Flows { arrivals: 3 }
   expect future.home_at_end[women][24] == 3
@@ -40,6 +40,14 @@ test "a bad harvest drives more away" {
 
 test "a future that outgrows the limit fails" {
   lines = "people 20 1 0\nbirths 20-21 100%\naway 50 999998 0"
-  expect future_of(lines, 1).years[1].population == 2
+  expect future_of(lines, 1).years[1].counts.population == 2
   expect future_of(lines, 2) fails Outgrown {}
+}
+
+test "each group is counted by its own ages, at home only" {
+  future = future_of("people 5 1 0\npeople 14 0 2\npeople 64 4 4\naway 0-99 100 100", 1)
+  expect future.years[0].counts
+    == Counts { population: 11, schoolchildren: 2, workers: 8, elders: 0 }
+  expect future.years[1].counts
+    == Counts { population: 11, schoolchildren: 1, workers: 2, elders: 8 }
 }

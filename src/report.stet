@@ -15,7 +15,7 @@ pub fn ledger(village: Village, history: History) -> Text {
       row.push(if at == 0 { "" } else { "{flow}" })
     }
 
-    row.push("{year.population}")
+    row.push("{year.counts.population}")
     if year.had_bad_harvest { row.push("bad") }
     rows.push(row)
   }

@@ -21,6 +21,7 @@ pub fn village_with(lines: Str) -> Village {
 pub fn odd_village(seed: Int) -> Village {
   var rng = random.new(seed)
   var lines = "boys {odd_chance(edit rng, 100)}\nharvest {odd_chance(edit rng, 100)} x2\n"
+  lines.add("schoolchildren 0-{rng.below(5)}\nelders {115 + rng.below(5)}+\n")
   for ages in ["0", "1-3", "4-116", "117-118", "119"] {
     lines.add("""
       people {ages} {rng.below(6)} {rng.below(6)}

@@ -89,6 +89,28 @@ pub data Village {
   departures: [Rates; 2] = [never_happens; 2],
   returns: [Rates; 2] = [never_happens; 2],
   bad_harvest: BadHarvest = BadHarvest { chance: 0, factor: 1 },
+  schoolchildren: Ages = Ages { first: 6, last: 14 },
+  workers: Ages = Ages { first: 15, last: 64 },
+  elders: Ages = Ages { first: 65, last: oldest },
 }
 
 pub fn Village.is_within_limit(self) -> Bool { headcount(@home) + headcount(@away) <= max_people }
+
+// The parts of the village that the assembly asks about.
+pub table Group  | title: Str {
+  population     | "Population"
+  schoolchildren | "Schoolchildren"
+  workers        | "Workers"
+  elders         | "Elders"
+}
+
+pub const group_count = 4
+
+pub fn Village.ages_of(self, group: Group) -> Ages {
+  match group {
+    :population => all_ages
+    :schoolchildren => @schoolchildren
+    :workers => @workers
+    :elders => @elders
+  }
+}

@@ -17,17 +17,20 @@ pub Mistake is Shown {
 data BadLine { message: Text }
 
 // The word that starts a line, and an example of the rest.
-table Keyword | example: Str      | is_required: Bool {
-  village     | "Upper Tarn"      | true
-  year        | "2027"            | true
-  people      | "5-9 12 11"       | true
-  away        | "20-24 3 5"       | false
-  births      | "20-29 14%"       | true
-  boys        | "51.2%"           | false
-  deaths      | "65-74 2.4% 3.1%" | true
-  departures  | "15-24 5% 6%"     | true
-  returns     | "20-39 6% 7%"     | true
-  harvest     | "12% x3"          | false
+table Keyword    | example: Str      | is_required: Bool | repeats: Bool {
+  village        | "Upper Tarn"      | true              | false
+  year           | "2027"            | true              | false
+  people         | "5-9 12 11"       | true              | true
+  away           | "20-24 3 5"       | false             | true
+  births         | "20-29 14%"       | true              | true
+  boys           | "51.2%"           | false             | false
+  deaths         | "65-74 2.4% 3.1%" | true              | true
+  departures     | "15-24 5% 6%"     | true              | true
+  returns        | "20-39 6% 7%"     | true              | true
+  harvest        | "12% x3"          | false             | false
+  schoolchildren | "6-14"            | false             | false
+  workers        | "15-64"           | false             | false
+  elders         | "65+"             | false             | false
 }
 
 type Reader {
@@ -58,42 +61,33 @@ fn Reader.read_line(edit self, words: [Str]) {
   }
 
   match (keyword, words[1..]) {
-    (:village, [_, ..]) => {
-      @check_first(keyword)
-      @village.name = words[1..].join(" ")
-    }
-    (:year, [year]) => {
-      @check_first(keyword)
-      @village.census_year = u16(parse_whole(year, "a year", u16.max_value()))
-    }
+    (:village, [_, ..]) => @village.name = words[1..].join(" ")
+    (:year, [year]) => @village.census_year = u16(parse_whole(year, "a year", u16.max_value()))
     (:people | :away, [ages, female, male]) => @read_census(keyword, ages, [female, male])
     (:births, [band, rate]) => {
       ages = @cover(keyword, band)
       @village.births[ages.first..ages.last + 1].fill(parse_chance(rate))
     }
-    (:boys, [share]) => {
-      @check_first(keyword)
-      @village.boys = parse_chance(share)
-    }
+    (:boys, [share]) => @village.boys = parse_chance(share)
     (:deaths | :departures | :returns, [ages, female, male]) =>
       @read_rates(keyword, ages, [female, male])
     (:harvest, [chance, factor]) => {
-      @check_first(keyword)
       @village.bad_harvest = BadHarvest {
         chance: parse_chance(chance),
         factor: parse_factor(factor),
       }
     }
+    (:schoolchildren, [ages]) => @village.schoolchildren = parse_ages(ages)
+    (:workers, [ages]) => @village.workers = parse_ages(ages)
+    (:elders, [ages]) => @village.elders = parse_ages(ages)
     else => fail BadLine { message: "expected a line like \"{keyword.name} {keyword.example}\"" }
   }
 
-  @seen.add(keyword)
-}
-
-fn Reader.check_first(self, keyword: Keyword) {
-  if @seen.has(keyword) {
-    fail BadLine { message: "there's already a {keyword.name} line" }
+  if @seen.has(keyword) and not keyword.repeats {
+    fail BadLine { message: "there's already a line for {keyword.name}" }
   }
+
+  @seen.add(keyword)
 }
 
 // Reads a line's ages, which no earlier line of its kind may have had.

@@ -1,3 +1,5 @@
+import ./village { Group }
+
 // The fewest lines that make a village.
 const least = """
   village Upper Tarn
@@ -54,8 +56,9 @@ test "the limit on people counts those who are away" {
 
 test "nothing can be given twice" {
   expect refusal("people 25-34 1 1") == "line 4: an earlier people line already covers age 30"
-  expect refusal("year 2026") == "line 3: there's already a year line"
-  expect refusal("village Lower Tarn") == "line 2: there's already a village line"
+  expect refusal("year 2026") == "line 3: there's already a line for year"
+  expect refusal("village Lower Tarn") == "line 2: there's already a line for village"
+  expect refusal("elders 60+\nelders 70+") == "line 2: there's already a line for elders"
 }
 
 test "a missing line is named" {
@@ -98,4 +101,11 @@ test "every age needs a death rate, and only one" {
   }
 
   expect refusal("deaths 65+ 5% 5%") == "line 6: an earlier deaths line already covers age 65"
+}
+
+test "a village can choose each group's ages" {
+  usual = parse(least)
+  chosen = parse("{least}\nschoolchildren 7\nworkers 16-69\nelders 60+")
+  expect Group.all.map(group => "{usual.ages_of(group)}") == ["0+", "6-14", "15-64", "65+"]
+  expect Group.all.map(group => "{chosen.ages_of(group)}") == ["0+", "7", "16-69", "60+"]
 }
