@@ -4,6 +4,15 @@ import ./village { Group, People, Village, count_aged, headcount }
 // The changes in one year among those who live in the village.
 pub data Flows { births: Int = 0, arrivals: Int = 0, deaths: Int = 0, departures: Int = 0 }
 
+pub fn Flows.plus(self, other: Flows) -> Flows {
+  Flows {
+    births: @births + other.births,
+    arrivals: @arrivals + other.arrivals,
+    deaths: @deaths + other.deaths,
+    departures: @departures + other.departures,
+  }
+}
+
 // How many of each group live in the village.
 pub data Counts { population: Int, schoolchildren: Int, workers: Int, elders: Int }
 

@@ -4,8 +4,7 @@
 import cli
 import io
 import system
-import ./lanes
-import ./odds { Odds }
+import ./outlook { Futures, Plan, Years }
 import ./report
 import ./village
 import ./village_file
@@ -13,15 +12,15 @@ import ./village_file
 // Projects a village's census through thousands of random futures.
 data Options {
   file: cli.FileOrDash,  // the village's census, rates and thresholds
-  years: Years = 30,     // how many years to look ahead
-  seed: Int = 1,         // another seed gives other futures
-  ledger: Futures?,      // print only the yearly accounts of future N, counting from 1
+  years: Years = 30,  // how many years to look ahead
+  futures: Futures = 10_000,  // how many futures to follow
+  step: Years = 5,  // how many years apart the rows of likely ranges are
+  seed: Int = 1,  // another seed gives other futures
+  ledger: Futures?,  // print only the yearly accounts of future N, counting from 1
+  plain: Bool,  // follow one future at a time, which is slower and gives the same answers
 }
 
 Options is cli.Cli { file as "FILE" }
-
-type Years = u16 where it >= 1
-type Futures = u32 where it >= 1
 
 // The ways that a run can fail. Each one holds the message for the user.
 type Failure = outgrown | bad_input(Text) | write_failed(Text)
@@ -33,12 +32,18 @@ fn read_village(file: cli.FileOrDash) -> village.Village {
 }
 
 fn project(place: village.Village, options: Options) -> Text {
-  if options.ledger is some(number) {
-    histories = lanes.follow(place, Odds(place), options.seed, number - 1, 1, options.years)
-    return report.ledger(place, histories[0])
+  plan = Plan {
+    futures: options.futures,
+    years: options.years,
+    seed: options.seed,
+    is_plain: options.plain,
   }
 
-  "{place.name} has {village.headcount(place.home)} people\n"
+  if options.ledger is some(number) {
+    return report.ledger(place, outlook.single_future(place, plan, number))
+  }
+
+  report.for_assembly(place, plan, outlook.project(place, plan), options.step)
 }
 
 fn run(options: Options) {

@@ -20,10 +20,48 @@ fn refused(message: Str) -> CommandResult {
   CommandResult { exit_code: 2, stderr: "village-futures: {message}\n" }
 }
 
-test "a village is read from a file or from standard input" with scenarios {
+test "a village where nothing is left to chance" with scenarios {
   with_tool(() => {
-    expect run_command("hamlet") == CommandResult { stdout: "Two Chimneys has 5 people\n" }
-    expect run_command("-", input: hamlet) == run_command("hamlet")
+    expect run_command("hamlet --futures 3 --years 12") == CommandResult {
+      stdout: """
+        Two Chimneys, 2027 to 2039: 3 futures from seed 1
+
+        LIKELY RANGES
+        The middle future, and in brackets the range that holds 8 futures in 10.
+
+        Year  Population  Schoolchildren  Workers     Elders
+              all ages    aged 6-14       aged 15-64  aged 65+
+        2027  5           0               2           0
+        2032  5           3               0           2
+        2037  5           0               3           2
+        2039  5           0               3           2
+
+        An average year has 0.0 births, 0.0 arrivals, 0.0 deaths and 0.0 departures.
+
+        """,
+    }
+  })
+}
+
+test "standard input and a plain run give the same report, and another seed doesn't"
+    with scenarios {
+  with_tool(() => {
+    risky = hamlet.replace("deaths 0+ 0% 0%", "deaths 0+ 20% 20%")
+    write_file("risky", risky)
+    usual = run_command("risky --futures 5 --years 6 --step 1")
+    expect run_command("- --futures 5 --years 6 --step 1", input: risky) == usual
+    expect run_command("risky --futures 5 --years 6 --step 1 --plain") == usual
+    expect run_command("risky --futures 5 --years 6 --step 1 --seed 2").stdout.lines()[1..]
+      != usual.stdout.lines()[1..]
+  })
+}
+
+test "an option that's out of range is refused" with scenarios {
+  with_tool(() => {
+    for option in ["--futures 0", "--years 0", "--years 65536", "--step 0", "--ledger 0"] {
+      outcome = run_command("hamlet {option}")
+      expect outcome.exit_code == 2 and outcome.stderr.contains(option.cut(' ').0)
+    }
   })
 }
 
@@ -55,7 +93,7 @@ test "a ledger has one future's accounts" with scenarios {
 
 test "a reader that goes away ends the tool with 141" with scenarios {
   with_tool(() => {
-    process = start_command("hamlet")
+    process = start_command("hamlet --futures 1")
     process.close_output()
     expect process.wait_for_exit(1m) == 141
   })

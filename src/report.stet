@@ -1,7 +1,63 @@
 // The text that the village assembly reads.
+import printf
 import unicode
 import ./history { History }
-import ./village { Village }
+import ./outlook { Outlook, Plan, Years }
+import ./tally { Range }
+import ./village { Group, Village }
+
+// The table of ranges has a row for the census, for each `step` years after it, and for the last.
+pub fn for_assembly(village: Village, plan: Plan, outlook: Outlook, step: Years) -> Text {
+  futures =
+    "{Int(plan.futures).with_commas()} {if plan.futures == 1 { "future" } else { "futures" }}"
+  [
+    "{printf.replace_control_chars(village.name)}, {village.census_year} to {Int(village.census_year) + plan.years}: {futures} from seed {plan.seed}\n",
+    ranges(village, plan, outlook, step),
+    average_year(plan, outlook),
+  ].join("\n")
+}
+
+fn ranges(village: Village, plan: Plan, outlook: Outlook, step: Years) -> Text {
+  var titles: List<Text> = ["Year"], ages: List<Text> = [""]
+  for group in Group.all {
+    titles.push(group.title)
+    ages.push(if group is :population { "all ages" } else { "aged {village.ages_of(group)}" })
+  }
+
+  var rows: List<List<Text>> = [titles, ages]
+  for year in 0..=Int(plan.years) {
+    if year % step != 0 and year != plan.years { continue }
+    var row: List<Text> = ["{village.census_year + year}"]
+    for group in Group.all { row.push(range_text(outlook.range(year, group))) }
+    rows.push(row)
+  }
+
+  """
+    LIKELY RANGES
+    The middle future, and in brackets the range that holds 8 futures in 10.
+
+    {unicode.format_table(rows, [])}
+    """
+}
+
+fn range_text(range: Range) -> Text {
+  if range.low == range.high {
+    "{range.middle}"
+  } else {
+    "{range.middle} ({range.low}-{range.high})"
+  }
+}
+
+fn average_year(plan: Plan, outlook: Outlook) -> Text {
+  totals = [
+    outlook.flows.births,
+    outlook.flows.arrivals,
+    outlook.flows.deaths,
+    outlook.flows.departures,
+  ]
+  each_year = totals.map(total => (F64(total) / F64(Int(plan.futures) * plan.years)).to_fixed(1))
+  "An average year has {each_year[0]} births, {each_year[1]} arrivals, {each_year[2]} deaths and {each_year[3]} departures.\n"
+}
 
 // Returns one future's accounts, with a row for each year.
 pub fn ledger(village: Village, history: History) -> Text {

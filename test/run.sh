@@ -21,7 +21,7 @@ expect_text() {
 example="$(dirname "$0")/../examples/upper-tarn.txt"
 
 expect_exit 0 "$PROGRAM" "$example"
-expect_text out 'Upper Tarn has 300 people'
+expect_text out 'Upper Tarn, 2027 to 2057: 10,000 futures'
 
 expect_exit 2 "$PROGRAM" missing
 expect_text err 'no such file or folder'

@@ -1,0 +1,72 @@
+// What many futures of a village have in common.
+import parallel
+import ./history { Flows, History }
+import ./lanes
+import ./odds { Odds }
+import ./tally { Range, Tally }
+import ./village { Group, Village, group_count }
+
+pub type Years = u16 where it >= 1
+pub type Futures = u32 where it >= 1
+
+// Which futures to follow, and whether to do so without the lanes.
+pub data Plan { futures: Futures, years: Years, seed: Int, is_plain: Bool = false }
+
+// The cores share out this many parts of the futures, and each part has its own tallies.
+const parts = 16
+
+pub type Outlook {
+  tallies: List<Tally>,                  // There's one for each group in each year.
+  pub readonly flows: Flows = Flows {},  // These are the totals of all years in all futures.
+}
+
+pub fn project(village: Village, plan: Plan) -> Outlook {
+  odds = Odds(village)
+  parallel.fold(
+    Int(plan.futures).ceil_div(lanes.width),
+    parts,
+    Outlook(plan.years),
+    (edit outlook, batch) => {
+      first = u32(batch * lanes.width)
+      count = u8(min(lanes.width, plan.futures - first))
+      for history in follow(village, odds, plan, first, count) { outlook.add(history) }
+    },
+    (edit outlook, take later) => outlook.merge(later),
+  )
+}
+
+// Returns one of the futures that `project` follows. They're numbered from 1.
+pub fn single_future(village: Village, plan: Plan, number: Futures) -> History {
+  follow(village, Odds(village), plan, number - 1, 1)[0]
+}
+
+fn follow(village: Village, odds: Odds, plan: Plan, first: u32, count: u8) -> List<History> {
+  if plan.is_plain {
+    return lanes.follow_plainly(village, odds, plan.seed, first, count, plan.years)
+  }
+
+  lanes.follow(village, odds, plan.seed, first, count, plan.years)
+}
+
+fn Outlook.new(years: Years) -> Outlook {
+  Outlook { tallies: List.filled((Int(years) + 1) * group_count, Tally()) }
+}
+
+fn place_of(year: Int, group: Group) -> Int { year * group_count + Int(group) }
+
+fn Outlook.add(edit self, history: History) {
+  for at, year in history.years {
+    for group in Group.all { @tallies[place_of(at, group)].add(year.counts.get(group)) }
+    @flows = @flows.plus(year.flows)
+  }
+}
+
+fn Outlook.merge(edit self, other: Outlook) {
+  for at, edit tally in @tallies { tally.merge(other.tallies[at]) }
+  @flows = @flows.plus(other.flows)
+}
+
+// Returns a group's likely range, this many years after the census.
+pub fn Outlook.range(self, year: Int, group: Group) -> Range {
+  @tallies[place_of(year, group)].likely_range()
+}
