@@ -58,3 +58,8 @@ returns     40-69  3%     3%
 
 # About one harvest in eight is bad, and then people are three times as likely to leave.
 harvest 12% x3
+
+#          group           below  warn at
+threshold  schoolchildren  30     25%      The school closes
+threshold  workers         140    10%      The terraces can't be kept up
+threshold  population      250    30%      The bus stops coming

@@ -10,6 +10,8 @@ const hamlet = """
   deaths 0+ 0% 0%
   departures 0+ 0% 0%
   returns 0+ 0% 0%
+  threshold workers 1 100% The fields lie fallow
+  threshold population 5 0.1%
   """
 
 fn with_tool(scene: fn()) {
@@ -26,6 +28,15 @@ test "a village where nothing is left to chance" with scenarios {
       stdout: """
         Two Chimneys, 2027 to 2039: 3 futures from seed 1
 
+        THRESHOLDS
+        The futures that fall below each threshold in any year up to 2039.
+
+        Threshold           Futures  Chance  Warn at
+        Workers below 1           3  100.0%   100.0%  The fields lie fallow
+        Population below 5        0    0.0%     0.1%
+
+        WARNING: Workers below 1 (The fields lie fallow): the chance reaches 100.0% by 2029.
+
         LIKELY RANGES
         The middle future, and in brackets the range that holds 8 futures in 10.
 
@@ -40,6 +51,13 @@ test "a village where nothing is left to chance" with scenarios {
 
         """,
     }
+  })
+}
+
+test "there's no warning of what lies beyond the last year" with scenarios {
+  with_tool(() => {
+    report = run_command("hamlet --futures 3 --years 1").stdout
+    expect report.contains("there are no warnings") and not report.contains("WARNING")
   })
 }
 

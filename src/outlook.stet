@@ -3,6 +3,7 @@ import parallel
 import ./history { Flows, History }
 import ./lanes
 import ./odds { Odds }
+import ./risk { Risk }
 import ./tally { Range, Tally }
 import ./village { Group, Village, group_count }
 
@@ -18,6 +19,7 @@ const parts = 16
 pub type Outlook {
   tallies: List<Tally>,                  // There's one for each group in each year.
   pub readonly flows: Flows = Flows {},  // These are the totals of all years in all futures.
+  pub readonly risks: List<Risk>,
 }
 
 pub fn project(village: Village, plan: Plan) -> Outlook {
@@ -25,7 +27,7 @@ pub fn project(village: Village, plan: Plan) -> Outlook {
   parallel.fold(
     Int(plan.futures).ceil_div(lanes.width),
     parts,
-    Outlook(plan.years),
+    Outlook(village, plan.years),
     (edit outlook, batch) => {
       first = u32(batch * lanes.width)
       count = u8(min(lanes.width, plan.futures - first))
@@ -48,8 +50,11 @@ fn follow(village: Village, odds: Odds, plan: Plan, first: u32, count: u8) -> Li
   lanes.follow(village, odds, plan.seed, first, count, plan.years)
 }
 
-fn Outlook.new(years: Years) -> Outlook {
-  Outlook { tallies: List.filled((Int(years) + 1) * group_count, Tally()) }
+fn Outlook.new(village: Village, years: Years) -> Outlook {
+  Outlook {
+    tallies: List.filled((Int(years) + 1) * group_count, Tally()),
+    risks: village.thresholds.map(threshold => Risk(threshold, years)),
+  }
 }
 
 fn place_of(year: Int, group: Group) -> Int { year * group_count + Int(group) }
@@ -59,10 +64,13 @@ fn Outlook.add(edit self, history: History) {
     for group in Group.all { @tallies[place_of(at, group)].add(year.counts.get(group)) }
     @flows = @flows.plus(year.flows)
   }
+
+  for edit risk in @risks { risk.add(history.years) }
 }
 
 fn Outlook.merge(edit self, other: Outlook) {
   for at, edit tally in @tallies { tally.merge(other.tallies[at]) }
+  for at, edit risk in @risks { risk.merge(other.risks[at]) }
   @flows = @flows.plus(other.flows)
 }
 

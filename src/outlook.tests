@@ -29,6 +29,17 @@ fn expect_plain_answers(place: Village, plan: Plan) {
     }
   }
 
+  for at, threshold in place.thresholds {
+    expect outlook.risks[at].threshold == threshold and outlook.risks[at].futures == plan.futures
+    for by in 0..=Int(plan.years) {
+      expect outlook.risks[at].crossed_by[by] == histories.count(
+        future => future.years[..by + 1].any(
+          year => year.counts.get(threshold.group) < threshold.people
+        )
+      )
+    }
+  }
+
   flows = histories.flat_map(future => future.years.map(year => year.flows))
   expect outlook.flows == Flows {
     births: flows.sum(year => year.births),
@@ -51,5 +62,7 @@ test "an outlook sums up the plain futures" (
 
 test "every future is counted once, when cores share more batches than there are parts" {
   futures = u32((parts + 1) * lanes.width + 1)
-  expect_plain_answers(upper_tarn(), Plan { futures, years: 2, seed: 1 })
+  var place = upper_tarn()
+  place.thresholds[0].people = 47  // Some futures cross this within two years, and some don't.
+  expect_plain_answers(place, Plan { futures, years: 2, seed: 1 })
 }

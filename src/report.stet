@@ -3,6 +3,7 @@ import printf
 import unicode
 import ./history { History }
 import ./outlook { Outlook, Plan, Years }
+import ./risk { Risk }
 import ./tally { Range }
 import ./village { Group, Village }
 
@@ -12,9 +13,57 @@ pub fn for_assembly(village: Village, plan: Plan, outlook: Outlook, step: Years)
     "{Int(plan.futures).with_commas()} {if plan.futures == 1 { "future" } else { "futures" }}"
   [
     "{printf.replace_control_chars(village.name)}, {village.census_year} to {Int(village.census_year) + plan.years}: {futures} from seed {plan.seed}\n",
+    thresholds(village, plan, outlook.risks),
     ranges(village, plan, outlook, step),
     average_year(plan, outlook),
   ].join("\n")
+}
+
+fn thresholds(village: Village, plan: Plan, risks: [Risk]) -> Text {
+  if risks.is_empty() {
+    return "The file sets no thresholds, so there can be no warnings.\n"
+  }
+
+  var rows: List<List<Text>> = [["Threshold", "Futures", "Chance", "Warn at"]], warnings = ""
+  for risk in risks {
+    (threshold, crossed) = (risk.threshold, risk.crossed())
+    name = "{threshold.group.title} below {threshold.people}"
+    rows.push([
+      name,
+      crossed.with_commas(),
+      chance_text(risk),
+      "{threshold.level}%",
+      threshold.meaning,
+    ])
+    if risk.warning() is some(year) {
+      meaning = if threshold.meaning.is_empty() {
+        ""
+      } else {
+        " ({printf.replace_control_chars(threshold.meaning)})"
+      }
+
+      warnings.add(
+        "WARNING: {name}{meaning}: the chance reaches {threshold.level}% by {village.census_year + year}.\n"
+      )
+    }
+  }
+
+  if warnings.is_empty() {
+    warnings = "No chance reaches its level, so there are no warnings.\n"
+  }
+
+  """
+    THRESHOLDS
+    The futures that fall below each threshold in any year up to {Int(village.census_year) + plan.years}.
+
+    {unicode.format_table(rows, [:left, :right, :right, :right])}
+    {warnings}
+    """
+}
+
+fn chance_text(risk: Risk) -> Text {
+  share = risk.share(risk.crossed())
+  if share == 0 and risk.crossed() > 0 { "<0.1%" } else { "{share}%" }
 }
 
 fn ranges(village: Village, plan: Plan, outlook: Outlook, step: Years) -> Text {

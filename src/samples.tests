@@ -1,6 +1,6 @@
 // Villages for the tests to share.
 import random
-import ./village { Village }
+import ./village { Group, Village }
 import ./village_file
 
 const upper_tarn_file: [u8] = embed "../examples/upper-tarn.txt"
@@ -22,6 +22,7 @@ pub fn odd_village(seed: Int) -> Village {
   var rng = random.new(seed)
   var lines = "boys {odd_chance(edit rng, 100)}\nharvest {odd_chance(edit rng, 100)} x2\n"
   lines.add("schoolchildren 0-{rng.below(5)}\nelders {115 + rng.below(5)}+\n")
+  for group in Group.all { lines.add("threshold {group.name} {rng.below(20)} 50%\n") }
   for ages in ["0", "1-3", "4-116", "117-118", "119"] {
     lines.add("""
       people {ages} {rng.below(6)} {rng.below(6)}

@@ -92,6 +92,7 @@ pub data Village {
   schoolchildren: Ages = Ages { first: 6, last: 14 },
   workers: Ages = Ages { first: 15, last: 64 },
   elders: Ages = Ages { first: 65, last: oldest },
+  thresholds: List<Threshold> = [],
 }
 
 pub fn Village.is_within_limit(self) -> Bool { headcount(@home) + headcount(@away) <= max_people }
@@ -114,3 +115,11 @@ pub fn Village.ages_of(self, group: Group) -> Ages {
     :elders => @elders
   }
 }
+
+// A percentage of the futures.
+pub type Share = Decimal(1)
+pub type Level = Share where 0 < it <= 100
+
+// The assembly wants a warning if the chance that a group falls below this many people reaches the
+// level.
+pub data Threshold { group: Group, people: Int, level: Level, meaning: Text }

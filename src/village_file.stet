@@ -1,7 +1,7 @@
 // Reads the file that the census taker writes. README.md describes its lines.
 import ./village {
-  Age, Ages, BadHarvest, Chance, Factor, Multiple, Percent, Village, all_ages, max_people, men,
-  oldest, women,
+  Age, Ages, BadHarvest, Chance, Factor, Group, Level, Multiple, Percent, Share, Threshold, Village,
+  all_ages, max_people, men, oldest, women,
 }
 
 // What's wrong with a file. It has no line if the fault is in the file as a whole.
@@ -17,20 +17,21 @@ pub Mistake is Shown {
 data BadLine { message: Text }
 
 // The word that starts a line, and an example of the rest.
-table Keyword    | example: Str      | is_required: Bool | repeats: Bool {
-  village        | "Upper Tarn"      | true              | false
-  year           | "2027"            | true              | false
-  people         | "5-9 12 11"       | true              | true
-  away           | "20-24 3 5"       | false             | true
-  births         | "20-29 14%"       | true              | true
-  boys           | "51.2%"           | false             | false
-  deaths         | "65-74 2.4% 3.1%" | true              | true
-  departures     | "15-24 5% 6%"     | true              | true
-  returns        | "20-39 6% 7%"     | true              | true
-  harvest        | "12% x3"          | false             | false
-  schoolchildren | "6-14"            | false             | false
-  workers        | "15-64"           | false             | false
-  elders         | "65+"             | false             | false
+table Keyword    | example: Str                              | is_required: Bool | repeats: Bool {
+  village        | "Upper Tarn"                              | true              | false
+  year           | "2027"                                    | true              | false
+  people         | "5-9 12 11"                               | true              | true
+  away           | "20-24 3 5"                               | false             | true
+  births         | "20-29 14%"                               | true              | true
+  boys           | "51.2%"                                   | false             | false
+  deaths         | "65-74 2.4% 3.1%"                         | true              | true
+  departures     | "15-24 5% 6%"                             | true              | true
+  returns        | "20-39 6% 7%"                             | true              | true
+  harvest        | "12% x3"                                  | false             | false
+  schoolchildren | "6-14"                                    | false             | false
+  workers        | "15-64"                                   | false             | false
+  elders         | "65+"                                     | false             | false
+  threshold      | "schoolchildren 25 20% The school closes" | false             | true
 }
 
 type Reader {
@@ -80,6 +81,12 @@ fn Reader.read_line(edit self, words: [Str]) {
     (:schoolchildren, [ages]) => @village.schoolchildren = parse_ages(ages)
     (:workers, [ages]) => @village.workers = parse_ages(ages)
     (:elders, [ages]) => @village.elders = parse_ages(ages)
+    (:threshold, [group, people, level, ..]) => @village.thresholds.push(Threshold {
+      group: parse_group(group),
+      people: parse_whole(people, "a number of people", max_people),
+      level: parse_level(level),
+      meaning: words[4..].join(" "),
+    })
     else => fail BadLine { message: "expected a line like \"{keyword.name} {keyword.example}\"" }
   }
 
@@ -196,4 +203,21 @@ fn parse_factor(word: Str) -> Factor {
   fail BadLine {
     message: "\"{word}\" isn't a factor from x1 to x1000000, with up to 2 decimal places",
   }
+}
+
+fn parse_group(word: Str) -> Group {
+  Group.from_name(word) else {
+    known = Group.all.map(group => group.name).join(", ")
+    fail BadLine { message: "\"{word}\" isn't one of the groups: {known}" }
+  }
+}
+
+fn parse_level(word: Str) -> Level {
+  if word.strip_suffix("%") is some(number)
+      and Share.read(number) is some(share)
+      and Level.of(share) is some(level) {
+    return level
+  }
+
+  fail BadLine { message: "\"{word}\" isn't a level from 0.1% to 100%, with up to 1 decimal place" }
 }

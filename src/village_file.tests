@@ -1,5 +1,3 @@
-import ./village { Group }
-
 // The fewest lines that make a village.
 const least = """
   village Upper Tarn
@@ -108,4 +106,21 @@ test "a village can choose each group's ages" {
   chosen = parse("{least}\nschoolchildren 7\nworkers 16-69\nelders 60+")
   expect Group.all.map(group => "{usual.ages_of(group)}") == ["0+", "6-14", "15-64", "65+"]
   expect Group.all.map(group => "{chosen.ages_of(group)}") == ["0+", "7", "16-69", "60+"]
+}
+
+test "a threshold has a group, a number of people, a level and perhaps a meaning" {
+  expect parse(
+    "{least}\nthreshold workers 90 12.5% The mill stops\nthreshold workers 5 100%"
+  ).thresholds
+    == [
+      Threshold { group: :workers, people: 90, level: 12.5, meaning: "The mill stops" },
+      Threshold { group: :workers, people: 5, level: 100, meaning: "" },
+    ]
+  expect refusal("threshold goats 5 10%")
+    == "line 1: \"goats\" isn't one of the groups: population, schoolchildren, workers, elders"
+}
+
+test "a level is a percentage above 0" {
+  level = each("0%", "100.1%", "0.25", "12.55%")
+  expect refusal("threshold elders 5 {level}").starts_with("line 1: \"{level}\" isn't a level")
 }
