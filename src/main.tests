@@ -24,34 +24,43 @@ fn refused(message: Str) -> CommandResult {
 
 test "a village where nothing is left to chance" with scenarios {
   with_tool(() => {
-    expect run_command("hamlet --futures 3 --years 12") == CommandResult {
-      stdout: """
-        Two Chimneys, 2027 to 2039: 3 futures from seed 1
+    outcome = run_command("hamlet --futures 3 --years 12")
+    expect outcome.exit_code == 0 and outcome.stderr == ""
+    [tables, census_chart, last_chart] =
+      outcome.stdout.split_text("\nAGES IN ").list() else panic("there are two charts")
+    expect tables == """
+      Two Chimneys, 2027 to 2039: 3 futures from seed 1
 
-        THRESHOLDS
-        The futures that fall below each threshold in any year up to 2039.
+      THRESHOLDS
+      The futures that fall below each threshold in any year up to 2039.
 
-        Threshold           Futures  Chance  Warn at
-        Workers below 1           3  100.0%   100.0%  The fields lie fallow
-        Population below 5        0    0.0%     0.1%
+      Threshold           Futures  Chance  Warn at
+      Workers below 1           3  100.0%   100.0%  The fields lie fallow
+      Population below 5        0    0.0%     0.1%
 
-        WARNING: Workers below 1 (The fields lie fallow): the chance reaches 100.0% by 2029.
+      WARNING: Workers below 1 (The fields lie fallow): the chance reaches 100.0% by 2029.
 
-        LIKELY RANGES
-        The middle future, and in brackets the range that holds 8 futures in 10.
+      LIKELY RANGES
+      The middle future, and in brackets the range that holds 8 futures in 10.
 
-        Year  Population  Schoolchildren  Workers     Elders
-              all ages    aged 6-14       aged 15-64  aged 65+
-        2027  5           0               2           0
-        2032  5           3               0           2
-        2037  5           0               3           2
-        2039  5           0               3           2
+      Year  Population  Schoolchildren  Workers     Elders
+            all ages    aged 6-14       aged 15-64  aged 65+
+      2027  5           0               2           0
+      2032  5           3               0           2
+      2037  5           0               3           2
+      2039  5           0               3           2
 
-        An average year has 0.0 births, 0.0 arrivals, 0.0 deaths and 0.0 departures.
+      An average year has 0.0 births, 0.0 arrivals, 0.0 deaths and 0.0 departures.
 
-        """,
-    }
+      """
+    expect census_chart.starts_with("2027\n") and last_chart.starts_with("2039\n")
+    expect rows_with_people(census_chart) == ["1 █ 60-64 █ 1", "2 ██ 5-9 █ 1"]
+    expect rows_with_people(last_chart) == ["1 █ 75-79 █ 1", "2 ██ 15-19 █ 1"]
   })
+}
+
+fn rows_with_people(chart: Str) -> List<Text> {
+  chart.lines().filter(line => line.contains("█  ")).map(line => line.words().list().join(" "))
 }
 
 test "there's no warning of what lies beyond the last year" with scenarios {

@@ -1,11 +1,12 @@
 // What many futures of a village have in common.
 import parallel
+import ./age_chart { Pyramid, band_count }
 import ./history { Flows, History }
 import ./lanes
 import ./odds { Odds }
 import ./risk { Risk }
 import ./tally { Range, Tally }
-import ./village { Group, Village, group_count }
+import ./village { Group, Village, group_count, men, women }
 
 pub type Years = u16 where it >= 1
 pub type Futures = u32 where it >= 1
@@ -17,7 +18,8 @@ pub data Plan { futures: Futures, years: Years, seed: Int, is_plain: Bool = fals
 const parts = 16
 
 pub type Outlook {
-  tallies: List<Tally>,                  // There's one for each group in each year.
+  tallies: List<Tally>,  // There's one for each group in each year.
+  bands: List<[Tally; 2]>,  // These are the women and men of each age band, in the last year.
   pub readonly flows: Flows = Flows {},  // These are the totals of all years in all futures.
   pub readonly risks: List<Risk>,
 }
@@ -53,6 +55,7 @@ fn follow(village: Village, odds: Odds, plan: Plan, first: u32, count: u8) -> Li
 fn Outlook.new(village: Village, years: Years) -> Outlook {
   Outlook {
     tallies: List.filled((Int(years) + 1) * group_count, Tally()),
+    bands: List.filled(band_count, [Tally(), Tally()]),
     risks: village.thresholds.map(threshold => Risk(threshold, years)),
   }
 }
@@ -65,11 +68,21 @@ fn Outlook.add(edit self, history: History) {
     @flows = @flows.plus(year.flows)
   }
 
+  for band, edit tallies in @bands {
+    for sex in [women, men] {
+      tallies[sex].add(age_chart.count_in(history.home_at_end, sex, band))
+    }
+  }
+
   for edit risk in @risks { risk.add(history.years) }
 }
 
 fn Outlook.merge(edit self, other: Outlook) {
   for at, edit tally in @tallies { tally.merge(other.tallies[at]) }
+  for band, edit tallies in @bands {
+    for sex in [women, men] { tallies[sex].merge(other.bands[band][sex]) }
+  }
+
   for at, edit risk in @risks { risk.merge(other.risks[at]) }
   @flows = @flows.plus(other.flows)
 }
@@ -77,4 +90,8 @@ fn Outlook.merge(edit self, other: Outlook) {
 // Returns a group's likely range, this many years after the census.
 pub fn Outlook.range(self, year: Int, group: Group) -> Range {
   @tallies[place_of(year, group)].likely_range()
+}
+
+pub fn Outlook.last_pyramid(self) -> Pyramid {
+  @bands.map(tallies => [tallies[women].likely_range(), tallies[men].likely_range()])
 }

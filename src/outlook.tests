@@ -29,6 +29,15 @@ fn expect_plain_answers(place: Village, plan: Plan) {
     }
   }
 
+  for band, ranges in outlook.last_pyramid() {
+    end = if band == 18 { 120 } else { 5 * band + 5 }
+    for sex in 0..2 {
+      expect ranges[sex] == range_of(
+        histories.map(future => future.home_at_end[sex][5 * band..end].sum(n => Int(n)))
+      )
+    }
+  }
+
   for at, threshold in place.thresholds {
     expect outlook.risks[at].threshold == threshold and outlook.risks[at].futures == plan.futures
     for by in 0..=Int(plan.years) {

@@ -1,10 +1,10 @@
 // The text that the village assembly reads.
 import printf
 import unicode
+import ./age_chart
 import ./history { History }
 import ./outlook { Outlook, Plan, Years }
 import ./risk { Risk }
-import ./tally { Range }
 import ./village { Group, Village }
 
 // The table of ranges has a row for the census, for each `step` years after it, and for the last.
@@ -12,10 +12,11 @@ pub fn for_assembly(village: Village, plan: Plan, outlook: Outlook, step: Years)
   futures =
     "{Int(plan.futures).with_commas()} {if plan.futures == 1 { "future" } else { "futures" }}"
   [
-    "{printf.replace_control_chars(village.name)}, {village.census_year} to {Int(village.census_year) + plan.years}: {futures} from seed {plan.seed}\n",
+    "{printf.replace_control_chars(village.name)}, {village.census_year} to {last_year(village, plan)}: {futures} from seed {plan.seed}\n",
     thresholds(village, plan, outlook.risks),
     ranges(village, plan, outlook, step),
     average_year(plan, outlook),
+    age_charts(village, plan, outlook),
   ].join("\n")
 }
 
@@ -54,7 +55,7 @@ fn thresholds(village: Village, plan: Plan, risks: [Risk]) -> Text {
 
   """
     THRESHOLDS
-    The futures that fall below each threshold in any year up to {Int(village.census_year) + plan.years}.
+    The futures that fall below each threshold in any year up to {last_year(village, plan)}.
 
     {unicode.format_table(rows, [:left, :right, :right, :right])}
     {warnings}
@@ -77,7 +78,7 @@ fn ranges(village: Village, plan: Plan, outlook: Outlook, step: Years) -> Text {
   for year in 0..=Int(plan.years) {
     if year % step != 0 and year != plan.years { continue }
     var row: List<Text> = ["{village.census_year + year}"]
-    for group in Group.all { row.push(range_text(outlook.range(year, group))) }
+    for group in Group.all { row.push("{outlook.range(year, group)}") }
     rows.push(row)
   }
 
@@ -87,14 +88,6 @@ fn ranges(village: Village, plan: Plan, outlook: Outlook, step: Years) -> Text {
 
     {unicode.format_table(rows, [])}
     """
-}
-
-fn range_text(range: Range) -> Text {
-  if range.low == range.high {
-    "{range.middle}"
-  } else {
-    "{range.middle} ({range.low}-{range.high})"
-  }
 }
 
 fn average_year(plan: Plan, outlook: Outlook) -> Text {
@@ -107,6 +100,18 @@ fn average_year(plan: Plan, outlook: Outlook) -> Text {
   each_year = totals.map(total => (F64(total) / F64(Int(plan.futures) * plan.years)).to_fixed(1))
   "An average year has {each_year[0]} births, {each_year[1]} arrivals, {each_year[2]} deaths and {each_year[3]} departures.\n"
 }
+
+fn age_charts(village: Village, plan: Plan, outlook: Outlook) -> Text {
+  (census, last) = (age_chart.exactly(village.home), outlook.last_pyramid())
+  per_block = age_chart.people_per_block([census, last])
+  [
+    "AGES IN {village.census_year}\n{age_chart.draw(census, per_block)}",
+    "AGES IN {last_year(village, plan)}\n{age_chart.draw(last, per_block)}",
+    age_chart.legend(per_block),
+  ].join("\n")
+}
+
+fn last_year(village: Village, plan: Plan) -> Int { village.census_year + plan.years }
 
 // Returns one future's accounts, with a row for each year.
 pub fn ledger(village: Village, history: History) -> Text {

@@ -31,6 +31,16 @@ pub fn Tally.size(self) -> Int { @below(max_people + 1) }
 
 pub data Range { low: Headcount, middle: Headcount, high: Headcount }
 
+pub fn Range.exactly(people: Headcount) -> Range {
+  Range { low: people, middle: people, high: people }
+}
+
+pub Range is Shown {
+  fn text(self) -> Text {
+    if @low == @high { "{@middle}" } else { "{@middle} ({@low}-{@high})" }
+  }
+}
+
 pub fn Tally.likely_range(self) -> Range {
   require @size() > 0
 
