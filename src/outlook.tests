@@ -75,3 +75,53 @@ test "every future is counted once, when cores share more batches than there are
   place.thresholds[0].people = 47  // Some futures cross this within two years, and some don't.
   expect_plain_answers(place, Plan { futures, years: 2, seed: 1 })
 }
+
+// The demographer's usual projection, in fractions of people and with no dice. It shares only the
+// village's rates with the code.
+fn expected_flows(place: Village, years: Int) -> [F64; 4] {
+  var home = [[0.0; 120]; 2], away = [[0.0; 120]; 2]
+  for sex in 0..2 {
+    for age in 0..120 {
+      home[sex][age] = F64(place.home[sex][age])
+      away[sex][age] = F64(place.away[sex][age])
+    }
+  }
+
+  push = 1.0 + F64(place.bad_harvest.chance) / 100.0 * (F64(place.bad_harvest.factor) - 1.0)
+  var births = 0.0, arrivals = 0.0, deaths = 0.0, departures = 0.0
+  for _ in 0..years {
+    var next_home = [[0.0; 120]; 2], next_away = [[0.0; 120]; 2], babies = 0.0
+    for age in 0..120 {
+      babies += home[women][age] * F64(place.births[age]) / 100.0
+      for sex in 0..2 {
+        survival = 1.0 - F64(place.deaths[sex][age]) / 100.0
+        left = home[sex][age] * survival * push * F64(place.departures[sex][age]) / 100.0
+        returned = away[sex][age] * survival * F64(place.returns[sex][age]) / 100.0
+        next_home[sex][min(age + 1, 119)] += home[sex][age] * survival - left + returned
+        next_away[sex][min(age + 1, 119)] += away[sex][age] * survival + left - returned
+        arrivals += returned
+        deaths += home[sex][age] * (1.0 - survival)
+        departures += left
+      }
+    }
+
+    next_home[men][0] = babies * F64(place.boys) / 100.0
+    next_home[women][0] = babies - next_home[men][0]
+    births += babies
+    (home, away) = (next_home, next_away)
+  }
+
+  [births, arrivals, deaths, departures]
+}
+
+test "over a generation, the futures average out to the usual projection" {
+  (place, plan) = (upper_tarn(), Plan { futures: 320, years: 30, seed: 1 })
+  flows = project(place, plan).flows
+  expected = expected_flows(place, plan.years)
+
+  // One future's totals have a standard deviation of up to 15, so 4 is about five standard errors
+  // of the mean. The totals themselves are from 90 to 160.
+  for at, total in [flows.births, flows.arrivals, flows.deaths, flows.departures] {
+    expect (F64(total) / F64(plan.futures) - expected[at]).abs() < 4.0
+  }
+}

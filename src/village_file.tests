@@ -1,3 +1,5 @@
+import ./odds { Odds }
+
 // The fewest lines that make a village.
 const least = """
   village Upper Tarn
@@ -123,4 +125,18 @@ test "a threshold has a group, a number of people, a level and perhaps a meaning
 test "a level is a percentage above 0" {
   level = each("0%", "100.1%", "0.25", "12.55%")
   expect refusal("threshold elders 5 {level}").starts_with("line 1: \"{level}\" isn't a level")
+}
+
+const example: [u8] = embed "../examples/upper-tarn.txt"
+
+test "a damaged file is refused, or else gives a village that can be followed" (
+  position: u16,
+  new_byte: u8?,
+) {
+  var damaged = copy example
+  index = Int(position) % damaged.size
+  if new_byte is some(byte) { damaged[index] = byte } else { damaged.truncate(index) }
+  read = parse(damaged.utf8_lossy()) catch _mistake { return }
+  expect read.is_within_limit()
+  _ = Odds(read)
 }

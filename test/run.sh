@@ -23,6 +23,36 @@ example="$(dirname "$0")/../examples/upper-tarn.txt"
 expect_exit 0 "$PROGRAM" "$example"
 expect_text out 'Upper Tarn, 2027 to 2057: 10,000 futures'
 
+expect_text out 'WARNING: Schoolchildren below 30 (The school closes)'
+mv out report
+
+# The other tests run vector code a lane at a time, and this has the real instructions.
+expect_exit 0 "$PROGRAM" "$example" --plain
+diff report out
+
+if taskset -c 0 true 2> /dev/null; then
+  expect_exit 0 taskset -c 0 "$PROGRAM" "$example"
+  diff report out
+fi
+
+# The printed accounts balance, until long after the village has emptied.
+expect_exit 0 "$PROGRAM" "$example" --ledger 4294967295 --years 65535
+awk 'NR == 2 { last = $2 }
+  NR > 2 { if ($6 != last + $2 + $3 - $4 - $5 || $6 < 0) wrong = 1; last = $6 }
+  END { exit wrong || NR != 65537 }' out
+
+# This is the largest census, with everyone in one cohort.
+{ grep -v -e '^people' -e '^away' "$example"; echo 'people 60 1000000 0'; } > largest
+expect_exit 0 "$PROGRAM" largest --futures 33 --years 5
+mv out report
+expect_exit 0 "$PROGRAM" largest --futures 33 --years 5 --plain
+diff report out
+
+sed 's/14%/100%/' "$example" > booming
+expect_exit 1 "$PROGRAM" booming --years 500
+expect_text err 'a future grew past 1,000,000 people'
+[ ! -s out ]
+
 expect_exit 2 "$PROGRAM" missing
 expect_text err 'no such file or folder'
 
