@@ -93,11 +93,9 @@ fn grow_older(
       split(home[age], fate.at_home(had_bad_harvest), key, first_ticket(:fate_at_home, sex, age))
     (died_away, returned) = split(away[age], fate.away(), key, first_ticket(:fate_away, sex, age))
 
-    // No cohort loses more people than it has.
-    prove died + left <= home[age] and died_away + returned <= away[age]
     next_age = min(age + 1, oldest)
-    next_home[next_age] += home[age] - died - left + returned
-    next_away[next_age] += away[age] - died_away - returned + left
+    next_home[next_age] += remaining(home[age], died, left) + returned
+    next_away[next_age] += remaining(away[age], died_away, returned) + left
     flows.arrivals += returned
     flows.deaths += died
     flows.departures += left
@@ -105,6 +103,13 @@ fn grow_older(
 
   (home, away) = (next_home, next_away)
   flows
+}
+
+// Every subtraction from a cohort is made here, so none can go negative.
+fn remaining(count: u32, died: u32, moved: u32) -> u32 {
+  proved require died + moved <= count
+
+  count - died - moved
 }
 
 // Draws once for each person in a cohort, and returns how many met each of the two outcomes.

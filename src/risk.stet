@@ -18,6 +18,7 @@ pub fn Risk.new(threshold: Threshold, years: u16) -> Risk {
 // Counts one future.
 pub fn Risk.add(edit self, years: [Year]) {
   require years.size == @crossed_by.size
+  claim @threshold == old @threshold
   claim @futures == old @futures + 1 and @crossed_by.size == years.size
   claim every by in 0..years.size {
     @crossed_by[by]

@@ -16,7 +16,8 @@ pub fn Tally.merge(edit self, other: Tally) {
 
 // Returns how many futures had fewer people than this.
 fn Tally.below(self, limit: Int) -> Int {
-  claim result >= 0
+  claim result
+    == @futures.entry_list().sum(entry => if entry.key < limit { entry.value } else { 0 })
   claim if limit <= 0 { result == 0 }
 
   var found = 0
