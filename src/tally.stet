@@ -63,6 +63,7 @@ fn Tally.at_rank(self, rank: Int) -> Headcount {
 
   var low = 0, high = max_people + 1
   while high - low > 1 {
+    // The answer is at least `low`, and less than `high`.
     invariant 0 <= low < high <= max_people + 1 and @below(low) <= rank < @below(high)
 
     middle = (low + high) / 2
