@@ -4,7 +4,8 @@
 import cli
 import io
 import system
-import ./outlook { Futures, Plan, Years }
+import ./outlook
+import ./plan { Futures, Plan, Years }
 import ./report
 import ./village
 import ./village_file
@@ -35,6 +36,7 @@ fn project(place: village.Village, options: Options) -> Text {
   plan = Plan {
     futures: options.futures,
     years: options.years,
+    step: options.step,
     seed: options.seed,
     is_plain: options.plain,
   }
@@ -43,7 +45,7 @@ fn project(place: village.Village, options: Options) -> Text {
     return report.ledger(place, outlook.single_future(place, plan, number))
   }
 
-  report.for_assembly(place, plan, outlook.project(place, plan), options.step)
+  report.for_assembly(place, plan, outlook.project(place, plan))
 }
 
 fn run(options: Options) {

@@ -4,21 +4,17 @@ import ./age_chart { Pyramid, band_count }
 import ./history { Flows, History }
 import ./lanes
 import ./odds { Odds }
+import ./plan { Futures, Plan }
 import ./risk { Risk }
 import ./tally { Range, Tally }
 import ./village { Group, Village, group_count, men, women }
-
-pub type Years = u16 where it >= 1
-pub type Futures = u32 where it >= 1
-
-// Which futures to follow, and whether to do so without the lanes.
-pub data Plan { futures: Futures, years: Years, seed: Int, is_plain: Bool = false }
 
 // The cores share out this many parts of the futures, and each part has its own tallies.
 const parts = 16
 
 pub type Outlook {
-  tallies: List<Tally>,  // There's one for each group in each year.
+  plan: Plan,
+  tallies: List<Tally>,  // There's one for each group in each year that has a row.
   bands: List<[Tally; 2]>,  // These are the women and men of each age band, in the last year.
   pub readonly flows: Flows = Flows {},  // These are the totals of all years in all futures.
   pub readonly risks: List<Risk>,
@@ -29,7 +25,7 @@ pub fn project(village: Village, plan: Plan) -> Outlook {
   parallel.fold(
     Int(plan.futures).ceil_div(lanes.width),
     parts,
-    Outlook(village, plan.years),
+    Outlook(village, plan),
     (edit outlook, batch) => {
       first = u32(batch * lanes.width)
       count = u8(min(lanes.width, plan.futures - first))
@@ -52,20 +48,23 @@ fn follow(village: Village, odds: Odds, plan: Plan, first: u32, count: u8) -> Li
   lanes.follow(village, odds, plan.seed, first, count, plan.years)
 }
 
-fn Outlook.new(village: Village, years: Years) -> Outlook {
+fn Outlook.new(village: Village, plan: Plan) -> Outlook {
   Outlook {
-    tallies: List.filled((Int(years) + 1) * group_count, Tally()),
+    plan,
+    tallies: List.filled(plan.row_count() * group_count, Tally()),
     bands: List.filled(band_count, [Tally(), Tally()]),
-    risks: village.thresholds.map(threshold => Risk(threshold, years)),
+    risks: village.thresholds.map(threshold => Risk(threshold, plan.years)),
   }
 }
 
-fn place_of(year: Int, group: Group) -> Int { year * group_count + Int(group) }
+fn place_of(row: Int, group: Group) -> Int { row * group_count + Int(group) }
 
 fn Outlook.add(edit self, history: History) {
   for at, year in history.years {
-    for group in Group.all { @tallies[place_of(at, group)].add(year.counts.get(group)) }
     @flows = @flows.plus(year.flows)
+    if not @plan.has_row(at) { continue }
+    row = @plan.row_of(at)
+    for group in Group.all { @tallies[place_of(row, group)].add(year.counts.get(group)) }
   }
 
   for band, edit tallies in @bands {
@@ -89,7 +88,9 @@ fn Outlook.merge(edit self, other: Outlook) {
 
 // Returns a group's likely range, this many years after the census.
 pub fn Outlook.range(self, year: Int, group: Group) -> Range {
-  @tallies[place_of(year, group)].likely_range()
+  require @plan.has_row(year)
+
+  @tallies[place_of(@plan.row_of(year), group)].likely_range()
 }
 
 pub fn Outlook.last_pyramid(self) -> Pyramid {

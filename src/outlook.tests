@@ -23,6 +23,7 @@ fn range_of(numbers: [Int]) -> Range {
 fn expect_plain_answers(place: Village, plan: Plan) {
   (outlook, histories) = (project(place, plan), each_future(place, plan))
   for year in 0..=plan.years {
+    if not plan.has_row(year) { continue }
     for group in Group.all {
       expect outlook.range(year, group)
         == range_of(histories.map(future => future.years[year].counts.get(group)))
@@ -67,6 +68,10 @@ test "an outlook sums up the plain futures" (
   is_plain: Bool,
 ) {
   expect_plain_answers(odd_village(shape), Plan { futures, years: 2, seed, is_plain })
+}
+
+test "a longer step keeps only its own years, and the last" {
+  expect_plain_answers(upper_tarn(), Plan { futures: 3, years: 7, step: each(3, 7, 9), seed: 1 })
 }
 
 test "every future is counted once, when cores share more batches than there are parts" {

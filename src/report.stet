@@ -3,18 +3,18 @@ import printf
 import unicode
 import ./age_chart
 import ./history { History }
-import ./outlook { Outlook, Plan, Years }
+import ./outlook { Outlook }
+import ./plan { Plan }
 import ./risk { Risk }
 import ./village { Group, Village }
 
-// The table of ranges has a row for the census, for each `step` years after it, and for the last.
-pub fn for_assembly(village: Village, plan: Plan, outlook: Outlook, step: Years) -> Text {
+pub fn for_assembly(village: Village, plan: Plan, outlook: Outlook) -> Text {
   futures =
     "{Int(plan.futures).with_commas()} {if plan.futures == 1 { "future" } else { "futures" }}"
   [
     "{printf.replace_control_chars(village.name)}, {village.census_year} to {last_year(village, plan)}: {futures} from seed {plan.seed}\n",
     thresholds(village, plan, outlook.risks),
-    ranges(village, plan, outlook, step),
+    ranges(village, plan, outlook),
     average_year(plan, outlook),
     age_charts(village, plan, outlook),
   ].join("\n")
@@ -67,7 +67,7 @@ fn chance_text(risk: Risk) -> Text {
   if share == 0 and risk.crossed() > 0 { "<0.1%" } else { "{share}%" }
 }
 
-fn ranges(village: Village, plan: Plan, outlook: Outlook, step: Years) -> Text {
+fn ranges(village: Village, plan: Plan, outlook: Outlook) -> Text {
   var titles: List<Text> = ["Year"], ages: List<Text> = [""]
   for group in Group.all {
     titles.push(group.title)
@@ -76,7 +76,7 @@ fn ranges(village: Village, plan: Plan, outlook: Outlook, step: Years) -> Text {
 
   var rows: List<List<Text>> = [titles, ages]
   for year in 0..=Int(plan.years) {
-    if year % step != 0 and year != plan.years { continue }
+    if not plan.has_row(year) { continue }
     var row: List<Text> = ["{village.census_year + year}"]
     for group in Group.all { row.push("{outlook.range(year, group)}") }
     rows.push(row)

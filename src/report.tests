@@ -20,6 +20,6 @@ test "a file's words can't send commands to the terminal" {
   place = village_with("people 1 1 1\nthreshold workers 1 50% \u{1b}[2J")
   plan = Plan { futures: 1, years: 1, seed: 1 }
   named = Village { ..place, name: "\u{1b}[2J" }
-  text = for_assembly(named, plan, outlook.project(named, plan), 1)
+  text = for_assembly(named, plan, outlook.project(named, plan))
   expect text.contains("WARNING") and not text.contains("\u{1b}")
 }
