@@ -1,0 +1,46 @@
+// Sets of lanes, with a bit for each lane, so that one instruction can work on all of them.
+import masks
+
+// A gang is the lanes that share one vector of draws.
+pub const gang_size = 16
+pub const gang_count = 32
+pub const width = gang_size * gang_count
+
+pub type Gang = Int where 0 <= it < gang_count
+pub type LaneCount = Int where 0 <= it <= width
+
+pub type LaneSet = [u16; gang_count]
+
+pub const no_lanes: LaneSet = [0; gang_count]
+pub const all_lanes: LaneSet = [0xffff; gang_count]
+
+pub fn first_lanes(count: LaneCount) -> LaneSet {
+  var set = no_lanes
+  for gang in 0..gang_count {
+    set[gang] = u16((1 << (count - gang * gang_size).clamp(0, gang_size)) - 1)
+  }
+
+  set
+}
+
+pub inline fn both(a: LaneSet, b: LaneSet) -> LaneSet { combine(a, b, (x, y) => x & y) }
+pub inline fn either(a: LaneSet, b: LaneSet) -> LaneSet { combine(a, b, (x, y) => x | y) }
+pub inline fn just_one(a: LaneSet, b: LaneSet) -> LaneSet { combine(a, b, (x, y) => x ^ y) }
+pub inline fn without(a: LaneSet, b: LaneSet) -> LaneSet { combine(a, b, (x, y) => x & ~y) }
+
+inline fn combine(a: LaneSet, b: LaneSet, operation: fn(u16, u16) -> u16) -> LaneSet {
+  var set = no_lanes
+  for gang in 0..gang_count { set[gang] = operation(a[gang], b[gang]) }
+  set
+}
+
+// Returns a bit for each gang that has a lane in the set.
+pub inline fn gangs_in(set: LaneSet) -> u32 { masks.bitmask_x32(gang => set[gang] != 0) }
+
+pub inline fn has_any(set: LaneSet) -> Bool { gangs_in(set) != 0 }
+
+pub inline fn size_of(set: LaneSet) -> Int {
+  var size: u16 = 0
+  for gang in 0..gang_count { size += u16(set[gang].count_ones()) }
+  size
+}
