@@ -1,0 +1,220 @@
+// Follows up to 512 futures of a village whose cohorts are small, one in each lane. The people are
+// kept as ranks, so all but the draws takes one instruction for every lane at once.
+import arrays
+import ./counter { Counter }
+import ./history { Flows }
+import ./lane_dice { LaneDice, Throw, no_throw }
+import ./lane_set { LaneCount, LaneSet, both, first_lanes, no_lanes, without }
+import ./odds { Fates, Odds }
+import ./ranks { Pass, Ranks }
+import ./village {
+  Age, Ages, Group, Village, age_count, all_ages, headcount, max_people, men, nobody, oldest, women,
+}
+
+// These futures have too many people for ranks, so they need src/lanes.stet.
+pub data Crowded {}
+
+// Sorting a cohort into ranks takes time by the square of its size, however few lanes there are.
+// This is about where that stops paying.
+fn largest_cohort(lanes: LaneCount) -> Size { 8 + lanes / 4 }
+
+// A year can at most double the people, and they have to fit a Counter.
+const max_ranks = 32_767
+
+// Everyone of one sex.
+type Folk { home: Ranks, away: Ranks }
+
+// For each rank of one sex, the lanes in which that person met each fate this year.
+type Events { died: List<LaneSet> = [], left: List<LaneSet> = [], returned: List<LaneSet> = [] }
+
+pub type Batch {
+  dice: LaneDice,
+  lanes: LaneCount,
+  year: Size = 0,
+  folk: [Folk; 2],
+  pub readonly population: Counter = Counter(),
+  ever_lived: Size,  // No lane has had more people than this in all.
+
+  // These are scratch space.
+  next: Folk,
+  throws: [List<Throw>; 2] = [[], []],
+  events: Events = Events {},
+}
+
+// Starts `count` futures at the census, from the one numbered `first`.
+pub fn Batch.new(village: Village, seed: Int, first: u32, count: LaneCount) -> Batch {
+  for cohorts in [village.home[women], village.home[men], village.away[women], village.away[men]] {
+    if cohorts.any(people => people > largest_cohort(count)) { fail Crowded {} }
+  }
+
+  lanes = first_lanes(count)
+  var batch = Batch {
+    dice: LaneDice(seed, first, count),
+    lanes: count,
+    folk: arrays.map([women, men], sex => Folk {
+      home: Ranks(village.home[sex], lanes),
+      away: Ranks(village.away[sex], lanes),
+    }),
+    ever_lived: headcount(village.home) + headcount(village.away),
+    next: Folk { home: Ranks(nobody, lanes), away: Ranks(nobody, lanes) },
+  }
+
+  batch.population = batch.count(all_ages)
+  batch
+}
+
+// Counts those at home.
+pub fn Batch.count(self, ages: Ages) -> Counter {
+  var counter = Counter()
+  for folk in @folk { counter.add_each(folk.home.aged(ages)) }
+  counter
+}
+
+pub fn Batch.count_sex(self, sex: Int, ages: Ages) -> Counter {
+  var counter = Counter()
+  counter.add_each(@folk[sex].home.aged(ages))
+  counter
+}
+
+// Returns the year's flows, summed over the lanes.
+pub fn Batch.live_year(edit self, village: Village, odds: Odds) -> Flows {
+  @make_room()
+  @dice.next_year(odds.bad_harvest)
+  babies = @have_babies(odds)
+  var arrivals = Counter(), deaths = Counter(), departures = Counter()
+  for sex in [women, men] {
+    @next.home.restart(babies[sex])
+    @next.away.add_nobody(0)
+    @ever_lived += @next.home.at(0).size
+    @grow_older(village, odds.fates[sex], sex)
+    deaths.add_each(@events.died[..@folk[sex].home.size()])
+    departures.add_each(@events.left[..@folk[sex].home.size()])
+    arrivals.add_each(@events.returned[..@folk[sex].away.size()])
+    swap(edit @folk[sex], edit @next)
+  }
+
+  // Those who can't return aren't followed, so this can't tell whether a lane has outgrown.
+  if @ever_lived > max_people { fail Crowded {} }
+
+  // The population is counted afresh, and the flows were counted as they happened.
+  (births, population) = (babies[women].plus(babies[men]), @count(all_ages))
+  if population.plus(deaths).plus(departures) != @population.plus(births).plus(arrivals) {
+    panic("someone appeared or vanished in a lane")
+  }
+
+  @population = population
+  @year += 1
+  Flows {
+    births: births.total(),
+    arrivals: arrivals.total(),
+    deaths: deaths.total(),
+    departures: departures.total(),
+  }
+}
+
+fn Batch.make_room(edit self) {
+  var height: Size = 0, all_ranks: Size = 0, longest: Size = 0
+  for folk in @folk {
+    height = max(height, max(folk.home.height(), folk.away.height()))
+    longest = max(longest, max(folk.home.size(), folk.away.size()))
+    all_ranks += folk.home.size() + folk.away.size()
+  }
+
+  // Giving up wastes the years so far, so a cohort may grow well past the size that pays.
+  if height > 2 * largest_cohort(@lanes) or all_ranks > max_ranks { fail Crowded {} }
+  for edit throws in @throws { throws.grow_to(2 * height, no_throw) }
+  @events.died.grow_to(longest, no_lanes)
+  @events.left.grow_to(longest, no_lanes)
+  @events.returned.grow_to(longest, no_lanes)
+}
+
+// Returns the girls and the boys.
+simd fn Batch.have_babies(edit self, odds: Odds) -> [Counter; 2] {
+  // These lists are long enough, and aren't needed until later in the year.
+  edit girls = @events.died
+  edit boys = @events.left
+  var count: Size = 0
+  for age, cutoffs in odds.babies {
+    if cutoffs.either == 0 { continue }
+    for person, lanes in @folk[women].home.at(age) {
+      (boy, baby) = @dice.throw_baby(age, person, cutoffs, lanes)
+      girls[count] = both(lanes, without(baby, boy))
+      boys[count] = both(lanes, boy)
+      count += 1
+    }
+  }
+
+  var babies = [Counter(); 2]
+  babies[women].add_each(girls[..count])
+  babies[men].add_each(boys[..count])
+  babies
+}
+
+// Takes one sex through the year, into `next`. Each cohort's throws are only read after the next
+// one's are made, since reading a whole set just after writing its parts would stall the processor.
+simd fn Batch.grow_older(edit self, village: Village, fates: Fates, sex: Int) {
+  require 0 <= sex < 2
+
+  folk = @folk[sex]
+  last_return = fates.find_last_where(fate => fate.returns > fate.dies) else -1
+  var thrown: Size = 0, home_done: Size = 0, away_done: Size = 0
+  for age in 0..=age_count {
+    last_thrown = thrown
+    if age <= oldest {
+      (home, away) = (folk.home.at(age), folk.away.at(age))
+      thrown = home.size + away.size
+      if @year <= age < oldest {
+        // Nobody joins a cohort, so no lane has more of it than the census did.
+        thrown = min(thrown, Int(village.home[sex][age - @year]) + village.away[sex][age - @year])
+      }
+
+      if thrown > 0 {
+        @dice.throw_fates(sex, age, fates[age], home, away, edit @throws[age % 2][..thrown])
+      }
+    }
+
+    if age == 0 { continue }
+    if last_thrown == 0 {
+      @next.home.add_nobody(age)
+      @next.away.add_nobody(age)
+      continue
+    }
+
+    (home, away) = (folk.home.at(age - 1), folk.away.at(age - 1))
+    throws = @throws[(age - 1) % 2][..last_thrown]
+    count = home.size + away.size
+    @next.home.make_room(age, count)
+    @next.away.make_room(age, count)
+    edit next_home = @next.home.room(age, count)
+    edit next_away = @next.away.room(age, count)
+    var at_home = Pass(), gone = Pass()
+    for person, lanes in home {
+      throw = throws[person]
+      left = both(lanes, without(throw.leaves, throw.dies))
+      @events.died[home_done + person] = both(lanes, throw.dies)
+      @events.left[home_done + person] = left
+      next_home[person] = at_home.insert(without(lanes, throw.leaves))
+      next_away[person] = gone.insert(left)
+    }
+
+    for person, lanes in away {
+      throw = throws[throws.size - 1 - person]
+      returned = both(lanes, without(throw.returns, throw.dies))
+      @events.returned[away_done + person] = returned
+      next_home[home.size + person] = at_home.insert(returned)
+      next_away[home.size + person] = gone.insert(without(lanes, throw.returns))
+    }
+
+    home_done += home.size
+    away_done += away.size
+    @next.home.add_cohort(age, count, at_home)
+    if min(age, oldest) <= last_return {
+      @next.away.add_cohort(age, count, gone)
+    } else {
+      @next.away.add_nobody(age)
+    }
+  }
+
+  @next.home.merge_oldest()
+  @next.away.merge_oldest()
+}
