@@ -1,7 +1,9 @@
 // What many futures of a village have in common.
 import parallel
 import ./age_chart { Pyramid, band_count }
+import ./batch { Batch }
 import ./history { Flows, History }
+import ./lane_set { LaneCount }
 import ./lanes
 import ./odds { Odds }
 import ./plan { Futures, Plan }
@@ -21,18 +23,80 @@ pub type Outlook {
 }
 
 pub fn project(village: Village, plan: Plan) -> Outlook {
-  odds = Odds(village)
+  (odds, size) = (Odds(village), job_size(plan.futures))
   parallel.fold(
-    Int(plan.futures).ceil_div(lanes.width),
+    Int(plan.futures).ceil_div(size),
     parts,
     Outlook(village, plan),
-    (edit outlook, batch) => {
-      first = u32(batch * lanes.width)
-      count = u8(min(lanes.width, plan.futures - first))
-      for history in follow(village, odds, plan, first, count) { outlook.add(history) }
+    (edit outlook, job) => {
+      first = u32(job * size)
+      outlook.merge(sum_up(village, odds, plan, first, u16(min(size, plan.futures - first))))
     },
     (edit outlook, take later) => outlook.merge(later),
   )
+}
+
+// A job is a full batch, unless that would leave too few jobs to share among the cores.
+fn job_size(futures: Futures) -> Int {
+  min(Int(futures).ceil_div(parts).round_up(lanes.width), lane_set.width)
+}
+
+// Returns the outlook of `count` futures, starting with the one numbered `first`.
+fn sum_up(village: Village, odds: Odds, plan: Plan, first: u32, count: u16) -> Outlook {
+  if plan.is_plain { return sum_up_histories(village, odds, plan, first, count) }
+  sum_up_batch(village, odds, plan, first, count) catch batch.Crowded {} {
+    sum_up_histories(village, odds, plan, first, count)
+  }
+}
+
+fn sum_up_histories(village: Village, odds: Odds, plan: Plan, first: u32, count: u16) -> Outlook {
+  var outlook = Outlook(village, plan)
+  for done in 0..Int(count) by lanes.width {
+    group = u8(min(lanes.width, count - done))
+    for history in follow(village, odds, plan, u32(first + done), group) { outlook.add(history) }
+  }
+
+  outlook
+}
+
+// This keeps no histories, but sums up all the lanes as each year ends.
+fn sum_up_batch(village: Village, odds: Odds, plan: Plan, first: u32, count: LaneCount) -> Outlook {
+  var futures = Batch(village, plan.seed, first, count), outlook = Outlook(village, plan)
+  var never_below = List.filled(village.thresholds.size, lane_set.first_lanes(count))
+  var crossed_by = List<List<Size>>.filled(village.thresholds.size, [])
+  for year in 0..=Int(plan.years) {
+    if year > 0 {
+      outlook.flows = outlook.flows.plus(futures.live_year(village, odds))
+    }
+
+    for group in Group.all {
+      if not plan.has_row(year) and village.thresholds.all(each => each.group != group) { continue }
+      people = if group is :population {
+        futures.population
+      } else {
+        futures.count(village.ages_of(group))
+      }
+
+      if plan.has_row(year) {
+        outlook.tallies[place_of(plan.row_of(year), group)].add_each(people.numbers()[..count])
+      }
+
+      for at, threshold in village.thresholds {
+        if threshold.group != group { continue }
+        never_below[at] = lane_set.both(never_below[at], people.at_least(threshold.people))
+        crossed_by[at].push(count - lane_set.size_of(never_below[at]))
+      }
+    }
+  }
+
+  for band, edit tallies in outlook.bands {
+    for sex in [women, men] {
+      tallies[sex].add_each(futures.count_sex(sex, age_chart.ages_of(band)).numbers()[..count])
+    }
+  }
+
+  for at, edit risk in outlook.risks { risk.add_counted(count, crossed_by[at]) }
+  outlook
 }
 
 // Returns one of the futures that `project` follows. They're numbered from 1.

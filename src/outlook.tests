@@ -1,5 +1,5 @@
 import ./plain
-import ./samples { odd_village, upper_tarn }
+import ./samples { odd_village, upper_tarn, village_with }
 
 type FewFutures = Futures where it <= 70
 
@@ -79,6 +79,35 @@ test "every future is counted once, when cores share more batches than there are
   var place = upper_tarn()
   place.thresholds[0].people = 47  // Some futures cross this within two years, and some don't.
   expect_plain_answers(place, Plan { futures, years: 2, seed: 1 })
+}
+
+test "every future is counted once, in full batches" {
+  set_time_limit(120s)
+  var place = upper_tarn()
+  place.thresholds[0].people = 48
+  expect_plain_answers(place, Plan { futures: u32(parts * lane_set.width + 1), years: 1, seed: 1 })
+}
+
+test "a batch is summed up as its histories would be" (shape: Int, seed: Int, count: LaneCount) {
+  (place, plan) = (odd_village(shape), Plan { futures: 1, years: 3, step: 2, seed })
+  expect sum_up(place, Odds(place), plan, 7, u16(count))
+    == sum_up_histories(place, Odds(place), plan, 7, u16(count))
+}
+
+test "Upper Tarn needs no histories" {
+  (place, plan) = (upper_tarn(), Plan { futures: 1, years: 50, step: 5, seed: 1 })
+  count = each(1, lanes.width)
+  expect sum_up_batch(place, Odds(place), plan, 0, count)
+    == sum_up_histories(place, Odds(place), plan, 0, u16(count))
+}
+
+test "a village that's crowded from the start, or grows so, has the same answers" {
+  place = village_with(
+    "{each("people 20 200 0", "people 20-39 100 0")}\nbirths 20+ 90%\nthreshold workers 101 1%"
+  )
+  plan = Plan { futures: 33, years: 3, seed: 1 }
+  expect sum_up_batch(place, Odds(place), plan, 0, 32) fails batch.Crowded {}
+  expect_plain_answers(place, plan)
 }
 
 // The demographer's usual projection, in fractions of people and with no dice. It shares only the

@@ -32,6 +32,13 @@ pub fn Risk.add(edit self, years: [Year]) {
   for by in first..years.size { @crossed_by[by] += 1 }
 }
 
+// Counts futures whose crossings have been found already.
+pub fn Risk.add_counted(edit self, futures: Size, take crossed_by: List<Size>) {
+  require crossed_by.size == @crossed_by.size
+
+  @merge(Risk { threshold: @threshold, futures, crossed_by })
+}
+
 pub fn Risk.merge(edit self, other: Risk) {
   require other.crossed_by.size == @crossed_by.size
   claim @futures == old @futures + other.futures and @crossed_by.size == other.crossed_by.size

@@ -10,6 +10,19 @@ pub fn Tally.new() -> Tally { Tally {} }
 
 pub fn Tally.add(edit self, people: Headcount) { @futures.get_or_insert(people, 0) += 1 }
 
+// The futures are counted in a list first, so that the Map is searched only once for each number.
+pub simd fn Tally.add_each(edit self, numbers: [u16]) {
+  var low = u16.max_value(), high: u16 = 0
+  for people in numbers { (low, high) = (min(low, people), max(high, people)) }
+  if numbers.is_empty() { return }
+
+  var seen = List<Size>.filled(Int(high) - low + 1, 0)
+  for people in numbers { seen[Int(people) - low] += 1 }
+  for at, futures in seen {
+    if futures > 0 { @futures.get_or_insert(low + at, 0) += futures }
+  }
+}
+
 pub fn Tally.merge(edit self, other: Tally) {
   for people, futures in other.futures { @futures.get_or_insert(people, 0) += futures }
 }

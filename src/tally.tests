@@ -19,6 +19,12 @@ test "a range is read off the sorted futures, however they were shared out" (
     == Range { low: sorted[tail], middle: sorted[last / 2], high: sorted[last - tail] }
 }
 
+test "adding many futures at once is adding each" (earlier: List<Headcount>, numbers: List<u16>) {
+  var tally = tally_of(earlier)
+  tally.add_each(numbers)
+  expect tally == tally_of(earlier + numbers.map(people => Headcount(people)))
+}
+
 test "a range leaves out a tenth at each end" {
   expect tally_of(List.filled_by(100, at => Headcount(at + 1))).likely_range()
     == Range { low: 11, middle: 50, high: 90 }
