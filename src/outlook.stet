@@ -1,8 +1,9 @@
 // What many futures of a village have in common.
+import cores
 import parallel
 import ./age_chart { Pyramid, band_count }
 import ./batch { Batch }
-import ./history { Flows, History }
+import ./history { Flows, History, Outgrown }
 import ./lane_set { LaneCount }
 import ./lanes
 import ./odds { Odds }
@@ -11,7 +12,7 @@ import ./risk { Risk }
 import ./tally { Range, Tally }
 import ./village { Group, Village, group_count, men, women }
 
-// The cores share out this many parts of the futures, and each part has its own tallies.
+// A few futures are still split into this many jobs, so that they keep the cores busy.
 const parts = 16
 
 pub type Outlook {
@@ -22,23 +23,37 @@ pub type Outlook {
   pub readonly risks: List<Risk>,
 }
 
+// The work that the cores share. Every sum is of whole numbers, so the jobs can end in any order.
+type Agenda { outlook: Outlook, taken: Int = 0, has_outgrown: Bool = false }
+
+data Job { first: u32, count: u16 }
+
 pub fn project(village: Village, plan: Plan) -> Outlook {
-  (odds, size) = (Odds(village), job_size(plan.futures))
-  parallel.fold(
-    Int(plan.futures).ceil_div(size),
-    parts,
-    Outlook(village, plan),
-    (edit outlook, job) => {
-      first = u32(job * size)
-      outlook.merge(sum_up(village, odds, plan, first, u16(min(size, plan.futures - first))))
+  odds = Odds(village)
+  agenda = parallel.work_through(
+    Agenda { outlook: Outlook(village, plan) },
+    at_once: cores.most_threads,
+    next: (edit agenda) => agenda.take_job(plan.futures),
+    run: (take job) => some(sum_up(village, odds, plan, job.first, job.count)) catch Outgrown {} {
+      none
     },
-    (edit outlook, take later) => outlook.merge(later),
+    finish: (edit agenda, take part) => {
+      if part is some(outlook) { agenda.outlook.merge(outlook) } else { agenda.has_outgrown = true }
+    },
   )
+
+  if agenda.has_outgrown { fail Outgrown {} }
+  agenda.outlook
 }
 
-// A job is a full batch, unless that would leave too few jobs to share among the cores.
-fn job_size(futures: Futures) -> Int {
-  min(Int(futures).ceil_div(parts).round_up(lanes.width), lane_set.width)
+fn Agenda.take_job(edit self, futures: Futures) -> Job? {
+  if @taken == futures or @has_outgrown { return none }
+
+  // A job is a full batch, unless that would leave too few jobs to share among the cores.
+  size = min(Int(futures).ceil_div(parts).round_up(lanes.width), lane_set.width)
+  job = Job { first: u32(@taken), count: u16(min(size, futures - @taken)) }
+  @taken += job.count
+  job
 }
 
 // Returns the outlook of `count` futures, starting with the one numbered `first`.
