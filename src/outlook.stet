@@ -93,7 +93,7 @@ fn sum_up_batch(village: Village, odds: Odds, plan: Plan, first: u32, count: Lan
       }
 
       if plan.has_row(year) {
-        outlook.tallies[place_of(plan.row_of(year), group)].add_each(people.numbers()[..count])
+        outlook.tallies[place_of(plan.row_of(year), group)] = Tally.of(people.numbers()[..count])
       }
 
       for at, threshold in village.thresholds {
@@ -106,7 +106,7 @@ fn sum_up_batch(village: Village, odds: Odds, plan: Plan, first: u32, count: Lan
 
   for band, edit tallies in outlook.bands {
     for sex in [women, men] {
-      tallies[sex].add_each(futures.count_sex(sex, age_chart.ages_of(band)).numbers()[..count])
+      tallies[sex] = Tally.of(futures.count_sex(sex, age_chart.ages_of(band)).numbers()[..count])
     }
   }
 

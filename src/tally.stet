@@ -3,39 +3,63 @@ import ./village { max_people }
 
 pub type Headcount = Int where 0 <= it <= max_people
 
-// Its size goes by how widely the futures differ, and not by how many there are.
-pub type Tally { futures: Map<Headcount, Size> = Map() }
+// How many futures gave this number of people.
+data Entry { people: Headcount, futures: Size }
+
+// Its size goes by how widely the futures differ, and not by how many there are. The entries are
+// in order, with one for each number of people that has come up.
+pub type Tally { entries: List<Entry> = [] }
 
 pub fn Tally.new() -> Tally { Tally {} }
 
-pub fn Tally.add(edit self, people: Headcount) { @futures.get_or_insert(people, 0) += 1 }
-
-// The futures are counted in a list first, so that the Map is searched only once for each number.
-pub simd fn Tally.add_each(edit self, numbers: [u16]) {
-  var low = u16.max_value(), high: u16 = 0
-  for people in numbers { (low, high) = (min(low, people), max(high, people)) }
-  if numbers.is_empty() { return }
-
-  var seen = List<Size>.filled(Int(high) - low + 1, 0)
-  for people in numbers { seen[Int(people) - low] += 1 }
-  for at, futures in seen {
-    if futures > 0 { @futures.get_or_insert(low + at, 0) += futures }
+pub fn Tally.add(edit self, people: Headcount) {
+  at = @entries.partition_point(entry => entry.people < people)
+  if at < @entries.size and @entries[at].people == people {
+    @entries[at].futures += 1
+  } else {
+    @entries.insert(at, Entry { people, futures: 1 })
   }
 }
 
+// Tallies a future for each of the numbers.
+pub simd fn Tally.of(numbers: [u16]) -> Tally {
+  var low = u16.max_value(), high: u16 = 0, tally = Tally()
+  for people in numbers { (low, high) = (min(low, people), max(high, people)) }
+  if numbers.is_empty() { return tally }
+
+  var seen = List<Size>.filled(Int(high) - low + 1, 0)
+  for people in numbers { seen[Int(people) - low] += 1 }
+  tally.entries.reserve(min(seen.size, numbers.size))
+  for at, futures in seen {
+    if futures > 0 { tally.entries.push(Entry { people: low + at, futures }) }
+  }
+
+  tally
+}
+
 pub fn Tally.merge(edit self, other: Tally) {
-  for people, futures in other.futures { @futures.get_or_insert(people, 0) += futures }
+  first_new = @entries.size
+  var at: Size = 0
+  for entry in other.entries {
+    while at < first_new and @entries[at].people < entry.people { at += 1 }
+    if at < first_new and @entries[at].people == entry.people {
+      @entries[at].futures += entry.futures
+    } else {
+      @entries.push(entry)
+    }
+  }
+
+  if @entries.size > first_new { @entries.sort_by(entry => entry.people) }
 }
 
 // Returns how many futures had fewer people than this.
 fn Tally.below(self, limit: Int) -> Int {
-  claim result
-    == @futures.entry_list().sum(entry => if entry.key < limit { entry.value } else { 0 })
+  claim result == @entries.sum(entry => if entry.people < limit { entry.futures } else { 0 })
   claim if limit <= 0 { result == 0 }
 
   var found = 0
-  for people, futures in @futures {
-    if people < limit { found += futures }
+  for entry in @entries {
+    if entry.people < limit { found += entry.futures }
   }
 
   found

@@ -21,7 +21,7 @@ test "a range is read off the sorted futures, however they were shared out" (
 
 test "adding many futures at once is adding each" (earlier: List<Headcount>, numbers: List<u16>) {
   var tally = tally_of(earlier)
-  tally.add_each(numbers)
+  tally.merge(Tally.of(numbers))
   expect tally == tally_of(earlier + numbers.map(people => Headcount(people)))
 }
 
