@@ -4,7 +4,7 @@ import arrays
 import ./counter { Counter }
 import ./history { Flows }
 import ./lane_dice { LaneDice, Throw, no_throw }
-import ./lane_set { LaneCount, LaneSet, both, first_lanes, no_lanes, without }
+import ./lane_set { LaneCount, LaneSet, both, either, first_lanes, no_lanes, without }
 import ./odds { Fates, Odds }
 import ./ranks { Pass, Ranks }
 import ./village {
@@ -123,9 +123,11 @@ fn Batch.make_room(edit self) {
   // Giving up wastes the years so far, so a cohort may grow well past the size that pays.
   if height > 2 * largest_cohort(@lanes) or all_ranks > max_ranks { fail Crowded {} }
   for edit throws in @throws { throws.grow_to(2 * height, no_throw) }
-  @events.died.grow_to(longest, no_lanes)
-  @events.left.grow_to(longest, no_lanes)
-  @events.returned.grow_to(longest, no_lanes)
+
+  // `settle_few` writes a little past the last rank.
+  @events.died.grow_to(longest + 3, no_lanes)
+  @events.left.grow_to(longest + 3, no_lanes)
+  @events.returned.grow_to(longest + 3, no_lanes)
 }
 
 // Returns the girls and the boys.
@@ -157,7 +159,7 @@ simd fn Batch.grow_older(edit self, village: Village, fates: Fates, sex: Int) {
 
   folk = @folk[sex]
   last_return = fates.find_last_where(fate => fate.returns > fate.dies) else -1
-  var thrown: Size = 0, home_done: Size = 0, away_done: Size = 0
+  var thrown: Size = 0
   for age in 0..=age_count {
     last_thrown = thrown
     if age <= oldest {
@@ -174,47 +176,100 @@ simd fn Batch.grow_older(edit self, village: Village, fates: Fates, sex: Int) {
     }
 
     if age == 0 { continue }
-    if last_thrown == 0 {
-      @next.home.add_nobody(age)
-      @next.away.add_nobody(age)
-      continue
-    }
-
-    (home, away) = (folk.home.at(age - 1), folk.away.at(age - 1))
-    throws = @throws[(age - 1) % 2][..last_thrown]
-    count = home.size + away.size
-    @next.home.make_room(age, count)
-    @next.away.make_room(age, count)
-    edit next_home = @next.home.room(age, count)
-    edit next_away = @next.away.room(age, count)
-    var at_home = Pass(), gone = Pass()
-    for person, lanes in home {
-      throw = throws[person]
-      left = both(lanes, without(throw.leaves, throw.dies))
-      @events.died[home_done + person] = both(lanes, throw.dies)
-      @events.left[home_done + person] = left
-      next_home[person] = at_home.insert(without(lanes, throw.leaves))
-      next_away[person] = gone.insert(left)
-    }
-
-    for person, lanes in away {
-      throw = throws[throws.size - 1 - person]
-      returned = both(lanes, without(throw.returns, throw.dies))
-      @events.returned[away_done + person] = returned
-      next_home[home.size + person] = at_home.insert(returned)
-      next_away[home.size + person] = gone.insert(without(lanes, throw.returns))
-    }
-
-    home_done += home.size
-    away_done += away.size
-    @next.home.add_cohort(age, count, at_home)
-    if min(age, oldest) <= last_return {
-      @next.away.add_cohort(age, count, gone)
-    } else {
-      @next.away.add_nobody(age)
+    (throws, can_return) = (@throws[(age - 1) % 2][..last_thrown], min(age, oldest) <= last_return)
+    match last_thrown {
+      0 => {
+        @next.home.add_nobody(age)
+        @next.away.add_nobody(age)
+      }
+      1 => settle_few<1>(folk, age - 1, throws, can_return, edit @next, edit @events)
+      2 => settle_few<2>(folk, age - 1, throws, can_return, edit @next, edit @events)
+      3 => settle_few<3>(folk, age - 1, throws, can_return, edit @next, edit @events)
+      else => settle(folk, age - 1, throws, can_return, edit @next, edit @events)
     }
   }
 
   @next.home.merge_oldest()
   @next.away.merge_oldest()
+}
+
+// Gives a cohort the fates that were thrown for it, and adds it to `next`, a year older. Those who
+// are away are dropped once they can't return.
+inline fn settle(
+  folk: Folk,
+  age: Age,
+  throws: [Throw],
+  can_return: Bool,
+  edit next: Folk,
+  edit events: Events,
+) {
+  (home, away) = (folk.home.at(age), folk.away.at(age))
+  (home_start, away_start) = (folk.home.start_of(age), folk.away.start_of(age))
+  count = home.size + away.size
+  next.home.make_room(age + 1, count)
+  next.away.make_room(age + 1, count)
+  edit next_home = next.home.room(age + 1, count)
+  edit next_away = next.away.room(age + 1, count)
+  var at_home = Pass(), gone = Pass()
+  for person, lanes in home {
+    throw = throws[person]
+    left = both(lanes, without(throw.leaves, throw.dies))
+    events.died[home_start + person] = both(lanes, throw.dies)
+    events.left[home_start + person] = left
+    next_home[person] = at_home.insert(without(lanes, throw.leaves))
+    next_away[person] = gone.insert(left)
+  }
+
+  for person, lanes in away {
+    throw = throws[throws.size - 1 - person]
+    returned = both(lanes, without(throw.returns, throw.dies))
+    events.returned[away_start + person] = returned
+    next_home[home.size + person] = at_home.insert(returned)
+    next_away[home.size + person] = gone.insert(without(lanes, throw.returns))
+  }
+
+  next.home.add_cohort(age + 1, count, at_home)
+  if can_return {
+    next.away.add_cohort(age + 1, count, gone)
+  } else {
+    next.away.add_nobody(age + 1)
+  }
+}
+
+// This does the same for a cohort with just n throws, as most have, with its loops unrolled. It
+// writes n events of each kind, and any that are past its own ranks are empty.
+inline fn settle_few<n>(
+  folk: Folk,
+  age: Age,
+  throws: [Throw],
+  can_return: Bool,
+  edit next: Folk,
+  edit events: Events,
+) {
+  require throws.size == n
+
+  (home, away) = (folk.home.at(age), folk.away.at(age))
+  (home_start, away_start) = (folk.home.start_of(age), folk.away.start_of(age))
+  edit deaths = events.died[home_start..home_start + n]
+  edit departures = events.left[home_start..home_start + n]
+  edit arrivals = events.returned[away_start..away_start + n]
+  var at_home = [no_lanes; n], gone = [no_lanes; n]
+  for person in 0..n {
+    other = n - 1 - person
+    var was_home = no_lanes, was_away = no_lanes
+    if person < home.size { was_home = home[person] }
+    if other < away.size { was_away = away[other] }
+
+    throw = throws[person]
+    left = both(was_home, without(throw.leaves, throw.dies))
+    returned = both(was_away, without(throw.returns, throw.dies))
+    deaths[person] = both(was_home, throw.dies)
+    departures[person] = left
+    arrivals[other] = returned
+    ranks.add_person(edit at_home, either(returned, without(was_home, throw.leaves)))
+    ranks.add_person(edit gone, either(left, without(was_away, throw.returns)))
+  }
+
+  next.home.add_sorted(age + 1, at_home)
+  if can_return { next.away.add_sorted(age + 1, gone) } else { next.away.add_nobody(age + 1) }
 }

@@ -198,7 +198,7 @@ inline fn LaneDice.draw_for_either(
 }
 
 // From here up, it's quicker to waste a few draws than to pick out the gangs.
-inline fn is_nearly_all(gangs: u32) -> Bool { gangs.count_ones() >= 28 }
+inline fn is_nearly_all(gangs: u32) -> Bool { gangs.count_ones() >= 26 }
 
 // A multiplication takes about as long as this many gangs' other work.
 const lag = 4

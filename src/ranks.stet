@@ -26,6 +26,8 @@ pub fn Ranks.new(cohorts: Cohorts, lanes: LaneSet) -> Ranks {
 
 pub inline fn Ranks.at(self, age: Age) -> [LaneSet] { @sets[@starts[age]..@starts[age + 1]] }
 
+pub inline fn Ranks.start_of(self, age: Age) -> Size { @starts[age] }
+
 // A lane is in as many of these sets as it has people of those ages.
 pub fn Ranks.aged(self, ages: Ages) -> [LaneSet] {
   @sets[@starts[ages.first]..@starts[ages.last + 1]]
@@ -65,12 +67,17 @@ pub inline fn Pass.new() -> Pass { Pass {} }
 // Adds a person to each of the lanes, and returns those that had no room in this pass.
 pub inline fn Pass.insert(edit self, lanes: LaneSet) -> LaneSet {
   left_over = both(@ranks[ranks_per_pass - 1], lanes)
-  for rank in reverse 1..ranks_per_pass {
-    @ranks[rank] = either(@ranks[rank], both(@ranks[rank - 1], lanes))
+  add_person(edit @ranks, lanes)
+  left_over
+}
+
+// Adds a person to each of the lanes that isn't in all n ranks already.
+pub inline fn add_person<n>(edit ranks: [LaneSet; n], lanes: LaneSet) {
+  for rank in reverse 1..n {
+    ranks[rank] = either(ranks[rank], both(ranks[rank - 1], lanes))
   }
 
-  @ranks[0] = either(@ranks[0], lanes)
-  left_over
+  ranks[0] = either(ranks[0], lanes)
 }
 
 // To add a cohort that comes from `count` sets, call `make_room`. Then insert each set in a Pass,
@@ -101,6 +108,19 @@ pub inline fn Ranks.add_cohort(edit self, age: NextAge, count: Size, first_pass:
   }
 
   @starts[age + 1] = u32(@starts[age] + size)
+}
+
+// Adds a cohort whose ranks are all known. The last of them may be empty.
+pub inline fn Ranks.add_sorted<n>(edit self, age: NextAge, ranks: [LaneSet; n]) {
+  @make_room(age, n)
+  edit sets = @room(age, n)
+  var size: u32 = 0
+  for rank in 0..n {
+    sets[rank] = ranks[rank]
+    if has_any(ranks[rank]) { size = u32(rank + 1) }
+  }
+
+  @starts[age + 1] = @starts[age] + size
 }
 
 // Ends a year's cohorts, by keeping those who outlived the oldest age at that age.
