@@ -4,7 +4,7 @@ import arrays
 import ./counter { Counter }
 import ./history { Flows }
 import ./lane_dice { LaneDice, Throw, no_throw }
-import ./lane_set { LaneCount, LaneSet, both, either, first_lanes, no_lanes, without }
+import ./lane_set { LaneCount, LaneSet, both, either, first_lanes, new_list, no_lanes, without }
 import ./odds { Fates, Odds }
 import ./ranks { Pass, Ranks }
 import ./village {
@@ -25,7 +25,7 @@ const max_ranks = 32_767
 type Folk { home: Ranks, away: Ranks }
 
 // For each rank of one sex, the lanes in which that person met each fate this year.
-type Events { died: List<LaneSet> = [], left: List<LaneSet> = [], returned: List<LaneSet> = [] }
+type Events { died: List<LaneSet>, left: List<LaneSet>, returned: List<LaneSet> }
 
 pub type Batch {
   dice: LaneDice,
@@ -38,7 +38,7 @@ pub type Batch {
   // These are scratch space.
   next: Folk,
   throws: [List<Throw>; 2] = [[], []],
-  events: Events = Events {},
+  events: Events,
 }
 
 // Starts `count` futures at the census, from the one numbered `first`.
@@ -57,6 +57,7 @@ pub fn Batch.new(village: Village, seed: Int, first: u32, count: LaneCount) -> B
     }),
     ever_lived: headcount(village.home) + headcount(village.away),
     next: Folk { home: Ranks(nobody, lanes), away: Ranks(nobody, lanes) },
+    events: Events { died: new_list(), left: new_list(), returned: new_list() },
   }
 
   batch.population = batch.count(all_ages)

@@ -14,6 +14,14 @@ pub type LaneSet = [u16; gang_count]
 pub const no_lanes: LaneSet = [0; gang_count]
 pub const all_lanes: LaneSet = [0xffff; gang_count]
 
+// Returns an empty list with room for the ranks of a few hundred people. One that grew to that size
+// would leave a free block of each smaller size behind it, in every core's heap.
+pub fn new_list() -> List<LaneSet> {
+  var sets = List<LaneSet>()
+  sets.reserve(512)
+  sets
+}
+
 pub fn first_lanes(count: LaneCount) -> LaneSet {
   var set = no_lanes
   for gang in 0..gang_count {

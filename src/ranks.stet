@@ -15,7 +15,7 @@ pub type Ranks {
 
 // Gives each of the lanes the same cohorts.
 pub fn Ranks.new(cohorts: Cohorts, lanes: LaneSet) -> Ranks {
-  var ranks = Ranks { sets: [], starts: [0; age_count + 2] }
+  var ranks = Ranks { sets: lane_set.new_list(), starts: [0; age_count + 2] }
   for age, count in cohorts {
     ranks.sets.grow_by(count, lanes)
     ranks.starts[age + 1] = u32(ranks.sets.size)
