@@ -16,7 +16,7 @@ pub data Crowded {}
 
 // Sorting a cohort into ranks takes time by the square of its size, however few lanes there are.
 // This is about where that stops paying.
-fn largest_cohort(lanes: LaneCount) -> Size { 8 + lanes / 4 }
+fn largest_cohort(lanes: LaneCount) -> Size { 6 + lanes / 6 }
 
 // A year can at most double the people, and they have to fit a Counter.
 const max_ranks = 32_767

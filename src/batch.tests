@@ -38,7 +38,7 @@ test "each lane is the plain run, in an odd village" (
   first: u32,
   count: FewLanes,
 ) {
-  expect_plain_futures(odd_village(shape), seed, first, 100 + count, 3)
+  expect_plain_futures(odd_village(shape), seed, first, 200 + count, 3)
 }
 
 test "each lane is the plain run, in Upper Tarn" {
@@ -64,7 +64,7 @@ test "a large cohort is left to the other lanes, whether it's in the census or b
 }
 
 test "a batch gives up before its counters could overflow, or a lane outgrow the limit" {
-  full = village_with("people 0-99 10000 10000\naway 0-99 10000 10000")
+  full = village_with("people 0-99 9000 9000\naway 0-99 9000 9000")
   var batch = Batch(full, 1, 0, width)
   expect batch.live_year(full, Odds(full)) fails Crowded {}
 
