@@ -12,9 +12,6 @@ import ./risk { Risk }
 import ./tally { Range, Tally }
 import ./village { Group, Village, group_count, men, women }
 
-// A few futures are still split into this many jobs, so that they keep the cores busy.
-const parts = 16
-
 pub type Outlook {
   plan: Plan,
   tallies: List<Tally>,  // There's one for each group in each year that has a row.
@@ -28,12 +25,17 @@ type Agenda { outlook: Outlook, taken: Int = 0, has_outgrown: Bool = false }
 
 data Job { first: u32, count: u16 }
 
-pub fn project(village: Village, plan: Plan) -> Outlook {
-  odds = Odds(village)
+pub fn project(village: Village, plan: Plan) -> Outlook { project_on(cores.count(), village, plan) }
+
+fn project_on(core_count: Int, village: Village, plan: Plan) -> Outlook {
+  require core_count > 0
+
+  (odds, size) = (Odds(village), job_size(plan.futures, core_count))
   agenda = parallel.work_through(
     Agenda { outlook: Outlook(village, plan) },
-    at_once: cores.most_threads,
-    next: (edit agenda) => agenda.take_job(plan.futures),
+    // Any more would be queued, and still be run after a future has outgrown.
+    at_once: core_count,
+    next: (edit agenda) => agenda.take_job(plan.futures, size),
     run: (take job) => some(sum_up(village, odds, plan, job.first, job.count)) catch Outgrown {} {
       none
     },
@@ -46,11 +48,16 @@ pub fn project(village: Village, plan: Plan) -> Outlook {
   agenda.outlook
 }
 
-fn Agenda.take_job(edit self, futures: Futures) -> Job? {
-  if @taken == futures or @has_outgrown { return none }
+// Shares the futures evenly among the cores, in as few rounds of one batch each as will hold them.
+fn job_size(futures: Futures, core_count: Int) -> Int {
+  require core_count > 0
 
-  // A job is a full batch, unless that would leave too few jobs to share among the cores.
-  size = min(Int(futures).ceil_div(parts).round_up(lanes.width), lane_set.width)
+  rounds = Int(futures).ceil_div(core_count * lane_set.width)
+  Int(futures).ceil_div(core_count * rounds).round_up(lanes.width)
+}
+
+fn Agenda.take_job(edit self, futures: Futures, size: Int) -> Job? {
+  if @taken == futures or @has_outgrown { return none }
   job = Job { first: u32(@taken), count: u16(min(size, futures - @taken)) }
   @taken += job.count
   job

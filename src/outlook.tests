@@ -74,8 +74,8 @@ test "a longer step keeps only its own years, and the last" {
   expect_plain_answers(upper_tarn(), Plan { futures: 3, years: 7, step: each(3, 7, 9), seed: 1 })
 }
 
-test "every future is counted once, when cores share more batches than there are parts" {
-  futures = u32((parts + 1) * lanes.width + 1)
+test "every future is counted once, when there's more than one round of batches" {
+  futures = u32(lane_set.width + lanes.width + 1)
   var place = upper_tarn()
   place.thresholds[0].people = 47  // Some futures cross this within two years, and some don't.
   expect_plain_answers(place, Plan { futures, years: 2, seed: 1 })
@@ -85,7 +85,24 @@ test "every future is counted once, in full batches" {
   set_time_limit(120s)
   var place = upper_tarn()
   place.thresholds[0].people = 48
-  expect_plain_answers(place, Plan { futures: u32(parts * lane_set.width + 1), years: 1, seed: 1 })
+  expect_plain_answers(place, Plan { futures: u32(16 * lane_set.width + 1), years: 1, seed: 1 })
+}
+
+type CoreCount = Int where 1 <= it <= 256
+
+test "a job fits in a batch" (futures: Futures, core_count: CoreCount) {
+  expect 1 <= job_size(futures, core_count) <= lane_set.width
+}
+
+test "the outlook is the same on any number of cores" {
+  (place, plan) = (upper_tarn(), Plan { futures: 1100, years: 2, seed: 1 })
+  expect project_on(each(2, 3, 256), place, plan) == project_on(1, place, plan)
+}
+
+test "there's no outlook if a future outgrows the limit, even by those who can't return" {
+  place = village_with("people 20 1 0\nbirths 21 100%\naway 0-99 499999 500000")
+  expect project(place, Plan { futures: 1, years: 1, seed: 1 }).flows == Flows {}
+  expect project(place, Plan { futures: 1, years: 2, seed: 1 }) fails Outgrown {}
 }
 
 test "a batch is summed up as its histories would be" (shape: Int, seed: Int, count: LaneCount) {
