@@ -1,6 +1,5 @@
 // Follows up to 512 futures of a village whose cohorts are small, one in each lane. The people are
 // kept as ranks, so all but the draws takes one instruction for every lane at once.
-import arrays
 import ./counter { Counter }
 import ./history { Flows }
 import ./lane_dice { LaneDice, Throw, no_throw }
@@ -8,7 +7,8 @@ import ./lane_set { LaneCount, LaneSet, both, either, first_lanes, new_list, no_
 import ./odds { Fates, Odds }
 import ./ranks { Pass, Ranks }
 import ./village {
-  Age, Ages, Group, Village, age_count, all_ages, headcount, max_people, men, nobody, oldest, women,
+  Age, Ages, Cohorts, Village, age_count, all_ages, headcount, max_people, men, nobody, oldest,
+  women,
 }
 
 // These futures have too many people for ranks, so they need src/lanes.stet.
@@ -23,6 +23,10 @@ const max_ranks = 32_767
 
 // Everyone of one sex.
 type Folk { home: Ranks, away: Ranks }
+
+fn Folk.new(home: Cohorts, away: Cohorts, lanes: LaneSet) -> Folk {
+  Folk { home: Ranks(home, lanes), away: Ranks(away, lanes) }
+}
 
 // For each rank of one sex, the lanes in which that person met each fate this year.
 type Events { died: List<LaneSet>, left: List<LaneSet>, returned: List<LaneSet> }
@@ -51,12 +55,12 @@ pub fn Batch.new(village: Village, seed: Int, first: u32, count: LaneCount) -> B
   var batch = Batch {
     dice: LaneDice(seed, first, count),
     lanes: count,
-    folk: arrays.map([women, men], sex => Folk {
-      home: Ranks(village.home[sex], lanes),
-      away: Ranks(village.away[sex], lanes),
-    }),
+    folk: [
+      Folk(village.home[women], village.away[women], lanes),
+      Folk(village.home[men], village.away[men], lanes),
+    ],
     ever_lived: headcount(village.home) + headcount(village.away),
-    next: Folk { home: Ranks(nobody, lanes), away: Ranks(nobody, lanes) },
+    next: Folk(nobody, nobody, lanes),
     events: Events { died: new_list(), left: new_list(), returned: new_list() },
   }
 

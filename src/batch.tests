@@ -2,6 +2,7 @@ import ./history { Counts, History }
 import ./lane_set { width }
 import ./plain
 import ./samples { odd_village, upper_tarn, village_with }
+import ./village { Group }
 
 type FewLanes = LaneCount where 1 <= it <= 40
 

@@ -65,6 +65,9 @@ fn Agenda.take_job(edit self, futures: Futures, size: Int) -> Job? {
 
 // Returns the outlook of `count` futures, starting with the one numbered `first`.
 fn sum_up(village: Village, odds: Odds, plan: Plan, first: u32, count: u16) -> Outlook {
+  require count <= lane_set.width, village.is_within_limit()
+  tested claim same as sum_up_histories
+
   if plan.is_plain { return sum_up_histories(village, odds, plan, first, count) }
   sum_up_batch(village, odds, plan, first, count) catch batch.Crowded {} {
     sum_up_histories(village, odds, plan, first, count)
@@ -72,6 +75,8 @@ fn sum_up(village: Village, odds: Odds, plan: Plan, first: u32, count: u16) -> O
 }
 
 fn sum_up_histories(village: Village, odds: Odds, plan: Plan, first: u32, count: u16) -> Outlook {
+  require count <= lane_set.width, village.is_within_limit()
+
   var outlook = Outlook(village, plan)
   for done in 0..Int(count) by lanes.width {
     group = u8(min(lanes.width, count - done))
