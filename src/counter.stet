@@ -81,7 +81,8 @@ pub simd fn Counter.plus(self, other: Counter) -> Counter {
 }
 
 // Returns the lanes whose number is this large or larger.
-pub simd fn Counter.at_least(self, limit: Size) -> LaneSet {
+pub simd fn Counter.at_least(self, limit: Int) -> LaneSet {
+  if limit <= 0 { return lane_set.all_lanes }
   if limit >= 1 << digit_count { return no_lanes }
   var lanes = lane_set.all_lanes
   for digit in 0..digit_count {

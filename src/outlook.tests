@@ -111,6 +111,12 @@ test "a batch is summed up as its histories would be" (shape: Int, seed: Int, co
     == sum_up_histories(place, Odds(place), plan, 7, u16(count))
 }
 
+test "a batch takes any threshold, even one that no count can reach or miss" {
+  var place = upper_tarn()
+  place.thresholds[0].people = each(-1, 0, 65_536)
+  expect_plain_answers(place, Plan { futures: 2, years: 1, seed: 1 })
+}
+
 test "Upper Tarn needs no histories" {
   (place, plan) = (upper_tarn(), Plan { futures: 1, years: 50, step: 5, seed: 1 })
   count = each(1, lanes.width)
