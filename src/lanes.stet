@@ -1,5 +1,6 @@
 // Follows a batch of futures side by side, one in each SIMD lane. Each gets the draws that the
-// plain run gives it, so the two agree person for person.
+// plain run gives it, so the two agree person for person. This takes cohorts of any size, and keeps
+// each future's history. src/batch.stet is quicker where neither is needed.
 import ./dice { Key, Keys, certain, first_ticket }
 import ./history { Counts, Flows, History, Outgrown, Year }
 import ./odds { Odds }

@@ -35,6 +35,15 @@ if taskset -c 0 true 2> /dev/null; then
   diff report out
 fi
 
+# Certain events have their own code, and this village gets too crowded for ranks as it grows.
+sed -e 's/14%/100%/' -e 's/38%/100%/' -e 's/3%     3%/100% 3%/' "$example" > growing
+for years in 10 45; do
+  expect_exit 0 "$PROGRAM" growing --futures 1100 --years "$years" --step 1
+  mv out report
+  expect_exit 0 "$PROGRAM" growing --futures 1100 --years "$years" --step 1 --plain
+  diff report out
+done
+
 # The printed accounts balance, until long after the village has emptied.
 expect_exit 0 "$PROGRAM" "$example" --ledger 4294967295 --years 65535
 awk 'NR == 2 { last = $2 }
