@@ -6,13 +6,35 @@ pub type Headcount = Int where 0 <= it <= max_people
 // How many futures gave this number of people.
 data Entry { people: Headcount, futures: Size }
 
-// Its size goes by how widely the futures differ, and not by how many there are. The entries are
-// in order, with one for each number of people that has come up.
+// Its size goes by how widely the futures differ, and not by how many there are.
 pub type Tally { entries: List<Entry> = [] }
+  // The entries are in order, with one for each number of people that has come up.
+  claim is_rising(@entries) and every entry in @entries { entry.futures > 0 }
 
-pub fn Tally.new() -> Tally { Tally {} }
+spec fn is_rising(entries: [Entry]) -> Bool {
+  every later in 0..entries.size {
+    every at in 0..later { entries[at].people < entries[later].people }
+  }
+}
+
+// How many futures had fewer people than this. It tells all that a tally knows.
+pub spec fn Tally.fewer_than(self, limit: Int) -> Int { futures_below(@entries, limit) }
+
+spec fn futures_below(entries: [Entry], limit: Int) -> Int {
+  entries.sum(entry => if entry.people < limit { entry.futures } else { 0 })
+}
+
+pub fn Tally.new() -> Tally {
+  claim every limit: Int { result.fewer_than(limit) == 0 }
+
+  Tally {}
+}
 
 pub fn Tally.add(edit self, people: Headcount) {
+  claim every limit: Int {
+    @fewer_than(limit) == (old self).fewer_than(limit) + Int(people < limit)
+  }
+
   at = @entries.partition_point(entry => entry.people < people)
   if at < @entries.size and @entries[at].people == people {
     @entries[at].futures += 1
@@ -23,25 +45,83 @@ pub fn Tally.add(edit self, people: Headcount) {
 
 // Tallies a future for each of the numbers.
 pub simd fn Tally.of(numbers: [u16]) -> Tally {
-  var low = u16.max_value(), high: u16 = 0, tally = Tally()
-  for people in numbers { (low, high) = (min(low, people), max(high, people)) }
-  if numbers.is_empty() { return tally }
-
-  var seen = List<Size>.filled(Int(high) - low + 1, 0)
-  for people in numbers { seen[Int(people) - low] += 1 }
-  tally.entries.reserve(min(seen.size, numbers.size))
-  for at, futures in seen {
-    if futures > 0 { tally.entries.push(Entry { people: low + at, futures }) }
+  claim every limit: Int {
+    result.fewer_than(limit) == numbers.count(people => people < limit)
   }
 
-  tally
+  var low = u16.max_value(), high: u16 = 0, entries = List<Entry>()
+  for done, people in numbers {
+    invariant every at in 0..done { low <= numbers[at] <= high }
+
+    (low, high) = (min(low, people), max(high, people))
+  }
+
+  if numbers.is_empty() { return Tally() }
+
+  var seen = List<Size>.filled(Int(high) - low + 1, 0)
+  for done, people in numbers {
+    invariant every at, futures in seen {
+      futures == numbers[..done].count(each => each == low + at)
+    }
+
+    seen[Int(people) - low] += 1
+  }
+
+  entries.reserve(min(seen.size, numbers.size))
+  for at, futures in seen {
+    invariant is_rising(entries)
+    invariant every entry in entries { entry.futures > 0 and entry.people < low + at }
+    invariant every limit: Int {
+      futures_below(entries, limit) == count_below(numbers, min(limit, low + at))
+    }
+
+    proof one_more_below(numbers, low + at)
+    if futures > 0 { entries.push(Entry { people: low + at, futures }) }
+  }
+
+  prove every limit: Int {
+    count_below(numbers, min(limit, high + 1)) == count_below(numbers, limit)
+  }
+
+  Tally { entries }
+}
+
+spec fn count_below(numbers: [u16], limit: Int) -> Int { numbers.count(people => people < limit) }
+
+proof fn one_more_below(numbers: [u16], limit: Int) {
+  claim count_below(numbers, limit + 1)
+    == count_below(numbers, limit) + numbers.count(each => each == limit)
 }
 
 pub fn Tally.merge(edit self, other: Tally) {
+  claim every limit: Int {
+    @fewer_than(limit) == (old self).fewer_than(limit) + other.fewer_than(limit)
+  }
+
   first_new = @entries.size
   var at: Size = 0
-  for entry in other.entries {
-    while at < first_new and @entries[at].people < entry.people { at += 1 }
+  for done, entry in other.entries {
+    invariant at <= first_new <= @entries.size
+    invariant every i in 0..first_new { @entries[i].people == (old @entries)[i].people }
+    invariant every each in @entries { each.futures > 0 }
+    invariant every i in 0..@entries.size {
+      if (i < at or i >= first_new) and done < other.entries.size {
+        @entries[i].people < other.entries[done].people
+      }
+    }
+
+    invariant has_no_repeats(@entries)
+    invariant every limit: Int {
+      futures_below(@entries, limit)
+        == futures_below(old @entries, limit) + futures_below(other.entries[..done], limit)
+    }
+
+    while at < first_new and @entries[at].people < entry.people {
+      invariant at <= first_new and every i in 0..at { @entries[i].people < entry.people }
+
+      at += 1
+    }
+
     if at < first_new and @entries[at].people == entry.people {
       @entries[at].futures += entry.futures
     } else {
@@ -52,9 +132,15 @@ pub fn Tally.merge(edit self, other: Tally) {
   if @entries.size > first_new { @entries.sort_by(entry => entry.people) }
 }
 
+spec fn has_no_repeats(entries: [Entry]) -> Bool {
+  every later in 0..entries.size {
+    every at in 0..later { entries[at].people != entries[later].people }
+  }
+}
+
 // Returns how many futures had fewer people than this.
 fn Tally.below(self, limit: Int) -> Int {
-  claim result == @entries.sum(entry => if entry.people < limit { entry.futures } else { 0 })
+  claim result == @fewer_than(limit)
   claim if limit <= 0 { result == 0 }
 
   var found = 0
@@ -65,7 +151,11 @@ fn Tally.below(self, limit: Int) -> Int {
   found
 }
 
-pub fn Tally.size(self) -> Int { @below(max_people + 1) }
+pub fn Tally.size(self) -> Int {
+  claim result == @fewer_than(max_people + 1)
+
+  @below(max_people + 1)
+}
 
 pub data Range { low: Headcount, middle: Headcount, high: Headcount }
 
@@ -82,12 +172,14 @@ pub Range is Shown {
 pub fn Tally.likely_range(self) -> Range {
   require @size() > 0
 
-  // At most 1 future in 10 is on either side of the range, and it couldn't be any narrower.
-  claim 10 * @below(result.low) <= @size() < 10 * @below(result.low + 1)
-  claim 10 * (@size() - @below(result.high + 1)) <= @size() < 10 * (@size() - @below(result.high))
+  spec size = @fewer_than(max_people + 1)
 
-  // At most half are on either side of the middle.
-  claim 2 * @below(result.middle) <= @size() <= 2 * @below(result.middle + 1)
+  // At most 1 future in 10 is on either side of the range, and it couldn't be any narrower.
+  claim 10 * @fewer_than(result.low) <= size < 10 * @fewer_than(result.low + 1)
+  claim 10 * (size - @fewer_than(result.high + 1)) <= size < 10 * (size - @fewer_than(result.high))
+
+  // At most half are on either side of the middle, which is the lower one if there are two.
+  claim 2 * @fewer_than(result.middle) < size <= 2 * @fewer_than(result.middle + 1)
 
   (last, tail) = (@size() - 1, @size() / 10)
   Range { low: @at_rank(tail), middle: @at_rank(last / 2), high: @at_rank(last - tail) }
@@ -96,12 +188,12 @@ pub fn Tally.likely_range(self) -> Range {
 // Returns what would be at this index, if all the futures' numbers were sorted.
 fn Tally.at_rank(self, rank: Int) -> Headcount {
   require 0 <= rank < @size()
-  claim @below(result) <= rank < @below(result + 1)
+  claim @fewer_than(result) <= rank < @fewer_than(result + 1)
 
   var low = 0, high = max_people + 1
   while high - low > 1 {
     // The answer is at least `low`, and less than `high`.
-    invariant 0 <= low < high <= max_people + 1 and @below(low) <= rank < @below(high)
+    invariant 0 <= low < high <= max_people + 1 and @fewer_than(low) <= rank < @fewer_than(high)
 
     middle = (low + high) / 2
     if @below(middle) <= rank { low = middle } else { high = middle }
