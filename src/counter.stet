@@ -1,55 +1,208 @@
 // A number for each lane, kept as one set of lanes for each of its binary digits.
 import ./lane_set {
-  LaneSet, both, either, gang_count, gang_size, has_any, just_one, no_lanes, size_of, width,
-  without,
+  LaneSet, both, either, gang_count, gang_size, has_any, is_in, just_one, no_lanes, size_of,
+  times_in, width, without,
 }
 
 const digit_count = 16
 
-pub type Counter { digits: [LaneSet; digit_count] = [no_lanes; digit_count] }
+type Digits = [LaneSet; digit_count]
 
-pub fn Counter.new() -> Counter { Counter {} }
+pub type Counter { digits: Digits = [no_lanes; digit_count] }
+
+// A lane's number.
+pub spec fn Counter.at(self, lane: Int) -> Int {
+  opaque
+
+  claim 0 <= result < 1 << digit_count
+
+  low_part(@digits, digit_count, lane)
+}
+
+// The number that a lane's lowest `count` digits make.
+spec fn low_part(digits: Digits, count: Int, lane: Int) -> Int {
+  require 0 <= count <= digit_count
+  claim 0 <= result < 1 << count
+
+  if count == 0 { return 0 }
+  low_part(digits, count - 1, lane) + worth(digits[count - 1], count - 1, lane)
+}
+
+spec fn worth(set: LaneSet, digit: Int, lane: Int) -> Int {
+  require digit >= 0
+
+  if is_in(lane, set) { 1 << digit } else { 0 }
+}
+
+spec fn bit(set: LaneSet, lane: Int) -> Int { Int(is_in(lane, set)) }
+
+// The number that a lane's digits make, apart from the lowest four.
+spec fn high_part(digits: Digits, lane: Int) -> Int {
+  low_part(digits, digit_count, lane) - low_part(digits, 4, lane)
+}
+
+proof fn one_digit_changes(digits: Digits, changed: Digits, digit: Int, count: Int, lane: Int) {
+  require 0 <= digit < digit_count, 0 <= count <= digit_count
+  require every other in 0..digit_count { other == digit or changed[other] == digits[other] }
+  claim low_part(changed, count, lane) - low_part(digits, count, lane)
+    == if digit < count {
+      worth(changed[digit], digit, lane) - worth(digits[digit], digit, lane)
+    } else {
+      0
+    }
+}
+
+proof fn same_low_digits(a: Digits, b: Digits, count: Int, lane: Int) {
+  require 0 <= count <= digit_count, every digit in 0..count { a[digit] == b[digit] }
+  claim low_part(a, count, lane) == low_part(b, count, lane)
+}
+
+proof fn same_high_digits(a: Digits, b: Digits, count: Int, lane: Int) {
+  require 4 <= count <= digit_count, every digit in 4..count { a[digit] == b[digit] }
+  claim low_part(a, count, lane) - low_part(a, 4, lane)
+    == low_part(b, count, lane) - low_part(b, 4, lane)
+}
+
+proof fn four_digits(digits: Digits, lane: Int) {
+  claim low_part(digits, 4, lane)
+    == bit(digits[0], lane)
+      + 2 * bit(digits[1], lane)
+      + 4 * bit(digits[2], lane)
+      + 8 * bit(digits[3], lane)
+
+  unfold low_part(digits, 4, lane) 5
+}
+
+pub fn Counter.new() -> Counter {
+  claim every lane in 0..width { result.at(lane) == 0 }
+
+  prove every lane in 0..width {
+    every count in 0..digit_count + 1 { low_part([no_lanes; digit_count], count, lane) == 0 }
+  }
+
+  Counter {}
+}
 
 // Adds 1 to a lane for each of the sets that it's in. No lane may go past 65,535.
 pub simd fn Counter.add_each(edit self, sets: [LaneSet]) {
+  claim every lane in 0..width { @at(lane) == (old self).at(lane) + times_in(lane, sets) }
+
+  prove every lane in 0..width {
+    @at(lane) == so_far(@digits, @digits[0], @digits[1], @digits[2], @digits[3], lane)
+  } by {
+    four_digits(@digits, lane)
+  }
+
   var ones = copy @digits[0], twos = copy @digits[1], fours = copy @digits[2]
   var eights = copy @digits[3], at: Size = 0
 
   // Sixteen sets at a time make only one carry for the higher digits (Harley and Seal's method).
   while at + 16 <= sets.size {
+    invariant at <= sets.size
+    invariant every lane in 0..width {
+      so_far(@digits, ones, twos, fours, eights, lane)
+        == (old self).at(lane) + times_in(lane, sets[..at])
+    }
+
+    prove every lane in 0..width {
+      times_in(lane, sets[..at + 16])
+        == times_in(lane, sets[..at])
+          + times_in(lane, sets[at..at + 8])
+          + times_in(lane, sets[at + 8..at + 16])
+    }
+
     first = add_eight(edit ones, edit twos, edit fours, sets[at..at + 8])
     second = add_eight(edit ones, edit twos, edit fours, sets[at + 8..at + 16])
-    @carry_into(4, add_two(edit eights, first, second))
+    @add_sixteen(add_two(edit eights, first, second))
     at += 16
   }
 
-  for set in sets[at..] {
+  for done, set in sets[at..] {
+    invariant every lane in 0..width {
+      so_far(@digits, ones, twos, fours, eights, lane)
+        == (old self).at(lane) + times_in(lane, sets[..at + done])
+    }
+
+    prove every lane in 0..width {
+      times_in(lane, sets[..at + done + 1]) == times_in(lane, sets[..at + done]) + bit(set, lane)
+    }
+
     carry = add_one(edit fours, add_one(edit twos, add_one(edit ones, set)))
-    @carry_into(4, add_one(edit eights, carry))
+    @add_sixteen(add_one(edit eights, carry))
   }
 
+  spec before = @digits
   @digits[0] = ones
   @digits[1] = twos
   @digits[2] = fours
   @digits[3] = eights
+  prove every lane in 0..width { @at(lane) == so_far(before, ones, twos, fours, eights, lane) } by {
+    same_high_digits(before, @digits, digit_count, lane)
+    four_digits(@digits, lane)
+  }
 }
 
-inline fn Counter.carry_into(edit self, first_digit: Size, first_carry: LaneSet) {
-  var carry = first_carry, digit = first_digit
+// A lane's number, while its lowest four digits are kept apart.
+spec fn so_far(
+  digits: Digits,
+  ones: LaneSet,
+  twos: LaneSet,
+  fours: LaneSet,
+  eights: LaneSet,
+  lane: Int,
+) -> Int {
+  high_part(digits, lane)
+    + bit(ones, lane)
+    + 2 * bit(twos, lane)
+    + 4 * bit(fours, lane)
+    + 8 * bit(eights, lane)
+}
+
+// Adds 16 to each of the lanes.
+inline fn Counter.add_sixteen(edit self, first_carry: LaneSet) {
+  claim every lane in 0..width {
+    high_part(@digits, lane) == high_part(old @digits, lane) + 16 * bit(first_carry, lane)
+  }
+
+  var carry = first_carry, digit: Size = 4
   while has_any(carry) {
+    invariant 4 <= digit <= digit_count
+    invariant every lane in 0..width {
+      high_part(@digits, lane) + worth(carry, digit, lane)
+        == high_part(old @digits, lane) + 16 * bit(first_carry, lane)
+    }
+
+    spec before = @digits
+    spec added = carry
     carry = add_one(edit @digits[digit], carry)
+    prove every lane in 0..width {
+      high_part(@digits, lane) + worth(carry, digit + 1, lane)
+        == high_part(before, lane) + worth(added, digit, lane)
+    } by {
+      one_digit_changes(before, @digits, digit, digit_count, lane)
+      one_digit_changes(before, @digits, digit, 4, lane)
+    }
+
     digit += 1
   }
 }
 
 // Each of these three adds sets to some digits, and returns the carry for the next digit.
 inline fn add_one(edit digit: LaneSet, a: LaneSet) -> LaneSet {
+  claim every lane in 0..width {
+    bit(digit, lane) + 2 * bit(result, lane) == bit(old digit, lane) + bit(a, lane)
+  }
+
   carry = both(digit, a)
   digit = just_one(digit, a)
   carry
 }
 
 inline fn add_two(edit digit: LaneSet, a: LaneSet, b: LaneSet) -> LaneSet {
+  claim every lane in 0..width {
+    bit(digit, lane) + 2 * bit(result, lane) == bit(old digit, lane) + bit(a, lane) + bit(b, lane)
+  }
+
   carry = either(both(a, b), both(digit, either(a, b)))
   digit = just_one(digit, just_one(a, b))
   carry
@@ -62,6 +215,25 @@ inline fn add_eight(
   sets: [LaneSet],
 ) -> LaneSet {
   require sets.size == 8
+  claim every lane in 0..width {
+    bit(ones, lane) + 2 * bit(twos, lane) + 4 * bit(fours, lane) + 8 * bit(result, lane)
+      == bit(old ones, lane)
+        + 2 * bit(old twos, lane)
+        + 4 * bit(old fours, lane)
+        + times_in(lane, sets)
+  }
+
+  prove every lane in 0..width {
+    times_in(lane, sets)
+      == bit(sets[0], lane)
+        + bit(sets[1], lane)
+        + bit(sets[2], lane)
+        + bit(sets[3], lane)
+        + bit(sets[4], lane)
+        + bit(sets[5], lane)
+        + bit(sets[6], lane)
+        + bit(sets[7], lane)
+  }
 
   (a, b) = (add_two(edit ones, sets[0], sets[1]), add_two(edit ones, sets[2], sets[3]))
   first = add_two(edit twos, a, b)
@@ -71,9 +243,23 @@ inline fn add_eight(
 }
 
 pub simd fn Counter.plus(self, other: Counter) -> Counter {
+  claim every lane in 0..width { result.at(lane) == @at(lane) + other.at(lane) }
+
   var sum = copy self, carry = no_lanes
   for digit in 0..digit_count {
+    invariant every later in digit..digit_count { sum.digits[later] == @digits[later] }
+    invariant every lane in 0..width {
+      low_part(sum.digits, digit, lane) + worth(carry, digit, lane)
+        == low_part(@digits, digit, lane) + low_part(other.digits, digit, lane)
+    }
+
+    spec before = sum.digits
     carry = add_two(edit sum.digits[digit], other.digits[digit], carry)
+    prove every lane in 0..width {
+      low_part(sum.digits, digit, lane) == low_part(before, digit, lane)
+    } by {
+      same_low_digits(sum.digits, before, digit, lane)
+    }
   }
 
   if has_any(carry) { panic("a lane's counter overflowed") }
@@ -82,10 +268,21 @@ pub simd fn Counter.plus(self, other: Counter) -> Counter {
 
 // Returns the lanes whose number is this large or larger.
 pub simd fn Counter.at_least(self, limit: Int) -> LaneSet {
+  claim every lane in 0..width { is_in(lane, result) == (@at(lane) >= limit) }
+
   if limit <= 0 { return lane_set.all_lanes }
   if limit >= 1 << digit_count { return no_lanes }
   var lanes = lane_set.all_lanes
   for digit in 0..digit_count {
+    invariant every lane in 0..width {
+      is_in(lane, lanes) == (low_part(@digits, digit, lane) >= limit % (1 << digit))
+    }
+
+    prove limit % (1 << (digit + 1))
+        == limit % (1 << digit) + if (limit >> digit) & 1 == 1 { 1 << digit } else { 0 } by {
+      cases digit
+    }
+
     set = @digits[digit]
     lanes = if (limit >> digit) & 1 == 1 { both(lanes, set) } else { either(lanes, set) }
   }
@@ -95,22 +292,50 @@ pub simd fn Counter.at_least(self, limit: Int) -> LaneSet {
 
 // Returns the sum of all lanes.
 pub simd fn Counter.total(self) -> Int {
+  claim result == range_list(0, width).sum(lane => @at(lane))
+
   var total = 0
   for digit, set in @digits {
+    invariant total == range_list(0, width).sum(lane => low_part(@digits, digit, lane))
+
+    proof one_more_digit(@digits, digit, width)
     if has_any(set) { total += size_of(set) << digit }
   }
 
   total
 }
 
+proof fn one_more_digit(digits: Digits, digit: Int, end: Int) {
+  require 0 <= digit < digit_count
+  claim range_list(0, end).sum(lane => low_part(digits, digit + 1, lane))
+    == range_list(0, end).sum(lane => low_part(digits, digit, lane))
+      + (range_list(0, end).count(lane => is_in(lane, digits[digit])) << digit)
+}
+
 // Returns each lane's number.
 pub simd fn Counter.numbers(self) -> [u16; width] {
+  claim every lane in 0..width { result[lane] == @at(lane) }
+
   var numbers = [u16(0); width]
   for digit, set in @digits {
+    invariant every lane in 0..width { numbers[lane] == low_part(@digits, digit, lane) }
+
     if not has_any(set) { continue }
     value = u16(1 << digit)
     for gang in 0..gang_count {
+      invariant every each in 0..width {
+        numbers[each] == low_part(@digits, digit + Int(each < gang * gang_size), each)
+      }
+
       for lane in 0..gang_size {
+        invariant every each in 0..width {
+          numbers[each] == low_part(@digits, digit + Int(each < gang * gang_size + lane), each)
+        }
+
+        spec at = gang * gang_size + lane
+        prove is_in(at, set) == (set[gang] & (u16(1) << lane) != 0)
+        prove numbers[at] < value
+        prove numbers[at] | value == numbers[at] + value
         numbers[gang * gang_size + lane] |= if set[gang] & (u16(1) << lane) != 0 {
           value
         } else {
