@@ -8,7 +8,7 @@ import ./lane_set { LaneCount }
 import ./lanes
 import ./odds { Odds }
 import ./plan { Futures, Plan }
-import ./risk { Risk }
+import ./risk { Risk, Watch }
 import ./tally { Range, Tally }
 import ./village { Group, Village, group_count, men, women }
 
@@ -89,8 +89,7 @@ fn sum_up_histories(village: Village, odds: Odds, plan: Plan, first: u32, count:
 // This keeps no histories, but sums up all the lanes as each year ends.
 fn sum_up_batch(village: Village, odds: Odds, plan: Plan, first: u32, count: LaneCount) -> Outlook {
   var futures = Batch(village, plan.seed, first, count), outlook = Outlook(village, plan)
-  var never_below = List.filled(village.thresholds.size, lane_set.first_lanes(count))
-  var crossed_by = List<List<Size>>.filled(village.thresholds.size, [])
+  var watches = village.thresholds.map(threshold => Watch(threshold, count))
   for year in 0..=Int(plan.years) {
     if year > 0 {
       outlook.flows = outlook.flows.plus(futures.live_year(village, odds))
@@ -108,10 +107,8 @@ fn sum_up_batch(village: Village, odds: Odds, plan: Plan, first: u32, count: Lan
         outlook.tallies[place_of(plan.row_of(year), group)] = Tally.of(people.numbers()[..count])
       }
 
-      for at, threshold in village.thresholds {
-        if threshold.group != group { continue }
-        never_below[at] = lane_set.both(never_below[at], people.at_least(threshold.people))
-        crossed_by[at].push(count - lane_set.size_of(never_below[at]))
+      for edit watch in watches {
+        if watch.threshold.group == group { watch.add_year(people) }
       }
     }
   }
@@ -122,7 +119,7 @@ fn sum_up_batch(village: Village, odds: Odds, plan: Plan, first: u32, count: Lan
     }
   }
 
-  for at, edit risk in outlook.risks { risk.add_counted(count, crossed_by[at]) }
+  outlook.risks = watches.map(watch => watch.risk())
   outlook
 }
 

@@ -1,5 +1,7 @@
 // The chance of falling below a threshold, and whether it calls for a warning.
+import ./counter { Counter }
 import ./history { Year }
+import ./lane_set { LaneCount, LaneSet, both, first_lanes, is_in, size_of, width }
 import ./village { Share, Threshold }
 
 pub type Risk {
@@ -8,8 +10,16 @@ pub type Risk {
   // For each year, the futures that have been below it by then.
   pub readonly crossed_by: List<Size>,
 } where crossed_by.size > 0
+  // No chance is above 100%, and a future that has crossed stays counted.
+  claim is_running_count(@crossed_by, @futures)
+
+spec fn is_running_count(crossed_by: [Size], futures: Int) -> Bool {
+  (every crossed in crossed_by { crossed <= futures })
+    and every by in 1..crossed_by.size { crossed_by[by - 1] <= crossed_by[by] }
+}
 
 pub fn Risk.new(threshold: Threshold, years: u16) -> Risk {
+  claim result.threshold == threshold and result.crossed_by.size == years + 1
   claim result.futures == 0 and every crossed in result.crossed_by { crossed == 0 }
 
   Risk { threshold, futures: 0, crossed_by: List.filled(Int(years) + 1, 0) }
@@ -32,15 +42,80 @@ pub fn Risk.add(edit self, years: [Year]) {
   for by in first..years.size { @crossed_by[by] += 1 }
 }
 
-// Counts futures whose crossings have been found already.
-pub fn Risk.add_counted(edit self, futures: Size, take crossed_by: List<Size>) {
-  require crossed_by.size == @crossed_by.size
+// Watches a threshold in many futures at once, with one in each of the first lanes.
+pub type Watch {
+  pub readonly threshold: Threshold,
+  pub readonly lanes: LaneCount,
+  pub readonly years: ProofOnly<List<Counter>> = proof_only([]),  // The group's size in each year.
+  never_below: LaneSet,
+  crossed_by: List<Size> = [],
+}
+  claim @crossed_by.size == @years.size
+  claim every by, crossed in @crossed_by {
+    crossed == lanes_crossed(@years[..by + 1], @threshold.people, @lanes)
+  }
+  claim every lane in 0..width {
+    is_in(lane, @never_below)
+      == (lane < @lanes and not is_ever_below(@years, @threshold.people, lane))
+  }
 
-  @merge(Risk { threshold: @threshold, futures, crossed_by })
+pub spec fn is_ever_below(years: [Counter], limit: Int, lane: Int) -> Bool {
+  any people in years { people.at(lane) < limit }
+}
+
+pub spec fn lanes_crossed(years: [Counter], limit: Int, lanes: Int) -> Int {
+  range_list(0, lanes).count(lane => is_ever_below(years, limit, lane))
+}
+
+pub fn Watch.new(threshold: Threshold, lanes: LaneCount) -> Watch {
+  claim result.threshold == threshold and result.lanes == lanes and result.years.size == 0
+
+  Watch { threshold, lanes, never_below: first_lanes(lanes) }
+}
+
+pub fn Watch.add_year(edit self, people: Counter) {
+  claim @threshold == old @threshold and @lanes == old @lanes and @years == old @years + [people]
+
+  never_below = both(@never_below, people.at_least(@threshold.people))
+  spec years = @years + [people]
+  prove every lane in 0..width {
+    is_in(lane, never_below)
+      == (lane < @lanes and not is_ever_below(years, @threshold.people, lane))
+  }
+
+  prove every end in 0..width + 1 {
+    range_list(0, end).count(lane => is_in(lane, never_below))
+        + lanes_crossed(years, @threshold.people, min(end, @lanes))
+      == min(end, @lanes)
+  }
+
+  prove every by in 0..@years.size { years[..by + 1] == @years[..by + 1] }
+  @crossed_by.push(@lanes - size_of(never_below))
+  (@never_below, @years) = (never_below, proof_only(years))
+}
+
+// As in `Risk.add`, each future counts once, from the first year in which it's below.
+pub fn Watch.risk(self) -> Risk {
+  require @crossed_by.size > 0
+  claim result.threshold == @threshold and result.futures == @lanes
+  claim result.crossed_by.size == @years.size
+  claim every by, crossed in result.crossed_by {
+    crossed == lanes_crossed(@years[..by + 1], @threshold.people, @lanes)
+  }
+
+  prove every by in 1..@years.size { @crossed_by[by - 1] <= @crossed_by[by] } by {
+    prove every end in 0..@lanes + 1 {
+      lanes_crossed(@years[..by], @threshold.people, end)
+        <= lanes_crossed(@years[..by + 1], @threshold.people, end)
+    }
+  }
+
+  Risk { threshold: @threshold, futures: @lanes, crossed_by: @crossed_by }
 }
 
 pub fn Risk.merge(edit self, other: Risk) {
   require other.crossed_by.size == @crossed_by.size
+  claim @threshold == old @threshold
   claim @futures == old @futures + other.futures and @crossed_by.size == other.crossed_by.size
   claim every by in 0..@crossed_by.size {
     @crossed_by[by] == (old @crossed_by)[by] + other.crossed_by[by]
@@ -51,7 +126,11 @@ pub fn Risk.merge(edit self, other: Risk) {
 }
 
 // Returns how many futures are ever below the threshold.
-pub fn Risk.crossed(self) -> Size { @crossed_by[@crossed_by.size - 1] }
+pub fn Risk.crossed(self) -> Size {
+  claim @crossed_by.last() == result
+
+  @crossed_by[@crossed_by.size - 1]
+}
 
 // If a warning is due, returns how many years after the census the level is first reached.
 pub fn Risk.warning(self) -> Int? {

@@ -1,3 +1,5 @@
+import arrays
+import ./lane_set { no_lanes }
 import ./history { Counts }
 import ./village { Level }
 
@@ -31,4 +33,24 @@ test "a share that equals the level gives a warning" {
 test "a share isn't rounded up to the level" {
   risk = school_risk(66.7, [[9, 9, 9], [9, 9, 9], [12, 12, 12]])
   expect risk.share(risk.crossed()) == 66.6 and risk.warning() is none
+}
+
+type Children = Int where 8 <= it <= 11
+type FewFutures = List<[Children; 3]> where it.size <= 16
+
+test "watching futures in lanes is counting each of them" (futures: FewFutures) {
+  expected = school_risk(50, futures.map(future => arrays.map(future, children => Int(children))))
+  var watch = Watch(expected.threshold, futures.size)
+  for year in 0..3 {
+    var people = Counter()
+    for lane, future in futures {
+      var just_this = no_lanes
+      just_this[0] = u16(1 << lane)
+      people.add_each(List.filled(future[year], just_this))
+    }
+
+    watch.add_year(people)
+  }
+
+  expect watch.risk() == expected
 }
