@@ -30,8 +30,31 @@ pub type Keys { source: random.Rng }
 pub fn Keys.new(seed: Int, future: Int) -> Keys { Keys { source: random.stream(seed, future) } }
 
 pub fn Keys.next_year(edit self) -> Key {
+  claim identical(self, (old self).advanced().0) and result == (old self).advanced().1
+
   bits = @source.next()
   Key { low: u32.wrap(bits), high: u32(bits >> 32) }
+}
+
+pub spec fn Keys.advanced(self) -> (Keys, Key) {
+  opaque
+  var source = @source
+  bits = source.next()
+  (Keys { source }, Key { low: u32.wrap(bits), high: u32(bits >> 32) })
+}
+
+pub spec fn keys_after(seed: Int, future: Int, years: Int) -> Keys {
+  (low, high) = (Int.min_value(), Int.max_value())
+  if years <= 0 {
+    return Keys.new(seed.clamp(low, high), future.clamp(low, high))
+  }
+
+  keys_after(seed, future, years - 1).advanced().0
+}
+
+// The key of the year that starts this long after the census.
+pub spec fn key_of(seed: Int, future: Int, year: Int) -> Key {
+  keys_after(seed, future, year).advanced().1
 }
 
 // What a draw decides.
@@ -43,8 +66,22 @@ const person_bits = 20
 // Returns the ticket of a cohort's first person. The others follow it.
 pub fn first_ticket(question: Question, sex: Int, age: Age) -> u32 {
   require 0 <= sex < 2
+  claim result == ticket_of(question, sex, age)
 
   u32(((Int(question) * 2 + sex) * age_count + age) << person_bits)
+}
+
+pub spec fn ticket_of(question: Question, sex: Int, age: Int) -> Int {
+  ((Int(question) * 2 + sex) * age_count + age) << person_bits
+}
+
+// What a ticket draws. Proofs seldom need to look inside the hash.
+pub spec fn drawn(key: Key, ticket: Int) -> Int {
+  opaque
+
+  claim 0 <= result < certain
+
+  draw(key, u32.wrap(ticket))
 }
 
 // Two rounds of xor, shift and multiply, with half of the key going into each. It has only 32-bit

@@ -1,0 +1,330 @@
+// What a future is, in exact numbers. None of this is built. The plain run and both kinds of lanes
+// each claim to follow it, which is how they're proved to agree.
+import ./dice { Key, Question, drawn, key_of, ticket_of }
+import ./history { Counts, Flows, History, Year }
+import ./odds { Fate, Odds }
+import ./village {
+  Ages, Group, People, Village, age_count, all_ages, max_people, men, oldest, women,
+}
+
+// One year of one future: the people at its start, and the dice that decide what becomes of them.
+// The lists have the women by age, and then the men.
+pub spec type Turn {
+  at_home: List<Int>,
+  gone: List<Int>,
+  pub readonly odds: Odds,
+  pub readonly key: Key,
+}
+  // No age group is negative.
+  claim every people in @at_home { people >= 0 }
+  claim every people in @gone { people >= 0 }
+
+pub spec fn Turn.home(self, sex: Int, age: Int) -> Int {
+  opaque
+
+  claim result >= 0
+
+  @at_home.get(sex * age_count + age) else 0
+}
+
+pub spec fn Turn.away(self, sex: Int, age: Int) -> Int {
+  opaque
+
+  claim result >= 0
+
+  @gone.get(sex * age_count + age) else 0
+}
+
+// How many of the people with tickets from this one up draw below the cutoff.
+pub spec fn draws_below(key: Key, ticket: Int, people: Int, cutoff: Int) -> Int {
+  claim 0 <= result <= max(people, 0)
+
+  if people <= 0 { return 0 }
+  draws_below(key, ticket, people - 1, cutoff) + Int(drawn(key, ticket + people - 1) < cutoff)
+}
+
+pub proof fn higher_cutoff_takes_more(key: Key, ticket: Int, people: Int, low: Int, high: Int) {
+  require low <= high
+  claim draws_below(key, ticket, people, low) <= draws_below(key, ticket, people, high)
+}
+
+pub spec fn Turn.has_bad_harvest(self) -> Bool {
+  drawn(@key, ticket_of(:harvest, 0, 0)) < @odds.bad_harvest
+}
+
+pub spec fn Turn.fate(self, sex: Int, age: Int) -> Fate {
+  @odds.fates[sex.clamp(women, men)][age.clamp(0, oldest)]
+}
+
+// The cutoff for dying or leaving, which goes by the harvest.
+pub spec fn Turn.leaves(self, sex: Int, age: Int) -> Int {
+  if @has_bad_harvest() { @fate(sex, age).leaves_in_bad_year } else { @fate(sex, age).leaves }
+}
+
+pub spec fn Turn.below_at_home(self, question: Question, sex: Int, age: Int, cutoff: Int) -> Int {
+  draws_below(@key, ticket_of(question, sex, age), @home(sex, age), cutoff)
+}
+
+pub spec fn Turn.below_away(self, sex: Int, age: Int, cutoff: Int) -> Int {
+  draws_below(@key, ticket_of(:fate_away, sex, age), @away(sex, age), cutoff)
+}
+
+// These four say how many of one sex and age meet each fate.
+pub spec fn Turn.died(self, sex: Int, age: Int) -> Int {
+  opaque
+
+  claim 0 <= result <= @home(sex, age)
+
+  @below_at_home(:fate_at_home, sex, age, @fate(sex, age).dies)
+}
+
+pub spec fn Turn.left(self, sex: Int, age: Int) -> Int {
+  opaque
+
+  claim 0 <= result <= @home(sex, age) - @died(sex, age) by {
+    higher_cutoff_takes_more(
+      @key,
+      ticket_of(:fate_at_home, sex, age),
+      @home(sex, age),
+      @fate(sex, age).dies,
+      @leaves(sex, age),
+    )
+  }
+
+  @below_at_home(:fate_at_home, sex, age, @leaves(sex, age)) - @died(sex, age)
+}
+
+pub spec fn Turn.died_away(self, sex: Int, age: Int) -> Int {
+  opaque
+
+  claim 0 <= result <= @away(sex, age)
+
+  @below_away(sex, age, @fate(sex, age).dies)
+}
+
+pub spec fn Turn.returned(self, sex: Int, age: Int) -> Int {
+  opaque
+
+  claim 0 <= result <= @away(sex, age) - @died_away(sex, age) by {
+    higher_cutoff_takes_more(
+      @key,
+      ticket_of(:fate_away, sex, age),
+      @away(sex, age),
+      @fate(sex, age).dies,
+      @fate(sex, age).returns,
+    )
+  }
+
+  @below_away(sex, age, @fate(sex, age).returns) - @died_away(sex, age)
+}
+
+// The babies of one sex whose mothers are this old.
+pub spec fn Turn.born(self, sex: Int, age: Int) -> Int {
+  opaque
+
+  claim 0 <= result <= @home(women, age) by {
+    cutoffs = @odds.babies[age.clamp(0, oldest)]
+    higher_cutoff_takes_more(
+      @key,
+      ticket_of(:baby, women, age),
+      @home(women, age),
+      cutoffs.first,
+      cutoffs.either,
+    )
+  }
+
+  cutoffs = @odds.babies[age.clamp(0, oldest)]
+  boys = @below_at_home(:baby, women, age, cutoffs.first)
+  if sex == men { boys } else { @below_at_home(:baby, women, age, cutoffs.either) - boys }
+}
+
+// Those of this sex and age who are at home when the year ends, and those who are away.
+pub spec fn Turn.home_after(self, sex: Int, age: Int) -> Int {
+  @home(sex, age) - @died(sex, age) - @left(sex, age) + @returned(sex, age)
+}
+
+pub spec fn Turn.away_after(self, sex: Int, age: Int) -> Int {
+  @away(sex, age) - @died_away(sex, age) - @returned(sex, age) + @left(sex, age)
+}
+
+// What can be counted in each cohort.
+pub type Measure = home | away | born | died | left | returned
+
+pub spec fn Turn.measure(self, what: Measure, sex: Int, age: Int) -> Int {
+  match what {
+    :home => @home(sex, age)
+    :away => @away(sex, age)
+    :born => @born(sex, age)
+    :died => @died(sex, age)
+    :left => @left(sex, age)
+    :returned => @returned(sex, age)
+  }
+}
+
+// Adds up the ages below `end`.
+pub spec fn Turn.under(self, what: Measure, sex: Int, end: Int) -> Int {
+  claim result >= 0
+
+  if end <= 0 { 0 } else { @under(what, sex, end - 1) + @measure(what, sex, end - 1) }
+}
+
+pub spec fn Turn.total(self, what: Measure) -> Int {
+  @under(what, women, age_count) + @under(what, men, age_count)
+}
+
+// Those at home of one sex, in a band of ages.
+pub spec fn Turn.aged(self, sex: Int, ages: Ages) -> Int {
+  @under(:home, sex, ages.last + 1) - @under(:home, sex, ages.first)
+}
+
+pub spec fn Turn.count(self, ages: Ages) -> Int { @aged(women, ages) + @aged(men, ages) }
+
+// The next year's cohorts. Anyone who outlives the oldest age stays at it.
+pub spec fn Turn.next_home(self, sex: Int, age: Int) -> Int {
+  if age == 0 { return @under(:born, sex, age_count) }
+  @home_after(sex, age - 1) + if age == oldest { @home_after(sex, age) } else { 0 }
+}
+
+pub spec fn Turn.next_away(self, sex: Int, age: Int) -> Int {
+  if age == 0 { return 0 }
+  @away_after(sex, age - 1) + if age == oldest { @away_after(sex, age) } else { 0 }
+}
+
+pub spec fn Turn.leads_to(self, next: Turn) -> Bool {
+  every sex in 0..2 {
+    every age in 0..age_count {
+      next.home(sex, age) == @next_home(sex, age) and next.away(sex, age) == @next_away(sex, age)
+    }
+  }
+}
+
+pub spec fn Turn.starts_with(self, home: People, away: People) -> Bool {
+  every sex in 0..2 {
+    every age in 0..age_count {
+      @home(sex, age) == home[sex][age] and @away(sex, age) == away[sex][age]
+    }
+  }
+}
+
+pub spec fn Turn.has_flows(self, flows: Flows) -> Bool {
+  flows.births == @total(:born)
+    and flows.arrivals == @total(:returned)
+    and flows.deaths == @total(:died)
+    and flows.departures == @total(:left)
+}
+
+// All that decides the futures, which are numbered from 0.
+pub spec data World { village: Village, odds: Odds, seed: Int }
+
+// The turn that starts this many years after the census.
+pub spec fn World.turn(self, future: Int, year: Int) -> Turn {
+  opaque
+
+  decreases year
+  claim result.odds == @odds and result.key == key_of(@seed, future, year)
+
+  (cohorts, key) = (range_list(0, 2 * age_count), key_of(@seed, future, year))
+  if year <= 0 {
+    return Turn {
+      at_home: cohorts.map(at => Int(@village.home[at / age_count][at % age_count])),
+      gone: cohorts.map(at => Int(@village.away[at / age_count][at % age_count])),
+      odds: @odds,
+      key,
+    }
+  }
+
+  last = @turn(future, year - 1)
+  Turn {
+    at_home: cohorts.map(at => last.next_home(at / age_count, at % age_count)),
+    gone: cohorts.map(at => last.next_away(at / age_count, at % age_count)),
+    odds: @odds,
+    key,
+  }
+}
+
+pub proof fn starts_at_census(world: World, future: Int) {
+  claim world.turn(future, 0).starts_with(world.village.home, world.village.away)
+
+  unfold world.turn(future, 0)
+}
+
+pub proof fn turns_follow(world: World, future: Int, year: Int) {
+  require year >= 0
+  claim world.turn(future, year).leads_to(world.turn(future, year + 1))
+
+  unfold world.turn(future, year + 1)
+}
+
+// Each year's population is the last one's, plus births and arrivals, minus deaths and departures.
+pub proof fn accounts_balance(world: World, future: Int, year: Int) {
+  require year >= 0
+
+  spec turn = world.turn(future, year)
+  claim world.turn(future, year + 1).total(:home)
+    == turn.total(:home)
+      + turn.total(:born)
+      + turn.total(:returned)
+      - turn.total(:died)
+      - turn.total(:left)
+
+  turns_follow(world, future, year)
+  one_sex_balances(turn, world.turn(future, year + 1), women)
+  one_sex_balances(turn, world.turn(future, year + 1), men)
+}
+
+proof fn one_sex_balances(turn: Turn, next: Turn, sex: Int) {
+  require turn.leads_to(next), 0 <= sex < 2
+  claim next.under(:home, sex, age_count)
+    == turn.under(:born, sex, age_count) + stay_home(turn, sex, age_count)
+
+  prove every end in 0..oldest {
+    next.under(:home, sex, end + 1) == turn.under(:born, sex, age_count) + stay_home(turn, sex, end)
+  }
+}
+
+spec fn stay_home(turn: Turn, sex: Int, end: Int) -> Int {
+  turn.under(:home, sex, end)
+    + turn.under(:returned, sex, end)
+    - turn.under(:died, sex, end)
+    - turn.under(:left, sex, end)
+}
+
+// How many of a group live in the village.
+pub spec fn World.people(self, future: Int, year: Int, group: Group) -> Int {
+  @turn(future, year).count(@village.ages_of(group))
+}
+
+pub spec fn World.outgrows(self, future: Int, years: Int) -> Bool {
+  any year in 1..years + 1 {
+    @turn(future, year).total(:home) + @turn(future, year).total(:away) > max_people
+  }
+}
+
+pub spec fn World.has_counts(self, future: Int, year: Int, counts: Counts) -> Bool {
+  counts.population == @people(future, year, :population)
+    and counts.schoolchildren == @people(future, year, :schoolchildren)
+    and counts.workers == @people(future, year, :workers)
+    and counts.elders == @people(future, year, :elders)
+}
+
+pub spec fn World.has_year(self, future: Int, year: Int, record: Year) -> Bool {
+  opaque
+  @has_counts(future, year, record.counts)
+    and if year == 0 {
+      record.flows == Flows {} and not record.had_bad_harvest
+    } else {
+      @turn(future, year - 1).has_flows(record.flows)
+        and record.had_bad_harvest == @turn(future, year - 1).has_bad_harvest()
+    }
+}
+
+// This leaves nothing in a history open.
+pub spec fn World.has_history(self, future: Int, years: Int, history: History) -> Bool {
+  history.years.size == years + 1
+    and (every year, record in history.years { @has_year(future, year, record) })
+    and every sex in 0..2 {
+      every age in 0..age_count {
+        history.home_at_end[sex][age] == @turn(future, years).home(sex, age)
+      }
+    }
+}
