@@ -4,7 +4,8 @@ import ./dice { Key, Question, drawn, key_of, ticket_of }
 import ./history { Counts, Flows, History, Year }
 import ./odds { Fate, Odds }
 import ./village {
-  Ages, Group, People, Village, age_count, all_ages, max_people, men, oldest, women,
+  Ages, Cohorts, Group, People, Village, age_count, count_aged, headcount, max_people, men, oldest,
+  women,
 }
 
 // One year of one future: the people at its start, and the dice that decide what becomes of them.
@@ -206,6 +207,12 @@ pub spec fn Turn.starts_with(self, home: People, away: People) -> Bool {
   }
 }
 
+pub spec fn Turn.ends_with(self, sex: Int, home: Cohorts, away: Cohorts) -> Bool {
+  every age in 0..age_count {
+    home[age] == @next_home(sex, age) and away[age] == @next_away(sex, age)
+  }
+}
+
 pub spec fn Turn.has_flows(self, flows: Flows) -> Bool {
   flows.births == @total(:born)
     and flows.arrivals == @total(:returned)
@@ -305,6 +312,35 @@ pub spec fn World.has_counts(self, future: Int, year: Int, counts: Counts) -> Bo
     and counts.schoolchildren == @people(future, year, :schoolchildren)
     and counts.workers == @people(future, year, :workers)
     and counts.elders == @people(future, year, :elders)
+}
+
+// Counting a turn's people in code gives the model's numbers.
+pub proof fn counts_match(world: World, future: Int, year: Int, home: People, away: People) {
+  spec turn = world.turn(future, year)
+
+  require turn.starts_with(home, away)
+
+  claim headcount(home) == turn.total(:home) and headcount(away) == turn.total(:away)
+  claim world.has_counts(future, year, Counts(world.village, home))
+
+  prove every sex in 0..2 {
+    every end in 0..age_count + 1 { away[sex][..end].sum() == turn.under(:away, sex, end) }
+  }
+
+  prove every ages: Ages { count_aged(home, ages) == turn.count(ages) } by {
+    band_matches(turn, women, home[women], ages)
+    band_matches(turn, men, home[men], ages)
+  }
+
+  band_matches(turn, women, home[women], village.all_ages)
+  band_matches(turn, men, home[men], village.all_ages)
+}
+
+pub proof fn band_matches(turn: Turn, sex: Int, home: Cohorts, ages: Ages) {
+  require every age in 0..age_count { home[age] == turn.home(sex, age) }
+  claim home[ages.first..ages.last + 1].sum() == turn.aged(sex, ages)
+
+  prove every end in 0..age_count + 1 { home[..end].sum() == turn.under(:home, sex, end) }
 }
 
 pub spec fn World.has_year(self, future: Int, year: Int, record: Year) -> Bool {

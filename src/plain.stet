@@ -1,6 +1,7 @@
-// The plain run, which follows one future a person at a time. This is what defines a future.
-import ./dice { Cutoffs, Key, Keys, first_ticket }
+// The plain run, which follows one future a person at a time.
+import ./dice { Cutoffs, Key, Keys, first_ticket, keys_after }
 import ./history { Counts, Flows, History, Outgrown, Year }
+import ./model { Turn, World, draws_below }
 import ./odds { Odds }
 import ./village {
   Cohorts, People, Village, age_count, headcount, max_people, men, nobody, oldest, women,
@@ -8,6 +9,9 @@ import ./village {
 
 pub fn follow(village: Village, odds: Odds, seed: Int, future: Int, years: u16) -> History {
   require village.is_within_limit()
+  spec world = World { village, odds, seed }
+  claim fails == world.outgrows(future, years)
+  claim if succeeds { world.has_history(future, years, result) }
   claim if succeeds {
     result.years.size == years + 1
       and result.years[0].counts.population == headcount(village.home)
@@ -27,11 +31,21 @@ pub fn follow(village: Village, odds: Odds, seed: Int, future: Int, years: u16) 
   }
 
   var keys = Keys.new(seed, future), home = village.home, away = village.away
+  proof model.starts_at_census(world, future)
+  proof model.counts_match(world, future, 0, home, away)
   var record: List<Year> = [Year { counts: Counts(village, home) }]
-  for _ in 0..years {
+  for done in 0..Int(years) {
+    spec turn = world.turn(future, done)
+
+    invariant identical(keys, keys_after(seed, future, done)) and turn.starts_with(home, away)
+    invariant record.size == done + 1 and not world.outgrows(future, done)
+    invariant every at, year in record { world.has_year(future, at, year) }
+
     key = keys.next_year()
     had_bad_harvest = dice.draw(key, first_ticket(:harvest, 0, 0)) < odds.bad_harvest
-    flows = live_year(edit home, edit away, odds, key, had_bad_harvest)
+    flows = live_year(edit home, edit away, odds, key, had_bad_harvest, proof_only(turn))
+    proof model.turns_follow(world, future, done)
+    proof model.counts_match(world, future, done + 1, home, away)
     if headcount(home) + headcount(away) > max_people { fail Outgrown {} }
     record.push(Year { counts: Counts(village, home), flows, had_bad_harvest })
   }
@@ -47,20 +61,29 @@ fn live_year(
   odds: Odds,
   key: Key,
   had_bad_harvest: Bool,
+  turn: ProofOnly<Turn>,
 ) -> Flows {
+  proved require turn.starts_with(home, away) and turn.odds == odds and turn.key == key
+  proved require had_bad_harvest == turn.has_bad_harvest()
+  claim turn.has_flows(result)
+  claim turn.ends_with(women, home[women], away[women])
+    and turn.ends_with(men, home[men], away[men])
   claim headcount(home)
     == headcount(old home) + result.births + result.arrivals - result.deaths - result.departures
 
   var boys: u32 = 0, girls: u32 = 0
   for age in 0..age_count {
+    invariant boys == turn.under(:born, men, age) and girls == turn.under(:born, women, age)
+
     (sons, daughters) =
       split(home[women][age], odds.babies[age], key, first_ticket(:baby, women, age))
     boys += sons
     girls += daughters
   }
 
-  female = grow_older(edit home[women], edit away[women], women, girls, odds, key, had_bad_harvest)
-  male = grow_older(edit home[men], edit away[men], men, boys, odds, key, had_bad_harvest)
+  female =
+    grow_older(edit home[women], edit away[women], women, girls, odds, key, had_bad_harvest, turn)
+  male = grow_older(edit home[men], edit away[men], men, boys, odds, key, had_bad_harvest, turn)
   Flows {
     births: female.births + male.births,
     arrivals: female.arrivals + male.arrivals,
@@ -78,7 +101,19 @@ fn grow_older(
   odds: Odds,
   key: Key,
   had_bad_harvest: Bool,
+  turn: ProofOnly<Turn>,
 ) -> Flows {
+  proved require 0 <= sex < 2 and turn.odds == odds and turn.key == key
+  proved require had_bad_harvest == turn.has_bad_harvest()
+    and babies == turn.under(:born, sex, age_count)
+  proved require every age in 0..age_count {
+    home[age] == turn.home(sex, age) and away[age] == turn.away(sex, age)
+  }
+
+  claim turn.ends_with(sex, home, away) and result.births == babies
+  claim result.arrivals == turn.under(:returned, sex, age_count)
+  claim result.deaths == turn.under(:died, sex, age_count)
+  claim result.departures == turn.under(:left, sex, age_count)
   claim home.sum()
     == (old home).sum() + result.births + result.arrivals - result.deaths - result.departures
 
@@ -87,11 +122,27 @@ fn grow_older(
   for age in 0..age_count {
     invariant next_home.sum()
       == home[..age].sum() + flows.births + flows.arrivals - flows.deaths - flows.departures
+    invariant flows.births == babies and flows.arrivals == turn.under(:returned, sex, age)
+    invariant flows.deaths == turn.under(:died, sex, age)
+    invariant flows.departures == turn.under(:left, sex, age)
+    invariant every next in 0..age_count {
+      if next == oldest and age == oldest {
+        next_home[next] == turn.home_after(sex, next - 1)
+          and next_away[next] == turn.away_after(sex, next - 1)
+      } else if next <= age {
+        next_home[next] == turn.next_home(sex, next)
+          and next_away[next] == turn.next_away(sex, next)
+      } else {
+        next_home[next] == 0 and next_away[next] == 0
+      }
+    }
 
     fate = odds.fates[sex][age]
     (died, left) =
       split(home[age], fate.at_home(had_bad_harvest), key, first_ticket(:fate_at_home, sex, age))
     (died_away, returned) = split(away[age], fate.away(), key, first_ticket(:fate_away, sex, age))
+    prove died == turn.died(sex, age) and left == turn.left(sex, age)
+    prove died_away == turn.died_away(sex, age) and returned == turn.returned(sex, age)
 
     next_age = min(age + 1, oldest)
     next_home[next_age] += remaining(home[age], died, left) + returned
@@ -115,9 +166,14 @@ fn remaining(count: u32, died: u32, moved: u32) -> u32 {
 // Draws once for each person in a cohort, and returns how many met each of the two outcomes.
 fn split(count: u32, cutoffs: Cutoffs, key: Key, ticket: u32) -> (u32, u32) {
   claim result.0 + result.1 <= count
+  claim result.0 == draws_below(key, ticket, count, cutoffs.first)
+  claim result.0 + result.1 == draws_below(key, ticket, count, cutoffs.either)
 
   var first: u32 = 0, second: u32 = 0
   for person in 0..count {
+    invariant first == draws_below(key, ticket, person, cutoffs.first)
+    invariant first + second == draws_below(key, ticket, person, cutoffs.either)
+
     drawn = dice.draw(key, ticket + person)
     if drawn < cutoffs.first { first += 1 } else if drawn < cutoffs.either { second += 1 }
   }

@@ -44,6 +44,9 @@ pub fn headcount(people: People) -> Int {
 }
 
 pub fn count_aged(people: People, ages: Ages) -> Int {
+  claim result
+    == people[women][ages.first..ages.last + 1].sum() + people[men][ages.first..ages.last + 1].sum()
+
   people[women][ages.first..ages.last + 1].sum(n => Int(n))
     + people[men][ages.first..ages.last + 1].sum(n => Int(n))
 }
