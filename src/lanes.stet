@@ -1,8 +1,10 @@
 // Follows a batch of futures side by side, one in each SIMD lane. Each gets the draws that the
 // plain run gives it, so the two agree person for person. This takes cohorts of any size, and keeps
 // each future's history. src/batch.stet is quicker where neither is needed.
-import ./dice { Key, Keys, certain, first_ticket }
+import arrays
+import ./dice { Key, Keys, certain, first_ticket, keys_after }
 import ./history { Counts, Flows, History, Outgrown, Year }
+import ./model { Measure, Turn, World, draws_below }
 import ./odds { Odds }
 import ./plain
 import ./village {
@@ -28,6 +30,72 @@ type KeyRows { low: Row, high: Row }
 // A year's events in each lane.
 type Events { bad_harvest: Row, births: Row, arrivals: Row, deaths: Row, departures: Row }
 
+// The rows hold the people of one turn in each lane.
+spec fn Batch.holds(self, turns: [Turn]) -> Bool {
+  turns.size == width and every sex in 0..2 {
+    every age in 0..age_count {
+      has_cohort(@home[sex][age], @away[sex][age], turns, sex, age)
+    }
+  }
+}
+
+spec fn has_cohort(home: Row, away: Row, turns: [Turn], sex: Int, age: Int) -> Bool {
+  require turns.size == width
+
+  every lane in 0..width {
+    home[lane] == turns[lane].home(sex, age) and away[lane] == turns[lane].away(sex, age)
+  }
+}
+
+spec fn has_survivors(home: Row, away: Row, turns: [Turn], sex: Int, age: Int) -> Bool {
+  require turns.size == width
+
+  every lane in 0..width {
+    home[lane] == turns[lane].home_after(sex, age)
+      and away[lane] == turns[lane].away_after(sex, age)
+  }
+}
+
+spec fn has_next_cohort(home: Row, away: Row, turns: [Turn], sex: Int, age: Int) -> Bool {
+  require turns.size == width
+
+  every lane in 0..width {
+    home[lane] == turns[lane].next_home(sex, age) and away[lane] == turns[lane].next_away(sex, age)
+  }
+}
+
+spec fn are_ready(turns: [Turn], odds: Odds, keys: KeyRows) -> Bool {
+  turns.size == width and every lane, turn in turns {
+    turn.odds == odds and turn.key == keys.at(lane) and turn.is_small()
+  }
+}
+
+spec fn KeyRows.at(self, lane: Int) -> Key {
+  require 0 <= lane < width
+
+  Key { low: @low[lane], high: @high[lane] }
+}
+
+// The events that have been counted are those of the earlier sex, and of this one from `age` up.
+spec fn Events.are_counted(self, turns: [Turn], sex: Int, age: Int) -> Bool {
+  require turns.size == width
+
+  every lane, turn in turns {
+    (@bad_harvest[lane] != 0) == turn.has_bad_harvest()
+      and @births[lane] == counted(turn, :born, sex, age_count)
+      and @arrivals[lane] == counted(turn, :returned, sex, age)
+      and @deaths[lane] == counted(turn, :died, sex, age)
+      and @departures[lane] == counted(turn, :left, sex, age)
+  }
+}
+
+spec fn counted(turn: Turn, what: Measure, sex: Int, age: Int) -> Int {
+  (if sex > women { turn.under(what, women, age_count) } else { 0 })
+    + (if sex > men { turn.under(what, men, age_count) } else { 0 })
+    + turn.under(what, sex, age_count)
+    - turn.under(what, sex, age)
+}
+
 // Returns the histories of `count` futures, starting with the one numbered `first`.
 pub fn follow(
   village: Village,
@@ -38,24 +106,80 @@ pub fn follow(
   years: u16,
 ) -> List<History> {
   require count <= width, village.is_within_limit()
-  tested claim same as follow_plainly
+  spec world = World { village, odds, seed }
+  claim same as follow_plainly
+  claim never panics
+  claim fails == any lane in 0..count { world.outgrows(first + lane, years) }
+  claim if succeeds { are_histories(result, world, first, count, years) }
 
   var batch = Batch { home: copies(village.home, count), away: copies(village.away, count) }
   var sources = List.filled_by(count, lane => Keys.new(seed, first + lane))
   census = Year { counts: Counts(village, village.home) }
   var records = List<List<Year>>.filled(count, [census])
   var keys = KeyRows { low: zeros, high: zeros }
-  for last in 0..years {
+  proof model.stays_deserted(odds)
+  prove every lane in 0..count {
+    turn = world.turn(first + lane, 0)
+    turn.starts_with(village.home, village.away)
+      and turn.is_within_limit()
+      and world.has_year(first + lane, 0, census)
+  } by {
+    model.starts_at_census(world, first + lane)
+    model.counts_match(world, first + lane, 0, village.home, village.away)
+  }
+
+  for last in 0..Int(years) {
+    spec turns = turns_of(world, first, count, last)
+
+    invariant batch.holds(turns) and every turn in turns { turn.is_within_limit() }
+    invariant sources.size == count and records.size == count
+    invariant every lane, source in sources {
+      identical(source, keys_after(seed, first + lane, last))
+    }
+
+    invariant every lane in count..width { keys.low[lane] == 0 and keys.high[lane] == 0 }
+    invariant every lane, record in records { is_record(record, world, first + lane, last) }
+
     for lane, edit source in sources {
+      invariant sources.size == count and every each in 0..count {
+        identical(sources[each], keys_after(seed, first + each, last + Int(each < lane)))
+      }
+
+      invariant every each in 0..width {
+        if each < lane or each >= count { keys.at(each) == turns[each].key }
+      }
+
       key = source.next_year()
       (keys.low[lane], keys.high[lane]) = (key.low, key.high)
     }
 
-    events = batch.live_year(odds, keys)
-    (population, away) = (total(batch.home, all_ages), total(batch.away, all_ages))
-    schoolchildren = total(batch.home, village.schoolchildren)
-    (workers, elders) = (total(batch.home, village.workers), total(batch.home, village.elders))
+    prove every turn in turns { turn.is_small() } by { model.limit_bounds_all(turn) }
+    events = batch.live_year(odds, keys, proof_only(turns))
+    next: ProofOnly<List<Turn>> = proof_only(turns_of(world, first, count, last + 1))
+    prove every lane in 0..width { turns[lane].leads_to(next[lane]) } by {
+      model.turns_follow(world, first + lane, last)
+    }
+
+    prove batch.holds(next)
+    prove every lane in 0..width {
+      next[lane].total(:home) + next[lane].total(:away) <= 3 * max_people
+    } by {
+      model.only_births_add(turns[lane], next[lane])
+    }
+
+    population = total(batch.home, all_ages, proof_only(:home), next)
+    away = total(batch.away, all_ages, proof_only(:away), next)
+    schoolchildren = total(batch.home, village.schoolchildren, proof_only(:home), next)
+    workers = total(batch.home, village.workers, proof_only(:home), next)
+    elders = total(batch.home, village.elders, proof_only(:home), next)
     for lane, edit record in records {
+      invariant records.size == count and every each in 0..count {
+        is_record(records[each], world, first + each, last + Int(each < lane))
+      }
+
+      invariant every done in 0..lane { next[done].is_within_limit() }
+
+      prove population[lane] == next[lane].total(:home) and away[lane] == next[lane].total(:away)
       if population[lane] + away[lane] > max_people { fail Outgrown {} }
       year = Year {
         counts: Counts {
@@ -68,6 +192,9 @@ pub fn follow(
         had_bad_harvest: events.bad_harvest[lane] != 0,
       }
 
+      prove world.has_year(first + lane, last + 1, year)
+      proof model.years_follow(world, first + lane, last, record[last], year)
+
       // The population was counted afresh, and the flows as they happened.
       if not year.follows_from(record[last]) { panic("someone appeared or vanished in a lane") }
       record.push(year)
@@ -76,10 +203,24 @@ pub fn follow(
 
   var histories = List<History>()
   for lane, record in take records {
+    invariant are_histories(histories, world, first, lane, years)
+
     histories.push(History { years: record, home_at_end: people_in(batch.home, lane) })
   }
 
+  prove every other: List<History> {
+    if are_histories(other, world, first, count, years) { identical(histories, other) }
+  } by {
+    have_one_list(histories, other, world, first, count, years)
+  }
+
   histories
+}
+
+spec fn is_record(record: [Year], world: World, future: Int, years: Int) -> Bool {
+  record.size == years + 1
+    and (every at, year in record { world.has_year(future, at, year) })
+    and not world.outgrows(future, years)
 }
 
 pub fn follow_plainly(
@@ -91,26 +232,94 @@ pub fn follow_plainly(
   years: u16,
 ) -> List<History> {
   require count <= width, village.is_within_limit()
+  spec world = World { village, odds, seed }
+  claim fails == any lane in 0..count { world.outgrows(first + lane, years) }
+  claim if succeeds { are_histories(result, world, first, count, years) }
 
   var histories = List<History>()
   for lane in 0..Int(count) {
+    invariant are_histories(histories, world, first, lane, years)
+    invariant every done in 0..lane { not world.outgrows(first + done, years) }
+
     histories.push(plain.follow(village, odds, seed, first + lane, years))
   }
 
   histories
 }
 
-// The lanes past `count` are left empty, so they never add to the work.
-fn copies(people: People, count: u8) -> Rows {
-  var rows = [[zeros; age_count]; 2]
-  for sex in [women, men] {
-    for age in 0..age_count { rows[sex][age][..count].fill(people[sex][age]) }
+pub spec fn are_histories(
+  histories: [History],
+  world: World,
+  first: Int,
+  count: Int,
+  years: Int,
+) -> Bool {
+  histories.size == count
+    and every lane, history in histories { world.has_history(first + lane, years, history) }
+}
+
+proof fn have_one_list(
+  a: [History],
+  b: [History],
+  world: World,
+  first: Int,
+  count: Int,
+  years: Int,
+) {
+  require are_histories(a, world, first, count, years), are_histories(b, world, first, count, years)
+  claim identical(a, b)
+
+  prove every lane in 0..count { identical(a[lane], b[lane]) } by {
+    model.has_one_history(world, first + lane, years, a[lane], b[lane])
+  }
+}
+
+spec fn turns_of(world: World, first: Int, count: Int, year: Int) -> List<Turn> {
+  opaque
+
+  claim result.size == width and every lane in 0..width {
+    result[lane]
+      == if lane < count { world.turn(first + lane, year) } else { model.deserted(world.odds) }
   }
 
-  rows
+  range_list(0, width).map(lane => if lane < count {
+    world.turn(first + lane, year)
+  } else {
+    model.deserted(world.odds)
+  })
+}
+
+// The lanes past `count` are left empty, so they never add to the work.
+fn copies(people: People, count: u8) -> Rows {
+  require count <= width
+  claim every sex in 0..2 {
+    every age in 0..age_count {
+      every lane in 0..width {
+        result[sex][age][lane] == if lane < count { people[sex][age] } else { 0 }
+      }
+    }
+  }
+
+  arrays.map(people, cohorts => arrays.map(cohorts, each => row_of(each, count)))
+}
+
+fn row_of(people: u32, count: u8) -> Row {
+  require count <= width
+  claim every lane in 0..width {
+    result[lane] == if lane < count { people } else { 0 }
+  }
+
+  var row = zeros
+  row[..count].fill(people)
+  row
 }
 
 fn people_in(rows: Rows, lane: Int) -> People {
+  require 0 <= lane < width
+  claim every sex in 0..2 {
+    every age in 0..age_count { result[sex][age] == rows[sex][age][lane] }
+  }
+
   var people = [nobody; 2]
   for sex in [women, men] {
     for age in 0..age_count { people[sex][age] = rows[sex][age][lane] }
@@ -128,16 +337,68 @@ fn Events.flows(self, lane: Int) -> Flows {
   }
 }
 
-simd fn total(rows: Rows, ages: Ages) -> Row {
+simd fn total(
+  rows: Rows,
+  ages: Ages,
+  what: ProofOnly<Measure>,
+  turns: ProofOnly<List<Turn>>,
+) -> Row {
+  proved require turns.size == width and every turn in turns { turn.total(what) <= u32.max_value() }
+  proved require every sex in 0..2 {
+    every age in 0..age_count {
+      every lane, turn in turns { rows[sex][age][lane] == turn.measure(what, sex, age) }
+    }
+  }
+
+  claim never panics
+  claim every lane, turn in turns {
+    result[lane]
+      == turn.between(what, women, ages.first, ages.last + 1)
+        + turn.between(what, men, ages.first, ages.last + 1)
+  }
+
   var sum = zeros
   for sex in 0..2 {
-    for age in ages.first..=ages.last { add(edit sum, rows[sex][age]) }
+    invariant every lane, turn in turns {
+      sum[lane]
+        == (if sex > women { turn.between(what, women, ages.first, ages.last + 1) } else { 0 })
+          + if sex > men { turn.between(what, men, ages.first, ages.last + 1) } else { 0 }
+    }
+
+    spec before = sum
+    for age in ages.first..ages.last + 1 {
+      invariant every lane, turn in turns {
+        sum[lane] == before[lane] + turn.between(what, sex, ages.first, age)
+      }
+
+      prove every lane, turn in turns { sum[lane] + rows[sex][age][lane] <= turn.total(what) } by {
+        model.sums_grow(turn, what, sex, age + 1, age_count)
+        model.sums_grow(turn, what, women, ages.last + 1, age_count)
+      }
+
+      add(edit sum, rows[sex][age])
+    }
   }
 
   sum
 }
 
-simd fn Batch.live_year(edit self, odds: Odds, keys: KeyRows) -> Events {
+simd fn Batch.live_year(
+  edit self,
+  odds: Odds,
+  keys: KeyRows,
+  turns: ProofOnly<List<Turn>>,
+) -> Events {
+  proved require @holds(turns) and are_ready(turns, odds, keys)
+  claim never panics
+  claim every sex in 0..2 {
+    every age in 0..age_count {
+      has_next_cohort(@home[sex][age], @away[sex][age], turns, sex, age)
+    }
+  }
+
+  claim result.are_counted(turns, 2, age_count)
+
   var events = Events {
     bad_harvest: zeros,
     births: zeros,
@@ -148,6 +409,10 @@ simd fn Batch.live_year(edit self, odds: Odds, keys: KeyRows) -> Events {
 
   harvest_ticket = first_ticket(:harvest, 0, 0)
   for lane in 0..width {
+    invariant every done in 0..lane {
+      (events.bad_harvest[done] != 0) == turns[done].has_bad_harvest()
+    }
+
     events.bad_harvest[lane] = if keys.draw(lane, harvest_ticket) < odds.bad_harvest {
       1
     } else {
@@ -157,6 +422,11 @@ simd fn Batch.live_year(edit self, odds: Odds, keys: KeyRows) -> Events {
 
   var babies = [zeros; 2]
   for age in 0..age_count {
+    invariant every lane, turn in turns {
+      babies[women][lane] == turn.under(:born, women, age)
+        and babies[men][lane] == turn.under(:born, men, age)
+    }
+
     cutoffs = odds.babies[age]
     if cutoffs.either == 0 { continue }
     (sons, daughters) = split(
@@ -166,16 +436,53 @@ simd fn Batch.live_year(edit self, odds: Odds, keys: KeyRows) -> Events {
       keys,
       first_ticket(:baby, women, age),
     )
+    prove every lane, turn in turns {
+      sons[lane] == turn.born(men, age) and daughters[lane] == turn.born(women, age)
+    }
+
+    prove every lane, turn in turns {
+      babies[men][lane] + sons[lane] == turn.under(:born, men, age + 1)
+        and babies[women][lane] + daughters[lane] == turn.under(:born, women, age + 1)
+    }
+
     add(edit babies[men], sons)
     add(edit babies[women], daughters)
   }
 
   for sex in 0..2 {
+    invariant events.are_counted(turns, sex, age_count)
+    invariant every each in 0..2 {
+      every age in 0..age_count {
+        if each < sex {
+          has_next_cohort(@home[each][age], @away[each][age], turns, each, age)
+        } else {
+          has_cohort(@home[each][age], @away[each][age], turns, each, age)
+        }
+      }
+    }
+
+    spec before = self
+
     // Going from the oldest down, each cohort's next place has already been vacated.
     for age in reverse 0..age_count {
+      invariant events.are_counted(turns, sex, age)
+      invariant @home[1 - sex] == before.home[1 - sex] and @away[1 - sex] == before.away[1 - sex]
+      invariant every younger in 0..age {
+        has_cohort(@home[sex][younger], @away[sex][younger], turns, sex, younger)
+      }
+
+      invariant every older in age + 1..age_count {
+        has_next_cohort(@home[sex][older], @away[sex][older], turns, sex, older)
+      }
+
+      invariant if age < oldest { @home[sex][age] == zeros and @away[sex][age] == zeros }
+      invariant if age == oldest {
+        has_survivors(@home[sex][age], @away[sex][age], turns, sex, age)
+      }
+
       // Without these copies, each store below would first copy the whole batch.
       var home = copy @home[sex][age], away = copy @away[sex][age]
-      meet_fates(edit home, edit away, edit events, odds, keys, sex, age)
+      meet_fates(edit home, edit away, edit events, odds, keys, sex, age, turns)
       @home[sex][age] = zeros
       @away[sex][age] = zeros
       next_age = min(age + 1, oldest)
@@ -199,12 +506,22 @@ inline fn meet_fates(
   keys: KeyRows,
   sex: Int,
   age: Age,
+  turns: ProofOnly<List<Turn>>,
 ) {
   require 0 <= sex < 2
+  proved require are_ready(turns, odds, keys) and has_cohort(home, away, turns, sex, age)
+  proved require events.are_counted(turns, sex, age + 1)
+  claim never panics
+  claim has_survivors(home, away, turns, sex, age) and events.are_counted(turns, sex, age)
+  claim every lane in 0..width {
+    home[lane] <= 2 * max_people and away[lane] <= 2 * max_people
+  }
 
   fate = odds.fates[sex][age]
   var dies_or_leaves = zeros
   for lane in 0..width {
+    invariant every done in 0..lane { dies_or_leaves[done] == turns[done].leaves(sex, age) }
+
     dies_or_leaves[lane] = if events.bad_harvest[lane] != 0 {
       fate.leaves_in_bad_year
     } else {
@@ -215,7 +532,22 @@ inline fn meet_fates(
   (died, left) = split(home, fate.dies, dies_or_leaves, keys, first_ticket(:fate_at_home, sex, age))
   (died_away, returned) =
     split(away, fate.dies, [fate.returns; width], keys, first_ticket(:fate_away, sex, age))
+  prove every lane, turn in turns {
+    died[lane] == turn.died(sex, age)
+      and left[lane] == turn.left(sex, age)
+      and died_away[lane] == turn.died_away(sex, age)
+      and returned[lane] == turn.returned(sex, age)
+  }
+
   for lane in 0..width {
+    invariant every each, turn in turns {
+      if each < lane {
+        home[each] == turn.home_after(sex, age) and away[each] == turn.away_after(sex, age)
+      } else {
+        home[each] == turn.home(sex, age) and away[each] == turn.away(sex, age)
+      }
+    }
+
     home[lane] = home[lane] - died[lane] - left[lane] + returned[lane]
     away[lane] = away[lane] - died_away[lane] - returned[lane] + left[lane]
   }
@@ -229,17 +561,49 @@ inline fn meet_fates(
 // lanes go on together until the largest cohort is done, and one that has run out of people gets a
 // draw that's above every cutoff.
 inline fn split(counts: Row, first: u32, either: Row, keys: KeyRows, ticket: u32) -> (Row, Row) {
+  proved require ticket <= 1 << 31
+  proved require every lane in 0..width {
+    counts[lane] <= max_people and first <= either[lane] <= certain
+  }
+
+  claim never panics
+  claim every lane in 0..width {
+    result.0[lane] == draws_below(keys.at(lane), ticket, counts[lane], first)
+      and result.0[lane] + result.1[lane]
+        == draws_below(keys.at(lane), ticket, counts[lane], either[lane])
+  }
+
   var largest: u32 = 0
-  for lane in 0..width { largest = max(largest, counts[lane]) }
+  for lane in 0..width {
+    invariant largest <= max_people and every done in 0..lane { counts[done] <= largest }
+
+    largest = max(largest, counts[lane])
+  }
 
   var firsts = zeros, eithers = zeros
   for person in 0..largest {
+    invariant every lane in 0..width {
+      firsts[lane] == draws_below(keys.at(lane), ticket, min(person, counts[lane]), first)
+        and eithers[lane]
+          == draws_below(keys.at(lane), ticket, min(person, counts[lane]), either[lane])
+    }
+
     own_ticket = ticket + person
     for lane in 0..width {
+      invariant every each in 0..width {
+        people = min(person + Int(each < lane), counts[each])
+        firsts[each] == draws_below(keys.at(each), ticket, people, first)
+          and eithers[each] == draws_below(keys.at(each), ticket, people, either[each])
+      }
+
       drawn = if person < counts[lane] { keys.draw(lane, own_ticket) } else { certain }
       firsts[lane] += if drawn < first { 1 } else { 0 }
       eithers[lane] += if drawn < either[lane] { 1 } else { 0 }
     }
+  }
+
+  prove every lane in 0..width { firsts[lane] <= eithers[lane] } by {
+    model.higher_cutoff_takes_more(keys.at(lane), ticket, counts[lane], first, either[lane])
   }
 
   var seconds = zeros
@@ -249,10 +613,15 @@ inline fn split(counts: Row, first: u32, either: Row, keys: KeyRows, ticket: u32
 
 inline fn KeyRows.draw(self, lane: Int, ticket: u32) -> u32 {
   require 0 <= lane < width
+  claim result == dice.drawn(@at(lane), ticket)
 
   dice.draw(Key { low: @low[lane], high: @high[lane] }, ticket)
 }
 
 inline fn add(edit sum: Row, row: Row) {
+  proved require every lane in 0..width { sum[lane] + row[lane] <= u32.max_value() }
+  claim never panics
+  claim every lane in 0..width { sum[lane] == (old sum)[lane] + row[lane] }
+
   for lane in 0..width { sum[lane] += row[lane] }
 }

@@ -39,6 +39,7 @@ pub spec fn Turn.away(self, sex: Int, age: Int) -> Int {
 // How many of the people with tickets from this one up draw below the cutoff.
 pub spec fn draws_below(key: Key, ticket: Int, people: Int, cutoff: Int) -> Int {
   claim 0 <= result <= max(people, 0)
+  claim if cutoff <= 0 { result == 0 }
 
   if people <= 0 { return 0 }
   draws_below(key, ticket, people - 1, cutoff) + Int(drawn(key, ticket + people - 1) < cutoff)
@@ -173,9 +174,59 @@ pub spec fn Turn.total(self, what: Measure) -> Int {
   @under(what, women, age_count) + @under(what, men, age_count)
 }
 
+pub spec fn Turn.is_within_limit(self) -> Bool { @total(:home) + @total(:away) <= max_people }
+
+pub proof fn sums_grow(turn: Turn, what: Measure, sex: Int, low: Int, high: Int) {
+  require low <= high
+  claim turn.under(what, sex, low) <= turn.under(what, sex, high)
+}
+
+pub proof fn fates_need_people(turn: Turn, sex: Int, end: Int) {
+  claim turn.under(:born, sex, end) <= turn.under(:home, women, end)
+  claim turn.under(:died, sex, end) + turn.under(:left, sex, end) <= turn.under(:home, sex, end)
+  claim turn.under(:returned, sex, end) <= turn.under(:away, sex, end)
+}
+
+// All that can be counted in the turn is within the limit, so no u32 can overflow.
+pub spec fn Turn.is_small(self) -> Bool {
+  every what: Measure {
+    every sex in 0..2 {
+      (every end in 0..age_count + 1 { @under(what, sex, end) <= max_people })
+        and every age in 0..age_count { @measure(what, sex, age) <= max_people }
+    }
+  }
+}
+
+pub proof fn limit_bounds_all(turn: Turn) {
+  require turn.is_within_limit()
+  claim turn.is_small()
+
+  prove every what: Measure {
+    every sex in 0..2 {
+      every end in 0..age_count + 1 { turn.under(what, sex, end) <= max_people }
+    }
+  } by {
+    sums_grow(turn, what, sex, end, age_count)
+    fates_need_people(turn, sex, age_count)
+    cases what
+  }
+
+  prove every what: Measure {
+    every sex in 0..2 {
+      every age in 0..age_count {
+        turn.measure(what, sex, age) <= turn.under(what, sex, age + 1)
+      }
+    }
+  }
+}
+
+pub spec fn Turn.between(self, what: Measure, sex: Int, first: Int, end: Int) -> Int {
+  @under(what, sex, end) - @under(what, sex, first)
+}
+
 // Those at home of one sex, in a band of ages.
 pub spec fn Turn.aged(self, sex: Int, ages: Ages) -> Int {
-  @under(:home, sex, ages.last + 1) - @under(:home, sex, ages.first)
+  @between(:home, sex, ages.first, ages.last + 1)
 }
 
 pub spec fn Turn.count(self, ages: Ages) -> Int { @aged(women, ages) + @aged(men, ages) }
@@ -220,6 +271,29 @@ pub spec fn Turn.has_flows(self, flows: Flows) -> Bool {
     and flows.departures == @total(:left)
 }
 
+// The turn of a lane that has no future to follow.
+pub spec fn deserted(odds: Odds) -> Turn {
+  opaque
+
+  claim result.odds == odds and result.key == Key { low: 0, high: 0 }
+  claim every sex in 0..2 {
+    every age in 0..age_count { result.home(sex, age) == 0 and result.away(sex, age) == 0 }
+  }
+
+  Turn { at_home: [], gone: [], odds, key: Key { low: 0, high: 0 } }
+}
+
+pub proof fn stays_deserted(odds: Odds) {
+  spec turn = deserted(odds)
+  claim turn.leads_to(turn) and turn.is_within_limit()
+
+  prove every what: Measure {
+    every sex in 0..2 {
+      every end in 0..age_count + 1 { turn.under(what, sex, end) == 0 }
+    }
+  }
+}
+
 // All that decides the futures, which are numbered from 0.
 pub spec data World { village: Village, odds: Odds, seed: Int }
 
@@ -262,6 +336,38 @@ pub proof fn turns_follow(world: World, future: Int, year: Int) {
   unfold world.turn(future, year + 1)
 }
 
+// Only births add to those who are at home or away.
+pub proof fn only_births_add(turn: Turn, next: Turn) {
+  require turn.leads_to(next)
+  claim next.total(:home) + next.total(:away)
+    <= turn.total(:home) + turn.total(:away) + turn.total(:born)
+
+  prove every sex in 0..2 {
+    every end in 0..oldest {
+      next.under(:home, sex, end + 1) + next.under(:away, sex, end + 1)
+        <= turn.under(:born, sex, age_count)
+          + turn.under(:home, sex, end)
+          + turn.under(:away, sex, end)
+    }
+  }
+
+  prove every sex in 0..2 {
+    next.under(:home, sex, age_count) + next.under(:away, sex, age_count)
+      <= turn.under(:born, sex, age_count)
+        + turn.under(:home, sex, age_count)
+        + turn.under(:away, sex, age_count)
+  } by {
+    prove next.under(:home, sex, age_count)
+      == next.under(:home, sex, oldest) + next.home(sex, oldest)
+    prove next.under(:away, sex, age_count)
+      == next.under(:away, sex, oldest) + next.away(sex, oldest)
+    prove turn.under(:home, sex, age_count)
+      == turn.under(:home, sex, oldest - 1) + turn.home(sex, oldest - 1) + turn.home(sex, oldest)
+    prove turn.under(:away, sex, age_count)
+      == turn.under(:away, sex, oldest - 1) + turn.away(sex, oldest - 1) + turn.away(sex, oldest)
+  }
+}
+
 // Each year's population is the last one's, plus births and arrivals, minus deaths and departures.
 pub proof fn accounts_balance(world: World, future: Int, year: Int) {
   require year >= 0
@@ -302,9 +408,7 @@ pub spec fn World.people(self, future: Int, year: Int, group: Group) -> Int {
 }
 
 pub spec fn World.outgrows(self, future: Int, years: Int) -> Bool {
-  any year in 1..years + 1 {
-    @turn(future, year).total(:home) + @turn(future, year).total(:away) > max_people
-  }
+  any year in 1..years + 1 { not @turn(future, year).is_within_limit() }
 }
 
 pub spec fn World.has_counts(self, future: Int, year: Int, counts: Counts) -> Bool {
@@ -354,6 +458,21 @@ pub spec fn World.has_year(self, future: Int, year: Int, record: Year) -> Bool {
     }
 }
 
+pub proof fn years_follow(world: World, future: Int, year: Int, last: Year, next: Year) {
+  require year >= 0, world.has_year(future, year, last), world.has_year(future, year + 1, next)
+  claim next.counts.population
+    == last.counts.population
+      + next.flows.births
+      + next.flows.arrivals
+      - next.flows.deaths
+      - next.flows.departures
+  claim last.counts.population >= 0
+
+  accounts_balance(world, future, year)
+  unfold world.has_year(future, year, last)
+  unfold world.has_year(future, year + 1, next)
+}
+
 // This leaves nothing in a history open.
 pub spec fn World.has_history(self, future: Int, years: Int, history: History) -> Bool {
   history.years.size == years + 1
@@ -363,4 +482,16 @@ pub spec fn World.has_history(self, future: Int, years: Int, history: History) -
         history.home_at_end[sex][age] == @turn(future, years).home(sex, age)
       }
     }
+}
+
+pub proof fn has_one_history(world: World, future: Int, years: Int, a: History, b: History) {
+  require world.has_history(future, years, a), world.has_history(future, years, b)
+  claim identical(a, b)
+
+  prove every year in 0..a.years.size { identical(a.years[year], b.years[year]) } by {
+    unfold world.has_year(future, year, a.years[year])
+    unfold world.has_year(future, year, b.years[year])
+  }
+
+  prove every sex in 0..2 { identical(a.home_at_end[sex], b.home_at_end[sex]) }
 }

@@ -129,6 +129,8 @@ pub fn single_future(village: Village, plan: Plan, number: Futures) -> History {
 }
 
 fn follow(village: Village, odds: Odds, plan: Plan, first: u32, count: u8) -> List<History> {
+  require count <= lanes.width, village.is_within_limit()
+
   if plan.is_plain {
     return lanes.follow_plainly(village, odds, plan.seed, first, count, plan.years)
   }
