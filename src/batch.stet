@@ -144,7 +144,12 @@ simd fn Batch.have_babies(edit self, odds: Odds) -> [Counter; 2] {
   for age, cutoffs in odds.babies {
     if cutoffs.either == 0 { continue }
     for person, lanes in @folk[women].home.at(age) {
-      (boy, baby) = @dice.throw_baby(age, person, cutoffs, lanes)
+      @dice.throw_baby(age, person, cutoffs, lanes, edit @throws[0][person])
+    }
+
+    // Reading each throw just after making it would stall the processor.
+    for person, lanes in @folk[women].home.at(age) {
+      (boy, baby) = (@throws[0][person].boy(), @throws[0][person].baby())
       girls[count] = both(lanes, without(baby, boy))
       boys[count] = both(lanes, boy)
       count += 1

@@ -79,31 +79,21 @@ pub inline fn LaneDice.throw_fates(
   home_ticket = first_ticket(:fate_at_home, sex, age)
   away_ticket = first_ticket(:fate_away, sex, age)
   (dies, returns) = (limit_of(fate.dies), limit_of(fate.returns))
+  at_home = Limits { dies, can_leave: true, returns: none }
+  anywhere = Limits { dies, can_leave: true, returns }
+  gone = Limits { dies, can_leave: false, returns }
   for person in 0..throws.size - away.size {
-    edit throw = throws[person]
-    @draw_for(home[person], home_ticket, person, (gang, drawn) => {
-      throw.dies[gang] = below(drawn, [dies; gang_size])
-      throw.leaves[gang] = below(drawn, @leaving[gang])
-    })
+    @draw_for(home[person], home_ticket, person, at_home, edit throws[person])
   }
 
   for person in throws.size - away.size..home.size {
     other = throws.size - 1 - person
     tickets = (home_ticket + u32(person), away_ticket + u32(other))
-    edit throw = throws[person]
-    @draw_for_either(home[person], away[other], tickets, (gang, drawn) => {
-      throw.dies[gang] = below(drawn, [dies; gang_size])
-      throw.leaves[gang] = below(drawn, @leaving[gang])
-      throw.returns[gang] = below(drawn, [returns; gang_size])
-    })
+    @draw_for_either(home[person], away[other], tickets, anywhere, edit throws[person])
   }
 
   for person in 0..throws.size - home.size {
-    edit throw = throws[throws.size - 1 - person]
-    @draw_for(away[person], away_ticket, person, (gang, drawn) => {
-      throw.dies[gang] = below(drawn, [dies; gang_size])
-      throw.returns[gang] = below(drawn, [returns; gang_size])
-    })
+    @draw_for(away[person], away_ticket, person, gone, edit throws[throws.size - 1 - person])
   }
 
   if max(max(fate.leaves, fate.leaves_in_bad_year), fate.returns) == certain {
@@ -120,29 +110,43 @@ fn LaneDice.add_certainties(self, fate: Fate, edit throw: Throw) {
   }
 }
 
-// Draws for one woman in each of the lanes, and returns where she has a boy, and where any baby.
-// They may say anything of the other lanes.
+// A mother has two cutoffs that all lanes share, as someone who's away does. So her throw uses the
+// same two sets, for where she has a boy, and where any baby.
+pub inline fn Throw.boy(self) -> LaneSet { @dies }
+pub inline fn Throw.baby(self) -> LaneSet { @returns }
+
+// Draws for one woman in each of the lanes.
 pub inline fn LaneDice.throw_baby(
   self,
   age: Age,
   person: Size,
   cutoffs: Cutoffs,
   lanes: LaneSet,
-) -> (LaneSet, LaneSet) {
-  var boy = no_lanes, baby = no_lanes
-  @draw_for(lanes, first_ticket(:baby, women, age), person, (gang, drawn) => {
-    boy[gang] = below(drawn, [limit_of(cutoffs.first); gang_size])
-    baby[gang] = below(drawn, [limit_of(cutoffs.either); gang_size])
-  })
+  edit throw: Throw,
+) {
+  limits = Limits {
+    dies: limit_of(cutoffs.first),
+    can_leave: false,
+    returns: limit_of(cutoffs.either),
+  }
 
-  if cutoffs.first == certain { boy = all_lanes }
-  if cutoffs.either == certain { baby = all_lanes }
-  (boy, baby)
+  @draw_for(lanes, first_ticket(:baby, women, age), person, limits, edit throw)
+  if cutoffs.first == certain { throw.dies = all_lanes }
+  if cutoffs.either == certain { throw.returns = all_lanes }
 }
 
 // The draws here keep the two low bits that dice.draw drops, so a cutoff is scaled to match. A
 // certain one doesn't fit and becomes 0, so its outcome has to be filled in afterward.
 inline fn limit_of(cutoff: Cutoff) -> u32 { cutoff % certain * 4 }
+
+// Which sets of a Throw are wanted, and their limits. The one for leaving is each lane's own.
+data Limits { dies: u32, can_leave: Bool, returns: u32? }
+
+inline fn LaneDice.judge(self, gang: Gang, draws: Row, limits: Limits, edit throw: Throw) {
+  throw.dies[gang] = below(draws, [limits.dies; gang_size])
+  if limits.can_leave { throw.leaves[gang] = below(draws, @leaving[gang]) }
+  if limits.returns is some(limit) { throw.returns[gang] = below(draws, [limit; gang_size]) }
+}
 
 inline fn below(drawn: Row, limits: Row) -> u16 {
   masks.bitmask_x16(lane => drawn[lane] < limits[lane])
@@ -163,20 +167,21 @@ inline fn row_of(number: fn(masks.Lane16) -> u32) -> Row {
   row
 }
 
-// Gives `judge` one person's draws, for at least the gangs that have any of the lanes.
+// Makes one person's throw, for at least the gangs that have any of the lanes.
 inline fn LaneDice.draw_for(
   self,
   lanes: LaneSet,
   cohort_ticket: u32,
   person: Size,
-  judge: fn(Gang, Row),
+  limits: Limits,
+  edit throw: Throw,
 ) {
   gangs = gangs_in(lanes)
   if person < prepared_people and is_nearly_all(gangs) {
-    @draw_all(gang => @prepared[person].start(gang, cohort_ticket), judge)
+    @draw_all(gang => @prepared[person].start(gang, cohort_ticket), limits, edit throw)
   } else {
     offset = offset_of(cohort_ticket + u32(person))
-    @draw_some(gangs, gang => start(@low[gang], [offset; gang_size]), judge)
+    @draw_some(gangs, gang => start(@low[gang], [offset; gang_size]), limits, edit throw)
   }
 }
 
@@ -186,14 +191,20 @@ inline fn LaneDice.draw_for_either(
   first: LaneSet,
   second: LaneSet,
   tickets: (u32, u32),
-  judge: fn(Gang, Row),
+  limits: Limits,
+  edit throw: Throw,
 ) {
   gangs = gangs_in(either(first, second))
   (one, other) = (offset_of(tickets.0), offset_of(tickets.1))
   if is_nearly_all(gangs) {
-    @draw_all(gang => start(@low[gang], choose(second[gang], other, one)), judge)
+    @draw_all(gang => start(@low[gang], choose(second[gang], other, one)), limits, edit throw)
   } else {
-    @draw_some(gangs, gang => start(@low[gang], choose(second[gang], other, one)), judge)
+    @draw_some(
+      gangs,
+      gang => start(@low[gang], choose(second[gang], other, one)),
+      limits,
+      edit throw,
+    )
   }
 }
 
@@ -204,7 +215,7 @@ inline fn is_nearly_all(gangs: u32) -> Bool { gangs.count_ones() >= 26 }
 const lag = 4
 
 // This loop is unrolled, and its three stages work on different gangs so that none of them waits.
-inline fn LaneDice.draw_all(self, start_of: fn(Gang) -> Row, judge: fn(Gang, Row)) {
+inline fn LaneDice.draw_all(self, start_of: fn(Gang) -> Row, limits: Limits, edit throw: Throw) {
   var rows = zeros
   for step in 0..gang_count + 2 * lag {
     if step < gang_count { rows[step] = stir(start_of(step)) }
@@ -212,16 +223,24 @@ inline fn LaneDice.draw_all(self, start_of: fn(Gang) -> Row, judge: fn(Gang, Row
       rows[step - lag] = finish(rows[step - lag], @high[step - lag])
     }
 
-    if step >= 2 * lag { judge(step - 2 * lag, rows[step - 2 * lag]) }
+    if step >= 2 * lag {
+      @judge(step - 2 * lag, rows[step - 2 * lag], limits, edit throw)
+    }
   }
 }
 
-inline fn LaneDice.draw_some(self, gangs: u32, start_of: fn(Gang) -> Row, judge: fn(Gang, Row)) {
+inline fn LaneDice.draw_some(
+  self,
+  gangs: u32,
+  start_of: fn(Gang) -> Row,
+  limits: Limits,
+  edit throw: Throw,
+) {
   var left = gangs
   while left != 0 {
     gang = Int(left.trailing_zeros())
     left &= left - 1
-    judge(gang, finish(stir(start_of(gang)), @high[gang]))
+    @judge(gang, finish(stir(start_of(gang)), @high[gang]), limits, edit throw)
   }
 }
 

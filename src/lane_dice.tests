@@ -73,18 +73,20 @@ test "each lane's babies are the plain draws" (seed: Int, first: u32, age: Age) 
   var rng = random.new(seed)
   (lanes, person, boys) = (any_set(edit rng), rng.below(5), any_cutoff(edit rng, 0))
   cutoffs = Cutoffs { first: boys, either: any_cutoff(edit rng, boys) }
-  (boy, baby) = dice_for(seed, first).throw_baby(age, person, cutoffs, lanes)
+  var throw = no_throw
+  dice_for(seed, first).throw_baby(age, person, cutoffs, lanes, edit throw)
   for lane in 0..width {
     if not has_lane(lanes, lane) { continue }
     drawn = dice.draw(second_key(seed, first + lane), first_ticket(:baby, women, age) + u32(person))
-    expect has_lane(boy, lane) == (drawn < boys)
-    expect has_lane(baby, lane) == (drawn < cutoffs.either)
+    expect has_lane(throw.boy(), lane) == (drawn < boys)
+    expect has_lane(throw.baby(), lane) == (drawn < cutoffs.either)
   }
 }
 
 test "a draw that equals its cutoff isn't below it" {
   drawn = dice.draw(second_key(1, 0), first_ticket(:baby, women, 20))
   cutoffs = Cutoffs { first: drawn, either: drawn + 1 }
-  (boy, baby) = dice_for(1, 0).throw_baby(20, 0, cutoffs, each(first_lanes(1), all_lanes))
-  expect both(boy, first_lanes(1)) == no_lanes and has_lane(baby, 0)
+  var throw = no_throw
+  dice_for(1, 0).throw_baby(20, 0, cutoffs, each(first_lanes(1), all_lanes), edit throw)
+  expect both(throw.boy(), first_lanes(1)) == no_lanes and has_lane(throw.baby(), 0)
 }
