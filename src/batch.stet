@@ -89,6 +89,7 @@ pub fn Batch.live_year(edit self, village: Village, odds: Odds) -> Flows {
   var arrivals = Counter(), deaths = Counter(), departures = Counter()
   for sex in [women, men] {
     @next.home.restart(babies[sex])
+    @next.away.clear()
     @next.away.add_nobody(0)
     @ever_lived += @next.home.at(0).size
     @grow_older(village, odds.fates[sex], sex)
@@ -218,24 +219,22 @@ inline fn settle(
   count = home.size + away.size
   next.home.make_room(age + 1, count)
   next.away.make_room(age + 1, count)
-  edit next_home = next.home.room(age + 1, count)
-  edit next_away = next.away.room(age + 1, count)
   var at_home = Pass(), gone = Pass()
   for person, lanes in home {
     throw = throws[person]
     left = both(lanes, without(throw.leaves, throw.dies))
     events.died[home_start + person] = both(lanes, throw.dies)
     events.left[home_start + person] = left
-    next_home[person] = at_home.insert(without(lanes, throw.leaves))
-    next_away[person] = gone.insert(left)
+    next.home.insert(age + 1, person, edit at_home, without(lanes, throw.leaves))
+    next.away.insert(age + 1, person, edit gone, left)
   }
 
   for person, lanes in away {
     throw = throws[throws.size - 1 - person]
     returned = both(lanes, without(throw.returns, throw.dies))
     events.returned[away_start + person] = returned
-    next_home[home.size + person] = at_home.insert(returned)
-    next_away[home.size + person] = gone.insert(without(lanes, throw.returns))
+    next.home.insert(age + 1, home.size + person, edit at_home, returned)
+    next.away.insert(age + 1, home.size + person, edit gone, without(lanes, throw.returns))
   }
 
   next.home.add_cohort(age + 1, count, at_home)

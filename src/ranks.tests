@@ -39,7 +39,7 @@ test "any sets are sorted into ranks, and the oldest are merged" (seed: Int) {
   for age in 1..=age_count {
     var pass = Pass()
     ranks.make_room(age, cohorts[age].size)
-    for at, set in cohorts[age] { ranks.room(age, cohorts[age].size)[at] = pass.insert(set) }
+    for at, set in cohorts[age] { ranks.insert(age, at, edit pass, set) }
     ranks.add_cohort(age, cohorts[age].size, pass)
   }
 
