@@ -1,10 +1,13 @@
 // A number for each lane, kept as one set of lanes for each of its binary digits.
+part proofs/counter
+
 import ./lane_set {
   LaneSet, both, either, gang_count, gang_size, has_any, is_in, just_one, no_lanes, size_of,
   times_in, width, without,
 }
 
 const digit_count = 16
+pub const max_number = (1 << digit_count) - 1
 
 type Digits = [LaneSet; digit_count]
 
@@ -19,60 +22,6 @@ pub spec fn Counter.at(self, lane: Int) -> Int {
   low_part(@digits, digit_count, lane)
 }
 
-// The number that a lane's lowest `count` digits make.
-spec fn low_part(digits: Digits, count: Int, lane: Int) -> Int {
-  require 0 <= count <= digit_count
-  claim 0 <= result < 1 << count
-
-  if count == 0 { return 0 }
-  low_part(digits, count - 1, lane) + worth(digits[count - 1], count - 1, lane)
-}
-
-spec fn worth(set: LaneSet, digit: Int, lane: Int) -> Int {
-  require digit >= 0
-
-  if is_in(lane, set) { 1 << digit } else { 0 }
-}
-
-spec fn bit(set: LaneSet, lane: Int) -> Int { Int(is_in(lane, set)) }
-
-// The number that a lane's digits make, apart from the lowest four.
-spec fn high_part(digits: Digits, lane: Int) -> Int {
-  low_part(digits, digit_count, lane) - low_part(digits, 4, lane)
-}
-
-proof fn one_digit_changes(digits: Digits, changed: Digits, digit: Int, count: Int, lane: Int) {
-  require 0 <= digit < digit_count, 0 <= count <= digit_count
-  require every other in 0..digit_count { other == digit or changed[other] == digits[other] }
-  claim low_part(changed, count, lane) - low_part(digits, count, lane)
-    == if digit < count {
-      worth(changed[digit], digit, lane) - worth(digits[digit], digit, lane)
-    } else {
-      0
-    }
-}
-
-proof fn same_low_digits(a: Digits, b: Digits, count: Int, lane: Int) {
-  require 0 <= count <= digit_count, every digit in 0..count { a[digit] == b[digit] }
-  claim low_part(a, count, lane) == low_part(b, count, lane)
-}
-
-proof fn same_high_digits(a: Digits, b: Digits, count: Int, lane: Int) {
-  require 4 <= count <= digit_count, every digit in 4..count { a[digit] == b[digit] }
-  claim low_part(a, count, lane) - low_part(a, 4, lane)
-    == low_part(b, count, lane) - low_part(b, 4, lane)
-}
-
-proof fn four_digits(digits: Digits, lane: Int) {
-  claim low_part(digits, 4, lane)
-    == bit(digits[0], lane)
-      + 2 * bit(digits[1], lane)
-      + 4 * bit(digits[2], lane)
-      + 8 * bit(digits[3], lane)
-
-  unfold low_part(digits, 4, lane) 5
-}
-
 pub fn Counter.new() -> Counter {
   claim every lane in 0..width { result.at(lane) == 0 }
 
@@ -83,8 +32,10 @@ pub fn Counter.new() -> Counter {
   Counter {}
 }
 
-// Adds 1 to a lane for each of the sets that it's in. No lane may go past 65,535.
+// Adds 1 to a lane for each of the sets that it's in.
 pub simd fn Counter.add_each(edit self, sets: [LaneSet]) {
+  proved require every lane in 0..width { @at(lane) + times_in(lane, sets) <= max_number }
+  claim never panics
   claim every lane in 0..width { @at(lane) == (old self).at(lane) + times_in(lane, sets) }
 
   prove every lane in 0..width {
@@ -111,6 +62,7 @@ pub simd fn Counter.add_each(edit self, sets: [LaneSet]) {
           + times_in(lane, sets[at + 8..at + 16])
     }
 
+    prove every lane in 0..width { times_in(lane, sets[..at + 16]) <= times_in(lane, sets) }
     first = add_eight(edit ones, edit twos, edit fours, sets[at..at + 8])
     second = add_eight(edit ones, edit twos, edit fours, sets[at + 8..at + 16])
     @add_sixteen(add_two(edit eights, first, second))
@@ -125,6 +77,10 @@ pub simd fn Counter.add_each(edit self, sets: [LaneSet]) {
 
     prove every lane in 0..width {
       times_in(lane, sets[..at + done + 1]) == times_in(lane, sets[..at + done]) + bit(set, lane)
+    }
+
+    prove every lane in 0..width {
+      times_in(lane, sets[..at + done + 1]) <= times_in(lane, sets)
     }
 
     carry = add_one(edit fours, add_one(edit twos, add_one(edit ones, set)))
@@ -142,24 +98,13 @@ pub simd fn Counter.add_each(edit self, sets: [LaneSet]) {
   }
 }
 
-// A lane's number, while its lowest four digits are kept apart.
-spec fn so_far(
-  digits: Digits,
-  ones: LaneSet,
-  twos: LaneSet,
-  fours: LaneSet,
-  eights: LaneSet,
-  lane: Int,
-) -> Int {
-  high_part(digits, lane)
-    + bit(ones, lane)
-    + 2 * bit(twos, lane)
-    + 4 * bit(fours, lane)
-    + 8 * bit(eights, lane)
-}
-
 // Adds 16 to each of the lanes.
 inline fn Counter.add_sixteen(edit self, first_carry: LaneSet) {
+  proved require every lane in 0..width {
+    high_part(@digits, lane) + 16 * bit(first_carry, lane) <= max_number
+  }
+
+  claim never panics
   claim every lane in 0..width {
     high_part(@digits, lane) == high_part(old @digits, lane) + 16 * bit(first_carry, lane)
   }
@@ -172,6 +117,9 @@ inline fn Counter.add_sixteen(edit self, first_carry: LaneSet) {
         == high_part(old @digits, lane) + 16 * bit(first_carry, lane)
     }
 
+    decreases digit_count - digit
+
+    prove digit < digit_count
     spec before = @digits
     spec added = carry
     carry = add_one(edit @digits[digit], carry)
@@ -243,6 +191,8 @@ inline fn add_eight(
 }
 
 pub simd fn Counter.plus(self, other: Counter) -> Counter {
+  proved require every lane in 0..width { @at(lane) + other.at(lane) <= max_number }
+  claim never panics
   claim every lane in 0..width { result.at(lane) == @at(lane) + other.at(lane) }
 
   var sum = copy self, carry = no_lanes
@@ -292,7 +242,9 @@ pub simd fn Counter.at_least(self, limit: Int) -> LaneSet {
 
 // Returns the sum of all lanes.
 pub simd fn Counter.total(self) -> Int {
+  claim never panics
   claim result == range_list(0, width).sum(lane => @at(lane))
+  claim 0 <= result <= width * max_number
 
   var total = 0
   for digit, set in @digits {
@@ -303,13 +255,6 @@ pub simd fn Counter.total(self) -> Int {
   }
 
   total
-}
-
-proof fn one_more_digit(digits: Digits, digit: Int, end: Int) {
-  require 0 <= digit < digit_count
-  claim range_list(0, end).sum(lane => low_part(digits, digit + 1, lane))
-    == range_list(0, end).sum(lane => low_part(digits, digit, lane))
-      + (range_list(0, end).count(lane => is_in(lane, digits[digit])) << digit)
 }
 
 // Returns each lane's number.

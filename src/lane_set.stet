@@ -1,4 +1,6 @@
 // Sets of lanes, with a bit for each lane, so that one instruction can work on all of them.
+part proofs/lane_set
+
 import masks
 
 // A gang is the lanes that share one vector of draws.
@@ -21,16 +23,6 @@ pub spec fn is_in(lane: Int, set: LaneSet) -> Bool {
 
 // How many of the sets have the lane.
 pub spec fn times_in(lane: Int, sets: [LaneSet]) -> Int { sets.count(set => is_in(lane, set)) }
-
-pub proof fn none_is_in(lane: Int) {
-  about is_in(lane, no_lanes)
-  claim not is_in(lane, no_lanes)
-}
-
-pub proof fn all_are_in(lane: Int) {
-  about is_in(lane, all_lanes)
-  claim is_in(lane, all_lanes) == (0 <= lane < width)
-}
 
 // Returns an empty list with room for the ranks of a few hundred people. One that grew to that size
 // would leave a free block of each smaller size behind it, in every core's heap.
@@ -103,14 +95,6 @@ pub inline fn has_any(set: LaneSet) -> Bool {
   gangs_in(set) != 0
 }
 
-proof fn some_lane_is_in(set: LaneSet) {
-  claim (any gang in 0..gang_count { set[gang] != 0 }) == any lane in 0..width { is_in(lane, set) }
-
-  prove every gang in 0..gang_count {
-    if set[gang] != 0 { is_in(gang * gang_size + set[gang].trailing_zeros(), set) }
-  }
-}
-
 pub inline fn size_of(set: LaneSet) -> Int {
   claim result == range_list(0, width).count(lane => is_in(lane, set))
 
@@ -123,18 +107,4 @@ pub inline fn size_of(set: LaneSet) -> Int {
   }
 
   size
-}
-
-spec fn lanes_below(set: LaneSet, end: Int) -> Int {
-  range_list(0, end).count(lane => is_in(lane, set))
-}
-
-proof fn gang_adds_its_ones(set: LaneSet, gang: Gang) {
-  claim lanes_below(set, (gang + 1) * gang_size)
-    == lanes_below(set, gang * gang_size) + set[gang].count_ones()
-
-  prove every bits in 0..gang_size + 1 {
-    lanes_below(set, gang * gang_size + bits)
-      == lanes_below(set, gang * gang_size) + count_ones(set[gang], bits)
-  }
 }

@@ -1,6 +1,8 @@
 // Follows a batch of futures side by side, one in each SIMD lane. Each gets the draws that the
 // plain run gives it, so the two agree person for person. This takes cohorts of any size, and keeps
 // each future's history. src/batch.stet is quicker where neither is needed.
+part proofs/lanes
+
 import arrays
 import ./dice { Key, Keys, certain, first_ticket, keys_after }
 import ./history { Counts, Flows, History, Outgrown, Year }
@@ -29,72 +31,6 @@ type KeyRows { low: Row, high: Row }
 
 // A year's events in each lane.
 type Events { bad_harvest: Row, births: Row, arrivals: Row, deaths: Row, departures: Row }
-
-// The rows hold the people of one turn in each lane.
-spec fn Batch.holds(self, turns: [Turn]) -> Bool {
-  turns.size == width and every sex in 0..2 {
-    every age in 0..age_count {
-      has_cohort(@home[sex][age], @away[sex][age], turns, sex, age)
-    }
-  }
-}
-
-spec fn has_cohort(home: Row, away: Row, turns: [Turn], sex: Int, age: Int) -> Bool {
-  require turns.size == width
-
-  every lane in 0..width {
-    home[lane] == turns[lane].home(sex, age) and away[lane] == turns[lane].away(sex, age)
-  }
-}
-
-spec fn has_survivors(home: Row, away: Row, turns: [Turn], sex: Int, age: Int) -> Bool {
-  require turns.size == width
-
-  every lane in 0..width {
-    home[lane] == turns[lane].home_after(sex, age)
-      and away[lane] == turns[lane].away_after(sex, age)
-  }
-}
-
-spec fn has_next_cohort(home: Row, away: Row, turns: [Turn], sex: Int, age: Int) -> Bool {
-  require turns.size == width
-
-  every lane in 0..width {
-    home[lane] == turns[lane].next_home(sex, age) and away[lane] == turns[lane].next_away(sex, age)
-  }
-}
-
-spec fn are_ready(turns: [Turn], odds: Odds, keys: KeyRows) -> Bool {
-  turns.size == width and every lane, turn in turns {
-    turn.odds == odds and turn.key == keys.at(lane) and turn.is_small()
-  }
-}
-
-spec fn KeyRows.at(self, lane: Int) -> Key {
-  require 0 <= lane < width
-
-  Key { low: @low[lane], high: @high[lane] }
-}
-
-// The events that have been counted are those of the earlier sex, and of this one from `age` up.
-spec fn Events.are_counted(self, turns: [Turn], sex: Int, age: Int) -> Bool {
-  require turns.size == width
-
-  every lane, turn in turns {
-    (@bad_harvest[lane] != 0) == turn.has_bad_harvest()
-      and @births[lane] == counted(turn, :born, sex, age_count)
-      and @arrivals[lane] == counted(turn, :returned, sex, age)
-      and @deaths[lane] == counted(turn, :died, sex, age)
-      and @departures[lane] == counted(turn, :left, sex, age)
-  }
-}
-
-spec fn counted(turn: Turn, what: Measure, sex: Int, age: Int) -> Int {
-  (if sex > women { turn.under(what, women, age_count) } else { 0 })
-    + (if sex > men { turn.under(what, men, age_count) } else { 0 })
-    + turn.under(what, sex, age_count)
-    - turn.under(what, sex, age)
-}
 
 // Returns the histories of `count` futures, starting with the one numbered `first`.
 pub fn follow(
@@ -217,12 +153,6 @@ pub fn follow(
   histories
 }
 
-spec fn is_record(record: [Year], world: World, future: Int, years: Int) -> Bool {
-  record.size == years + 1
-    and (every at, year in record { world.has_year(future, at, year) })
-    and not world.outgrows(future, years)
-}
-
 pub fn follow_plainly(
   village: Village,
   odds: Odds,
@@ -256,37 +186,6 @@ pub spec fn are_histories(
 ) -> Bool {
   histories.size == count
     and every lane, history in histories { world.has_history(first + lane, years, history) }
-}
-
-proof fn have_one_list(
-  a: [History],
-  b: [History],
-  world: World,
-  first: Int,
-  count: Int,
-  years: Int,
-) {
-  require are_histories(a, world, first, count, years), are_histories(b, world, first, count, years)
-  claim identical(a, b)
-
-  prove every lane in 0..count { identical(a[lane], b[lane]) } by {
-    model.has_one_history(world, first + lane, years, a[lane], b[lane])
-  }
-}
-
-spec fn turns_of(world: World, first: Int, count: Int, year: Int) -> List<Turn> {
-  opaque
-
-  claim result.size == width and every lane in 0..width {
-    result[lane]
-      == if lane < count { world.turn(first + lane, year) } else { model.deserted(world.odds) }
-  }
-
-  range_list(0, width).map(lane => if lane < count {
-    world.turn(first + lane, year)
-  } else {
-    model.deserted(world.odds)
-  })
 }
 
 // The lanes past `count` are left empty, so they never add to the work.
