@@ -1,11 +1,11 @@
 // Follows up to 512 futures of a village whose cohorts are small, one in each lane. The people are
 // kept as ranks, so all but the draws takes one instruction for every lane at once.
 import ./counter { Counter }
+import ./folk { Events, Folk, overrun }
 import ./history { Flows }
 import ./lane_dice { LaneDice, Throw, no_throw }
 import ./lane_set { LaneCount, LaneSet, both, either, first_lanes, new_list, no_lanes, without }
 import ./odds { Fates, Odds }
-import ./ranks { Pass, Ranks }
 import ./village {
   Age, Ages, Cohorts, Village, age_count, all_ages, headcount, max_people, men, nobody, oldest,
   women,
@@ -20,16 +20,6 @@ fn largest_cohort(lanes: LaneCount) -> Size { 6 + lanes / 6 }
 
 // A year can at most double the people, and they have to fit a Counter.
 const max_ranks = 32_767
-
-// Everyone of one sex.
-type Folk { home: Ranks, away: Ranks }
-
-fn Folk.new(home: Cohorts, away: Cohorts, lanes: LaneSet) -> Folk {
-  Folk { home: Ranks(home, lanes), away: Ranks(away, lanes) }
-}
-
-// For each rank of one sex, the lanes in which that person met each fate this year.
-type Events { died: List<LaneSet>, left: List<LaneSet>, returned: List<LaneSet> }
 
 pub type Batch {
   dice: LaneDice,
@@ -129,11 +119,9 @@ fn Batch.make_room(edit self) {
   // Giving up wastes the years so far, so a cohort may grow well past the size that pays.
   if height > 2 * largest_cohort(@lanes) or all_ranks > max_ranks { fail Crowded {} }
   for edit throws in @throws { throws.grow_to(2 * height, no_throw) }
-
-  // `settle_few` writes a little past the last rank.
-  @events.died.grow_to(longest + 3, no_lanes)
-  @events.left.grow_to(longest + 3, no_lanes)
-  @events.returned.grow_to(longest + 3, no_lanes)
+  @events.died.grow_to(longest + overrun, no_lanes)
+  @events.left.grow_to(longest + overrun, no_lanes)
+  @events.returned.grow_to(longest + overrun, no_lanes)
 }
 
 // Returns the girls and the boys.
@@ -188,97 +176,9 @@ simd fn Batch.grow_older(edit self, village: Village, fates: Fates, sex: Int) {
 
     if age == 0 { continue }
     (throws, can_return) = (@throws[(age - 1) % 2][..last_thrown], min(age, oldest) <= last_return)
-    match last_thrown {
-      0 => {
-        @next.home.add_nobody(age)
-        @next.away.add_nobody(age)
-      }
-      1 => settle_few<1>(folk, age - 1, throws, can_return, edit @next, edit @events)
-      2 => settle_few<2>(folk, age - 1, throws, can_return, edit @next, edit @events)
-      3 => settle_few<3>(folk, age - 1, throws, can_return, edit @next, edit @events)
-      else => settle(folk, age - 1, throws, can_return, edit @next, edit @events)
-    }
+    folk.settle(age - 1, throws, can_return, edit @next, edit @events)
   }
 
   @next.home.merge_oldest()
   @next.away.merge_oldest()
-}
-
-// Gives a cohort the fates that were thrown for it, and adds it to `next`, a year older. Those who
-// are away are dropped once they can't return.
-inline fn settle(
-  folk: Folk,
-  age: Age,
-  throws: [Throw],
-  can_return: Bool,
-  edit next: Folk,
-  edit events: Events,
-) {
-  (home, away) = (folk.home.at(age), folk.away.at(age))
-  (home_start, away_start) = (folk.home.start_of(age), folk.away.start_of(age))
-  count = home.size + away.size
-  next.home.make_room(age + 1, count)
-  next.away.make_room(age + 1, count)
-  var at_home = Pass(), gone = Pass()
-  for person, lanes in home {
-    throw = throws[person]
-    left = both(lanes, without(throw.leaves, throw.dies))
-    events.died[home_start + person] = both(lanes, throw.dies)
-    events.left[home_start + person] = left
-    next.home.insert(age + 1, person, edit at_home, without(lanes, throw.leaves))
-    next.away.insert(age + 1, person, edit gone, left)
-  }
-
-  for person, lanes in away {
-    throw = throws[throws.size - 1 - person]
-    returned = both(lanes, without(throw.returns, throw.dies))
-    events.returned[away_start + person] = returned
-    next.home.insert(age + 1, home.size + person, edit at_home, returned)
-    next.away.insert(age + 1, home.size + person, edit gone, without(lanes, throw.returns))
-  }
-
-  next.home.add_cohort(age + 1, count, at_home)
-  if can_return {
-    next.away.add_cohort(age + 1, count, gone)
-  } else {
-    next.away.add_nobody(age + 1)
-  }
-}
-
-// This does the same for a cohort with just n throws, as most have, with its loops unrolled. It
-// writes n events of each kind, and any that are past its own ranks are empty.
-inline fn settle_few<n>(
-  folk: Folk,
-  age: Age,
-  throws: [Throw],
-  can_return: Bool,
-  edit next: Folk,
-  edit events: Events,
-) {
-  require throws.size == n
-
-  (home, away) = (folk.home.at(age), folk.away.at(age))
-  (home_start, away_start) = (folk.home.start_of(age), folk.away.start_of(age))
-  edit deaths = events.died[home_start..home_start + n]
-  edit departures = events.left[home_start..home_start + n]
-  edit arrivals = events.returned[away_start..away_start + n]
-  var at_home = [no_lanes; n], gone = [no_lanes; n]
-  for person in 0..n {
-    other = n - 1 - person
-    var was_home = no_lanes, was_away = no_lanes
-    if person < home.size { was_home = home[person] }
-    if other < away.size { was_away = away[other] }
-
-    throw = throws[person]
-    left = both(was_home, without(throw.leaves, throw.dies))
-    returned = both(was_away, without(throw.returns, throw.dies))
-    deaths[person] = both(was_home, throw.dies)
-    departures[person] = left
-    arrivals[other] = returned
-    ranks.add_person(edit at_home, either(returned, without(was_home, throw.leaves)))
-    ranks.add_person(edit gone, either(left, without(was_away, throw.returns)))
-  }
-
-  next.home.add_sorted(age + 1, at_home)
-  if can_return { next.away.add_sorted(age + 1, gone) } else { next.away.add_nobody(age + 1) }
 }

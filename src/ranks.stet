@@ -310,12 +310,19 @@ pub inline fn Ranks.make_room(edit self, age: NextAge, count: Size) {
   if @sets.size < needed { @sets.grow_to(needed, no_lanes) }
 }
 
+// The pass has had this many sets since `make_room` left the ranks as they were `earlier`.
+pub spec fn Ranks.is_sorting(self, earlier: Ranks, pass: Pass, count: Int) -> Bool {
+  @cohorts == earlier.cohorts
+    and @starts == earlier.starts
+    and @sets.size == earlier.sets.size
+    and pass.left_over == @spare(count)
+}
+
 // Inserts the set numbered `at`, and keeps what's left over.
 pub inline fn Ranks.insert(edit self, age: NextAge, at: Size, edit pass: Pass, lanes: LaneSet) {
   proved require @cohorts.size == age and @has_room(at + 1) and pass.left_over == @spare(at)
   claim never panics
-  claim @cohorts == old @cohorts and @starts == old @starts and @sets.size == old @sets.size
-  claim pass.left_over == @spare(at + 1)
+  claim @is_sorting(old self, pass, at + 1)
   claim every lane in 0..width {
     pass.people(lane) == (old pass).people(lane) + Int(is_in(lane, lanes))
   }
