@@ -10,6 +10,15 @@ pub data Folk { home: Ranks, away: Ranks }
 
 pub fn Folk.new(home: Cohorts, away: Cohorts, lanes: LaneSet) -> Folk {
   proved require max(home.sum(), away.sum()) <= rank_limit
+  claim never panics
+  claim result.home.cohorts.size == age_count and result.away.cohorts.size == age_count
+  claim result.home.start(age_count) <= home.sum()
+  claim every age in 0..age_count {
+    every lane in 0..width {
+      result.home.people(age, lane) == (if is_in(lane, lanes) { home[age] } else { 0 })
+        and result.away.people(age, lane) == if is_in(lane, lanes) { away[age] } else { 0 }
+    }
+  }
 
   Folk { home: Ranks(home, lanes), away: Ranks(away, lanes) }
 }

@@ -13,6 +13,13 @@ pub fn Flows.plus(self, other: Flows) -> Flows {
   }
 }
 
+pub spec fn Flows.are_at_most(self, most: Int) -> Bool {
+  0 <= @births <= most
+    and 0 <= @arrivals <= most
+    and 0 <= @deaths <= most
+    and 0 <= @departures <= most
+}
+
 // How many of each group live in the village.
 pub data Counts { population: Int, schoolchildren: Int, workers: Int, elders: Int }
 

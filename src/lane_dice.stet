@@ -68,6 +68,7 @@ pub spec fn LaneDice.is_like(self, other: LaneDice) -> Bool {
 pub fn LaneDice.new(seed: Int, first: u32, count: LaneCount) -> LaneDice {
   claim never panics
   claim result.lanes() == count
+    and every lane in 0..width { result.key(lane) == Key { low: 0, high: 0 } }
   claim every lane in 0..count {
     identical(result.source(lane), keys_after(seed, first + lane, 0))
   }
@@ -79,6 +80,7 @@ pub simd fn LaneDice.next_year(edit self, bad_harvest: Cutoff) {
   proved require @lanes() <= width
   claim never panics
   claim @is_ready() and @lanes() == (old self).lanes()
+  claim every lane in @lanes()..width { @key(lane) == (old self).key(lane) }
   claim every lane in 0..@lanes() {
     identical(@source(lane), (old self).source(lane).advanced().0)
       and @key(lane) == (old self).source(lane).advanced().1
@@ -90,6 +92,7 @@ pub simd fn LaneDice.next_year(edit self, bad_harvest: Cutoff) {
 
   for lane, edit source in @sources {
     invariant @sources.size == old @sources.size
+    invariant every spare in @sources.size..width { @key(spare) == (old self).key(spare) }
     invariant every later in lane..@sources.size {
       identical(@sources[later], (old @sources)[later])
     }

@@ -65,7 +65,7 @@ pub fn follow(
   }
 
   for last in 0..Int(years) {
-    spec turns = turns_of(world, first, count, last)
+    spec turns = world.turns(first, count, last, width)
 
     invariant batch.holds(turns) and every turn in turns { turn.is_within_limit() }
     invariant sources.size == count and records.size == count
@@ -91,7 +91,7 @@ pub fn follow(
 
     prove every turn in turns { turn.is_small() } by { model.limit_bounds_all(turn) }
     events = batch.live_year(odds, keys, proof_only(turns))
-    next: ProofOnly<List<Turn>> = proof_only(turns_of(world, first, count, last + 1))
+    next: ProofOnly<List<Turn>> = proof_only(world.turns(first, count, last + 1, width))
     prove every lane in 0..width { turns[lane].leads_to(next[lane]) } by {
       model.turns_follow(world, first + lane, last)
     }

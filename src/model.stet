@@ -40,6 +40,7 @@ pub spec fn Turn.away(self, sex: Int, age: Int) -> Int {
 pub spec fn draws_below(key: Key, ticket: Int, people: Int, cutoff: Int) -> Int {
   claim 0 <= result <= max(people, 0)
   claim if cutoff <= 0 { result == 0 }
+  claim if cutoff >= dice.certain { result == max(people, 0) }
 
   if people <= 0 { return 0 }
   draws_below(key, ticket, people - 1, cutoff) + Int(drawn(key, ticket + people - 1) < cutoff)
@@ -181,6 +182,17 @@ pub proof fn sums_grow(turn: Turn, what: Measure, sex: Int, low: Int, high: Int)
   claim turn.under(what, sex, low) <= turn.under(what, sex, high)
 }
 
+pub proof fn one_baby_each(turn: Turn, end: Int) {
+  decreases end
+  claim turn.under(:born, women, end) + turn.under(:born, men, end) <= turn.under(:home, women, end)
+
+  if end > 0 {
+    one_baby_each(turn, end - 1)
+    unfold turn.born(women, end - 1)
+    unfold turn.born(men, end - 1)
+  }
+}
+
 pub proof fn fates_need_people(turn: Turn, sex: Int, end: Int) {
   claim turn.under(:born, sex, end) <= turn.under(:home, women, end)
   claim turn.under(:died, sex, end) + turn.under(:left, sex, end) <= turn.under(:home, sex, end)
@@ -286,6 +298,7 @@ pub spec fn deserted(odds: Odds) -> Turn {
 pub proof fn stays_deserted(odds: Odds) {
   spec turn = deserted(odds)
   claim turn.leads_to(turn) and turn.is_within_limit()
+  claim every what: Measure { turn.total(what) == 0 }
 
   prove every what: Measure {
     every sex in 0..2 {
@@ -320,6 +333,33 @@ pub spec fn World.turn(self, future: Int, year: Int) -> Turn {
     gone: cohorts.map(at => last.next_away(at / age_count, at % age_count)),
     odds: @odds,
     key,
+  }
+}
+
+// The turns of `count` futures in one year, in the first of `width` lanes.
+pub spec fn World.turns(self, first: Int, count: Int, year: Int, width: Int) -> List<Turn> {
+  opaque
+
+  claim result.size == max(width, 0) and every lane in 0..width {
+    result[lane] == if lane < count { @turn(first + lane, year) } else { deserted(@odds) }
+  }
+
+  range_list(0, width)
+    .map(lane => if lane < count { @turn(first + lane, year) } else { deserted(@odds) })
+}
+
+// Nobody joins a cohort of the census, until it reaches the oldest age.
+pub proof fn cohorts_only_shrink(world: World, future: Int, year: Int, sex: Int, age: Int) {
+  require 0 <= year <= age < oldest, 0 <= sex < 2
+  decreases year
+  claim world.turn(future, year).home(sex, age) + world.turn(future, year).away(sex, age)
+    <= world.village.home[sex][age - year] + world.village.away[sex][age - year]
+
+  if year == 0 {
+    starts_at_census(world, future)
+  } else {
+    cohorts_only_shrink(world, future, year - 1, sex, age - 1)
+    turns_follow(world, future, year - 1)
   }
 }
 
@@ -385,7 +425,7 @@ pub proof fn accounts_balance(world: World, future: Int, year: Int) {
   one_sex_balances(turn, world.turn(future, year + 1), men)
 }
 
-proof fn one_sex_balances(turn: Turn, next: Turn, sex: Int) {
+pub proof fn one_sex_balances(turn: Turn, next: Turn, sex: Int) {
   require turn.leads_to(next), 0 <= sex < 2
   claim next.under(:home, sex, age_count)
     == turn.under(:born, sex, age_count) + stay_home(turn, sex, age_count)
@@ -395,11 +435,16 @@ proof fn one_sex_balances(turn: Turn, next: Turn, sex: Int) {
   }
 }
 
-spec fn stay_home(turn: Turn, sex: Int, end: Int) -> Int {
+pub spec fn stay_home(turn: Turn, sex: Int, end: Int) -> Int {
   turn.under(:home, sex, end)
     + turn.under(:returned, sex, end)
     - turn.under(:died, sex, end)
     - turn.under(:left, sex, end)
+}
+
+// A year's total over `count` futures, from the one numbered `first`.
+pub spec fn World.in_year(self, what: Measure, first: Int, count: Int, year: Int) -> Int {
+  range_list(0, count).sum(lane => @turn(first + lane, year).total(what))
 }
 
 // How many of a group live in the village.

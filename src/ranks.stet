@@ -44,6 +44,9 @@ pub spec fn Ranks.start(self, age: Int) -> Int { @starts[age.clamp(0, age_count 
 
 // How many people of a lane are younger than this.
 pub spec fn Ranks.under(self, end: Int, lane: Int) -> Int {
+  claim result >= 0
+  claim if 0 <= end <= @cohorts.size { result <= @start(end) }
+
   if end <= 0 { 0 } else { @under(end - 1, lane) + @people(end - 1, lane) }
 }
 

@@ -88,18 +88,3 @@ proof fn have_one_list(
     model.has_one_history(world, first + lane, years, a[lane], b[lane])
   }
 }
-
-spec fn turns_of(world: World, first: Int, count: Int, year: Int) -> List<Turn> {
-  opaque
-
-  claim result.size == width and every lane in 0..width {
-    result[lane]
-      == if lane < count { world.turn(first + lane, year) } else { model.deserted(world.odds) }
-  }
-
-  range_list(0, width).map(lane => if lane < count {
-    world.turn(first + lane, year)
-  } else {
-    model.deserted(world.odds)
-  })
-}
