@@ -15,6 +15,9 @@ pub fn ages_of(band: Int) -> Ages {
 }
 
 pub fn count_in(people: People, sex: Int, band: Int) -> Int {
+  require 0 <= sex < 2, 0 <= band < band_count
+  claim result == people[sex][ages_of(band).first..ages_of(band).last + 1].sum()
+
   ages = ages_of(band)
   people[sex][ages.first..ages.last + 1].sum(n => Int(n))
 }

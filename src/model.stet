@@ -4,8 +4,8 @@ import ./dice { Key, Question, drawn, key_of, ticket_of }
 import ./history { Counts, Flows, History, Year }
 import ./odds { Fate, Odds }
 import ./village {
-  Ages, Cohorts, Group, People, Village, age_count, count_aged, headcount, max_people, men, oldest,
-  women,
+  Ages, Cohorts, Group, People, Threshold, Village, age_count, count_aged, headcount, max_people,
+  men, oldest, women,
 }
 
 // One year of one future: the people at its start, and the dice that decide what becomes of them.
@@ -450,6 +450,21 @@ pub spec fn World.in_year(self, what: Measure, first: Int, count: Int, year: Int
 // How many of a group live in the village.
 pub spec fn World.people(self, future: Int, year: Int, group: Group) -> Int {
   @turn(future, year).count(@village.ages_of(group))
+}
+
+// Whether the future has been below the threshold by this year, counting the census.
+pub spec fn World.has_crossed(self, future: Int, threshold: Threshold, by: Int) -> Bool {
+  any year in 0..by + 1 { @people(future, year, threshold.group) < threshold.people }
+}
+
+// A total over a future's first years.
+pub spec fn World.over_years(self, what: Measure, future: Int, years: Int) -> Int {
+  if years <= 0 { return 0 }
+  @over_years(what, future, years - 1) + @turn(future, years - 1).total(what)
+}
+
+pub spec fn World.any_outgrows(self, first: Int, count: Int, years: Int) -> Bool {
+  any future in first..first + count { @outgrows(future, years) }
 }
 
 pub spec fn World.outgrows(self, future: Int, years: Int) -> Bool {

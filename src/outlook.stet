@@ -1,23 +1,73 @@
 // What many futures of a village have in common.
+part proofs/outlook
+
 import cores
 import parallel
 import ./age_chart { Pyramid, band_count }
 import ./batch { Batch }
-import ./history { Flows, History, Outgrown }
+import ./history { Flows, History, Outgrown, Year }
 import ./lane_set { LaneCount }
 import ./lanes
+import ./model { Measure, World }
 import ./odds { Odds }
-import ./plan { Futures, Plan }
+import ./plan as plans { Futures, Plan }
 import ./risk { Risk, Watch }
+import ./survey { Question, answer, is_asked, score }
 import ./tally { Range, Tally }
-import ./village { Group, Village, group_count, men, women }
+import ./village { Group, People, Village, group_count, men, women }
 
 pub type Outlook {
-  plan: Plan,
+  pub readonly plan: Plan,
   tallies: List<Tally>,  // There's one for each group in each year that has a row.
   bands: List<[Tally; 2]>,  // These are the women and men of each age band, in the last year.
   pub readonly flows: Flows = Flows {},  // These are the totals of all years in all futures.
   pub readonly risks: List<Risk>,
+}
+
+// The outlook has each of `count` futures in it once, from the one numbered `first`, and no other.
+pub spec fn Outlook.sums_up(self, world: World, plan: Plan, first: Int, count: Int) -> Bool {
+  @is_for(world.village, plan, count) and every question: Question {
+    if is_asked(question, world.village, plan) {
+      @says(question) == answer(question, world, plan, first, count)
+    }
+  }
+}
+
+pub spec fn Outlook.is_for(self, village: Village, plan: Plan, futures: Int) -> Bool {
+  @plan == plan
+    and @tallies.size == plan.row_count() * group_count
+    and @bands.size == band_count
+    and @risks.size == village.thresholds.size
+    and every at, risk in @risks {
+      risk.threshold == village.thresholds[at]
+        and risk.futures == futures
+        and risk.crossed_by.size == plan.years + 1
+    }
+}
+
+pub spec fn Outlook.says(self, question: Question) -> Int {
+  match question {
+    :fewer(row, group, limit) => if @tallies.get(row * group_count + Int(group)) is some(tally) {
+      tally.fewer_than(limit)
+    } else {
+      0
+    }
+    :fewer_in_band(band, sex, limit) => if band < @bands.size and sex < 2 {
+      @bands[band][sex].fewer_than(limit)
+    } else {
+      0
+    }
+    :crossed(at, by) => if @risks.get(at) is some(risk) {
+      risk.crossed_by.get(by) else 0
+    } else {
+      0
+    }
+    :events(:born) => @flows.births
+    :events(:returned) => @flows.arrivals
+    :events(:died) => @flows.deaths
+    :events(:left) => @flows.departures
+    :events(_) => 0
+  }
 }
 
 // The work that the cores share. Every sum is of whole numbers, so the jobs can end in any order.
@@ -76,11 +126,28 @@ fn sum_up(village: Village, odds: Odds, plan: Plan, first: u32, count: u16) -> O
 
 fn sum_up_histories(village: Village, odds: Odds, plan: Plan, first: u32, count: u16) -> Outlook {
   require count <= lane_set.width, village.is_within_limit()
+  spec world = World { village, odds, seed: plan.seed }
+  claim fails == world.any_outgrows(first, count, plan.years)
+  claim if succeeds { result.sums_up(world, plan, first, count) }
 
-  var outlook = Outlook(village, plan)
-  for done in 0..Int(count) by lanes.width {
+  var outlook = Outlook(village, plan), done: Size = 0
+  while done < count {
+    invariant done <= count and outlook.sums_up(world, plan, first, done)
+    invariant not world.any_outgrows(first, done, plan.years)
+
     group = u8(min(lanes.width, count - done))
-    for history in follow(village, odds, plan, u32(first + done), group) { outlook.add(history) }
+    for lane, history in follow(village, odds, plan, u32(first + done), group) {
+      invariant outlook.sums_up(world, plan, first, done + lane)
+
+      outlook.add(
+        history,
+        proof_only(world),
+        proof_only(first + done + lane),
+        proof_only(done + lane),
+      )
+    }
+
+    done += group
   }
 
   outlook
@@ -125,11 +192,22 @@ fn sum_up_batch(village: Village, odds: Odds, plan: Plan, first: u32, count: Lan
 
 // Returns one of the futures that `project` follows. They're numbered from 1.
 pub fn single_future(village: Village, plan: Plan, number: Futures) -> History {
+  spec world = World { village, odds: Odds(village), seed: plan.seed }
+  claim fails == world.outgrows(number - 1, plan.years)
+  claim if succeeds { world.has_history(number - 1, plan.years, result) }
+
   follow(village, Odds(village), plan, number - 1, 1)[0]
 }
 
 fn follow(village: Village, odds: Odds, plan: Plan, first: u32, count: u8) -> List<History> {
   require count <= lanes.width, village.is_within_limit()
+  spec world = World { village, odds, seed: plan.seed }
+  claim fails == world.any_outgrows(first, count, plan.years)
+  claim if succeeds { lanes.are_histories(result, world, first, count, plan.years) }
+
+  prove every future in first..first + count {
+    world.outgrows(future, plan.years) == world.outgrows(first + (future - first), plan.years)
+  }
 
   if plan.is_plain {
     return lanes.follow_plainly(village, odds, plan.seed, first, count, plan.years)
@@ -139,6 +217,9 @@ fn follow(village: Village, odds: Odds, plan: Plan, first: u32, count: u8) -> Li
 }
 
 fn Outlook.new(village: Village, plan: Plan) -> Outlook {
+  claim never panics
+  claim result.is_for(village, plan, 0) and every question: Question { result.says(question) == 0 }
+
   Outlook {
     plan,
     tallies: List.filled(plan.row_count() * group_count, Tally()),
@@ -149,30 +230,161 @@ fn Outlook.new(village: Village, plan: Plan) -> Outlook {
 
 fn place_of(row: Int, group: Group) -> Int { row * group_count + Int(group) }
 
-fn Outlook.add(edit self, history: History) {
-  for at, year in history.years {
-    @flows = @flows.plus(year.flows)
-    if not @plan.has_row(at) { continue }
-    row = @plan.row_of(at)
-    for group in Group.all { @tallies[place_of(row, group)].add(year.counts.get(group)) }
-  }
-
-  for band, edit tallies in @bands {
-    for sex in [women, men] {
-      tallies[sex].add(age_chart.count_in(history.home_at_end, sex, band))
+// Adds the history of the next future.
+fn Outlook.add(
+  edit self,
+  history: History,
+  world: ProofOnly<World>,
+  future: ProofOnly<Int>,
+  futures: ProofOnly<Int>,
+) {
+  proved require @is_for(world.village, @plan, futures)
+    and world.has_history(future, @plan.years, history)
+  claim @is_for(world.village, old @plan, futures + 1)
+  claim every question: Question {
+    if is_asked(question, world.village, @plan) {
+      @says(question) == (old self).says(question) + score(question, world, @plan, future)
     }
   }
 
-  for edit risk in @risks { risk.add(history.years) }
+  prove every at, year in history.years {
+    every group: Group { year.counts.get(group) == world.people(future, at, group) }
+  } by {
+    unfold world.has_year(future, at, year)
+  }
+
+  add_rows(edit @tallies, @plan, history.years)
+  add_bands(edit @bands, history.home_at_end)
+  @flows = @flows.plus(total_flows(history.years))
+  for at, edit risk in @risks {
+    invariant @risks.size == old @risks.size
+    invariant every later in at..@risks.size { identical(@risks[later], (old @risks)[later]) }
+    invariant every done in 0..at { has_counted(@risks[done], (old @risks)[done], world, future) }
+
+    risk.add(history.years)
+  }
+
+  proof flows_are_the_models(history, world, future, @plan.years)
+  prove every band in 0..band_count {
+    every sex in 0..2 {
+      age_chart.count_in(history.home_at_end, sex, band)
+        == world.turn(future, @plan.years).aged(sex, age_chart.ages_of(band))
+    }
+  } by {
+    model.band_matches(
+      world.turn(future, @plan.years),
+      sex,
+      history.home_at_end[sex],
+      age_chart.ages_of(band),
+    )
+  }
+
+  proof plans.rows_are_years(@plan, 0)
+}
+
+fn add_rows(edit tallies: List<Tally>, plan: Plan, years: [Year]) {
+  proved require tallies.size == plan.row_count() * group_count and years.size == plan.years + 1
+  claim has_added(tallies, old tallies, plan, years, years.size, 0)
+
+  proof plans.rows_are_years(plan, 0)
+  for at, year in years {
+    invariant has_added(tallies, old tallies, plan, years, at, 0)
+
+    proof plans.rows_are_years(plan, at)
+    if not plan.has_row(at) { continue }
+    row = plan.row_of(at)
+    for done, group in Group.all {
+      invariant has_added(tallies, old tallies, plan, years, at, done)
+
+      prove Int(group) == done
+      tallies[place_of(row, group)].add(year.counts.get(group))
+    }
+  }
+}
+
+fn add_bands(edit bands: List<[Tally; 2]>, people: People) {
+  proved require bands.size == band_count
+  claim bands.size == band_count and every band in 0..band_count {
+    every sex in 0..2 {
+      has_one_more(bands[band][sex], (old bands)[band][sex], age_chart.count_in(people, sex, band))
+    }
+  }
+
+  for band, edit tallies in bands {
+    invariant bands.size == band_count
+    invariant every later in band..band_count { identical(bands[later], (old bands)[later]) }
+    invariant every done in 0..band {
+      every sex in 0..2 {
+        has_one_more(
+          bands[done][sex],
+          (old bands)[done][sex],
+          age_chart.count_in(people, sex, done),
+        )
+      }
+    }
+
+    tallies[women].add(age_chart.count_in(people, women, band))
+    tallies[men].add(age_chart.count_in(people, men, band))
+  }
+}
+
+fn total_flows(years: [Year]) -> Flows {
+  claim are_totals(result, years)
+
+  var flows = Flows {}
+  for done, year in years {
+    invariant are_totals(flows, years[..done])
+
+    flows = flows.plus(year.flows)
+  }
+
+  flows
 }
 
 fn Outlook.merge(edit self, other: Outlook) {
-  for at, edit tally in @tallies { tally.merge(other.tallies[at]) }
-  for band, edit tallies in @bands {
-    for sex in [women, men] { tallies[sex].merge(other.bands[band][sex]) }
+  require other.tallies.size == @tallies.size,
+    other.bands.size == @bands.size,
+    other.risks.size == @risks.size
+  claim @plan == old @plan and @tallies.size == old @tallies.size and @bands.size == old @bands.size
+  claim @risks.size == old @risks.size
+    and every at, risk in @risks { has_merged(risk, (old @risks)[at], other.risks[at]) }
+  claim every question: Question {
+    @says(question) == (old self).says(question) + other.says(question)
   }
 
-  for at, edit risk in @risks { risk.merge(other.risks[at]) }
+  for at, edit tally in @tallies {
+    invariant @tallies.size == old @tallies.size
+    invariant every later in at..@tallies.size { identical(@tallies[later], (old @tallies)[later]) }
+    invariant every done in 0..at {
+      is_sum(@tallies[done], (old @tallies)[done], other.tallies[done])
+    }
+
+    tally.merge(other.tallies[at])
+  }
+
+  for band, edit tallies in @bands {
+    invariant @bands.size == old @bands.size
+    invariant every later in band..@bands.size { identical(@bands[later], (old @bands)[later]) }
+    invariant every done in 0..band {
+      every sex in 0..2 {
+        is_sum(@bands[done][sex], (old @bands)[done][sex], other.bands[done][sex])
+      }
+    }
+
+    tallies[women].merge(other.bands[band][women])
+    tallies[men].merge(other.bands[band][men])
+  }
+
+  for at, edit risk in @risks {
+    invariant @risks.size == old @risks.size
+    invariant every later in at..@risks.size { identical(@risks[later], (old @risks)[later]) }
+    invariant every done in 0..at {
+      has_merged(@risks[done], (old @risks)[done], other.risks[done])
+    }
+
+    risk.merge(other.risks[at])
+  }
+
   @flows = @flows.plus(other.flows)
 }
 

@@ -15,4 +15,27 @@ pub fn Plan.row_of(self, year: Int) -> Int {
   year.ceil_div(@step)
 }
 
-pub fn Plan.row_count(self) -> Int { @row_of(@years) + 1 }
+pub fn Plan.row_count(self) -> Int {
+  claim never panics
+  claim 2 <= result <= @years + 1
+
+  @row_of(@years) + 1
+}
+
+// The year that a row shows.
+pub spec fn Plan.year_of(self, row: Int) -> Int {
+  opaque
+  min(row * @step, Int(@years))
+}
+
+// Each year that has a row has one to itself, and no row is left empty.
+pub proof fn rows_are_years(plan: Plan, year: Int) {
+  require 0 <= year <= plan.years
+  claim if plan.has_row(year) { 0 <= plan.row_of(year) < plan.row_count() }
+  claim every row in 0..plan.row_count() {
+    0 <= plan.year_of(row) <= plan.years
+      and (plan.year_of(row) == year) == (plan.has_row(year) and plan.row_of(year) == row)
+  } by {
+    unfold plan.year_of(row)
+  }
+}
