@@ -5,6 +5,7 @@ import cores
 import parallel
 import ./age_chart { Pyramid, band_count }
 import ./batch { Batch }
+import ./counter { Counter }
 import ./history { Flows, History, Outgrown, Year }
 import ./lane_set { LaneCount }
 import ./lanes
@@ -14,7 +15,7 @@ import ./plan as plans { Futures, Plan }
 import ./risk { Risk, Watch }
 import ./survey { Question, answer, is_asked, score }
 import ./tally { Range, Tally }
-import ./village { Group, People, Village, group_count, men, women }
+import ./village { Ages, Group, People, Village, group_count, men, women }
 
 pub type Outlook {
   pub readonly plan: Plan,
@@ -116,12 +117,23 @@ fn Agenda.take_job(edit self, futures: Futures, size: Int) -> Job? {
 // Returns the outlook of `count` futures, starting with the one numbered `first`.
 fn sum_up(village: Village, odds: Odds, plan: Plan, first: u32, count: u16) -> Outlook {
   require count <= lane_set.width, village.is_within_limit()
-  tested claim same as sum_up_histories
+  spec world = World { village, odds, seed: plan.seed }
+  claim same as sum_up_histories
+  claim fails == world.any_outgrows(first, count, plan.years)
+  claim if succeeds { result.sums_up(world, plan, first, count) }
 
   if plan.is_plain { return sum_up_histories(village, odds, plan, first, count) }
-  sum_up_batch(village, odds, plan, first, count) catch batch.Crowded {} {
-    sum_up_histories(village, odds, plan, first, count)
+  outlook = sum_up_batch(village, odds, plan, first, count) catch batch.Crowded {} {
+    return sum_up_histories(village, odds, plan, first, count)
   }
+
+  prove every other: Outlook {
+    if other.sums_up(world, plan, first, count) { identical(outlook, other) }
+  } by {
+    has_one_outlook(outlook, other, world, plan, first, count)
+  }
+
+  outlook
 }
 
 fn sum_up_histories(village: Village, odds: Odds, plan: Plan, first: u32, count: u16) -> Outlook {
@@ -155,39 +167,151 @@ fn sum_up_histories(village: Village, odds: Odds, plan: Plan, first: u32, count:
 
 // This keeps no histories, but sums up all the lanes as each year ends.
 fn sum_up_batch(village: Village, odds: Odds, plan: Plan, first: u32, count: LaneCount) -> Outlook {
-  var futures = Batch(village, plan.seed, first, count), outlook = Outlook(village, plan)
+  proved require village.is_within_limit()
+  spec world = World { village, odds, seed: plan.seed }
+  claim never panics
+  claim if succeeds {
+    result.sums_up(world, plan, first, count) and not world.any_outgrows(first, count, plan.years)
+  }
+
+  var futures = Batch(village, plan.seed, first, count), flows = Flows {}
+  var tallies = List.filled(plan.row_count() * group_count, Tally())
   var watches = village.thresholds.map(threshold => Watch(threshold, count))
-  for year in 0..=Int(plan.years) {
+  proof plans.rows_are_years(plan, 0)
+  for year in 0..Int(plan.years) + 1 {
+    spec lived = max(year - 1, 0)
+
+    invariant is_following(futures, world, first, count, lived)
+    invariant has_rows(tallies, world, plan, first, count, year, 0)
+    invariant are_watching(watches, world, first, count, year, 0)
+    invariant has_flows(flows, world, first, count, lived) and flows.are_at_most(lived << 25)
+    invariant not world.any_outgrows(first, count, lived)
+
     if year > 0 {
-      outlook.flows = outlook.flows.plus(futures.live_year(village, odds))
+      flows = flows.plus(futures.live_year(village, odds))
+      proof years_add_up(world, first, count, year - 1)
     }
 
-    for group in Group.all {
-      if not plan.has_row(year) and village.thresholds.all(each => each.group != group) { continue }
-      people = if group is :population {
-        futures.population
-      } else {
-        futures.count(village.ages_of(group))
-      }
-
-      if plan.has_row(year) {
-        outlook.tallies[place_of(plan.row_of(year), group)] = Tally.of(people.numbers()[..count])
-      }
-
-      for edit watch in watches {
-        if watch.threshold.group == group { watch.add_year(people) }
-      }
-    }
+    proof stays_within_limit(futures, world, first, count, year)
+    count_groups(futures, village, plan, edit tallies, edit watches, proof_only(world))
   }
 
-  for band, edit tallies in outlook.bands {
-    for sex in [women, men] {
-      tallies[sex] = Tally.of(futures.count_sex(sex, age_chart.ages_of(band)).numbers()[..count])
-    }
-  }
-
-  outlook.risks = watches.map(watch => watch.risk())
+  risks = watches.map(watch => watch.risk())
+  bands = count_bands(futures, proof_only(world))
+  outlook = Outlook { plan, tallies, bands, flows, risks }
+  proof lanes_are_summed_up(outlook, watches, world, first, count)
   outlook
+}
+
+// Gives this year's count of each group to the tallies and the watches that want it.
+fn count_groups(
+  futures: Batch,
+  village: Village,
+  plan: Plan,
+  edit tallies: List<Tally>,
+  edit watches: List<Watch>,
+  world: ProofOnly<World>,
+) {
+  spec first = futures.first
+  spec count = futures.lanes
+  proved require world.village == village
+    and is_following(futures, world, first, count, futures.year)
+  proved require futures.year <= plan.years
+    and has_rows(tallies, world, plan, first, count, futures.year, 0)
+  proved require are_watching(watches, world, first, count, futures.year, 0)
+  claim never panics
+  claim has_rows(tallies, world, plan, first, count, futures.year + 1, 0)
+  claim are_watching(watches, world, first, count, futures.year + 1, 0)
+
+  year = futures.year
+  proof plans.rows_are_years(plan, year)
+  proof batch.counts_are_the_models(futures, world.village, world.odds)
+  for done, group in Group.all {
+    invariant has_rows(tallies, world, plan, first, count, year, done)
+    invariant are_watching(watches, world, first, count, year, done)
+
+    prove Int(group) == done
+    if not plan.has_row(year) and village.thresholds.all(each => each.group != group) { continue }
+    people = if group is :population {
+      futures.population
+    } else {
+      futures.count(village.ages_of(group))
+    }
+
+    prove every lane in 0..count { people.at(lane) == world.people(first + lane, year, group) }
+    if plan.has_row(year) {
+      tally = tally_lanes(people, futures.lanes)
+      prove is_row(tally, world, first, count, year, group)
+      tallies[place_of(plan.row_of(year), group)] = tally
+    }
+
+    spec before = watches
+    for at, edit watch in watches {
+      invariant watches.size == before.size
+      invariant every later in at..watches.size { identical(watches[later], before[later]) }
+      invariant every each in 0..at {
+        is_watching(watches[each], world, first, count, year, done + 1)
+          and watches[each].threshold == before[each].threshold
+      }
+
+      if watch.threshold.group == group { watch.add_year(people) }
+    }
+  }
+}
+
+fn count_bands(futures: Batch, world: ProofOnly<World>) -> List<[Tally; 2]> {
+  proved require is_following(futures, world, futures.first, futures.lanes, futures.year)
+  claim never panics
+  claim has_bands(result, world, futures.first, futures.lanes, futures.year, band_count)
+
+  var bands = List<[Tally; 2]>()
+  for band in 0..band_count {
+    invariant has_bands(bands, world, futures.first, futures.lanes, futures.year, band)
+
+    ages = age_chart.ages_of(band)
+    bands.push([count_band(futures, women, ages, world), count_band(futures, men, ages, world)])
+  }
+
+  bands
+}
+
+fn count_band(futures: Batch, sex: Int, ages: Ages, world: ProofOnly<World>) -> Tally {
+  spec first = futures.first
+  proved require is_following(futures, world, first, futures.lanes, futures.year) and 0 <= sex < 2
+  claim never panics
+  claim is_band(result, world, first, futures.lanes, futures.year, sex, ages)
+
+  proof batch.counts_are_the_models(futures, world.village, world.odds)
+  people = futures.count_sex(sex, ages)
+  prove every lane in 0..futures.lanes {
+    people.at(lane) == world.turn(first + lane, futures.year).aged(sex, ages)
+  }
+
+  prove every limit: Int {
+    every end in 0..futures.lanes + 1 {
+      range_list(0, end).count(lane => people.at(lane) < limit) == range_list(0, end)
+        .count(lane => world.turn(first + lane, futures.year).aged(sex, ages) < limit)
+    }
+  }
+
+  tally_lanes(people, futures.lanes)
+}
+
+fn tally_lanes(people: Counter, count: LaneCount) -> Tally {
+  claim never panics
+  claim every limit: Int {
+    result.fewer_than(limit) == range_list(0, count).count(lane => people.at(lane) < limit)
+  }
+
+  numbers = people.numbers()
+  prove every limit: Int {
+    every end in 0..count + 1 {
+      numbers[..end].count(each => each < limit)
+        == range_list(0, end).count(lane => people.at(lane) < limit)
+    }
+  }
+
+  Tally.of(numbers[..count])
 }
 
 // Returns one of the futures that `project` follows. They're numbered from 1.

@@ -74,6 +74,7 @@ pub fn Watch.new(threshold: Threshold, lanes: LaneCount) -> Watch {
 }
 
 pub fn Watch.add_year(edit self, people: Counter) {
+  claim never panics
   claim @threshold == old @threshold and @lanes == old @lanes and @years == old @years + [people]
 
   never_below = both(@never_below, people.at_least(@threshold.people))
@@ -95,13 +96,19 @@ pub fn Watch.add_year(edit self, people: Counter) {
 }
 
 // As in `Risk.add`, each future counts once, from the first year in which it's below.
+pub spec fn Watch.has_risk(self, risk: Risk) -> Bool {
+  risk.threshold == @threshold
+    and risk.futures == @lanes
+    and risk.crossed_by.size == @years.size
+    and every by, crossed in risk.crossed_by {
+      crossed == lanes_crossed(@years[..by + 1], @threshold.people, @lanes)
+    }
+}
+
 pub fn Watch.risk(self) -> Risk {
-  require @crossed_by.size > 0
-  claim result.threshold == @threshold and result.futures == @lanes
-  claim result.crossed_by.size == @years.size
-  claim every by, crossed in result.crossed_by {
-    crossed == lanes_crossed(@years[..by + 1], @threshold.people, @lanes)
-  }
+  proved require @years.size > 0
+  claim never panics
+  claim @has_risk(result)
 
   prove every by in 1..@years.size { @crossed_by[by - 1] <= @crossed_by[by] } by {
     prove every end in 0..@lanes + 1 {

@@ -1,4 +1,6 @@
 // Counts how many futures gave each number of people, and finds the likely range.
+part proofs/tally
+
 import ./village { max_people }
 
 pub type Headcount = Int where 0 <= it <= max_people
@@ -45,6 +47,7 @@ pub fn Tally.add(edit self, people: Headcount) {
 
 // Tallies a future for each of the numbers.
 pub simd fn Tally.of(numbers: [u16]) -> Tally {
+  claim never panics
   claim every limit: Int {
     result.fewer_than(limit) == numbers.count(people => people < limit)
   }
@@ -86,13 +89,6 @@ pub simd fn Tally.of(numbers: [u16]) -> Tally {
   Tally { entries }
 }
 
-spec fn count_below(numbers: [u16], limit: Int) -> Int { numbers.count(people => people < limit) }
-
-proof fn one_more_below(numbers: [u16], limit: Int) {
-  claim count_below(numbers, limit + 1)
-    == count_below(numbers, limit) + numbers.count(each => each == limit)
-}
-
 pub fn Tally.merge(edit self, other: Tally) {
   claim every limit: Int {
     @fewer_than(limit) == (old self).fewer_than(limit) + other.fewer_than(limit)
@@ -130,12 +126,6 @@ pub fn Tally.merge(edit self, other: Tally) {
   }
 
   if @entries.size > first_new { @entries.sort_by(entry => entry.people) }
-}
-
-spec fn has_no_repeats(entries: [Entry]) -> Bool {
-  every later in 0..entries.size {
-    every at in 0..later { entries[at].people != entries[later].people }
-  }
 }
 
 // Returns how many futures had fewer people than this.
