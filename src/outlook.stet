@@ -1,5 +1,5 @@
 // What many futures of a village have in common.
-part proofs/outlook
+part agenda, proofs/outlook
 
 import cores
 import parallel
@@ -69,49 +69,6 @@ pub spec fn Outlook.says(self, question: Question) -> Int {
     :events(:left) => @flows.departures
     :events(_) => 0
   }
-}
-
-// The work that the cores share. Every sum is of whole numbers, so the jobs can end in any order.
-type Agenda { outlook: Outlook, taken: Int = 0, has_outgrown: Bool = false }
-
-data Job { first: u32, count: u16 }
-
-pub fn project(village: Village, plan: Plan) -> Outlook { project_on(cores.count(), village, plan) }
-
-fn project_on(core_count: Int, village: Village, plan: Plan) -> Outlook {
-  require core_count > 0
-
-  (odds, size) = (Odds(village), job_size(plan.futures, core_count))
-  agenda = parallel.work_through(
-    Agenda { outlook: Outlook(village, plan) },
-    // Any more would be queued, and still be run after a future has outgrown.
-    at_once: core_count,
-    next: (edit agenda) => agenda.take_job(plan.futures, size),
-    run: (take job) => some(sum_up(village, odds, plan, job.first, job.count)) catch Outgrown {} {
-      none
-    },
-    finish: (edit agenda, take part) => {
-      if part is some(outlook) { agenda.outlook.merge(outlook) } else { agenda.has_outgrown = true }
-    },
-  )
-
-  if agenda.has_outgrown { fail Outgrown {} }
-  agenda.outlook
-}
-
-// Shares the futures evenly among the cores, in as few rounds of one batch each as will hold them.
-fn job_size(futures: Futures, core_count: Int) -> Int {
-  require core_count > 0
-
-  rounds = Int(futures).ceil_div(core_count * lane_set.width)
-  Int(futures).ceil_div(core_count * rounds).round_up(lanes.width)
-}
-
-fn Agenda.take_job(edit self, futures: Futures, size: Int) -> Job? {
-  if @taken == futures or @has_outgrown { return none }
-  job = Job { first: u32(@taken), count: u16(min(size, futures - @taken)) }
-  @taken += job.count
-  job
 }
 
 // Returns the outlook of `count` futures, starting with the one numbered `first`.
@@ -469,12 +426,7 @@ fn Outlook.merge(edit self, other: Outlook) {
   require other.tallies.size == @tallies.size,
     other.bands.size == @bands.size,
     other.risks.size == @risks.size
-  claim @plan == old @plan and @tallies.size == old @tallies.size and @bands.size == old @bands.size
-  claim @risks.size == old @risks.size
-    and every at, risk in @risks { has_merged(risk, (old @risks)[at], other.risks[at]) }
-  claim every question: Question {
-    @says(question) == (old self).says(question) + other.says(question)
-  }
+  claim @has_merged(old self, other)
 
   for at, edit tally in @tallies {
     invariant @tallies.size == old @tallies.size

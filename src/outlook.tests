@@ -99,6 +99,17 @@ test "the outlook is the same on any number of cores" {
   expect project_on(each(2, 3, 256), place, plan) == project_on(1, place, plan)
 }
 
+// A test's `work_through` ends each job before it takes the next, so this takes its place.
+test "jobs that overlap can end in any order" {
+  (place, plan) = (upper_tarn(), Plan { futures: 7, years: 2, seed: 1 })
+  setup = Frozen.of(Setup { village: place, odds: Odds(place), plan })
+  var agenda = Agenda(setup), jobs = List<Job>()
+  while agenda.take_job(3) is some(job) { jobs.push(job) }
+  expect jobs.map(job => job.count) == [3, 3, 1]
+  for at in each([2, 1, 0], [1, 2, 0], [0, 2, 1]) { agenda.finish(jobs[at].run(setup)) }
+  expect agenda.into_outlook(setup) == project_on(1, place, plan)
+}
+
 test "there's no outlook if a future outgrows the limit, even by those who can't return" {
   place = village_with("people 20 1 0\nbirths 21 100%\naway 0-99 499999 500000")
   expect project(place, Plan { futures: 1, years: 1, seed: 1 }).flows == Flows {}

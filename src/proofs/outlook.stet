@@ -375,3 +375,50 @@ proof fn has_one_outlook(a: Outlook, b: Outlook, world: World, plan: Plan, first
   prove a.says(:events(:died)) == b.says(:events(:died))
     and a.says(:events(:left)) == b.says(:events(:left))
 }
+
+proof fn job_is_taken(setup: Setup, outlook: Outlook, running: [Job], job: Job) {
+  require is_accounted_for(setup, outlook, job.first, running)
+  claim is_accounted_for(setup, outlook, job.first + job.count, running + [job])
+
+  (world, plan) = (setup.world(), setup.plan)
+  unfold is_accounted_for(setup, outlook, job.first, running)
+  prove every question: Question {
+    answer(question, world, plan, 0, job.first + job.count)
+      == answer(question, world, plan, 0, job.first)
+        + answer(question, world, plan, job.first, job.count)
+  } by {
+    survey.answers_add_up(question, world, plan, 0, job.first, job.count)
+  }
+
+  prove (running + [job])[running.size] == job
+  unfold is_accounted_for(setup, outlook, job.first + job.count, running + [job])
+}
+
+proof fn job_is_merged(was: Agenda, finished: FinishedJob, at: Int, merged: Outlook) {
+  require not was.has_outgrown, finished.setup == was.setup, was.running.get(at) == finished.job
+  require finished.outlook is some(part) and merged.has_merged(was.outlook, part)
+  claim is_accounted_for(was.setup, merged, was.taken, was.running.without(at))
+
+  (world, plan) = (was.setup.world(), was.setup.plan)
+  unfold is_accounted_for(was.setup, was.outlook, was.taken, was.running)
+  prove every question: Question {
+    was.running.without(at).sum(job => answer(question, world, plan, job.first, job.count))
+      == was.running.sum(job => answer(question, world, plan, job.first, job.count))
+        - answer(question, world, plan, finished.job.first, finished.job.count)
+  }
+
+  prove every other, job in was.running {
+    other == at or was.running.without(at)[other - Int(other > at)] == job
+  }
+
+  unfold is_accounted_for(was.setup, merged, was.taken, was.running.without(at))
+}
+
+spec fn Outlook.has_merged(self, was: Outlook, other: Outlook) -> Bool {
+  @plan == was.plan
+    and @tallies.size == was.tallies.size
+    and @bands.size == was.bands.size
+    and @risks.size == was.risks.size == other.risks.size
+    and (every at, risk in @risks { has_merged(risk, was.risks[at], other.risks[at]) })
+    and every question: Question { @says(question) == was.says(question) + other.says(question) }
+}
