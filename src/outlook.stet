@@ -1,5 +1,5 @@
 // What many futures of a village have in common.
-part agenda, proofs/outlook
+part agenda, promises, proofs/outlook
 
 import cores
 import parallel
@@ -15,7 +15,7 @@ import ./plan as plans { Futures, Plan }
 import ./risk { Risk, Watch }
 import ./survey { Question, answer, is_asked, score }
 import ./tally { Range, Tally }
-import ./village { Ages, Group, People, Village, group_count, men, women }
+import ./village { Ages, Group, People, Threshold, Village, group_count, men, women }
 
 pub type Outlook {
   pub readonly plan: Plan,

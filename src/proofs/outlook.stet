@@ -422,3 +422,20 @@ spec fn Outlook.has_merged(self, was: Outlook, other: Outlook) -> Bool {
     and (every at, risk in @risks { has_merged(risk, was.risks[at], other.risks[at]) })
     and every question: Question { @says(question) == was.says(question) + other.says(question) }
 }
+
+proof fn bands_are_within_limit(world: World, future: Int, year: Int, ages: Ages) {
+  spec turn = world.turn(future, year)
+
+  require world.village.is_within_limit(), year >= 0, not world.outgrows(future, year)
+
+  claim turn.aged(women, ages) >= 0
+    and turn.aged(men, ages) >= 0
+    and turn.count(ages) <= village.max_people
+
+  model.starts_at_census(world, future)
+  model.counts_match(world, future, 0, world.village.home, world.village.away)
+  model.sums_grow(turn, :home, women, ages.first, ages.last + 1)
+  model.sums_grow(turn, :home, men, ages.first, ages.last + 1)
+  model.sums_grow(turn, :home, women, ages.last + 1, village.age_count)
+  model.sums_grow(turn, :home, men, ages.last + 1, village.age_count)
+}
