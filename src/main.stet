@@ -33,6 +33,22 @@ fn read_village(file: cli.FileOrDash) -> village.Village {
 }
 
 fn project(place: village.Village, options: Options) -> Text {
+  // A report is only ever of this village's own projection, as the options ask for it.
+  claim before report.for_assembly(shown, plan, summary) {
+    shown == place
+      and plan.futures == options.futures
+      and plan.years == options.years
+      and plan.step == options.step
+      and plan.seed == options.seed
+      and any outlook.project(projected, planned) returned made {
+        projected == place and planned == plan and identical(made, summary)
+      }
+  }
+
+  claim if succeeds and options.ledger is none {
+    last report.for_assembly returned text and text == result
+  }
+
   plan = Plan {
     futures: options.futures,
     years: options.years,
@@ -49,6 +65,10 @@ fn project(place: village.Village, options: Options) -> Text {
 }
 
 fn run(options: Options) {
+  claim if succeeds {
+    any project returned text { io.printed() == text }
+  }
+
   place = read_village(options.file)
   output = project(place, options) catch _outgrown { fail Failure.outgrown }
   io.with_stdout(printer => printer(output)) catch e {

@@ -6,51 +6,38 @@ import ./history { History }
 import ./outlook { Outlook }
 import ./plan { Plan }
 import ./risk { Risk }
-import ./village { Group, Village }
+import ./village { Group, Threshold, Village }
 
 pub fn for_assembly(village: Village, plan: Plan, outlook: Outlook) -> Text {
+  claim result.contains(warnings(village, outlook.risks))
+
   futures =
     "{Int(plan.futures).with_commas()} {if plan.futures == 1 { "future" } else { "futures" }}"
-  [
-    "{printf.replace_control_chars(village.name)}, {village.census_year} to {last_year(village, plan)}: {futures} from seed {plan.seed}\n",
-    thresholds(village, plan, outlook.risks),
+  title = "{printf.replace_control_chars(village.name)}, {village.census_year} to {last_year(village, plan)}: {futures} from seed {plan.seed}\n"
+  before = "{title}\n{thresholds(village, plan, outlook.risks)}"
+  warned = warnings(village, outlook.risks)
+  after = [
     ranges(village, plan, outlook),
     average_year(plan, outlook),
     age_charts(village, plan, outlook),
   ].join("\n")
+  report = "{before}{warned}\n{after}"
+  prove appears_at(report, warned, before.size)
+  report
 }
 
 fn thresholds(village: Village, plan: Plan, risks: [Risk]) -> Text {
-  if risks.is_empty() {
-    return "The file sets no thresholds, so there can be no warnings.\n"
-  }
+  if risks.is_empty() { return "" }
 
-  var rows: List<List<Text>> = [["Threshold", "Futures", "Chance", "Warn at"]], warnings = ""
+  var rows: List<List<Text>> = [["Threshold", "Futures", "Chance", "Warn at"]]
   for risk in risks {
-    (threshold, crossed) = (risk.threshold, risk.crossed())
-    name = "{threshold.group.title} below {threshold.people}"
     rows.push([
-      name,
-      crossed.with_commas(),
+      name_of(risk.threshold),
+      risk.crossed().with_commas(),
       chance_text(risk),
-      "{threshold.level}%",
-      threshold.meaning,
+      "{risk.threshold.level}%",
+      risk.threshold.meaning,
     ])
-    if risk.warning() is some(year) {
-      meaning = if threshold.meaning.is_empty() {
-        ""
-      } else {
-        " ({printf.replace_control_chars(threshold.meaning)})"
-      }
-
-      warnings.add(
-        "WARNING: {name}{meaning}: the chance reaches {threshold.level}% by {village.census_year + year}.\n"
-      )
-    }
-  }
-
-  if warnings.is_empty() {
-    warnings = "No chance reaches its level, so there are no warnings.\n"
   }
 
   """
@@ -58,9 +45,67 @@ fn thresholds(village: Village, plan: Plan, risks: [Risk]) -> Text {
     The futures that fall below each threshold in any year up to {last_year(village, plan)}.
 
     {unicode.format_table(rows, [:left, :right, :right, :right])}
-    {warnings}
+
     """
 }
+
+const no_thresholds = "The file sets no thresholds, so there can be no warnings.\n"
+const no_warnings = "No chance reaches its level, so there are no warnings.\n"
+
+fn warnings(village: Village, risks: [Risk]) -> Text {
+  claim if risks.is_empty() {
+    result == no_thresholds
+  } else if risks.any(risk => risk.is_due()) {
+    result == warning_lines(village, risks).join("")
+  } else {
+    result == no_warnings
+  }
+
+  if risks.is_empty() { return no_thresholds }
+  lines = warning_lines(village, risks)
+  if lines.is_empty() { no_warnings } else { lines.join("") }
+}
+
+fn warning_lines(village: Village, risks: [Risk]) -> List<Text> {
+  // Each warning that's due has its line, in the order of the thresholds, and there are no others.
+  claim result.size == risks.count(risk => risk.is_due())
+  claim every at, risk in risks {
+    if risk.warning() is some(year) {
+      result.get(risks[..at].count(earlier => earlier.is_due()))
+        == warning_line(village, risk.threshold, year)
+    }
+  }
+
+  var lines = List<Text>()
+  for done, risk in risks {
+    invariant lines.size == risks[..done].count(each => each.is_due())
+    invariant every at in 0..done {
+      if risks[at].warning() is some(year) {
+        lines.get(risks[..at].count(earlier => earlier.is_due()))
+          == warning_line(village, risks[at].threshold, year)
+      }
+    }
+
+    if risk.warning() is some(year) { lines.push(warning_line(village, risk.threshold, year)) }
+  }
+
+  lines
+}
+
+fn warning_line(village: Village, threshold: Threshold, year: Int) -> Text {
+  claim result.starts_with("WARNING: {name_of(threshold)}")
+  claim result.ends_with("{threshold.level}% by {village.census_year + year}.\n")
+
+  meaning = if threshold.meaning.is_empty() {
+    ""
+  } else {
+    " ({printf.replace_control_chars(threshold.meaning)})"
+  }
+
+  "WARNING: {name_of(threshold)}{meaning}: the chance reaches {threshold.level}% by {village.census_year + year}.\n"
+}
+
+fn name_of(threshold: Threshold) -> Text { "{threshold.group.title} below {threshold.people}" }
 
 fn chance_text(risk: Risk) -> Text {
   share = risk.share(risk.crossed())

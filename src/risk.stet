@@ -139,10 +139,14 @@ pub fn Risk.crossed(self) -> Size {
   @crossed_by[@crossed_by.size - 1]
 }
 
+pub spec fn Risk.is_due(self) -> Bool {
+  reaches(@crossed_by.last() else 0, @futures, @threshold.level)
+}
+
 // If a warning is due, returns how many years after the census the level is first reached.
 pub fn Risk.warning(self) -> Int? {
   require @futures > 0
-  claim (result is not none) == reaches(@crossed(), @futures, @threshold.level)
+  claim (result is not none) == @is_due()
   claim if result is some(year) {
     0 <= year < @crossed_by.size
       and reaches(@crossed_by[year], @futures, @threshold.level)
