@@ -16,9 +16,19 @@ pub data Cutoffs { first: Cutoff, either: Cutoff } where first <= either
 // Returns a part of a span of draws, to the nearest draw.
 pub fn portion(span: Cutoff, chance: Chance) -> Cutoff {
   claim result <= span
+  claim is_portion(result, span, chance.units)
+
+  // What never happens gets no draw, and what always does gets them all.
+  claim if chance == 0 { result == 0 }
+  claim if chance == 100 { result == span }
 
   whole = Percent(100).units
   u32((Int(span) * chance.units + whole / 2) / whole)
+}
+
+// The part is within half a draw of its share of the span. A chance's units are millionths.
+pub spec fn is_portion(part: Int, span: Int, millionths: Int) -> Bool {
+  -500_000 <= 1_000_000 * part - span * millionths <= 500_000
 }
 
 // Chooses all the draws of one year in one future.
@@ -73,6 +83,12 @@ pub fn first_ticket(question: Question, sex: Int, age: Age) -> u32 {
 
 pub spec fn ticket_of(question: Question, sex: Int, age: Int) -> Int {
   ((Int(question) * 2 + sex) * age_count + age) << person_bits
+}
+
+// No two people share a draw, and nor do two questions about one person.
+pub proof fn tickets_differ(a: (Question, Size, Age, Size), b: (Question, Size, Age, Size)) {
+  require a != b, max(a.1, b.1) < 2, max(a.3, b.3) < village.max_people
+  claim u32.wrap(ticket_of(a.0, a.1, a.2) + a.3) != u32.wrap(ticket_of(b.0, b.1, b.2) + b.3)
 }
 
 // What a ticket draws. Proofs seldom need to look inside the hash.

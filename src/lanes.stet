@@ -163,6 +163,8 @@ pub fn follow_plainly(
 ) -> List<History> {
   require count <= width, village.is_within_limit()
   spec world = World { village, odds, seed }
+  claim never panics
+  claim terminates
   claim fails == any lane in 0..count { world.outgrows(first + lane, years) }
   claim if succeeds { are_histories(result, world, first, count, years) }
 

@@ -10,6 +10,7 @@ import ./village {
 pub fn follow(village: Village, odds: Odds, seed: Int, future: Int, years: u16) -> History {
   require village.is_within_limit()
   spec world = World { village, odds, seed }
+  claim never panics
   claim fails == world.outgrows(future, years)
   claim if succeeds { world.has_history(future, years, result) }
   claim if succeeds {
@@ -39,8 +40,10 @@ pub fn follow(village: Village, odds: Odds, seed: Int, future: Int, years: u16) 
 
     invariant identical(keys, keys_after(seed, future, done)) and turn.starts_with(home, away)
     invariant record.size == done + 1 and not world.outgrows(future, done)
+    invariant turn.is_within_limit()
     invariant every at, year in record { world.has_year(future, at, year) }
 
+    proof model.limit_bounds_all(turn)
     key = keys.next_year()
     had_bad_harvest = dice.draw(key, first_ticket(:harvest, 0, 0)) < odds.bad_harvest
     flows = live_year(edit home, edit away, odds, key, had_bad_harvest, proof_only(turn))
@@ -64,7 +67,8 @@ fn live_year(
   turn: ProofOnly<Turn>,
 ) -> Flows {
   proved require turn.starts_with(home, away) and turn.odds == odds and turn.key == key
-  proved require had_bad_harvest == turn.has_bad_harvest()
+  proved require had_bad_harvest == turn.has_bad_harvest() and turn.is_small()
+  claim never panics
   claim turn.has_flows(result)
   claim turn.ends_with(women, home[women], away[women])
     and turn.ends_with(men, home[men], away[men])
@@ -110,6 +114,8 @@ fn grow_older(
     home[age] == turn.home(sex, age) and away[age] == turn.away(sex, age)
   }
 
+  proved require turn.is_small()
+  claim never panics
   claim turn.ends_with(sex, home, away) and result.births == babies
   claim result.arrivals == turn.under(:returned, sex, age_count)
   claim result.deaths == turn.under(:died, sex, age_count)
@@ -165,6 +171,8 @@ fn remaining(count: u32, died: u32, moved: u32) -> u32 {
 
 // Draws once for each person in a cohort, and returns how many met each of the two outcomes.
 fn split(count: u32, cutoffs: Cutoffs, key: Key, ticket: u32) -> (u32, u32) {
+  proved require ticket + count <= u32.max_value()
+  claim never panics
   claim result.0 + result.1 <= count
   claim result.0 == draws_below(key, ticket, count, cutoffs.first)
   claim result.0 + result.1 == draws_below(key, ticket, count, cutoffs.either)

@@ -54,8 +54,18 @@ pub fn count_aged(people: People, ages: Ages) -> Int {
 // Shares a band's people among its ages as evenly as whole people allow. Those who are left over
 // are spaced across the band, so that it's made neither younger nor older.
 pub fn spread(edit cohorts: Cohorts, ages: Ages, count: u32) {
+  claim cohorts[ages.first..ages.last + 1].sum() == count
+  claim every age in 0..age_count {
+    ages.first <= age <= ages.last or cohorts[age] == (old cohorts)[age]
+  }
+
   width = ages.last - ages.first + 1
   for step in 0..width {
+    invariant cohorts[ages.first..ages.first + step].sum() == (count * step + width / 2) / width
+    invariant every age in 0..age_count {
+      ages.first <= age <= ages.last or cohorts[age] == (old cohorts)[age]
+    }
+
     before = (count * step + width / 2) / width
     through = (count * (step + 1) + width / 2) / width
     cohorts[ages.first + step] = u32(through - before)
