@@ -1,5 +1,7 @@
 // What a future is, in exact numbers. None of this is built. The plain run and both kinds of lanes
 // each claim to follow it, which is how they're proved to agree.
+part proofs/model
+
 import ./dice { Key, Question, drawn, key_of, ticket_of }
 import ./history { Counts, Flows, History, Year }
 import ./odds { Fate, Odds }
@@ -44,11 +46,6 @@ pub spec fn draws_below(key: Key, ticket: Int, people: Int, cutoff: Int) -> Int 
 
   if people <= 0 { return 0 }
   draws_below(key, ticket, people - 1, cutoff) + Int(drawn(key, ticket + people - 1) < cutoff)
-}
-
-pub proof fn higher_cutoff_takes_more(key: Key, ticket: Int, people: Int, low: Int, high: Int) {
-  require low <= high
-  claim draws_below(key, ticket, people, low) <= draws_below(key, ticket, people, high)
 }
 
 pub spec fn Turn.has_bad_harvest(self) -> Bool {
@@ -177,61 +174,6 @@ pub spec fn Turn.total(self, what: Measure) -> Int {
 
 pub spec fn Turn.is_within_limit(self) -> Bool { @total(:home) + @total(:away) <= max_people }
 
-pub proof fn sums_grow(turn: Turn, what: Measure, sex: Int, low: Int, high: Int) {
-  require low <= high
-  claim turn.under(what, sex, low) <= turn.under(what, sex, high)
-}
-
-pub proof fn one_baby_each(turn: Turn, end: Int) {
-  decreases end
-  claim turn.under(:born, women, end) + turn.under(:born, men, end) <= turn.under(:home, women, end)
-
-  if end > 0 {
-    one_baby_each(turn, end - 1)
-    unfold turn.born(women, end - 1)
-    unfold turn.born(men, end - 1)
-  }
-}
-
-pub proof fn fates_need_people(turn: Turn, sex: Int, end: Int) {
-  claim turn.under(:born, sex, end) <= turn.under(:home, women, end)
-  claim turn.under(:died, sex, end) + turn.under(:left, sex, end) <= turn.under(:home, sex, end)
-  claim turn.under(:returned, sex, end) <= turn.under(:away, sex, end)
-}
-
-// All that can be counted in the turn is within the limit, so no u32 can overflow.
-pub spec fn Turn.is_small(self) -> Bool {
-  every what: Measure {
-    every sex in 0..2 {
-      (every end in 0..age_count + 1 { @under(what, sex, end) <= max_people })
-        and every age in 0..age_count { @measure(what, sex, age) <= max_people }
-    }
-  }
-}
-
-pub proof fn limit_bounds_all(turn: Turn) {
-  require turn.is_within_limit()
-  claim turn.is_small()
-
-  prove every what: Measure {
-    every sex in 0..2 {
-      every end in 0..age_count + 1 { turn.under(what, sex, end) <= max_people }
-    }
-  } by {
-    sums_grow(turn, what, sex, end, age_count)
-    fates_need_people(turn, sex, age_count)
-    cases what
-  }
-
-  prove every what: Measure {
-    every sex in 0..2 {
-      every age in 0..age_count {
-        turn.measure(what, sex, age) <= turn.under(what, sex, age + 1)
-      }
-    }
-  }
-}
-
 pub spec fn Turn.between(self, what: Measure, sex: Int, first: Int, end: Int) -> Int {
   @under(what, sex, end) - @under(what, sex, first)
 }
@@ -295,18 +237,6 @@ pub spec fn deserted(odds: Odds) -> Turn {
   Turn { at_home: [], gone: [], odds, key: Key { low: 0, high: 0 } }
 }
 
-pub proof fn stays_deserted(odds: Odds) {
-  spec turn = deserted(odds)
-  claim turn.leads_to(turn) and turn.is_within_limit()
-  claim every what: Measure { turn.total(what) == 0 }
-
-  prove every what: Measure {
-    every sex in 0..2 {
-      every end in 0..age_count + 1 { turn.under(what, sex, end) == 0 }
-    }
-  }
-}
-
 // All that decides the futures, which are numbered from 0.
 pub spec data World { village: Village, odds: Odds, seed: Int }
 
@@ -348,21 +278,6 @@ pub spec fn World.turns(self, first: Int, count: Int, year: Int, width: Int) -> 
     .map(lane => if lane < count { @turn(first + lane, year) } else { deserted(@odds) })
 }
 
-// Nobody joins a cohort of the census, until it reaches the oldest age.
-pub proof fn cohorts_only_shrink(world: World, future: Int, year: Int, sex: Int, age: Int) {
-  require 0 <= year <= age < oldest, 0 <= sex < 2
-  decreases year
-  claim world.turn(future, year).home(sex, age) + world.turn(future, year).away(sex, age)
-    <= world.village.home[sex][age - year] + world.village.away[sex][age - year]
-
-  if year == 0 {
-    starts_at_census(world, future)
-  } else {
-    cohorts_only_shrink(world, future, year - 1, sex, age - 1)
-    turns_follow(world, future, year - 1)
-  }
-}
-
 pub proof fn starts_at_census(world: World, future: Int) {
   claim world.turn(future, 0).starts_with(world.village.home, world.village.away)
 
@@ -374,38 +289,6 @@ pub proof fn turns_follow(world: World, future: Int, year: Int) {
   claim world.turn(future, year).leads_to(world.turn(future, year + 1))
 
   unfold world.turn(future, year + 1)
-}
-
-// Only births add to those who are at home or away.
-pub proof fn only_births_add(turn: Turn, next: Turn) {
-  require turn.leads_to(next)
-  claim next.total(:home) + next.total(:away)
-    <= turn.total(:home) + turn.total(:away) + turn.total(:born)
-
-  prove every sex in 0..2 {
-    every end in 0..oldest {
-      next.under(:home, sex, end + 1) + next.under(:away, sex, end + 1)
-        <= turn.under(:born, sex, age_count)
-          + turn.under(:home, sex, end)
-          + turn.under(:away, sex, end)
-    }
-  }
-
-  prove every sex in 0..2 {
-    next.under(:home, sex, age_count) + next.under(:away, sex, age_count)
-      <= turn.under(:born, sex, age_count)
-        + turn.under(:home, sex, age_count)
-        + turn.under(:away, sex, age_count)
-  } by {
-    prove next.under(:home, sex, age_count)
-      == next.under(:home, sex, oldest) + next.home(sex, oldest)
-    prove next.under(:away, sex, age_count)
-      == next.under(:away, sex, oldest) + next.away(sex, oldest)
-    prove turn.under(:home, sex, age_count)
-      == turn.under(:home, sex, oldest - 1) + turn.home(sex, oldest - 1) + turn.home(sex, oldest)
-    prove turn.under(:away, sex, age_count)
-      == turn.under(:away, sex, oldest - 1) + turn.away(sex, oldest - 1) + turn.away(sex, oldest)
-  }
 }
 
 // Each year's population is the last one's, plus births and arrivals, minus deaths and departures.
@@ -423,23 +306,6 @@ pub proof fn accounts_balance(world: World, future: Int, year: Int) {
   turns_follow(world, future, year)
   one_sex_balances(turn, world.turn(future, year + 1), women)
   one_sex_balances(turn, world.turn(future, year + 1), men)
-}
-
-pub proof fn one_sex_balances(turn: Turn, next: Turn, sex: Int) {
-  require turn.leads_to(next), 0 <= sex < 2
-  claim next.under(:home, sex, age_count)
-    == turn.under(:born, sex, age_count) + stay_home(turn, sex, age_count)
-
-  prove every end in 0..oldest {
-    next.under(:home, sex, end + 1) == turn.under(:born, sex, age_count) + stay_home(turn, sex, end)
-  }
-}
-
-pub spec fn stay_home(turn: Turn, sex: Int, end: Int) -> Int {
-  turn.under(:home, sex, end)
-    + turn.under(:returned, sex, end)
-    - turn.under(:died, sex, end)
-    - turn.under(:left, sex, end)
 }
 
 // A year's total over `count` futures, from the one numbered `first`.
@@ -478,35 +344,6 @@ pub spec fn World.has_counts(self, future: Int, year: Int, counts: Counts) -> Bo
     and counts.elders == @people(future, year, :elders)
 }
 
-// Counting a turn's people in code gives the model's numbers.
-pub proof fn counts_match(world: World, future: Int, year: Int, home: People, away: People) {
-  spec turn = world.turn(future, year)
-
-  require turn.starts_with(home, away)
-
-  claim headcount(home) == turn.total(:home) and headcount(away) == turn.total(:away)
-  claim world.has_counts(future, year, Counts(world.village, home))
-
-  prove every sex in 0..2 {
-    every end in 0..age_count + 1 { away[sex][..end].sum() == turn.under(:away, sex, end) }
-  }
-
-  prove every ages: Ages { count_aged(home, ages) == turn.count(ages) } by {
-    band_matches(turn, women, home[women], ages)
-    band_matches(turn, men, home[men], ages)
-  }
-
-  band_matches(turn, women, home[women], village.all_ages)
-  band_matches(turn, men, home[men], village.all_ages)
-}
-
-pub proof fn band_matches(turn: Turn, sex: Int, home: Cohorts, ages: Ages) {
-  require every age in 0..age_count { home[age] == turn.home(sex, age) }
-  claim home[ages.first..ages.last + 1].sum() == turn.aged(sex, ages)
-
-  prove every end in 0..age_count + 1 { home[..end].sum() == turn.under(:home, sex, end) }
-}
-
 pub spec fn World.has_year(self, future: Int, year: Int, record: Year) -> Bool {
   opaque
   @has_counts(future, year, record.counts)
@@ -518,21 +355,6 @@ pub spec fn World.has_year(self, future: Int, year: Int, record: Year) -> Bool {
     }
 }
 
-pub proof fn years_follow(world: World, future: Int, year: Int, last: Year, next: Year) {
-  require year >= 0, world.has_year(future, year, last), world.has_year(future, year + 1, next)
-  claim next.counts.population
-    == last.counts.population
-      + next.flows.births
-      + next.flows.arrivals
-      - next.flows.deaths
-      - next.flows.departures
-  claim last.counts.population >= 0
-
-  accounts_balance(world, future, year)
-  unfold world.has_year(future, year, last)
-  unfold world.has_year(future, year + 1, next)
-}
-
 // This leaves nothing in a history open.
 pub spec fn World.has_history(self, future: Int, years: Int, history: History) -> Bool {
   history.years.size == years + 1
@@ -542,16 +364,4 @@ pub spec fn World.has_history(self, future: Int, years: Int, history: History) -
         history.home_at_end[sex][age] == @turn(future, years).home(sex, age)
       }
     }
-}
-
-pub proof fn has_one_history(world: World, future: Int, years: Int, a: History, b: History) {
-  require world.has_history(future, years, a), world.has_history(future, years, b)
-  claim identical(a, b)
-
-  prove every year in 0..a.years.size { identical(a.years[year], b.years[year]) } by {
-    unfold world.has_year(future, year, a.years[year])
-    unfold world.has_year(future, year, b.years[year])
-  }
-
-  prove every sex in 0..2 { identical(a.home_at_end[sex], b.home_at_end[sex]) }
 }
