@@ -134,6 +134,5 @@ fn Agenda.into_outlook(take self, setup: Frozen<Setup>) -> Outlook {
   }
 
   if @has_outgrown { fail Outgrown {} }
-  proof unfold is_accounted_for(@setup, @outlook, @taken, @running)
   @outlook
 }

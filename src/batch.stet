@@ -110,12 +110,6 @@ fn fits(people: People, largest: Size) -> Bool {
     max(people[women].sum(), people[men].sum()) <= largest * age_count
   }
 
-  prove every cohorts in people {
-    if cohorts.all(count => count <= largest) { cohorts.sum() <= largest * age_count }
-  } by {
-    sum_bounds(cohorts, count => Int(count), 0, largest)
-  }
-
   people.all(cohorts => cohorts.all(count => count <= largest))
 }
 
@@ -295,7 +289,6 @@ simd fn have_babies(
   var count: Size = 0
   for age, cutoffs in odds.babies {
     invariant count <= mothers.home.start(age) and throws.size == old throws.size
-    invariant girls.size == old events.died.size and boys.size == old events.left.size
     invariant every lane in 0..width {
       times_in(lane, girls[..count]) == turns[lane].under(:born, women, age)
         and times_in(lane, boys[..count]) == turns[lane].under(:born, men, age)
@@ -308,16 +301,6 @@ simd fn have_babies(
     if cutoffs.either == 0 { continue }
     ranks = mothers.home.at(age)
     for person, lanes in ranks {
-      invariant throws.size == old throws.size and every done in 0..person {
-        lane_dice.decides(
-          throws[done],
-          ranks[done],
-          ticket_of(:baby, women, age) + done,
-          cutoffs.first,
-          cutoffs.either,
-        )
-      }
-
       lane_dice.throw_baby(age, person, cutoffs, lanes, edit throws[person])
     }
 
@@ -353,11 +336,6 @@ inline fn record_babies(
   }
 
   for person, lanes in mothers {
-    invariant girls.size == old girls.size and boys.size == old boys.size
-    invariant every at in 0..start { girls[at] == (old girls)[at] and boys[at] == (old boys)[at] }
-    invariant cohort.is_written(:has_girl, girls, start, person)
-      and cohort.is_written(:has_boy, boys, start, person)
-
     (boy, baby) = (throws[person].boy(), throws[person].baby())
     girls[start + person] = both(lanes, without(baby, boy))
     boys[start + person] = both(lanes, boy)
@@ -366,8 +344,6 @@ inline fn record_babies(
   proof {
     folk.written_is_recorded(cohort, :has_girl, old girls, girls, start, mothers.size)
     folk.written_is_recorded(cohort, :has_boy, old boys, boys, start, mothers.size)
-    unfold cohort.is_recorded(:has_girl, old girls, girls, start, start + mothers.size)
-    unfold cohort.is_recorded(:has_boy, old boys, boys, start, start + mothers.size)
   }
 }
 
@@ -449,13 +425,11 @@ simd fn Batch.grow_older(
 
   folk = @folk[sex]
   last_return = fates.find_last_where(fate => fate.returns > fate.dies) else -1
+
+  // Past this age, those who are away can't change the village, so they needn't be followed.
   prove every age in 0..age_count { can_return(fates, age) == (age <= last_return) }
   var thrown: Size = 0
   for age in 0..age_count + 1 {
-    invariant @dice.is_ready()
-      and @dice.is_like(old @dice)
-      and have_same_sizes(@events, old @events)
-    invariant @throws[0].size == (old @throws)[0].size and @throws[1].size == (old @throws)[1].size
     invariant has_aged(folk, @next, sex, max(age - 1, 0), turns)
     invariant has_counted(folk, @events, sex, max(age - 1, 0), turns)
     invariant if 0 < age <= age_count {
@@ -470,12 +444,6 @@ simd fn Batch.grow_older(
         Int(village.home[sex][age - @year]) + village.away[sex][age - @year]
       } else {
         max_people
-      }
-
-      prove every lane in 0..width {
-        age < @year
-          or age == oldest
-          or turns[lane].home(sex, age) + turns[lane].away(sex, age) <= most
       }
 
       thrown = throw_for(folk, sex, age, fates[age], most, edit @dice, edit @throws[age % 2], turns)

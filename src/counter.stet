@@ -25,10 +25,6 @@ pub spec fn Counter.at(self, lane: Int) -> Int {
 pub fn Counter.new() -> Counter {
   claim every lane in 0..width { result.at(lane) == 0 }
 
-  prove every lane in 0..width {
-    every count in 0..digit_count + 1 { low_part([no_lanes; digit_count], count, lane) == 0 }
-  }
-
   Counter {}
 }
 
@@ -38,18 +34,11 @@ pub simd fn Counter.add_each(edit self, sets: [LaneSet]) {
   claim never panics
   claim every lane in 0..width { @at(lane) == (old self).at(lane) + times_in(lane, sets) }
 
-  prove every lane in 0..width {
-    @at(lane) == so_far(@digits, @digits[0], @digits[1], @digits[2], @digits[3], lane)
-  } by {
-    four_digits(@digits, lane)
-  }
-
   var ones = copy @digits[0], twos = copy @digits[1], fours = copy @digits[2]
   var eights = copy @digits[3], at: Size = 0
 
   // Sixteen sets at a time make only one carry for the higher digits (Harley and Seal's method).
   while at + 16 <= sets.size {
-    invariant at <= sets.size
     invariant every lane in 0..width {
       so_far(@digits, ones, twos, fours, eights, lane)
         == (old self).at(lane) + times_in(lane, sets[..at])
@@ -92,10 +81,7 @@ pub simd fn Counter.add_each(edit self, sets: [LaneSet]) {
   @digits[1] = twos
   @digits[2] = fours
   @digits[3] = eights
-  prove every lane in 0..width { @at(lane) == so_far(before, ones, twos, fours, eights, lane) } by {
-    same_high_digits(before, @digits, digit_count, lane)
-    four_digits(@digits, lane)
-  }
+  prove every lane in 0..width { @at(lane) == so_far(before, ones, twos, fours, eights, lane) }
 }
 
 // Adds 16 to each of the lanes.
@@ -111,7 +97,6 @@ inline fn Counter.add_sixteen(edit self, first_carry: LaneSet) {
 
   var carry = first_carry, digit: Size = 4
   while has_any(carry) {
-    invariant 4 <= digit <= digit_count
     invariant every lane in 0..width {
       high_part(@digits, lane) + worth(carry, digit, lane)
         == high_part(old @digits, lane) + 16 * bit(first_carry, lane)
@@ -119,7 +104,6 @@ inline fn Counter.add_sixteen(edit self, first_carry: LaneSet) {
 
     decreases digit_count - digit
 
-    prove digit < digit_count
     spec before = @digits
     spec added = carry
     carry = add_one(edit @digits[digit], carry)
@@ -197,7 +181,6 @@ pub simd fn Counter.plus(self, other: Counter) -> Counter {
 
   var sum = copy self, carry = no_lanes
   for digit in 0..digit_count {
-    invariant every later in digit..digit_count { sum.digits[later] == @digits[later] }
     invariant every lane in 0..width {
       low_part(sum.digits, digit, lane) + worth(carry, digit, lane)
         == low_part(@digits, digit, lane) + low_part(other.digits, digit, lane)
@@ -229,9 +212,7 @@ pub simd fn Counter.at_least(self, limit: Int) -> LaneSet {
     }
 
     prove limit % (1 << (digit + 1))
-        == limit % (1 << digit) + if (limit >> digit) & 1 == 1 { 1 << digit } else { 0 } by {
-      cases digit
-    }
+      == limit % (1 << digit) + if (limit >> digit) & 1 == 1 { 1 << digit } else { 0 }
 
     set = @digits[digit]
     lanes = if (limit >> digit) & 1 == 1 { both(lanes, set) } else { either(lanes, set) }
@@ -268,10 +249,6 @@ pub simd fn Counter.numbers(self) -> [u16; width] {
     if not has_any(set) { continue }
     value = u16(1 << digit)
     for gang in 0..gang_count {
-      invariant every each in 0..width {
-        numbers[each] == low_part(@digits, digit + Int(each < gang * gang_size), each)
-      }
-
       for lane in 0..gang_size {
         invariant every each in 0..width {
           numbers[each] == low_part(@digits, digit + Int(each < gang * gang_size + lane), each)
@@ -279,7 +256,6 @@ pub simd fn Counter.numbers(self) -> [u16; width] {
 
         spec at = gang * gang_size + lane
         prove is_in(at, set) == (set[gang] & (u16(1) << lane) != 0)
-        prove numbers[at] < value
         prove numbers[at] | value == numbers[at] + value
         numbers[gang * gang_size + lane] |= if set[gang] & (u16(1) << lane) != 0 {
           value

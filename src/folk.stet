@@ -162,7 +162,6 @@ pub inline fn Folk.settle(
     0 => {
       next.home.add_nobody(age + 1)
       next.away.add_nobody(age + 1)
-      proof all_is_recorded(self, age, throws, events, events)
     }
     1 => settle_few<1>(self, age, throws, can_return, edit next, edit events)
     2 => settle_few<2>(self, age, throws, can_return, edit next, edit events)
@@ -282,13 +281,6 @@ inline fn settle_few<n>(
     edit events.returned[away_start..away_start + n],
   )
 
-  prove every person in 0..n {
-    events.died[home_start + person] == events.died[home_start..home_start + n][person]
-      and events.left[home_start + person] == events.left[home_start..home_start + n][person]
-      and events.returned[away_start + person]
-        == events.returned[away_start..away_start + n][person]
-  }
-
   proof all_is_recorded(folk, age, throws, old events, events)
   next.home.add_sorted(age + 1, at_home)
   if can_return { next.away.add_sorted(age + 1, gone) } else { next.away.add_nobody(age + 1) }
@@ -316,16 +308,9 @@ inline fn sort_few<n>(
   }
 
   var at_home = [no_lanes; n], gone = [no_lanes; n]
-  proof ranks.no_ranks_yet(at_home)
   for person in 0..n {
-    invariant are_ranks(at_home) and are_ranks(gone)
     invariant cohort.is_written(:dies, deaths, 0, person)
       and cohort.is_written(:leaves, departures, 0, person)
-    invariant every done in n - person..n {
-      every lane in 0..width {
-        is_in(lane, arrivals[done]) == cohort.meets(:returns, done, lane)
-      }
-    }
 
     invariant every lane in 0..width {
       times_in(lane, at_home) == cohort.from_both_ends(:stays, :returns, person, lane) <= person
@@ -347,6 +332,8 @@ inline fn sort_few<n>(
     arrivals[other] = returned
     ends_home = either(returned, without(was_home, throw.leaves))
     ends_away = either(left, without(was_away, throw.returns))
+
+    // The two people who share this throw are never in one lane, so one set can stand for both.
     prove every lane in 0..width { not (is_in(lane, was_home) and is_in(lane, was_away)) }
     prove every lane in 0..width {
       cohort.from_both_ends(:stays, :returns, person + 1, lane)

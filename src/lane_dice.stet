@@ -91,11 +91,7 @@ pub simd fn LaneDice.next_year(edit self, bad_harvest: Cutoff) {
   }
 
   for lane, edit source in @sources {
-    invariant @sources.size == old @sources.size
     invariant every spare in @sources.size..width { @key(spare) == (old self).key(spare) }
-    invariant every later in lane..@sources.size {
-      identical(@sources[later], (old @sources)[later])
-    }
 
     invariant every done in 0..lane {
       identical(@sources[done], (old @sources)[done].advanced().0)
@@ -109,7 +105,6 @@ pub simd fn LaneDice.next_year(edit self, bad_harvest: Cutoff) {
 
   ticket = first_ticket(:harvest, 0, 0)
   for gang in 0..gang_count {
-    invariant are_prepared(@prepared, @low, gang)
     invariant every done in 0..gang {
       every lane in 0..gang_size {
         has_bit(@bad_harvest[done], lane)
@@ -222,7 +217,6 @@ pub inline fn LaneDice.throw_fates(
   at_home = Limits { dies, can_leave: true, returns: none }
   anywhere = Limits { dies, can_leave: true, returns }
   gone = Limits { dies, can_leave: false, returns }
-  prove @is_ready()
   for person in 0..throws.size - away.size {
     invariant every done in 0..person {
       @has_thrown(throws[done], at_home, home[done], home_ticket + done)
@@ -261,26 +255,13 @@ pub inline fn LaneDice.throw_fates(
 
   spec before = throws
   if max(max(fate.leaves, fate.leaves_in_bad_year), fate.returns) == certain {
-    for at, edit throw in throws {
-      invariant every done in 0..at { @has_certainties(before[done], throws[done], fate) }
-      invariant every later in at..throws.size { identical(throws[later], before[later]) }
-
-      @add_certainties(fate, edit throw)
-    }
+    for edit throw in throws { @add_certainties(fate, edit throw) }
   }
 
-  prove every at, throw in throws { @has_certainties(before[at], throw, fate) }
   prove every person, lanes in home {
     @decides_home(throws[person], lanes, home_ticket + person, fate)
   } by {
     home_is_decided(self, before[person], throws[person], lanes, home_ticket + person, fate)
-  }
-
-  prove every person, lanes in away {
-    @decides(throws[throws.size - 1 - person], lanes, away_ticket + person, fate.dies, fate.returns)
-  } by {
-    at = throws.size - 1 - person
-    away_is_decided(self, before[at], throws[at], lanes, away_ticket + person, fate)
   }
 }
 
@@ -356,11 +337,7 @@ inline fn LaneDice.find_leaving(edit self) {
   claim identical(self, LaneDice { ..old self, leaving: @leaving })
 
   (usual, raised) = (limit_of(@leaving_cutoffs.0), limit_of(@leaving_cutoffs.1))
-  for gang in 0..gang_count {
-    invariant is_leaving(@leaving, @bad_harvest, @leaving_cutoffs, gang)
-
-    @leaving[gang] = choose(@bad_harvest[gang], raised, usual)
-  }
+  for gang in 0..gang_count { @leaving[gang] = choose(@bad_harvest[gang], raised, usual) }
 }
 
 inline fn choose(lanes: u16, if_in: u32, if_not: u32) -> Row {
@@ -392,7 +369,6 @@ inline fn LaneDice.draw_for(
   claim never panics
   claim @has_thrown(throw, limits, lanes, cohort_ticket + person)
 
-  proof unfold @is_ready()
   gangs = gangs_in(lanes)
   if person < prepared_people and is_nearly_all(gangs) {
     prove every gang in 0..gang_count {
@@ -509,6 +485,7 @@ inline fn LaneDice.draw_some(
 
     decreases left
 
+    // Each pass takes just its own gang out of those that are left.
     prove every other in 0..gang_count {
       has_bit(left & (left - 1), other) == (has_bit(left, other) and other != left.trailing_zeros())
     }

@@ -68,7 +68,6 @@ pub fn follow(
     spec turns = world.turns(first, count, last, width)
 
     invariant batch.holds(turns) and every turn in turns { turn.is_within_limit() }
-    invariant sources.size == count and records.size == count
     invariant every lane, source in sources {
       identical(source, keys_after(seed, first + lane, last))
     }
@@ -79,10 +78,6 @@ pub fn follow(
     for lane, edit source in sources {
       invariant sources.size == count and every each in 0..count {
         identical(sources[each], keys_after(seed, first + each, last + Int(each < lane)))
-      }
-
-      invariant every each in 0..width {
-        if each < lane or each >= count { keys.at(each) == turns[each].key }
       }
 
       key = source.next_year()
@@ -112,8 +107,6 @@ pub fn follow(
       invariant records.size == count and every each in 0..count {
         is_record(records[each], world, first + each, last + Int(each < lane))
       }
-
-      invariant every done in 0..lane { next[done].is_within_limit() }
 
       prove population[lane] == next[lane].total(:home) and away[lane] == next[lane].total(:away)
       if population[lane] + away[lane] > max_people { fail Outgrown {} }
@@ -170,9 +163,6 @@ pub fn follow_plainly(
 
   var histories = List<History>()
   for lane in 0..Int(count) {
-    invariant are_histories(histories, world, first, lane, years)
-    invariant every done in 0..lane { not world.outgrows(first + done, years) }
-
     histories.push(plain.follow(village, odds, seed, first + lane, years))
   }
 
@@ -421,8 +411,6 @@ inline fn meet_fates(
   fate = odds.fates[sex][age]
   var dies_or_leaves = zeros
   for lane in 0..width {
-    invariant every done in 0..lane { dies_or_leaves[done] == turns[done].leaves(sex, age) }
-
     dies_or_leaves[lane] = if events.bad_harvest[lane] != 0 {
       fate.leaves_in_bad_year
     } else {
@@ -491,20 +479,10 @@ inline fn split(counts: Row, first: u32, either: Row, keys: KeyRows, ticket: u32
 
     own_ticket = ticket + person
     for lane in 0..width {
-      invariant every each in 0..width {
-        people = min(person + Int(each < lane), counts[each])
-        firsts[each] == draws_below(keys.at(each), ticket, people, first)
-          and eithers[each] == draws_below(keys.at(each), ticket, people, either[each])
-      }
-
       drawn = if person < counts[lane] { keys.draw(lane, own_ticket) } else { certain }
       firsts[lane] += if drawn < first { 1 } else { 0 }
       eithers[lane] += if drawn < either[lane] { 1 } else { 0 }
     }
-  }
-
-  prove every lane in 0..width { firsts[lane] <= eithers[lane] } by {
-    model.higher_cutoff_takes_more(keys.at(lane), ticket, counts[lane], first, either[lane])
   }
 
   var seconds = zeros

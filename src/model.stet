@@ -280,15 +280,11 @@ pub spec fn World.turns(self, first: Int, count: Int, year: Int, width: Int) -> 
 
 pub proof fn starts_at_census(world: World, future: Int) {
   claim world.turn(future, 0).starts_with(world.village.home, world.village.away)
-
-  unfold world.turn(future, 0)
 }
 
 pub proof fn turns_follow(world: World, future: Int, year: Int) {
   require year >= 0
   claim world.turn(future, year).leads_to(world.turn(future, year + 1))
-
-  unfold world.turn(future, year + 1)
 }
 
 // Each year's population is the last one's, plus births and arrivals, minus deaths and departures.
@@ -305,7 +301,6 @@ pub proof fn accounts_balance(world: World, future: Int, year: Int) {
 
   turns_follow(world, future, year)
   one_sex_balances(turn, world.turn(future, year + 1), women)
-  one_sex_balances(turn, world.turn(future, year + 1), men)
 }
 
 // A year's total over `count` futures, from the one numbered `first`.

@@ -30,8 +30,6 @@ pub fn Odds.new(village: Village) -> Odds {
 
   var odds = Odds { bad_harvest: portion(certain, village.bad_harvest.chance) }
   for age in 0..age_count {
-    invariant every done in 0..age { odds.has_rates(village, done) }
-
     baby = portion(certain, village.births[age])
     odds.babies[age] = Cutoffs { first: portion(baby, village.boys), either: baby }
     odds.fates[women][age] = Fate(village, women, age)

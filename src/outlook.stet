@@ -101,6 +101,7 @@ fn sum_up_histories(village: Village, odds: Odds, plan: Plan, first: u32, count:
 
   var outlook = Outlook(village, plan), done: Size = 0
   while done < count {
+    // The futures so far are each in the outlook once, and none of them has outgrown the limit.
     invariant done <= count and outlook.sums_up(world, plan, first, done)
     invariant not world.any_outgrows(first, done, plan.years)
 
@@ -223,8 +224,6 @@ fn count_bands(futures: Batch, world: ProofOnly<World>) -> List<[Tally; 2]> {
 
   var bands = List<[Tally; 2]>()
   for band in 0..band_count {
-    invariant has_bands(bands, world, futures.first, futures.lanes, futures.year, band)
-
     ages = age_chart.ages_of(band)
     bands.push([count_band(futures, women, ages, world), count_band(futures, men, ages, world)])
   }
@@ -244,13 +243,6 @@ fn count_band(futures: Batch, sex: Int, ages: Ages, world: ProofOnly<World>) -> 
     people.at(lane) == world.turn(first + lane, futures.year).aged(sex, ages)
   }
 
-  prove every limit: Int {
-    every end in 0..futures.lanes + 1 {
-      range_list(0, end).count(lane => people.at(lane) < limit) == range_list(0, end)
-        .count(lane => world.turn(first + lane, futures.year).aged(sex, ages) < limit)
-    }
-  }
-
   tally_lanes(people, futures.lanes)
 }
 
@@ -261,12 +253,6 @@ fn tally_lanes(people: Counter, count: LaneCount) -> Tally {
   }
 
   numbers = people.numbers()
-  prove every limit: Int {
-    every end in 0..count + 1 {
-      numbers[..end].count(each => each < limit)
-        == range_list(0, end).count(lane => people.at(lane) < limit)
-    }
-  }
 
   Tally.of(numbers[..count])
 }
@@ -285,10 +271,6 @@ fn follow(village: Village, odds: Odds, plan: Plan, first: u32, count: u8) -> Li
   spec world = World { village, odds, seed: plan.seed }
   claim fails == world.any_outgrows(first, count, plan.years)
   claim if succeeds { lanes.are_histories(result, world, first, count, plan.years) }
-
-  prove every future in first..first + count {
-    world.outgrows(future, plan.years) == world.outgrows(first + (future - first), plan.years)
-  }
 
   if plan.is_plain {
     return lanes.follow_plainly(village, odds, plan.seed, first, count, plan.years)
@@ -338,8 +320,6 @@ fn Outlook.add(
   add_bands(edit @bands, history.home_at_end)
   @flows = @flows.plus(total_flows(history.years))
   for at, edit risk in @risks {
-    invariant @risks.size == old @risks.size
-    invariant every later in at..@risks.size { identical(@risks[later], (old @risks)[later]) }
     invariant every done in 0..at { has_counted(@risks[done], (old @risks)[done], world, future) }
 
     risk.add(history.years)
@@ -351,13 +331,6 @@ fn Outlook.add(
       age_chart.count_in(history.home_at_end, sex, band)
         == world.turn(future, @plan.years).aged(sex, age_chart.ages_of(band))
     }
-  } by {
-    model.band_matches(
-      world.turn(future, @plan.years),
-      sex,
-      history.home_at_end[sex],
-      age_chart.ages_of(band),
-    )
   }
 
   proof plans.rows_are_years(@plan, 0)
@@ -367,17 +340,13 @@ fn add_rows(edit tallies: List<Tally>, plan: Plan, years: [Year]) {
   proved require tallies.size == plan.row_count() * group_count and years.size == plan.years + 1
   claim has_added(tallies, old tallies, plan, years, years.size, 0)
 
-  proof plans.rows_are_years(plan, 0)
   for at, year in years {
-    invariant has_added(tallies, old tallies, plan, years, at, 0)
-
     proof plans.rows_are_years(plan, at)
     if not plan.has_row(at) { continue }
     row = plan.row_of(at)
     for done, group in Group.all {
       invariant has_added(tallies, old tallies, plan, years, at, done)
 
-      prove Int(group) == done
       tallies[place_of(row, group)].add(year.counts.get(group))
     }
   }
@@ -392,8 +361,6 @@ fn add_bands(edit bands: List<[Tally; 2]>, people: People) {
   }
 
   for band, edit tallies in bands {
-    invariant bands.size == band_count
-    invariant every later in band..band_count { identical(bands[later], (old bands)[later]) }
     invariant every done in 0..band {
       every sex in 0..2 {
         has_one_more(
@@ -413,11 +380,7 @@ fn total_flows(years: [Year]) -> Flows {
   claim are_totals(result, years)
 
   var flows = Flows {}
-  for done, year in years {
-    invariant are_totals(flows, years[..done])
-
-    flows = flows.plus(year.flows)
-  }
+  for year in years { flows = flows.plus(year.flows) }
 
   flows
 }
@@ -429,8 +392,6 @@ fn Outlook.merge(edit self, other: Outlook) {
   claim @has_merged(old self, other)
 
   for at, edit tally in @tallies {
-    invariant @tallies.size == old @tallies.size
-    invariant every later in at..@tallies.size { identical(@tallies[later], (old @tallies)[later]) }
     invariant every done in 0..at {
       is_sum(@tallies[done], (old @tallies)[done], other.tallies[done])
     }
@@ -439,8 +400,6 @@ fn Outlook.merge(edit self, other: Outlook) {
   }
 
   for band, edit tallies in @bands {
-    invariant @bands.size == old @bands.size
-    invariant every later in band..@bands.size { identical(@bands[later], (old @bands)[later]) }
     invariant every done in 0..band {
       every sex in 0..2 {
         is_sum(@bands[done][sex], (old @bands)[done][sex], other.bands[done][sex])
@@ -452,8 +411,6 @@ fn Outlook.merge(edit self, other: Outlook) {
   }
 
   for at, edit risk in @risks {
-    invariant @risks.size == old @risks.size
-    invariant every later in at..@risks.size { identical(@risks[later], (old @risks)[later]) }
     invariant every done in 0..at {
       has_merged(@risks[done], (old @risks)[done], other.risks[done])
     }

@@ -40,7 +40,6 @@ pub fn follow(village: Village, odds: Odds, seed: Int, future: Int, years: u16) 
 
     invariant identical(keys, keys_after(seed, future, done)) and turn.starts_with(home, away)
     invariant record.size == done + 1 and not world.outgrows(future, done)
-    invariant turn.is_within_limit()
     invariant every at, year in record { world.has_year(future, at, year) }
 
     proof model.limit_bounds_all(turn)
@@ -128,9 +127,6 @@ fn grow_older(
   for age in 0..age_count {
     invariant next_home.sum()
       == home[..age].sum() + flows.births + flows.arrivals - flows.deaths - flows.departures
-    invariant flows.births == babies and flows.arrivals == turn.under(:returned, sex, age)
-    invariant flows.deaths == turn.under(:died, sex, age)
-    invariant flows.departures == turn.under(:left, sex, age)
     invariant every next in 0..age_count {
       if next == oldest and age == oldest {
         next_home[next] == turn.home_after(sex, next - 1)

@@ -35,7 +35,5 @@ pub proof fn rows_are_years(plan: Plan, year: Int) {
   claim every row in 0..plan.row_count() {
     0 <= plan.year_of(row) <= plan.years
       and (plan.year_of(row) == year) == (plan.has_row(year) and plan.row_of(year) == row)
-  } by {
-    unfold plan.year_of(row)
   }
 }

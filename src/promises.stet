@@ -28,7 +28,6 @@ pub proof fn ranges_hold_the_futures(
     is_likely(range, plan.futures, limit => futures_below(world, plan, year, group, limit))
   }
 
-  plans.rows_are_years(plan, year)
   tallied = outlook.tallies[plan.row_of(year) * group_count + Int(group)]
   prove every limit: Int {
     tallied.fewer_than(limit) == futures_below(world, plan, year, group, limit)
@@ -42,7 +41,6 @@ pub proof fn ranges_hold_the_futures(
       plan.futures,
       future => world.people(future, year, group) < limit,
     )
-    prove outlook.says(question) == tallied.fewer_than(limit)
   }
 
   prove every future in 0..plan.futures {
@@ -92,7 +90,6 @@ pub proof fn charts_hold_the_futures(
       plan.futures,
       future => world.turn(future, plan.years).aged(sex, ages) < limit,
     )
-    prove outlook.says(question) == tallied.fewer_than(limit)
   }
 
   prove every future in 0..plan.futures {

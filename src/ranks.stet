@@ -80,11 +80,6 @@ pub fn Ranks.new(cohorts: Cohorts, lanes: LaneSet) -> Ranks {
 
   for age, count in cohorts {
     invariant ranks.cohorts.size == age and ranks.start(age) <= cohorts[..age].sum()
-    invariant every done in 0..age {
-      every lane in 0..width {
-        ranks.people(done, lane) == if is_in(lane, lanes) { cohorts[done] } else { 0 }
-      }
-    }
 
     ranks.add_copies(age, if has_any(lanes) { count } else { 0 }, lanes)
   }
@@ -145,11 +140,7 @@ pub simd fn Ranks.height(self) -> Size {
   claim every cohort in @cohorts { cohort.size <= result }
 
   var height: u32 = 0
-  for age in 0..age_count {
-    invariant every done in 0..age { @cohorts[done].size <= height }
-
-    height = max(height, @starts[age + 1] - @starts[age])
-  }
+  for age in 0..age_count { height = max(height, @starts[age + 1] - @starts[age]) }
 
   height
 }
@@ -171,11 +162,7 @@ pub fn Ranks.restart(edit self, babies: Counter) {
   var size: Size = 0
   loop {
     invariant @cohorts.size == 0 and size <= u16.max_value() and size <= @sets.size
-    invariant every rank in 0..size {
-      every lane in 0..width { is_in(lane, @sets[rank]) == (rank < babies.at(lane)) }
-    }
 
-    invariant size == 0 or any lane in 0..width { babies.at(lane) >= size }
     decreases u16.max_value() - size
 
     lanes = babies.at_least(size + 1)
@@ -214,7 +201,6 @@ pub inline fn Ranks.add_nobody(edit self, age: NextAge) {
   claim never panics
   claim @adds_to(old self, 0) and every lane in 0..width { @people(age, lane) == 0 }
 
-  proof make_a_cohort(@spare(0), _ => 0)
   @end_cohort(age, 0)
 }
 
@@ -248,15 +234,7 @@ pub spec fn Pass.people(self, lane: Int) -> Int {
 pub inline fn Pass.new() -> Pass {
   claim result.left_over.size == 0 and every lane in 0..width { result.people(lane) == 0 }
 
-  proof no_ranks_yet([no_lanes; ranks_per_pass])
   Pass {}
-}
-
-pub proof fn no_ranks_yet(sets: [LaneSet]) {
-  require every set in sets { set == no_lanes }
-  claim are_ranks(sets) and every lane in 0..width { times_in(lane, sets) == 0 }
-
-  prove every lane in 0..width { times_in(lane, sets) == 0 } by { counts_in_unary(lane, sets, 0) }
 }
 
 // Adds a person to each of the lanes, and returns those that had no room in this pass.
@@ -283,7 +261,6 @@ pub inline fn add_person<n>(edit ranks: [LaneSet; n], lanes: LaneSet) {
   }
 
   for rank in reverse 1..n {
-    invariant every lower in 0..rank { ranks[lower] == (old ranks)[lower] }
     invariant every higher in rank..n {
       every lane in 0..width {
         is_in(lane, ranks[higher]) == (higher < times_in(lane, old ranks) + Int(is_in(lane, lanes)))
@@ -366,11 +343,7 @@ inline fn finish_sorting(edit sets: [LaneSet], count: Size, first_pass: Pass) ->
 
     // A pass has room for the first of its sets, so its ranks can take their places.
     before = size
-    spec was = sets
     size += pass.write(edit sets[before..before + ranks_per_pass])
-    prove every at in 0..sets.size {
-      if not (before <= at < before + ranks_per_pass) { sets[at] == was[at] }
-    }
 
     prove every rank in 0..ranks_per_pass {
       every lane in 0..width {
@@ -381,12 +354,10 @@ inline fn finish_sorting(edit sets: [LaneSet], count: Size, first_pass: Pass) ->
     prove size <= count and begins_cohort(sets[..size], first_pass)
     if size >= count or size < before + ranks_per_pass { break }
     spec last = pass
-    prove sets[size..count] == last.left_over[ranks_per_pass..]
     proof rest_is_left_over(last)
     pass = start_sorting(edit sets[size..count])
   }
 
-  prove every lane in 0..width { first_pass.people(lane) <= size }
   proof make_a_cohort(sets[..size], lane => first_pass.people(lane))
   size
 }
@@ -420,11 +391,8 @@ inline fn Pass.write(self, edit sets: [LaneSet]) -> Size {
     and (result == 0 or any lane in 0..width { @people(lane) >= result })
   claim result == ranks_per_pass or every lane in 0..width { @people(lane) <= result }
 
-  prove every lane in 0..width { times_in(lane, @ranks) == min(@people(lane), ranks_per_pass) }
   var size: Size = 0
   for rank in 0..ranks_per_pass {
-    invariant every done in 0..rank { sets[done] == @ranks[done] }
-    invariant size <= rank and (size == 0 or any lane in 0..width { @people(lane) >= size })
     invariant size == rank or every lane in 0..width { @people(lane) <= size }
 
     sets[rank] = @ranks[rank]
@@ -444,7 +412,6 @@ pub inline fn Ranks.add_sorted<n>(edit self, age: NextAge, ranks: [LaneSet; n]) 
   @make_room(age, n)
   edit sets = @room(age, n)
   size = write_ranks(edit sets, ranks)
-  prove @spare(size) == ranks[..size]
   @end_cohort(age, size)
 }
 
@@ -457,7 +424,6 @@ inline fn write_ranks<n>(edit sets: [LaneSet], ranks: [LaneSet; n]) -> Size {
 
   var size: Size = 0
   for rank in 0..n {
-    invariant every done in 0..rank { sets[done] == ranks[done] }
     invariant size <= rank and (size == 0 or any lane in 0..width { is_in(lane, ranks[size - 1]) })
     invariant size == rank or every lane in 0..width { times_in(lane, ranks) <= size }
 
@@ -465,7 +431,6 @@ inline fn write_ranks<n>(edit sets: [LaneSet], ranks: [LaneSet; n]) -> Size {
     if has_any(ranks[rank]) { size = rank + 1 }
   }
 
-  proof make_a_cohort(ranks[..size], lane => times_in(lane, ranks))
   size
 }
 

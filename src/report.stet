@@ -79,12 +79,6 @@ fn warning_lines(village: Village, risks: [Risk]) -> List<Text> {
   var lines = List<Text>()
   for done, risk in risks {
     invariant lines.size == risks[..done].count(each => each.is_due())
-    invariant every at in 0..done {
-      if risks[at].warning() is some(year) {
-        lines.get(risks[..at].count(earlier => earlier.is_due()))
-          == warning_line(village, risks[at].threshold, year)
-      }
-    }
 
     if risk.warning() is some(year) { lines.push(warning_line(village, risk.threshold, year)) }
   }

@@ -90,7 +90,6 @@ pub fn Watch.add_year(edit self, people: Counter) {
       == min(end, @lanes)
   }
 
-  prove every by in 0..@years.size { years[..by + 1] == @years[..by + 1] }
   @crossed_by.push(@lanes - size_of(never_below))
   (@never_below, @years) = (never_below, proof_only(years))
 }
@@ -110,12 +109,7 @@ pub fn Watch.risk(self) -> Risk {
   claim never panics
   claim @has_risk(result)
 
-  prove every by in 1..@years.size { @crossed_by[by - 1] <= @crossed_by[by] } by {
-    prove every end in 0..@lanes + 1 {
-      lanes_crossed(@years[..by], @threshold.people, end)
-        <= lanes_crossed(@years[..by + 1], @threshold.people, end)
-    }
-  }
+  prove every by in 1..@years.size { @crossed_by[by - 1] <= @crossed_by[by] }
 
   Risk { threshold: @threshold, futures: @lanes, crossed_by: @crossed_by }
 }

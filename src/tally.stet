@@ -72,18 +72,12 @@ pub simd fn Tally.of(numbers: [u16]) -> Tally {
 
   entries.reserve(min(seen.size, numbers.size))
   for at, futures in seen {
-    invariant is_rising(entries)
     invariant every entry in entries { entry.futures > 0 and entry.people < low + at }
     invariant every limit: Int {
       futures_below(entries, limit) == count_below(numbers, min(limit, low + at))
     }
 
-    proof one_more_below(numbers, low + at)
     if futures > 0 { entries.push(Entry { people: low + at, futures }) }
-  }
-
-  prove every limit: Int {
-    count_below(numbers, min(limit, high + 1)) == count_below(numbers, limit)
   }
 
   Tally { entries }
@@ -97,9 +91,6 @@ pub fn Tally.merge(edit self, other: Tally) {
   first_new = @entries.size
   var at: Size = 0
   for done, entry in other.entries {
-    invariant at <= first_new <= @entries.size
-    invariant every i in 0..first_new { @entries[i].people == (old @entries)[i].people }
-    invariant every each in @entries { each.futures > 0 }
     invariant every i in 0..@entries.size {
       if (i < at or i >= first_new) and done < other.entries.size {
         @entries[i].people < other.entries[done].people

@@ -62,9 +62,6 @@ pub fn spread(edit cohorts: Cohorts, ages: Ages, count: u32) {
   width = ages.last - ages.first + 1
   for step in 0..width {
     invariant cohorts[ages.first..ages.first + step].sum() == (count * step + width / 2) / width
-    invariant every age in 0..age_count {
-      ages.first <= age <= ages.last or cohorts[age] == (old cohorts)[age]
-    }
 
     before = (count * step + width / 2) / width
     through = (count * (step + 1) + width / 2) / width

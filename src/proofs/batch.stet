@@ -219,7 +219,6 @@ proof fn babies_are_the_models(
       and cohort.all(:has_girl, lane) == turns[lane].born(women, age)
   } by {
     turn = turns[lane]
-    unfold is_cohort(cohort.home)
     counts_draws(cohort, :has_boy, lane, turn.key, ticket, turn.home(women, age), 0, cutoffs.first)
     counts_draws(
       cohort,
@@ -231,8 +230,6 @@ proof fn babies_are_the_models(
       cutoffs.first,
       cutoffs.either,
     )
-    unfold turn.born(men, age)
-    unfold turn.born(women, age)
   }
 }
 
@@ -240,9 +237,6 @@ proof fn everyone_gets_a_throw(home: [LaneSet], away: [LaneSet], throws: Int) {
   require is_cohort(home), is_cohort(away)
   require every lane in 0..width { times_in(lane, home) + times_in(lane, away) <= throws }
   claim max(home.size, away.size) <= throws and lane_dice.can_share(home, away, throws)
-
-  unfold is_cohort(home)
-  unfold is_cohort(away)
 }
 
 proof fn fates_are_the_models(
@@ -297,21 +291,12 @@ proof fn fates_are_the_models(
     (home, leaves) = (turn.home(sex, age), turn.leaves(sex, age))
     (home_ticket, away_ticket) =
       (ticket_of(:fate_at_home, sex, age), ticket_of(:fate_away, sex, age))
-    unfold is_cohort(cohort.home)
-    unfold is_cohort(cohort.away)
     counts_draws(cohort, :dies, lane, turn.key, home_ticket, home, 0, fate.dies)
     counts_draws(cohort, :leaves, lane, turn.key, home_ticket, home, fate.dies, leaves)
     counts_draws(cohort, :stays, lane, turn.key, home_ticket, home, leaves, dice.certain)
     counts_draws(cohort, :returns, lane, turn.key, away_ticket, away, fate.dies, fate.returns)
     counts_draws(cohort, :stays_away, lane, turn.key, away_ticket, away, fate.returns, dice.certain)
-    unfold turn.died(sex, age)
-    unfold turn.left(sex, age)
-    unfold turn.died_away(sex, age)
-    unfold turn.returned(sex, age)
-    prove away == turn.away(sex, age) or fate.returns == fate.dies
   }
-
-  unfold is_decided(cohort, sex, age, turns)
 }
 
 proof fn cohort_can_settle(
@@ -328,9 +313,6 @@ proof fn cohort_can_settle(
   require folk.home.start(age_count) + overrun <= min(events.died.size, events.left.size)
   require folk.away.start(age_count) + overrun <= events.returned.size
   claim folk.can_settle(age, throws, next, events)
-
-  unfold has_aged(folk, next, sex, age, turns)
-  unfold is_decided(folk.cohort(age, throws), sex, age, turns)
 }
 
 proof fn cohort_has_aged(
@@ -353,15 +335,6 @@ proof fn cohort_has_aged(
 
   unfold has_aged(folk, was, sex, age, turns)
   unfold is_decided(cohort, sex, age, turns)
-  prove if stay_followed { can_return(fates, age) }
-  prove every younger in 0..age + 1 {
-    every lane in 0..width {
-      next.home.people(younger, lane) == was.home.people(younger, lane)
-        and next.away.people(younger, lane) == was.away.people(younger, lane)
-    }
-  }
-
-  unfold has_aged(folk, next, sex, age + 1, turns)
 }
 
 proof fn cohort_is_counted(
@@ -379,29 +352,6 @@ proof fn cohort_is_counted(
   require folk.has_recorded(age, throws, was, now)
 
   claim has_counted(folk, now, sex, age + 1, turns) and have_same_sizes(now, was)
-
-  unfold is_decided(cohort, sex, age, turns)
-  unfold cohort.is_recorded(
-    :dies,
-    was.died,
-    now.died,
-    folk.home.start(age),
-    folk.home.start(age + 1),
-  )
-  unfold cohort.is_recorded(
-    :leaves,
-    was.left,
-    now.left,
-    folk.home.start(age),
-    folk.home.start(age + 1),
-  )
-  unfold cohort.is_recorded(
-    :returns,
-    was.returned,
-    now.returned,
-    folk.away.start(age),
-    folk.away.start(age + 1),
-  )
 }
 
 proof fn oldest_are_merged(folk: Folk, was: Folk, next: Folk, sex: Int, turns: [Turn]) {
@@ -427,16 +377,7 @@ proof fn oldest_are_merged(folk: Folk, was: Folk, next: Folk, sex: Int, turns: [
 proof fn band_is_a_part(folk: Folk, ages: Ages) {
   claim every lane in 0..width {
     0 <= aged(folk, ages, lane) <= folk.home.under(age_count, lane)
-  } by {
-    ranks_sum_grows(folk.home, 0, ages.first, lane)
-    ranks_sum_grows(folk.home, ages.first, ages.last + 1, lane)
-    ranks_sum_grows(folk.home, ages.last + 1, age_count, lane)
   }
-}
-
-proof fn ranks_sum_grows(cohorts: Ranks, low: Int, high: Int, lane: Int) {
-  require low <= high
-  claim 0 <= cohorts.under(low, lane) <= cohorts.under(high, lane)
 }
 
 proof fn sums_match(folk: Folk, sex: Int, turns: [Turn]) {
@@ -458,8 +399,6 @@ proof fn ranks_bound_people(folk: Folk, sex: Int, turns: [Turn], lane: Int, end:
   if end > 0 {
     ranks_bound_people(folk, sex, turns, lane, end - 1)
     unfold turns[lane].returned(sex, end - 1)
-    unfold turns[lane].died_away(sex, end - 1)
-    prove turns[lane].returned(sex, end - 1) <= folk.away.people(end - 1, lane)
   }
 }
 
@@ -507,7 +446,6 @@ proof fn year_can_start(world: World, first: Int, count: Int, year: Int) {
   }
 
   prove every lane in 0..width { is_next(turns[lane], next[lane]) } by {
-    model.turns_follow(world, first + lane, year)
     model.accounts_balance(world, first + lane, year)
     model.only_births_add(turns[lane], next[lane])
   }
@@ -531,8 +469,6 @@ proof fn year_has_ended(folk: [Folk; 2], turns: [Turn], next: [Turn]) {
     aged(folk[women], all_ages, lane) + aged(folk[men], all_ages, lane) == next[lane].total(:home)
   }
 
-  unfold holds_next(folk[women], women, turns)
-  unfold holds_next(folk[men], men, turns)
   sums_match(folk[women], women, next)
   sums_match(folk[men], men, next)
 }
@@ -595,7 +531,6 @@ proof fn census_is_followed(batch: Batch, village: Village, odds: Odds) {
 
   sums_match(batch.folk[women], women, turns)
   sums_match(batch.folk[men], men, turns)
-  unfold batch.follows(village, odds)
 }
 
 // What a batch that follows its futures tells those who count its lanes.
@@ -618,7 +553,6 @@ pub proof fn counts_are_the_models(batch: Batch, village: Village, odds: Odds) {
     }
   }
 
-  unfold batch.follows(village, odds)
   sums_match(batch.folk[women], women, batch.turns(village, odds))
   sums_match(batch.folk[men], men, batch.turns(village, odds))
 }

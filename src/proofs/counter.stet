@@ -41,12 +41,6 @@ proof fn same_low_digits(a: Digits, b: Digits, count: Int, lane: Int) {
   claim low_part(a, count, lane) == low_part(b, count, lane)
 }
 
-proof fn same_high_digits(a: Digits, b: Digits, count: Int, lane: Int) {
-  require 4 <= count <= digit_count, every digit in 4..count { a[digit] == b[digit] }
-  claim low_part(a, count, lane) - low_part(a, 4, lane)
-    == low_part(b, count, lane) - low_part(b, 4, lane)
-}
-
 proof fn parts_grow(digits: Digits, low: Int, high: Int, lane: Int) {
   require 0 <= low <= high <= digit_count
   claim low_part(digits, low, lane) <= low_part(digits, high, lane)
@@ -73,16 +67,6 @@ proof fn same_number_has_same_digits(a: Digits, b: Digits, count: Int, lane: Int
   claim every digit in 0..count { is_in(lane, a[digit]) == is_in(lane, b[digit]) }
 
   if count > 0 { same_number_has_same_digits(a, b, count - 1, lane) }
-}
-
-proof fn four_digits(digits: Digits, lane: Int) {
-  claim low_part(digits, 4, lane)
-    == bit(digits[0], lane)
-      + 2 * bit(digits[1], lane)
-      + 4 * bit(digits[2], lane)
-      + 8 * bit(digits[3], lane)
-
-  unfold low_part(digits, 4, lane) 5
 }
 
 // A lane's number, while its lowest four digits are kept apart.

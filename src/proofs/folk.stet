@@ -14,7 +14,6 @@ pub proof fn written_is_recorded(
   require now.size == was.size, every at in 0..start { now[at] == was[at] }
   claim cohort.is_recorded(outcome, was, now, start, start + size)
 
-  prove now[..start] == was[..start]
   prove every lane in 0..width {
     times_in(lane, now[..start + size]) == times_in(lane, was[..start]) + cohort.all(outcome, lane)
   } by {
@@ -25,8 +24,6 @@ pub proof fn written_is_recorded(
 
     nobody_is_past_the_end(cohort, outcome, size, cohort.throws.size, lane)
   }
-
-  unfold cohort.is_recorded(outcome, was, now, start, start + size)
 }
 
 proof fn nobody_is_past_the_end(cohort: Cohort, outcome: Outcome, size: Int, end: Int, lane: Int) {

@@ -51,35 +51,6 @@ proof fn home_is_decided(
   )
   require lane_dice.has_certainties(before, throw, fate)
   claim lane_dice.decides_home(throw, lanes, ticket, fate)
-
-  unfold lane_dice.is_ready()
-  prove every lane in 0..width {
-    lane_dice.leaving[lane / gang_size][lane % gang_size] == limit_of(
-      if lane_dice.has_bad_harvest(lane) { fate.leaves_in_bad_year } else { fate.leaves }
-    )
-  }
-
-  prove every lane in 0..width {
-    drawn(lane_dice.key(lane), ticket) == long_draw(lane_dice.key(lane), ticket) / 4
-  }
-}
-
-proof fn away_is_decided(
-  lane_dice: LaneDice,
-  before: Throw,
-  throw: Throw,
-  lanes: LaneSet,
-  ticket: Int,
-  fate: Fate,
-) {
-  require lane_dice.has_thrown(
-    before,
-    Limits { dies: limit_of(fate.dies), can_leave: false, returns: limit_of(fate.returns) },
-    lanes,
-    ticket,
-  )
-  require lane_dice.has_certainties(before, throw, fate)
-  claim lane_dice.decides(throw, lanes, ticket, fate.dies, fate.returns)
 }
 
 // The throw compares this draw with the limits, in one lane of a gang.
@@ -156,14 +127,6 @@ proof fn gangs_make_a_throw(
   }
 
   claim lane_dice.has_thrown(throw, limits, lanes, ticket)
-
-  prove every lane in 0..width {
-    (gang, bit) = (lane / gang_size, lane % gang_size)
-    is_in(lane, lanes) == has_bit(lanes[gang], bit)
-      and is_in(lane, throw.dies) == has_bit(throw.dies[gang], bit)
-      and is_in(lane, throw.leaves) == has_bit(throw.leaves[gang], bit)
-      and is_in(lane, throw.returns) == has_bit(throw.returns[gang], bit)
-  }
 }
 
 // These are the same steps for one lane.
@@ -206,18 +169,12 @@ proof fn shortcut_starts_the_same(low: u32, ticket: u32, person: u32) {
       ^ started(sum & ~top_bits, 0)
     == started(low, offset_of(ticket + person))
 
-  prove offset_of(ticket + person) == offset_of(ticket) +% offset_of(person) by { cases person }
-  prove offset_of(ticket) & ~top_bits == 0
+  prove offset_of(ticket + person) == offset_of(ticket) +% offset_of(person)
   top_bits_add_apart(sum, offset_of(ticket))
-  unfold started(low, offset_of(ticket + person))
-  unfold started(sum, offset_of(ticket))
 }
 
 proof fn top_bits_add_apart(sum: u32, offset: u32) {
   require offset & ~top_bits == 0
   claim ((twice(sum & top_bits) +% twice(offset)) & twice(top_bits)) ^ started(sum & ~top_bits, 0)
     == started(sum, offset)
-
-  unfold started(sum, offset)
-  unfold started(sum & ~top_bits, 0)
 }

@@ -23,10 +23,6 @@ pub proof fn same_lanes_are_equal(a: LaneSet, b: LaneSet) {
 
 proof fn some_lane_is_in(set: LaneSet) {
   claim (any gang in 0..gang_count { set[gang] != 0 }) == any lane in 0..width { is_in(lane, set) }
-
-  prove every gang in 0..gang_count {
-    if set[gang] != 0 { is_in(gang * gang_size + set[gang].trailing_zeros(), set) }
-  }
 }
 
 spec fn lanes_below(set: LaneSet, end: Int) -> Int {

@@ -83,8 +83,4 @@ proof fn have_one_list(
 ) {
   require are_histories(a, world, first, count, years), are_histories(b, world, first, count, years)
   claim identical(a, b)
-
-  prove every lane in 0..count { identical(a[lane], b[lane]) } by {
-    model.has_one_history(world, first + lane, years, a[lane], b[lane])
-  }
 }

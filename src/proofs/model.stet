@@ -15,11 +15,7 @@ pub proof fn one_baby_each(turn: Turn, end: Int) {
   decreases end
   claim turn.under(:born, women, end) + turn.under(:born, men, end) <= turn.under(:home, women, end)
 
-  if end > 0 {
-    one_baby_each(turn, end - 1)
-    unfold turn.born(women, end - 1)
-    unfold turn.born(men, end - 1)
-  }
+  if end > 0 { one_baby_each(turn, end - 1) }
 }
 
 pub proof fn fates_need_people(turn: Turn, sex: Int, end: Int) {
@@ -49,7 +45,6 @@ pub proof fn limit_bounds_all(turn: Turn) {
   } by {
     sums_grow(turn, what, sex, end, age_count)
     fates_need_people(turn, sex, age_count)
-    cases what
   }
 
   prove every what: Measure {
@@ -80,12 +75,7 @@ pub proof fn cohorts_only_shrink(world: World, future: Int, year: Int, sex: Int,
   claim world.turn(future, year).home(sex, age) + world.turn(future, year).away(sex, age)
     <= world.village.home[sex][age - year] + world.village.away[sex][age - year]
 
-  if year == 0 {
-    starts_at_census(world, future)
-  } else {
-    cohorts_only_shrink(world, future, year - 1, sex, age - 1)
-    turns_follow(world, future, year - 1)
-  }
+  if year == 0 {} else { cohorts_only_shrink(world, future, year - 1, sex, age - 1) }
 }
 
 // Only births add to those who are at home or away.
@@ -101,22 +91,6 @@ pub proof fn only_births_add(turn: Turn, next: Turn) {
           + turn.under(:home, sex, end)
           + turn.under(:away, sex, end)
     }
-  }
-
-  prove every sex in 0..2 {
-    next.under(:home, sex, age_count) + next.under(:away, sex, age_count)
-      <= turn.under(:born, sex, age_count)
-        + turn.under(:home, sex, age_count)
-        + turn.under(:away, sex, age_count)
-  } by {
-    prove next.under(:home, sex, age_count)
-      == next.under(:home, sex, oldest) + next.home(sex, oldest)
-    prove next.under(:away, sex, age_count)
-      == next.under(:away, sex, oldest) + next.away(sex, oldest)
-    prove turn.under(:home, sex, age_count)
-      == turn.under(:home, sex, oldest - 1) + turn.home(sex, oldest - 1) + turn.home(sex, oldest)
-    prove turn.under(:away, sex, age_count)
-      == turn.under(:away, sex, oldest - 1) + turn.away(sex, oldest - 1) + turn.away(sex, oldest)
   }
 }
 
@@ -152,7 +126,6 @@ pub proof fn counts_match(world: World, future: Int, year: Int, home: People, aw
 
   prove every ages: Ages { count_aged(home, ages) == turn.count(ages) } by {
     band_matches(turn, women, home[women], ages)
-    band_matches(turn, men, home[men], ages)
   }
 
   band_matches(turn, women, home[women], village.all_ages)
@@ -162,8 +135,6 @@ pub proof fn counts_match(world: World, future: Int, year: Int, home: People, aw
 pub proof fn band_matches(turn: Turn, sex: Int, home: Cohorts, ages: Ages) {
   require every age in 0..age_count { home[age] == turn.home(sex, age) }
   claim home[ages.first..ages.last + 1].sum() == turn.aged(sex, ages)
-
-  prove every end in 0..age_count + 1 { home[..end].sum() == turn.under(:home, sex, end) }
 }
 
 pub proof fn years_follow(world: World, future: Int, year: Int, last: Year, next: Year) {
@@ -177,18 +148,4 @@ pub proof fn years_follow(world: World, future: Int, year: Int, last: Year, next
   claim last.counts.population >= 0
 
   accounts_balance(world, future, year)
-  unfold world.has_year(future, year, last)
-  unfold world.has_year(future, year + 1, next)
-}
-
-pub proof fn has_one_history(world: World, future: Int, years: Int, a: History, b: History) {
-  require world.has_history(future, years, a), world.has_history(future, years, b)
-  claim identical(a, b)
-
-  prove every year in 0..a.years.size { identical(a.years[year], b.years[year]) } by {
-    unfold world.has_year(future, year, a.years[year])
-    unfold world.has_year(future, year, b.years[year])
-  }
-
-  prove every sex in 0..2 { identical(a.home_at_end[sex], b.home_at_end[sex]) }
 }

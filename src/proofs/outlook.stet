@@ -64,9 +64,7 @@ proof fn flows_are_the_models(history: History, world: World, future: Int, years
   require world.has_history(future, years, history), years >= 0
   claim have_totals(history.years, world, future, years)
 
-  prove every end in 0..years + 1 { have_totals(history.years[..end + 1], world, future, end) } by {
-    unfold world.has_year(future, end, history.years[end])
-  }
+  prove every end in 0..years + 1 { have_totals(history.years[..end + 1], world, future, end) }
 }
 
 spec fn have_totals(records: [Year], world: World, future: Int, years: Int) -> Bool {
@@ -241,10 +239,6 @@ proof fn answers_count_lanes(
     }
 
   claim answer(question, world, plan, first, count) == range_list(0, count).count(is_counted)
-
-  prove every end in 0..count + 1 {
-    answer(question, world, plan, first, end) == range_list(0, end).count(is_counted)
-  }
 }
 
 proof fn lanes_are_summed_up(
@@ -265,7 +259,6 @@ proof fn lanes_are_summed_up(
 
   claim outlook.sums_up(world, plan, first, count)
 
-  plans.rows_are_years(plan, 0)
   prove every question: Question {
     if is_asked(question, world.village, plan) {
       outlook.says(question) == answer(question, world, plan, first, count)
@@ -292,7 +285,6 @@ proof fn lanes_are_summed_up(
 
     if question is :fewer_in_band(band, sex, limit) {
       ages = age_chart.ages_of(band)
-      unfold is_band(outlook.bands[band][sex], world, first, count, plan.years, sex, ages)
       answers_count_lanes(
         question,
         world,
@@ -313,15 +305,6 @@ proof fn lanes_are_summed_up(
           years[year].at(lane) == world.people(first + lane, year, watches[at].threshold.group)
         }
       }
-
-      answers_count_lanes(
-        question,
-        world,
-        plan,
-        first,
-        count,
-        lane => risk.is_ever_below(years, limit, lane),
-      )
     }
 
     if question is :events(what) {
@@ -339,7 +322,6 @@ proof fn has_one_outlook(a: Outlook, b: Outlook, world: World, plan: Plan, first
 
   prove every place in 0..a.tallies.size { identical(a.tallies[place], b.tallies[place]) } by {
     (row, group) = (place / group_count, Group.all[place % group_count])
-    prove row * group_count + Int(group) == place
     prove every limit: Int {
       a.tallies[place].fewer_than(limit) == b.tallies[place].fewer_than(limit)
     } by {
@@ -361,7 +343,6 @@ proof fn has_one_outlook(a: Outlook, b: Outlook, world: World, plan: Plan, first
     tally.same_counts_are_equal(a.bands[band][sex], b.bands[band][sex])
   }
 
-  prove every band in 0..band_count { identical(a.bands[band], b.bands[band]) }
   prove every at in 0..a.risks.size { identical(a.risks[at], b.risks[at]) } by {
     prove every by in 0..plan.years + 1 {
       a.risks[at].crossed_by[by] == b.risks[at].crossed_by[by]
@@ -381,37 +362,17 @@ proof fn job_is_taken(setup: Setup, outlook: Outlook, running: [Job], job: Job) 
   claim is_accounted_for(setup, outlook, job.first + job.count, running + [job])
 
   (world, plan) = (setup.world(), setup.plan)
-  unfold is_accounted_for(setup, outlook, job.first, running)
   prove every question: Question {
     answer(question, world, plan, 0, job.first + job.count)
       == answer(question, world, plan, 0, job.first)
         + answer(question, world, plan, job.first, job.count)
-  } by {
-    survey.answers_add_up(question, world, plan, 0, job.first, job.count)
   }
-
-  prove (running + [job])[running.size] == job
-  unfold is_accounted_for(setup, outlook, job.first + job.count, running + [job])
 }
 
 proof fn job_is_merged(was: Agenda, finished: FinishedJob, at: Int, merged: Outlook) {
   require not was.has_outgrown, finished.setup == was.setup, was.running.get(at) == finished.job
   require finished.outlook is some(part) and merged.has_merged(was.outlook, part)
   claim is_accounted_for(was.setup, merged, was.taken, was.running.without(at))
-
-  (world, plan) = (was.setup.world(), was.setup.plan)
-  unfold is_accounted_for(was.setup, was.outlook, was.taken, was.running)
-  prove every question: Question {
-    was.running.without(at).sum(job => answer(question, world, plan, job.first, job.count))
-      == was.running.sum(job => answer(question, world, plan, job.first, job.count))
-        - answer(question, world, plan, finished.job.first, finished.job.count)
-  }
-
-  prove every other, job in was.running {
-    other == at or was.running.without(at)[other - Int(other > at)] == job
-  }
-
-  unfold is_accounted_for(was.setup, merged, was.taken, was.running.without(at))
 }
 
 spec fn Outlook.has_merged(self, was: Outlook, other: Outlook) -> Bool {
@@ -434,8 +395,6 @@ proof fn bands_are_within_limit(world: World, future: Int, year: Int, ages: Ages
 
   model.starts_at_census(world, future)
   model.counts_match(world, future, 0, world.village.home, world.village.away)
-  model.sums_grow(turn, :home, women, ages.first, ages.last + 1)
-  model.sums_grow(turn, :home, men, ages.first, ages.last + 1)
   model.sums_grow(turn, :home, women, ages.last + 1, village.age_count)
   model.sums_grow(turn, :home, men, ages.last + 1, village.age_count)
 }

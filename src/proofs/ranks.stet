@@ -4,8 +4,6 @@ part of ranks
 proof fn counts_in_unary(lane: Int, sets: [LaneSet], people: Int) {
   require 0 <= people <= sets.size, every rank, set in sets { is_in(lane, set) == (rank < people) }
   claim times_in(lane, sets) == people
-
-  prove every end in 0..sets.size + 1 { times_in(lane, sets[..end]) == min(end, people) }
 }
 
 proof fn make_a_cohort(sets: [LaneSet], people: fn(Int) -> Int) {
@@ -22,8 +20,6 @@ proof fn make_a_cohort(sets: [LaneSet], people: fn(Int) -> Int) {
   }
 
   prove if sets.size == 0 { times_in(0, sets) == sets.size }
-
-  unfold is_cohort(sets)
 }
 
 proof fn ages_add_up(ranks: Ranks, first: Int, end: Int, lane: Int) {
@@ -32,11 +28,7 @@ proof fn ages_add_up(ranks: Ranks, first: Int, end: Int, lane: Int) {
   claim times_in(lane, ranks.sets[ranks.starts[first]..ranks.starts[end]])
     == ranks.under(end, lane) - ranks.under(first, lane)
 
-  if first < end {
-    ages_add_up(ranks, first, end - 1, lane)
-    prove ranks.sets[ranks.starts[first]..ranks.starts[end]]
-      == ranks.sets[ranks.starts[first]..ranks.starts[end - 1]] + ranks.cohorts[end - 1]
-  }
+  if first < end { ages_add_up(ranks, first, end - 1, lane) }
 }
 
 spec fn begins_cohort(sets: [LaneSet], pass: Pass) -> Bool {
@@ -49,10 +41,5 @@ proof fn rest_is_left_over(pass: Pass) {
   require pass.left_over.size >= ranks_per_pass
   claim every lane in 0..width {
     times_in(lane, pass.left_over[ranks_per_pass..]) == max(pass.people(lane) - ranks_per_pass, 0)
-  }
-
-  prove every lane in 0..width { times_in(lane, pass.left_over[..ranks_per_pass]) == 0 }
-  prove every lane in 0..width {
-    times_in(lane, pass.left_over) == 0 or times_in(lane, pass.ranks) == ranks_per_pass
   }
 }

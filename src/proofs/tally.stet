@@ -3,11 +3,6 @@ part of tally
 
 spec fn count_below(numbers: [u16], limit: Int) -> Int { numbers.count(people => people < limit) }
 
-proof fn one_more_below(numbers: [u16], limit: Int) {
-  claim count_below(numbers, limit + 1)
-    == count_below(numbers, limit) + numbers.count(each => each == limit)
-}
-
 spec fn has_no_repeats(entries: [Entry]) -> Bool {
   every later in 0..entries.size {
     every at in 0..later { entries[at].people != entries[later].people }
@@ -35,12 +30,8 @@ proof fn same_entries(a: [Entry], b: [Entry]) {
   if b.size > 0 { last_entry_is_last_rise(b, a) }
   if a.size > 0 {
     (rest_of_a, rest_of_b) = (a[..a.size - 1], b[..b.size - 1])
-    prove every limit: Int {
-      futures_below(rest_of_a, limit) == futures_below(rest_of_b, limit)
-    }
 
     same_entries(rest_of_a, rest_of_b)
-    prove a == rest_of_a + [a[a.size - 1]] and b == rest_of_b + [b[b.size - 1]]
   }
 }
 
@@ -52,16 +43,10 @@ proof fn last_entry_is_last_rise(a: [Entry], b: [Entry]) {
 
   people = a[a.size - 1].people
   rise_at_top(a, people)
-  if b.size == 0 or b[b.size - 1].people <= people { rise_at_top(b, people) }
 }
 
 proof fn rise_at_top(entries: [Entry], people: Int) {
   require is_rising(entries), entries.size == 0 or entries[entries.size - 1].people <= people
   claim futures_below(entries, people + 1) - futures_below(entries, people)
     == if entries.last() is some(top) and top.people == people { top.futures } else { 0 }
-
-  if entries.size > 0 {
-    rest = entries[..entries.size - 1]
-    prove futures_below(rest, people + 1) == futures_below(rest, people)
-  }
 }
