@@ -3,14 +3,13 @@
 // each future's history. src/batch.stet is quicker where neither is needed.
 part proofs/lanes
 
-import arrays
 import ./dice { Key, Keys, certain, first_ticket, keys_after }
 import ./history { Counts, Flows, History, Outgrown, Year }
 import ./model { Measure, Turn, World, draws_below }
 import ./odds { Odds }
 import ./plain
 import ./village {
-  Age, Ages, People, Village, age_count, all_ages, max_people, men, nobody, oldest, women,
+  Age, Ages, Cohorts, People, Village, age_count, all_ages, max_people, men, nobody, oldest, women,
 }
 
 // This is two vectors with AVX-512, and four with AVX2.
@@ -191,7 +190,20 @@ fn copies(people: People, count: u8) -> Rows {
     }
   }
 
-  arrays.map(people, cohorts => arrays.map(cohorts, each => row_of(each, count)))
+  [rows_of(people[women], count), rows_of(people[men], count)]
+}
+
+fn rows_of(cohorts: Cohorts, count: u8) -> [Row; age_count] {
+  require count <= width
+  claim every age in 0..age_count {
+    every lane in 0..width {
+      result[age][lane] == if lane < count { cohorts[age] } else { 0 }
+    }
+  }
+
+  var rows = [zeros; age_count]
+  for age in 0..age_count { rows[age] = row_of(cohorts[age], count) }
+  rows
 }
 
 fn row_of(people: u32, count: u8) -> Row {
@@ -377,6 +389,13 @@ simd fn Batch.live_year(
       @home[sex][age] = zeros
       @away[sex][age] = zeros
       next_age = min(age + 1, oldest)
+
+      // Their new place is empty, unless it has those who were already the oldest.
+      prove every lane, turn in turns {
+        max(turn.measure(:home, sex, oldest), turn.measure(:away, sex, oldest)) <= max_people
+          and max(@home[sex][next_age][lane], @away[sex][next_age][lane]) <= 2 * max_people
+      }
+
       add(edit @home[sex][next_age], home)
       add(edit @away[sex][next_age], away)
     }

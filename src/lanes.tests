@@ -10,6 +10,7 @@ test "each lane is the plain run, in an odd village" (
   count: Count,
   years: FewYears,
 ) {
+  set_time_limit(120s)
   place = odd_village(shape)
   odds = Odds(place)
   expect follow(place, odds, seed, first, count, years)

@@ -1,4 +1,3 @@
-import arrays
 import ./lane_set { no_lanes }
 import ./history { Counts }
 import ./village { Level }
@@ -39,7 +38,8 @@ type Children = Int where 8 <= it <= 11
 type FewFutures = List<[Children; 3]> where it.size <= 16
 
 test "watching futures in lanes is counting each of them" (futures: FewFutures) {
-  expected = school_risk(50, futures.map(future => arrays.map(future, children => Int(children))))
+  expected =
+    school_risk(50, futures.map(future => [Int(future[0]), Int(future[1]), Int(future[2])]))
   var watch = Watch(expected.threshold, futures.size)
   for year in 0..3 {
     var people = Counter()
