@@ -70,6 +70,15 @@ test "there's no warning of what lies beyond the last year" with scenarios {
   })
 }
 
+test "a threshold that follows a lone CR still gives its warning" with scenarios {
+  with_tool(() => {
+    before = each("# From the spreadsheet", "threshold elders 0 50% The clinic closes")
+    write_file("pasted", "{hamlet}\n{before}\rthreshold population 6 50% The bus stops\r")
+    expect run_command("pasted --futures 1 --years 1").stdout
+      .contains("WARNING: Population below 6 (The bus stops)")
+  })
+}
+
 test "standard input and a plain run give the same report, and another seed doesn't"
     with scenarios {
   with_tool(() => {
