@@ -140,3 +140,50 @@ test "a damaged file is refused, or else gives a village that can be followed" (
   expect read.is_within_limit()
   _ = Odds(read)
 }
+
+// These are all that Unicode says must end a line.
+table LineBreak       | text: Str {
+  line_feed           | "\n"
+  windows             | "\r\n"
+  carriage_return     | "\r"
+  vertical_tab        | "\u{b}"
+  form_feed           | "\u{c}"
+  next_line           | "\u{85}"
+  line_separator      | "\u{2028}"
+  paragraph_separator | "\u{2029}"
+}
+
+data Ending { comment: Text?, line_break: LineBreak }
+type Endings = List<Ending> where it.size > 0
+
+// Gives the lines these endings in turn. Each comment is kept to one line.
+fn typed_with(endings: Endings, lines: [Str]) -> Text {
+  var text = ""
+  for at, line in lines {
+    ending = endings[at % endings.size]
+    text.add(line)
+    if ending.comment is some(comment) {
+      text.add("#")
+      for char in comment.chars {
+        if LineBreak.all.all(each => each.text != "{char}") { text.push_char(char) }
+      }
+    }
+
+    text.add(ending.line_break.text)
+  }
+
+  text
+}
+
+test "no line is skipped, however the lines around it end" (endings: Endings, position: u8) {
+  usual = example.utf8_lossy()
+  var lines = usual.lines().filter(line => not line.is_empty())
+  expect parse(typed_with(endings, lines)) == parse(usual)
+
+  at = Int(position) % (lines.size + 1)
+  lines.insert(at, "people 9-5 1 1")
+  expect parse(typed_with(endings, lines)) fails Mistake {
+    line_number: some(at + 1),
+    message: "the ages 9-5 run backwards",
+  }
+}
