@@ -26,5 +26,6 @@
 - Years go up to 65,535, and futures up to 4,294,967,295.
 - A warning's level is from 0.1% to 100%, in tenths. Chances are printed rounded down, so one never seems to reach a level that it doesn't, and a tiny one is "<0.1%".
 - With an even number of futures, the middle one is the lower of the two. Each number's middle and range are found separately, so the groups needn't add up to the population.
+- A line ends at any of Unicode's line breaks: LF, CR LF, CR, a vertical tab, a form feed, U+0085, U+2028 or U+2029. A file may mix them.
 - Two lines of one kind can't cover the same age.
 - The seed is 1 unless another is given. A future doesn't depend on how many others are followed, and more years only extend it.

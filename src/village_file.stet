@@ -43,7 +43,7 @@ type Reader {
 
 pub fn parse(text: Str) -> Village {
   var reader = Reader {}
-  for index, line in text.trim_prefix("\u{feff}").lines() {
+  for index, line in with_plain_breaks(text.trim_prefix("\u{feff}")).lines() {
     (content, _comment) = line.cut('#')
     reader.read_line(content.words().list()) catch BadLine(bad) {
       fail Mistake { line_number: index + 1, message: bad.message }
@@ -52,6 +52,16 @@ pub fn parse(text: Str) -> Village {
 
   reader.check_whole()
   reader.village
+}
+
+// Unicode's line breaks other than LF. CR LF is a single break, so it has to come before CR.
+const other_breaks: List<Text> = ["\r\n", "\r", "\u{b}", "\u{c}", "\u{85}", "\u{2028}", "\u{2029}"]
+
+// Ends every line with LF. Otherwise a comment or a threshold's words would swallow the next line.
+fn with_plain_breaks(text: Str) -> Text {
+  var plain: Text = text
+  for line_break in other_breaks { plain = plain.replace(line_break, "\n") }
+  plain
 }
 
 fn Reader.read_line(edit self, words: [Str]) {
