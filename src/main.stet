@@ -23,10 +23,20 @@ data Options {
 
 Options is cli.Cli { file as "FILE" }
 
+spec fn Options.asks_for(self, plan: Plan) -> Bool {
+  plan.futures == @futures
+    and plan.years == @years
+    and plan.step == @step
+    and plan.seed == @seed
+    and plan.is_plain == @plain
+}
+
 // The ways that a run can fail. Each one holds the message for the user.
 type Failure = outgrown | bad_input(Text) | write_failed(Text)
 
 fn read_village(file: cli.FileOrDash) -> village.Village {
+  claim if succeeds { last village_file.parse returned parsed and parsed == result }
+
   bytes = io.reader_or_stdin(file.path()).read_all() catch e { fail Failure.bad_input("{e}") }
   text = bytes.utf8() else fail Failure.bad_input("the file isn't UTF-8 text")
   village_file.parse(text) catch mistake { fail Failure.bad_input("{mistake}") }
@@ -36,10 +46,7 @@ fn project(place: village.Village, options: Options) -> Text {
   // A report is only ever of this village's own projection, as the options ask for it.
   claim before report.for_assembly(shown, plan, summary) {
     shown == place
-      and plan.futures == options.futures
-      and plan.years == options.years
-      and plan.step == options.step
-      and plan.seed == options.seed
+      and options.asks_for(plan)
       and any outlook.project(projected, planned) returned made {
         projected == place and planned == plan and identical(made, summary)
       }
@@ -48,6 +55,20 @@ fn project(place: village.Village, options: Options) -> Text {
   claim if succeeds and options.ledger is none {
     last report.for_assembly returned text and text == result
   }
+
+  // A ledger is only ever of the future whose number was given.
+  claim before report.ledger(shown, accounts) {
+    shown == place and any outlook.single_future(followed, plan, number) returned made {
+      followed == place and options.asks_for(plan) and options.ledger == number and made == accounts
+    }
+  }
+
+  claim if succeeds and options.ledger is not none {
+    last report.ledger returned text and text == result
+  }
+
+  // It only fails if a future outgrew the limit.
+  claim if fails { outlook.project failed _ or outlook.single_future failed _ }
 
   plan = Plan {
     futures: options.futures,
@@ -65,6 +86,10 @@ fn project(place: village.Village, options: Options) -> Text {
 }
 
 fn run(options: Options) {
+  claim before project(projected, asked) {
+    asked == options and last read_village(options.file) returned parsed and parsed == projected
+  }
+
   claim if succeeds {
     any project returned text { io.printed() == text }
   }
