@@ -79,6 +79,9 @@ fn sum_up(village: Village, odds: Odds, plan: Plan, first: u32, count: u16) -> O
   claim fails == world.any_outgrows(first, count, plan.years)
   claim if succeeds { result.sums_up(world, plan, first, count) }
 
+  // Comparing a report with the plain one would show nothing if both came from the lanes.
+  claim if plan.is_plain { sum_up_batch never called and lanes.follow never called }
+
   if plan.is_plain { return sum_up_histories(village, odds, plan, first, count) }
   outlook = sum_up_batch(village, odds, plan, first, count) catch batch.Crowded {} {
     return sum_up_histories(village, odds, plan, first, count)
