@@ -52,7 +52,7 @@ pub fn count_aged(people: People, ages: Ages) -> Int {
 }
 
 // Shares a band's people among its ages as evenly as whole people allow. Those who are left over
-// are spaced across the band, so that it's made neither younger nor older.
+// are spaced across the band, and a tie between two ages goes to the younger.
 pub fn spread(edit cohorts: Cohorts, ages: Ages, count: u32) {
   claim cohorts[ages.first..ages.last + 1].sum() == count
   claim every age in 0..age_count {
