@@ -4,7 +4,9 @@ import server/scenarios { CommandResult, run_command, start_command, write_file 
 const hamlet = """
   village Two Chimneys
   year 2027
+  people 0-4 0 0
   people 5 2 1
+  people 6-62 0 0
   people 63 1 1
   births 0+ 0%
   deaths 0+ 0% 0%

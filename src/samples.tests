@@ -1,20 +1,31 @@
 // Villages for the tests to share.
 import random
-import ./village { Group, Village }
+import ./village { Group, Village, age_count }
 import ./village_file
 
 const upper_tarn_file: [u8] = embed "../examples/upper-tarn.txt"
 
 pub fn upper_tarn() -> Village { village_file.parse(upper_tarn_file.utf8_lossy()) }
 
-// Returns a village with these lines, where each rate that they don't mention is 0.
+// Returns a village with these lines, where each count and rate that they don't mention is 0.
 pub fn village_with(lines: Str) -> Village {
   var text = "village Test\nyear 2000\n{lines}"
   for unused in ["births 0+ 0%", "deaths 0+ 0% 0%", "departures 0+ 0% 0%", "returns 0+ 0% 0%"] {
     if not lines.contains(unused.cut(' ').0) { text.add("\n{unused}") }
   }
 
+  counted = lines.lines().flat_map(line => ages_counted_by(line))
+  for age in 0..age_count {
+    if not counted.has(age) { text.add("\npeople {age} 0 0") }
+  }
+
   village_file.parse(text)
+}
+
+fn ages_counted_by(line: Str) -> List<Int> {
+  ["people", band, ..] = line.words().list() else return []
+  ends = band.split('-').map(age => age.to_int() else panic("a count's band is like 7 or 5-9"))
+  List.filled_by(ends[ends.size - 1] - ends[0] + 1, step => ends[0] + step)
 }
 
 // Returns a small village with people at the ends of life, and rates that are often extreme.

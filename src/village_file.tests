@@ -1,6 +1,6 @@
 import ./odds { Odds }
 
-// The fewest lines that make a village.
+// The fewest lines that make a village of thirty-year-olds.
 const least = """
   village Upper Tarn
   year 2027
@@ -9,6 +9,7 @@ const least = """
   deaths 0+ 1% 2%
   departures 30 4% 5%
   returns 30 6% 7%
+  people 0-29 0 0
   """
 
 // Returns what's wrong with a village that has these lines first.
@@ -18,7 +19,7 @@ fn refusal(lines: Str) -> Text {
 }
 
 test "a census has single ages and bands, at home and away" {
-  read = parse("{least}\npeople 0-4 10 5\naway 0-1 2 4")
+  read = parse("{least.replace("0-29", "5-29")}\npeople 0-4 10 5\naway 0-1 2 4")
   expect read.name == "Upper Tarn" and read.census_year == 2027
   expect read.home[women][..6] == [2, 2, 2, 2, 2, 0] and read.home[men][..6] == [1, 1, 1, 1, 1, 0]
   expect read.home[women][30] == 1 and read.home[men][30] == 2
@@ -69,7 +70,9 @@ test "a missing line is named" {
 }
 
 test "rates are kept by age and sex, and are 0 where none is given" {
-  read = parse("{least}\nbirths 31-32 0.0001%\nreturns 118+ 100% 0%\nboys 50%\nharvest 12.5% x2.25")
+  read = parse(
+    "{least}\nbirths 31-32 0.0001%\nreturns 31-117 0% 0%\nreturns 118+ 100% 0%\nboys 50%\nharvest 12.5% x2.25"
+  )
   expect read.births[29..34] == [0, 10, 0.0001, 0.0001, 0]
   expect read.deaths[women].all(rate => rate == 1) and read.deaths[men].all(rate => rate == 2)
   expect read.departures[women][29..32] == [0, 4, 0] and read.departures[men][30] == 5

@@ -51,7 +51,8 @@ awk 'NR == 2 { last = $2 }
   END { exit wrong || NR != 65537 }' out
 
 # This is the largest census, with everyone in one cohort.
-{ grep -v -e '^people' -e '^away' "$example"; echo 'people 60 1000000 0'; } > largest
+grep -v -e '^people' -e '^away' "$example" > largest
+printf 'people 0-59 0 0\npeople 60 1000000 0\n' >> largest
 expect_exit 0 "$PROGRAM" largest --futures 33 --years 5
 mv out report
 expect_exit 0 "$PROGRAM" largest --futures 33 --years 5 --plain
