@@ -1,5 +1,6 @@
 // These tests run the real main on a simulated machine.
 import server/scenarios { CommandResult, run_command, start_command, write_file }
+import ./samples { upper_tarn_without }
 
 const hamlet = """
   village Two Chimneys
@@ -110,6 +111,82 @@ test "a bad file is refused" with scenarios {
     expect run_command("binary") == refused("the file isn't UTF-8 text")
     expect run_command("-", input: "\npeople 9-5 1 1")
       == refused("line 2: the ages 9-5 run backwards")
+  })
+}
+
+fn refused_for_skipping(kind: Str, age: Int) -> CommandResult {
+  refused("no {kind} line covers age {age}; a line of zeros will do if there are none")
+}
+
+test "a file with a forgotten line gets no report and no ledger" with scenarios {
+  with_tool(() => {
+    command = "- --futures 1 --years 1{each("", " --ledger 1")}"
+    expect run_command(command, input: upper_tarn_without(["people 20-24"]))
+      == refused_for_skipping("people", 20)
+    expect run_command(command, input: upper_tarn_without(["departures 15-24"]))
+      == refused_for_skipping("departures", 15)
+    expect run_command(command, input: upper_tarn_without(["people 0-4", "people 40-44"]))
+      == refused_for_skipping("people", 0)
+    expect run_command(command, input: upper_tarn_without(["returns 20-39"]))
+      == refused_for_skipping("returns", 20)
+  })
+}
+
+test "a skipped age of births is named before one of returns, whatever the file's order"
+    with scenarios {
+  with_tool(() => {
+    file = """
+      village Two Chimneys
+      year 2027
+      returns 0-4 1% 1%
+      returns 10-60 1% 1%
+      births 31-39 5%
+      births 20-29 10%
+      people 0-39 8 8
+      deaths 0+ 1% 1%
+      departures 0+ 1% 1%
+      """
+    expect run_command("- --futures 1", input: file) == refused_for_skipping("births", 30)
+  })
+}
+
+test "any other mistake is named before a skipped age" with scenarios {
+  with_tool(() => {
+    expect run_command("-", input: upper_tarn_without(["people 20-24", "deaths 95+"]))
+      == refused("no deaths line covers age 95")
+    expect run_command("-", input: upper_tarn_without(["people 0-4", "year 2027"]))
+      == refused("there's no year line, such as \"year 2027\"")
+    expect run_command("-", input: upper_tarn_without(["people 0-4"]).replace("x3", "x21"))
+      == refused("a bad harvest would raise the chance of leaving at age 15 above 100%")
+  })
+}
+
+test "a line of zeros covers its ages, and those who are away may skip some" with scenarios {
+  with_tool(() => {
+    file = """
+      village Two Chimneys
+      year 2027
+      people 24 2 1
+      people 0-23 0 0
+      away 30 1 0
+      away 40 0 1
+      births 26 100%
+      births 24 100%
+      births 25 0%
+      deaths 0+ 0% 0%
+      departures 25 0% 100%
+      returns 31-40 100% 100%
+      """
+    ledger = """
+      Year  Births  Arrivals  Deaths  Departures  Population  Harvest
+      2027                                                 3
+      2028       2         1       0           0           6
+      2029       0         1       0           1           6
+      2030       2         0       0           0           8
+
+      """
+    expect run_command("- --ledger 1 --years 3", input: file)
+      == CommandResult { exit_code: 0, stdout: ledger }
   })
 }
 

@@ -7,6 +7,14 @@ const upper_tarn_file: [u8] = embed "../examples/upper-tarn.txt"
 
 pub fn upper_tarn() -> Village { village_file.parse(upper_tarn_file.utf8_lossy()) }
 
+// Returns Upper Tarn's file, without the lines that start with these words, such as "people 0-4".
+pub fn upper_tarn_without(forgotten: [Str]) -> Text {
+  upper_tarn_file.utf8_lossy()
+    .lines()
+    .filter(line => not forgotten.has(line.words().list().first_items(2).join(" ")))
+    .join("\n")
+}
+
 // Returns a village with these lines, where each count and rate that they don't mention is 0.
 pub fn village_with(lines: Str) -> Village {
   var text = "village Test\nyear 2000\n{lines}"
