@@ -1,7 +1,7 @@
 // Reads the file that the census taker writes. README.md describes its lines.
 import ./village {
   Age, Ages, BadHarvest, Chance, Factor, Group, Level, Multiple, Percent, Share, Threshold, Village,
-  all_ages, max_people, men, oldest, women,
+  age_count, all_ages, max_people, men, oldest, women,
 }
 
 // What's wrong with a file. It has no line if the fault is in the file as a whole.
@@ -42,6 +42,10 @@ type Reader {
 }
 
 pub fn parse(text: Str) -> Village {
+  claim if succeeds {
+    last Reader.check_whole(checked) returned _ and checked.village == result
+  }
+
   var reader = Reader {}
   for index, line in with_plain_breaks(text.trim_prefix("\u{feff}")).lines() {
     (content, _comment) = line.cut('#')
@@ -157,6 +161,19 @@ fn Reader.read_rates(edit self, keyword: Keyword, band: Str, chances: [Str; 2]) 
 }
 
 fn Reader.check_whole(self) {
+  // A file that skips an age is never accepted.
+  claim if succeeds {
+    every age in 0..age_count {
+      every older in age..age_count {
+        if @covered.has((:people, older)) { @covered.has((:people, age)) }
+      }
+    }
+  }
+
+  claim if succeeds {
+    @has_no_gap(:births) and @has_no_gap(:departures) and @has_no_gap(:returns)
+  }
+
   for keyword in Keyword.all {
     if keyword.is_required and not @seen.has(keyword) {
       message = "there's no {keyword.name} line, such as \"{keyword.name} {keyword.example}\""
@@ -172,6 +189,16 @@ fn Reader.check_whole(self) {
     if @village.departures.any(rates => not @village.bad_harvest.can_raise(rates[age])) {
       message = "a bad harvest would raise the chance of leaving at age {age} above 100%"
       fail Mistake { line_number: none, message }
+    }
+  }
+}
+
+spec fn Reader.has_no_gap(self, keyword: Keyword) -> Bool {
+  every younger in 0..age_count {
+    every older in younger..age_count {
+      if @covered.has((keyword, younger)) and @covered.has((keyword, older)) {
+        every age in younger..older { @covered.has((keyword, age)) }
+      }
     }
   }
 }

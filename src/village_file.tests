@@ -1,4 +1,6 @@
+import random
 import ./odds { Odds }
+import ./samples { upper_tarn_without }
 
 // The fewest lines that make a village of thirty-year-olds.
 const least = """
@@ -189,4 +191,89 @@ test "no line is skipped, however the lines around it end" (endings: Endings, po
     line_number: some(at + 1),
     message: "the ages 9-5 run backwards",
   }
+}
+
+data Band { kind: Text, first: Int, last: Int, numbers: Text }
+
+// Divides all of the ages among a few lines of one kind. Some are zeros, and some a single age.
+fn draw_bands(edit rng: random.Rng, kind: Str, usual: Str, zeros: Str) -> List<Band> {
+  var bands = List<Band>(), first = 0
+  while first < 120 {
+    last = if rng.chance(0.3) { first } else { rng.between(first, 119) }
+    bands.push(Band { kind, first, last, numbers: if rng.chance(0.3) { zeros } else { usual } })
+    first = last + 1
+  }
+
+  bands
+}
+
+fn file_of(bands: [Band]) -> Text {
+  lines = bands.map(band => "{band.kind} {band.first}-{band.last} {band.numbers}")
+  "village Test\nyear 2000\ndeaths 0+ 1% 1%\n{lines.join("\n")}"
+}
+
+// Returns the refusal that the forgotten lines call for, by looking at what's on each side of them.
+fn expected_refusal(kept: [Band], forgotten: [Band]) -> Text? {
+  for kind in ["people", "births", "departures", "returns"] {
+    others = kept.filter(band => band.kind == kind)
+    for lost in forgotten.filter(band => band.kind == kind).sorted_by(band => band.first) {
+      if others.any(band => band.first > lost.last)
+          and (kind == "people" or others.any(band => band.last < lost.first)) {
+        return "no {kind} line covers age {lost.first}; a line of zeros will do if there are none"
+      }
+    }
+  }
+
+  none
+}
+
+test "forgotten lines are refused just when they skip an age, and otherwise count as zeros" (
+  shape: Int,
+) {
+  var rng = random.new(shape), kept = List<Band>(), forgotten = List<Band>()
+  for (kind, numbers, zeros) in [
+    ("people", "3 4", "0 0"),
+    ("away", "1 2", "0 0"),
+    ("births", "10%", "0%"),
+    ("departures", "4% 5%", "0% 0%"),
+    ("returns", "6% 7%", "0% 0%"),
+  ] {
+    bands = draw_bands(edit rng, kind, numbers, zeros)
+    surely_kept = rng.below(bands.size)  // A file with no line of a kind has another message.
+    for at, band in bands {
+      if at != surely_kept and rng.chance(0.12) {
+        forgotten.push(Band { ..band, numbers: zeros })
+      } else {
+        kept.push(band)
+      }
+    }
+  }
+
+  rng.shuffle(edit kept)
+  with_zeros = parse(file_of(kept + forgotten))
+  read = parse(file_of(kept)) catch mistake {
+    expect expected_refusal(kept, forgotten) == "{mistake}"
+    return
+  }
+
+  expect expected_refusal(kept, forgotten) is none
+  expect read == with_zeros
+}
+
+test "the only lines of ages that can be lost unnoticed are those that README.md names" {
+  var unnoticed = List<Text>()
+  for line in example.utf8_lossy().lines() {
+    [kind, ages, ..] = line.words().list() else continue
+    if kind is not "people" | "away" | "births" | "deaths" | "departures" | "returns" { continue }
+    _ = parse(upper_tarn_without(["{kind} {ages}"])) catch _mistake { continue }
+    unnoticed.push("{kind} {ages}")
+  }
+
+  expect unnoticed == [
+    "people 90-94",
+    "away 15-19", "away 20-29", "away 30-49",
+    "births 15-19", "births 40-44",
+    "departures 0-14", "departures 65+",
+    "returns 0-19", "returns 40-69",
+  ]
 }
