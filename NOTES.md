@@ -6,7 +6,6 @@
 - **Does a dip count as falling below a threshold?** It does here, since a school that has closed may not open again. A future has crossed once any of its years is below the threshold, the census year included. So a village that starts below a threshold always gets its warning, even if it grows from then on.
 - **Should a close call be marked?** A warning goes by the futures that were followed, so another seed can change it when the chance is near the level. About 1 seed in 10 gives Upper Tarn no warning about its bus, and the report doesn't say that it's close.
 - **Should a band that straddles a group's ages be flagged?** Upper Tarn counts ages 5-9 together and school starts at 6, so its 48 schoolchildren in 2027 are an estimate. The report shows that as exact, and a threshold of 49 is crossed in every future.
-- **Should the census have to cover every age?** An age with no `people` line has nobody, so a forgotten line isn't noticed. Without its line for 20-24, Upper Tarn's school has a chance of 92%. Requiring a line for each age up to the oldest would catch that, but refuse files that are accepted now.
 
 ## Rules that must always hold
 1. Nobody appears or vanishes: each year's population is the last one's, plus births and arrivals, minus deaths and departures.
@@ -16,6 +15,7 @@
 5. A likely range holds at least 8 futures in 10, with at most 1 in 10 on either side of it.
 6. The futures follow the rates that the census taker entered, and a line that can't be understood is refused, never skipped.
 7. The same file, options and seed give the same report, on any number of cores.
+8. A file that skips an age never gets a report or a ledger. Its `people` lines cover every age from 0 to their oldest, and its lines for `births`, `departures` and `returns` each cover every age from their youngest to their oldest.
 
 ## Other rules
 - A census band's people are spread evenly over its ages, in the same way in every future. A tie goes to the younger age, so one person aged 14-15 is 14.
@@ -31,4 +31,5 @@
 - With an even number of futures, the middle one is the lower of the two. Each number's middle and range are found separately, so the groups needn't add up to the population.
 - A line ends at any of Unicode's line breaks: LF, CR LF, CR, a vertical tab, a form feed, U+0085, U+2028 or U+2029. A file may mix them.
 - Two lines of one kind can't cover the same age.
+- A skipped age is only named if the file has no other mistake. The message gives the first of people, births, departures and returns that skips one, and the youngest age that it skips.
 - The seed is 1 unless another is given. A future doesn't depend on how many others are followed, and more years only extend it.

@@ -164,14 +164,11 @@ fn Reader.check_whole(self) {
   // A file that skips an age is never accepted.
   claim if succeeds {
     every age in 0..age_count {
-      every older in age..age_count {
-        if @covered.has((:people, older)) { @covered.has((:people, age)) }
-      }
+      not (@skips(:people, age)
+        or @skips(:births, age)
+        or @skips(:departures, age)
+        or @skips(:returns, age))
     }
-  }
-
-  claim if succeeds {
-    @has_no_gap(:births) and @has_no_gap(:departures) and @has_no_gap(:returns)
   }
 
   for keyword in Keyword.all {
@@ -191,16 +188,36 @@ fn Reader.check_whole(self) {
       fail Mistake { line_number: none, message }
     }
   }
-}
 
-spec fn Reader.has_no_gap(self, keyword: Keyword) -> Bool {
-  every younger in 0..age_count {
-    every older in younger..age_count {
-      if @covered.has((keyword, younger)) and @covered.has((keyword, older)) {
-        every age in younger..older { @covered.has((keyword, age)) }
-      }
+  // This comes last, so that any other mistake is the one that's named.
+  for keyword in [Keyword.people, :births, :departures, :returns] {
+    if @youngest_skipped(keyword) is some(age) {
+      message = "no {keyword.name} line covers age {age}; a line of zeros will do if there are none"
+      fail Mistake { line_number: none, message }
     }
   }
+}
+
+// No line of this kind covers the age, though one covers an older age. A rate can start at any age,
+// so it has to cover a younger one too.
+spec fn Reader.skips(self, keyword: Keyword, age: Int) -> Bool {
+  not @covered.has((keyword, age))
+    and (any older in age..age_count { @covered.has((keyword, older)) })
+    and (keyword is :people or any younger in 0..age { @covered.has((keyword, younger)) })
+}
+
+fn Reader.youngest_skipped(self, keyword: Keyword) -> Int? {
+  claim if result is some(age) { @skips(keyword, age) }
+  claim every age in 0..(result else age_count) { not @skips(keyword, age) }
+
+  covered = List.filled_by(age_count, age => @covered.has((keyword, age)))
+  first = if keyword is :people { 0 } else { try covered.find(true) }
+  last = try covered.find_last_where(is_covered => is_covered)
+  for age in first..last {
+    if not covered[age] { return age }
+  }
+
+  none
 }
 
 fn parse_whole(word: Str, what: Str, most: Int) -> Int {
