@@ -20,6 +20,10 @@ expect_text() {
 
 example="$(dirname "$0")/../examples/upper-tarn.txt"
 
+# Some of these futures cross each threshold, but only the school's chance reaches its level.
+expect_exit 0 "$PROGRAM" "$example" --futures 500
+diff "$(dirname "$0")/upper-tarn-500.txt" out
+
 expect_exit 0 "$PROGRAM" "$example"
 expect_text out 'Upper Tarn, 2027 to 2057: 10,000 futures'
 
