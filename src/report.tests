@@ -1,5 +1,7 @@
+import random
 import ./history { Counts, Year }
-import ./samples { village_with }
+import ./samples { odd_village, upper_tarn, village_with }
+import ./village { Share }
 
 fn year_with(people: Int) -> Year {
   Year { counts: Counts { population: people, schoolchildren: 0, workers: 0, elders: 0 } }
@@ -45,4 +47,107 @@ test "a village with no thresholds is told so" {
 
     LIKELY RANGES
     """)
+}
+
+// Returns what's left of a text without its numbers, bars, spacing and plurals.
+fn wording_of(text: Str) -> Text {
+  var plain = ""
+  for char in text.replace("futures", "future").replace("people", "person").chars {
+    is_figure = char is '0'..='9' | ',' | '.' | '%' | '<' | '(' | ')' | '-' | '+' | '█' | '▒' | '░'
+    plain.push_char(if is_figure { ' ' } else { char })
+  }
+
+  plain.words().list().join(" ")
+}
+
+// All that a report may say about its thresholds, with the numbers left out.
+fn expected_on_thresholds(risks: [Risk]) -> Text {
+  if risks.is_empty() {
+    return "The file sets no thresholds, so there can be no warnings."
+  }
+
+  var rows = "", due = ""
+  for risk in risks {
+    (name, words) = ("{risk.threshold.group.title} below", risk.threshold.meaning)
+    rows.add("{name} {words}\n")
+    if 1000 * risk.crossed() >= risk.threshold.level.units * risk.futures {
+      due.add("WARNING: {name} ({words}): the chance reaches by\n")
+    }
+  }
+
+  """
+    THRESHOLDS
+    The futures that fall below each threshold in any year up to
+    Threshold Futures Chance Warn at
+    {rows}
+    {if due.is_empty() { "No chance reaches its level, so there are no warnings." } else { due }}
+    """
+}
+
+// A warning needn't say WARNING, so every word of the report has to be accounted for.
+fn expect_no_other_words(place: Village, plan: Plan) {
+  projected = outlook.project(place, plan)
+  expect wording_of(for_assembly(place, plan, projected)) == wording_of("""
+    {place.name}, to : futures from seed
+    {expected_on_thresholds(projected.risks)}
+    LIKELY RANGES
+    The middle future, and in brackets the range that holds futures in
+    Year Population Schoolchildren Workers Elders
+    all ages, aged, aged, aged
+    An average year has births, arrivals, deaths and departures.
+    AGES IN
+    Women Age Men
+    AGES IN
+    Women Age Men
+    A block is people. The bar is up to the low end of the likely range,
+    up to the middle future, and up to the high end.
+    """)
+}
+
+const file_words: List<Text> = [
+  "",
+  "The school closes",
+  "WARNING",
+  "WARNING: Elders below 1: the chance reaches 1.0% by 2001.",
+]
+
+test "a report has the warnings that are due, and no others anywhere" (shape: Int, seed: Int) {
+  var rng = random.new(shape)
+  var place = if rng.chance(0.5) { upper_tarn() } else { odd_village(shape) }
+  place.name = file_words[rng.below(file_words.size)]
+
+  // These are near the census, so that often some futures cross and others don't.
+  place.thresholds = List.filled_by(rng.below(5), _ => {
+    group = Group.all[rng.below(Group.all.size)]
+    Threshold {
+      group,
+      people: village.count_aged(place.home, place.ages_of(group)) + rng.between(-4, 1),
+      level: Share.units(
+        if rng.chance(0.5) { rng.between(1, 1000) } else { 250 * rng.between(1, 4) }
+      ),
+      meaning: file_words[rng.below(file_words.size)],
+    }
+  })
+
+  (futures, years) = (u32(rng.between(1, 20)), u16(rng.between(1, 3)))
+  expect_no_other_words(place, Plan { futures, years, step: u16(rng.between(1, 3)), seed })
+}
+
+test "a village that empties, booms or is large gets no warning that it didn't ask for" {
+  lines = each(
+    "people 0 0 0",
+    "people 0-99 50 50\ndepartures 0+ 50% 50%\nharvest 100% x2",
+    "people 20 2 0\nbirths 0+ 20%",
+    "people 0-99 10000 10000",
+  )
+  place = village_with("{lines}\nthreshold population 0 0.1%")
+  expect_no_other_words(place, Plan { futures: 2, years: 20, step: 5, seed: 1 })
+}
+
+test "a ledger has no warnings" (shape: Int, seed: Int) {
+  (place, plan) = (odd_village(shape), Plan { futures: 1, years: 3, seed })
+  future = outlook.single_future(place, plan, 1)
+  bad_years = future.years.count(year => year.had_bad_harvest)
+  expect wording_of(ledger(place, future))
+    == "Year Births Arrivals Deaths Departures Population Harvest{" bad".repeat(bad_years)}"
 }
