@@ -11,7 +11,7 @@
 1. Nobody appears or vanishes: each year's population is the last one's, plus births and arrivals, minus deaths and departures.
 2. A future that's followed in a SIMD lane is exactly the one that a plain run gives, person for person.
 3. No age group goes negative.
-4. A warning is issued when the share of futures that cross its threshold reaches the chosen level, and only then.
+4. A warning is issued when the share of futures that cross its threshold reaches the chosen level, and only then. No other part of the report warns, though the file's own words may say anything.
 5. A likely range holds at least 8 futures in 10, with at most 1 in 10 on either side of it.
 6. The futures follow the rates that the census taker entered, and a line that can't be understood is refused, never skipped.
 7. The same file, options and seed give the same report, on any number of cores.

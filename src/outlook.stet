@@ -46,6 +46,8 @@ pub spec fn Outlook.is_for(self, village: Village, plan: Plan, futures: Int) -> 
     }
 }
 
+pub spec fn Outlook.without_risks(self) -> Outlook { Outlook { ..self, risks: [] } }
+
 pub spec fn Outlook.says(self, question: Question) -> Int {
   match question {
     :fewer(row, group, limit) => if @tallies.get(row * group_count + Int(group)) is some(tally) {

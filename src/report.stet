@@ -9,27 +9,47 @@ import ./risk { Risk }
 import ./village { Group, Threshold, Village }
 
 pub fn for_assembly(village: Village, plan: Plan, outlook: Outlook) -> Text {
-  claim result.contains(warnings(village, outlook.risks))
+  // Apart from their table and their warnings, the report is the same as with no thresholds at all,
+  // so it can't warn of one anywhere else.
+  claim result
+    == title(village.without_thresholds(), plan)
+      + thresholds(village, plan, outlook.risks)
+      + warnings(village, outlook.risks)
+      + figures(village.without_thresholds(), plan, outlook.without_risks())
 
-  futures =
-    "{Int(plan.futures).with_commas()} {if plan.futures == 1 { "future" } else { "futures" }}"
-  title = "{printf.replace_control_chars(village.name)}, {village.census_year} to {last_year(village, plan)}: {futures} from seed {plan.seed}\n"
-  before = "{title}\n{thresholds(village, plan, outlook.risks)}"
-  warned = warnings(village, outlook.risks)
-  after = [
-    ranges(village, plan, outlook),
-    average_year(plan, outlook),
-    age_charts(village, plan, outlook),
-  ].join("\n")
-  report = "{before}{warned}\n{after}"
-  prove appears_at(report, warned, before.size)
-  report
+  title(village, plan)
+    + thresholds(village, plan, outlook.risks)
+    + warnings(village, outlook.risks)
+    + figures(village, plan, outlook)
 }
 
+fn title(village: Village, plan: Plan) -> Text {
+  futures =
+    "{Int(plan.futures).with_commas()} {if plan.futures == 1 { "future" } else { "futures" }}"
+  "{printf.replace_control_chars(village.name)}, {village.census_year} to {last_year(village, plan)}: {futures} from seed {plan.seed}\n\n"
+}
+
+const table_heading = "THRESHOLDS\nThe futures that fall below each threshold in any year up to"
+const column_names: List<Text> = ["Threshold", "Futures", "Chance", "Warn at"]
+
 fn thresholds(village: Village, plan: Plan, risks: [Risk]) -> Text {
+  // The table gives no verdict on any threshold, and nothing follows it.
+  claim before unicode.format_table(cells, _) {
+    cells.size == risks.size + 1
+      and cells[0] == column_names
+      and every at, risk in risks { is_neutral(cells[at + 1], risk.threshold) }
+  }
+
+  claim if risks.is_empty() {
+    result == ""
+  } else {
+    last unicode.format_table returned laid_out
+      and result == "{table_heading} {village.census_year + plan.years}.\n\n{laid_out}\n"
+  }
+
   if risks.is_empty() { return "" }
 
-  var rows: List<List<Text>> = [["Threshold", "Futures", "Chance", "Warn at"]]
+  var rows: List<List<Text>> = [column_names]
   for risk in risks {
     rows.push([
       name_of(risk.threshold),
@@ -40,13 +60,22 @@ fn thresholds(village: Village, plan: Plan, risks: [Risk]) -> Text {
     ])
   }
 
-  """
-    THRESHOLDS
-    The futures that fall below each threshold in any year up to {last_year(village, plan)}.
+  laid_out = unicode.format_table(rows, [:left, :right, :right, :right])
+  "{table_heading} {last_year(village, plan)}.\n\n{laid_out}\n"
+}
 
-    {unicode.format_table(rows, [:left, :right, :right, :right])}
+// The row has the threshold's name, three numbers and the file's own words, and nothing else.
+spec fn is_neutral(row: [Text], threshold: Threshold) -> Bool {
+  row.size == 5
+    and row[0] == "{threshold.group.title} below {threshold.people}"
+    and is_number(row[1])
+    and is_number(row[2])
+    and is_number(row[3])
+    and row[4] == threshold.meaning
+}
 
-    """
+spec fn is_number(cell: Str) -> Bool {
+  every byte in cell.bytes { byte is '0'..='9' | ',' | '.' | '%' | '<' }
 }
 
 const no_thresholds = "The file sets no thresholds, so there can be no warnings.\n"
@@ -72,7 +101,7 @@ fn warning_lines(village: Village, risks: [Risk]) -> List<Text> {
   claim every at, risk in risks {
     if risk.warning() is some(year) {
       result.get(risks[..at].count(earlier => earlier.is_due()))
-        == warning_line(village, risk.threshold, year)
+        == warning_line(village.without_thresholds(), risk.threshold, year)
     }
   }
 
@@ -104,6 +133,10 @@ fn name_of(threshold: Threshold) -> Text { "{threshold.group.title} below {thres
 fn chance_text(risk: Risk) -> Text {
   share = risk.share(risk.crossed())
   if share == 0 and risk.crossed() > 0 { "<0.1%" } else { "{share}%" }
+}
+
+fn figures(village: Village, plan: Plan, outlook: Outlook) -> Text {
+  "\n{ranges(village, plan, outlook)}\n{average_year(plan, outlook)}\n{age_charts(village, plan, outlook)}"
 }
 
 fn ranges(village: Village, plan: Plan, outlook: Outlook) -> Text {

@@ -107,6 +107,8 @@ pub data Village {
 
 pub fn Village.is_within_limit(self) -> Bool { headcount(@home) + headcount(@away) <= max_people }
 
+pub spec fn Village.without_thresholds(self) -> Village { Village { ..self, thresholds: [] } }
+
 // The parts of the village that the assembly asks about.
 pub table Group  | title: Str {
   population     | "Population"
