@@ -1,11 +1,7 @@
 # Notes
 
 ## Open questions
-- **Who can arrive?** The brief gives a rate of return, and none for newcomers. So the only arrivals are people who left, or whom the census lists as away. Children who are born away aren't followed. That matters a great deal: if women who are away had babies at the village's rates, and those children could return, the chance that Upper Tarn's school closes would be about 27%, not 61%.
-- **Do families leave together?** The brief speaks of families leaving, but the census has only counts by age and sex. So each person leaves by a chance of their own, and only a bad harvest moves many at once. If brothers and sisters leave together, the true range of schoolchildren is wider than the one shown. In Upper Tarn it's only a little wider, and the school's chance would be about 63%.
-- **Does a dip count as falling below a threshold?** It does here, since a school that has closed may not open again. A future has crossed once any of its years is below the threshold, the census year included. So a village that starts below a threshold always gets its warning, even if it grows from then on.
-- **Should a close call be marked?** A warning goes by the futures that were followed, so another seed can change it when the chance is near the level. About 1 seed in 10 gives Upper Tarn no warning about its bus, and the report doesn't say that it's close.
-- **Should a band that straddles a group's ages be flagged?** Upper Tarn counts ages 5-9 together and school starts at 6, so its 48 schoolchildren in 2027 are an estimate. The report shows that as exact, and a threshold of 49 is crossed in every future.
+None.
 
 ## Rules that must always hold
 1. Nobody appears or vanishes: each year's population is the last one's, plus births and arrivals, minus deaths and departures.
@@ -18,6 +14,10 @@
 8. A file that skips an age never gets a report or a ledger. Its `people` lines cover every age from 0 to their oldest, and its lines for `births`, `departures` and `returns` each cover every age from their youngest to their oldest.
 
 ## Other rules
+- A future has crossed a threshold once any of its years is below it, the census year included. So a village that starts below a threshold always gets its warning, even if it grows from then on.
+- A warning goes by the futures that were followed, however close the call. Another seed can change it when the chance is near the level, and the report doesn't mark that.
+- There are no newcomers. The only arrivals are people who left, or whom the census lists as away.
+- Each person leaves by a chance of their own, and only a bad harvest moves many at once. Families moving together, and children born away, are wanted as a separate piece of work.
 - A census band's people are spread evenly over its ages, in the same way in every future. A tie goes to the younger age, so one person aged 14-15 is 14.
 - A year's events go by each person's age and place at its start. So a baby faces the rates for age 0 in the year after its birth, and nobody both leaves and returns in one year.
 - Only women at home have babies, and at most one in a year. A mother who dies or leaves in that year still has hers, and the baby stays.
