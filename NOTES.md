@@ -12,15 +12,21 @@ None.
 6. The futures follow the rates that the census taker entered, and a line that can't be understood is refused, never skipped.
 7. The same file, options and seed give the same report, on any number of cores.
 8. A file that skips an age never gets a report or a ledger. Its `people` lines cover every age from 0 to their oldest, and its lines for `births`, `departures` and `returns` each cover every age from their youngest to their oldest.
+9. With a `families` line, a surviving child who has possible mothers moves if they all move, and stays if they all stay.
+10. A file with no `families` line gives the report and the ledger that it gave before there was such a line, seed for seed.
 
 ## Other rules
 - A future has crossed a threshold once any of its years is below it, the census year included. So a village that starts below a threshold always gets its warning, even if it grows from then on.
 - A warning goes by the futures that were followed, however close the call. Another seed can change it when the chance is near the level, and the report doesn't mark that.
-- There are no newcomers. The only arrivals are people who left, or whom the census lists as away.
-- Each person leaves by a chance of their own, and only a bad harvest moves many at once. Families moving together, and children born away, are wanted as a separate piece of work.
+- There are no newcomers. The only arrivals are people who left, whom the census lists as away, or, with families, who were born away.
+- Without families, each person moves by a chance of their own, and only women at home have babies, who stay even if their mother leaves that year.
+- With families, women who are away have babies too. Those aren't births in the accounts, but they count toward the million.
+- With families, a newborn goes with its own mother. It's a birth and a departure if she leaves that year, and an arrival if she returns. If she stays or dies, it stays where it was born.
+- After that, a child aged A goes with its possible mothers: the women in its place who survive the year, each weighing the birth rate for her age less A + 1. Its chance of moving is the weight of those who move, divided by the weight of them all. That's rounded to the nearest 0.0001%, and then stands in for the file's rate, which a bad harvest doesn't multiply again. A child with no possible mother moves by the file's rates.
+- The ages for families start at 0, and can't include one with a birth rate above 0%. So a mother is never a child.
 - A census band's people are spread evenly over its ages, in the same way in every future. A tie goes to the younger age, so one person aged 14-15 is 14.
-- A year's events go by each person's age and place at its start. So a baby faces the rates for age 0 in the year after its birth, and nobody both leaves and returns in one year.
-- Only women at home have babies, and at most one in a year. A mother who dies or leaves in that year still has hers, and the baby stays.
+- A year's events go by each person's age and place at its start. So a baby faces the rates for age 0 in the year after its birth, and nobody both leaves and returns in one year. A child of the oldest age for families still goes with its mothers in that year.
+- A woman has at most one baby in a year. A mother who dies or moves in that year still has hers.
 - The chances of leaving and returning apply to those who survive the year.
 - People who are away grow older and die at the village's rates. Their deaths aren't in its accounts.
 - Each year's harvest is independent of the last, and changes only departures. A file is refused if a bad harvest would raise a chance of leaving above 100%.
