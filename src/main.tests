@@ -114,6 +114,26 @@ test "a bad file is refused" with scenarios {
   })
 }
 
+test "ages for families are refused if they start late or end late" with scenarios {
+  with_tool(() => {
+    file = """
+      village Test
+      year 2027
+      families 0-17
+      people 0-39 20 20
+      births 10-14 0%
+      births 15-39 5%
+      deaths 0+ 1% 1%
+      departures 0+ 1% 1%
+      returns 0+ 1% 1%
+      """
+    expect run_command("-", input: file.replace("0-17", "6-14"))
+      == refused("line 3: the ages for families must start at 0")
+    expect run_command("-", input: file)
+      == refused("a child aged 15 could have a baby, so the ages for families must end before that")
+  })
+}
+
 fn refused_for_skipping(kind: Str, age: Int) -> CommandResult {
   refused("no {kind} line covers age {age}; a line of zeros will do if there are none")
 }

@@ -103,6 +103,16 @@ pub data Village {
   workers: Ages = Ages { first: 15, last: 64 },
   elders: Ages = Ages { first: 65, last: oldest },
   thresholds: List<Threshold> = [],
+  families: Ages? = none,  // The ages of the children who move with their mothers.
+}
+
+// Those who are younger than this move with their mothers. It's 0 if families aren't followed.
+pub fn Village.adult_age(self) -> Int {
+  if @families is some(ages) { ages.last + 1 } else { 0 }
+}
+
+pub spec fn Village.has_only_adult_mothers(self) -> Bool {
+  every age in 0..@adult_age() { @births[age] == 0 }
 }
 
 pub fn Village.is_within_limit(self) -> Bool { headcount(@home) + headcount(@away) <= max_people }

@@ -32,6 +32,7 @@ table Keyword    | example: Str                              | is_required: Bool
   workers        | "15-64"                                   | false             | false
   elders         | "65+"                                     | false             | false
   threshold      | "schoolchildren 25 20% The school closes" | false             | true
+  families       | "0-14"                                    | false             | false
 }
 
 type Reader {
@@ -101,6 +102,14 @@ fn Reader.read_line(edit self, words: [Str]) {
       level: parse_level(level),
       meaning: words[4..].join(" "),
     })
+    (:families, [band]) => {
+      ages = parse_ages(band)
+      if ages.first != 0 {
+        fail BadLine { message: "the ages for families must start at 0" }
+      }
+
+      @village.families = ages
+    }
     else => fail BadLine { message: "expected a line like \"{keyword.name} {keyword.example}\"" }
   }
 
@@ -171,6 +180,8 @@ fn Reader.check_whole(self) {
     }
   }
 
+  claim if succeeds { @village.has_only_adult_mothers() }
+
   for keyword in Keyword.all {
     if keyword.is_required and not @seen.has(keyword) {
       message = "there's no {keyword.name} line, such as \"{keyword.name} {keyword.example}\""
@@ -187,6 +198,11 @@ fn Reader.check_whole(self) {
       message = "a bad harvest would raise the chance of leaving at age {age} above 100%"
       fail Mistake { line_number: none, message }
     }
+  }
+
+  if @village.births[..@village.adult_age()].find_where(rate => rate > 0) is some(age) {
+    message = "a child aged {age} could have a baby, so the ages for families must end before that"
+    fail Mistake { line_number: none, message }
   }
 
   // This comes last, so that any other mistake is the one that's named.

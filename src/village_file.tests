@@ -115,6 +115,33 @@ test "a village can choose each group's ages" {
   expect Group.all.map(group => "{chosen.ages_of(group)}") == ["0+", "7", "16-69", "60+"]
 }
 
+test "families are followed only if a line gives the children's ages" {
+  expect parse(least).families is none and parse(least).adult_age() == 0
+  expect parse("families 0-14\n{least}").families == Ages { first: 0, last: 14 }
+  expect parse("{least}\nfamilies 0").adult_age() == 1
+  expect parse("{least.replace("30 10%", "30 0%")}\nfamilies 0+").adult_age() == 120
+}
+
+test "a families line is refused if it's malformed or repeated, or doesn't start at 0" {
+  expect refusal(each("families", "families 0-14 15"))
+    == "line 1: expected a line like \"families 0-14\""
+  expect refusal("families 0-120") == "line 1: \"120\" isn't an age from 0 to 119"
+  expect refusal("families 0-14\nfamilies 0-14") == "line 2: there's already a line for families"
+  expect refusal("families {each("1-14", "14", "6+")}")
+    == "line 1: the ages for families must start at 0"
+  expect refusal("family 0-14").ends_with("elders, threshold, families")
+}
+
+test "a child can't have a baby, and the youngest who could is named" {
+  expect refusal("families 0-29") == "accepted"
+  expect refusal("families 0-30").starts_with("a child aged 30 could have a baby")
+  expect refusal("births 16-29 0.0001%\nbirths 10-15 0%\nfamilies 0+")
+    .starts_with("a child aged 16 could have a baby")
+
+  // This file skips an age too, which is only named if nothing else is wrong.
+  expect refusal("families 0-14\nbirths 0 1%").starts_with("a child aged 0 could have a baby")
+}
+
 test "a threshold has a group, a number of people, a level and perhaps a meaning" {
   expect parse(
     "{least}\nthreshold workers 90 12.5% The mill stops\nthreshold workers 5 100%"
