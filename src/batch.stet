@@ -1,5 +1,6 @@
 // Follows up to 512 futures of a village whose cohorts are small, one in each lane. The people are
-// kept as ranks, so all but the draws takes one instruction for every lane at once.
+// kept as ranks, so all but the draws takes one instruction for every lane at once. It doesn't
+// follow families.
 part proofs/batch
 
 import ./counter { Counter, max_number }
@@ -159,7 +160,7 @@ fn count_at_home(folk: [Folk; 2], ages: Ages) -> Counter {
 
 // Returns the year's flows, summed over the lanes.
 pub fn Batch.live_year(edit self, village: Village, odds: Odds) -> Flows {
-  proved require @follows(village, odds) and @year < u16.max_value()
+  proved require @follows(village, odds) and @year < u16.max_value() and not odds.has_families()
   spec world = World { village, odds, seed: old @seed }
   claim never panics
   claim if succeeds {

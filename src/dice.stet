@@ -68,7 +68,13 @@ pub spec fn key_of(seed: Int, future: Int, year: Int) -> Key {
 }
 
 // What a draw decides.
-pub type Question = harvest | baby | fate_at_home | fate_away
+pub type Question = harvest | baby | fate_at_home | fate_away | baby_away
+
+// Where someone is at the start of a year, and what they're asked there.
+pub table Place | fate: Question | baby: Question {
+  at_home       | :fate_at_home  | :baby
+  away          | :fate_away     | :baby_away
+}
 
 // This leaves room for village.max_people in a single cohort.
 const person_bits = 20

@@ -1,12 +1,13 @@
 // Follows a batch of futures side by side, one in each SIMD lane. Each gets the draws that the
 // plain run gives it, so the two agree person for person. This takes cohorts of any size, and keeps
-// each future's history. src/batch.stet is quicker where neither is needed.
-part proofs/lanes
+// each future's history. src/batch.stet is quicker where neither is needed, but it doesn't follow
+// families.
+part lane_mothers, proofs/lanes
 
-import ./dice { Key, Keys, certain, first_ticket, keys_after }
+import ./dice { Cutoffs, Key, Keys, Place, certain, first_ticket, keys_after }
 import ./history { Counts, Flows, History, Outgrown, Year }
-import ./model { Measure, Turn, World, draws_below }
-import ./odds { Odds }
+import ./model { Measure, Turn, World, births_in, draws_below, draws_both }
+import ./odds { Fate, Odds }
 import ./plain
 import ./village {
   Age, Ages, Cohorts, People, Village, age_count, all_ages, max_people, men, nobody, oldest, women,
@@ -323,35 +324,8 @@ simd fn Batch.live_year(
     }
   }
 
-  var babies = [zeros; 2]
-  for age in 0..age_count {
-    invariant every lane, turn in turns {
-      babies[women][lane] == turn.under(:born, women, age)
-        and babies[men][lane] == turn.under(:born, men, age)
-    }
-
-    cutoffs = odds.babies[age]
-    if cutoffs.either == 0 { continue }
-    (sons, daughters) = split(
-      @home[women][age],
-      cutoffs.first,
-      [cutoffs.either; width],
-      keys,
-      first_ticket(:baby, women, age),
-    )
-    prove every lane, turn in turns {
-      sons[lane] == turn.born(men, age) and daughters[lane] == turn.born(women, age)
-    }
-
-    prove every lane, turn in turns {
-      babies[men][lane] + sons[lane] == turn.under(:born, men, age + 1)
-        and babies[women][lane] + daughters[lane] == turn.under(:born, women, age + 1)
-    }
-
-    add(edit babies[men], sons)
-    add(edit babies[women], daughters)
-  }
-
+  here = have_babies(@home[women], :at_home, odds, keys, events.bad_harvest, turns)
+  there = have_babies(@away[women], :away, odds, keys, events.bad_harvest, turns)
   for sex in 0..2 {
     invariant events.are_counted(turns, sex, age_count)
     invariant every each in 0..2 {
@@ -400,8 +374,11 @@ simd fn Batch.live_year(
       add(edit @away[sex][next_age], away)
     }
 
-    @home[sex][0] = babies[sex]
-    add(edit events.births, babies[sex])
+    @home[sex][0] = here[sex].joined_by(there[sex])
+    @away[sex][0] = there[sex].joined_by(here[sex])
+    add(edit events.births, here[sex].born)
+    add(edit events.departures, here[sex].carried)
+    add(edit events.arrivals, there[sex].carried)
   }
 
   events
@@ -428,18 +405,10 @@ inline fn meet_fates(
   }
 
   fate = odds.fates[sex][age]
-  var dies_or_leaves = zeros
-  for lane in 0..width {
-    dies_or_leaves[lane] = if events.bad_harvest[lane] != 0 {
-      fate.leaves_in_bad_year
-    } else {
-      fate.leaves
-    }
-  }
-
-  (died, left) = split(home, fate.dies, dies_or_leaves, keys, first_ticket(:fate_at_home, sex, age))
-  (died_away, returned) =
-    split(away, fate.dies, [fate.returns; width], keys, first_ticket(:fate_away, sex, age))
+  leaves = moves_alone(fate, :at_home, events.bad_harvest)
+  returns = moves_alone(fate, :away, events.bad_harvest)
+  (died, left) = split(home, fate.dies, leaves, keys, first_ticket(:fate_at_home, sex, age))
+  (died_away, returned) = split(away, fate.dies, returns, keys, first_ticket(:fate_away, sex, age))
   prove every lane, turn in turns {
     died[lane] == turn.died(sex, age)
       and left[lane] == turn.left(sex, age)
@@ -465,6 +434,22 @@ inline fn meet_fates(
   add(edit events.departures, left)
 }
 
+// Returns each lane's cutoff for dying or moving, by the file's own rates.
+inline fn moves_alone(fate: Fate, place: Place, bad_harvest: Row) -> Row {
+  claim never panics
+  claim every lane in 0..width {
+    result[lane] == fate.alone(place, bad_harvest[lane] != 0).either
+  }
+
+  if place is :away { return [fate.returns; width] }
+  var cutoffs = zeros
+  for lane in 0..width {
+    cutoffs[lane] = if bad_harvest[lane] != 0 { fate.leaves_in_bad_year } else { fate.leaves }
+  }
+
+  cutoffs
+}
+
 // Draws once for each person in a cohort, and returns how many met each of the two outcomes. The
 // lanes go on together until the largest cohort is done, and one that has run out of people gets a
 // draw that's above every cutoff.
@@ -481,15 +466,8 @@ inline fn split(counts: Row, first: u32, either: Row, keys: KeyRows, ticket: u32
         == draws_below(keys.at(lane), ticket, counts[lane], either[lane])
   }
 
-  var largest: u32 = 0
-  for lane in 0..width {
-    invariant largest <= max_people and every done in 0..lane { counts[done] <= largest }
-
-    largest = max(largest, counts[lane])
-  }
-
   var firsts = zeros, eithers = zeros
-  for person in 0..largest {
+  for person in 0..largest(counts) {
     invariant every lane in 0..width {
       firsts[lane] == draws_below(keys.at(lane), ticket, min(person, counts[lane]), first)
         and eithers[lane]
@@ -507,6 +485,21 @@ inline fn split(counts: Row, first: u32, either: Row, keys: KeyRows, ticket: u32
   var seconds = zeros
   for lane in 0..width { seconds[lane] = eithers[lane] - firsts[lane] }
   (firsts, seconds)
+}
+
+inline fn largest(counts: Row) -> u32 {
+  proved require every lane in 0..width { counts[lane] <= max_people }
+  claim never panics
+  claim result <= max_people and every lane in 0..width { counts[lane] <= result }
+
+  var most: u32 = 0
+  for lane in 0..width {
+    invariant most <= max_people and every done in 0..lane { counts[done] <= most }
+
+    most = max(most, counts[lane])
+  }
+
+  most
 }
 
 inline fn KeyRows.draw(self, lane: Int, ticket: u32) -> u32 {

@@ -1,4 +1,4 @@
-import ./samples { odd_village, upper_tarn, village_with }
+import ./samples { odd_families, odd_village, upper_tarn, village_with }
 
 type Count = u8 where it <= width
 type FewYears = u16 where it <= 4
@@ -12,6 +12,22 @@ test "each lane is the plain run, in an odd village" (
 ) {
   set_time_limit(120s)
   place = odd_village(shape)
+  odds = Odds(place)
+  expect follow(place, odds, seed, first, count, years)
+    == follow_plainly(place, odds, seed, first, count, years)
+}
+
+type FewLanes = Count where it <= 4
+
+test "each lane is the plain run, with families" (
+  shape: Int,
+  seed: Int,
+  first: u32,
+  count: FewLanes,
+  years: FewYears,
+) {
+  set_time_limit(120s)
+  place = odd_families(shape)
   odds = Odds(place)
   expect follow(place, odds, seed, first, count, years)
     == follow_plainly(place, odds, seed, first, count, years)
@@ -31,9 +47,18 @@ test "a lane fails when it outgrows the limit, and not before" {
 
 // The plain run shares the dice and the odds, so this compares the lanes with arithmetic instead.
 test "events come at their rates, and vary as independent people's do" {
-  place = village_with(
+  flows = first_years(
     "people 30 20 20\naway 30 25 25\nbirths 30 30%\ndeaths 0+ 20% 20%\ndepartures 30 12.5% 12.5%\nreturns 30 50% 50%"
   )
+  expect is_binomial(flows.map(year => year.births), 20, 0.3)
+  expect is_binomial(flows.map(year => year.deaths), 40, 0.2)
+  expect is_binomial(flows.map(year => year.departures), 40, 0.8 * 0.125)
+  expect is_binomial(flows.map(year => year.arrivals), 50, 0.8 * 0.5)
+}
+
+// Returns the first year's flows in each of 2,048 futures.
+fn first_years(lines: Str) -> List<Flows> {
+  place = village_with(lines)
   odds = Odds(place)
   var flows = List<Flows>()
   for batch in 0..64 {
@@ -42,10 +67,20 @@ test "events come at their rates, and vary as independent people's do" {
     }
   }
 
-  expect is_binomial(flows.map(year => year.births), 20, 0.3)
-  expect is_binomial(flows.map(year => year.deaths), 40, 0.2)
-  expect is_binomial(flows.map(year => year.departures), 40, 0.8 * 0.125)
-  expect is_binomial(flows.map(year => year.arrivals), 50, 0.8 * 0.5)
+  flows
+}
+
+test "a newborn goes with its own mother, and not with some other woman" {
+  flows = first_years(
+    "families 0\npeople 30 1 0\naway 30 1 0\nbirths 30 50%\ndeaths 0+ 20% 20%\ndepartures 30 50% 0%\nreturns 30 25% 0%"
+  )
+  expect flows.all(year => year.departures == 0 or year.departures == 1 + year.births)
+  expect is_binomial(flows.map(year => Int(year.departures == 2)), 1, 0.5 * 0.8 * 0.5)
+  expect is_binomial(flows.map(year => Int(year.arrivals == 2)), 1, 0.5 * 0.8 * 0.25)
+
+  // The woman who is away has a draw of her own.
+  expect flows.any(year => year.births == 0 and year.arrivals == 2)
+  expect flows.any(year => year.births == 1 and year.arrivals == 1)
 }
 
 test "bad harvests come at their rate, and the years don't depend on each other" {

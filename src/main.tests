@@ -210,6 +210,56 @@ test "a line of zeros covers its ages, and those who are away may skip some" wit
   })
 }
 
+fn family_file(lines: Str) -> Text { "village Test\nyear 2027\nfamilies 0-14\n{lines}" }
+
+// The lanes and the plain run both have to print these rows.
+fn expect_ledger(lines: Str, rows: Str) {
+  with_tool(() => {
+    command = "- --ledger 1 --years {rows.lines().size - 1}{each("", " --plain")}"
+    expect run_command(command, input: family_file(lines)) == CommandResult {
+      exit_code: 0,
+      stdout: "Year  Births  Arrivals  Deaths  Departures  Population  Harvest\n{rows}\n",
+    }
+  })
+}
+
+test "a newborn leaves with its mother, and stays if she dies" with scenarios {
+  lines = """
+    people 0-24 0 0
+    people 25 3 0
+    people 26 1 0
+    births 25-26 100%
+    deaths 0-25 0% 0%
+    deaths 26 100% 0%
+    deaths 27+ 0% 0%
+    departures 25 100% 0%
+    returns 0 100% 100%
+    """
+  expect_ledger(lines, """
+    2027                                                 4
+    2028       4         0       1           6           1
+    2029       0         3       0           0           4
+    2030       0         3       0           0           7
+    """)
+}
+
+test "babies born away count toward the limit" with scenarios {
+  with_tool(() => {
+    lines = """
+      people 0-59 0 0
+      people 60 1 0
+      away 25 500000 0
+      births 25 100%
+      deaths 0+ 0% 0%
+      departures 0+ 0% 0%
+      returns 0+ 0% 0%
+      """
+    outcome = run_command("- --years 1 --futures 2", input: family_file(lines))
+    expect outcome.exit_code == 1 and outcome.stdout == ""
+    expect outcome.stderr.contains("grew past 1,000,000 people")
+  })
+}
+
 test "a ledger has one future's accounts" with scenarios {
   with_tool(() => {
     write_file(

@@ -2,7 +2,7 @@
 // each claim to follow it, which is how they're proved to agree.
 part proofs/model
 
-import ./dice { Key, Question, drawn, key_of, ticket_of }
+import ./dice { Key, Place, drawn, key_of, ticket_of }
 import ./history { Counts, Flows, History, Year }
 import ./odds { Fate, Odds }
 import ./village {
@@ -38,6 +38,10 @@ pub spec fn Turn.away(self, sex: Int, age: Int) -> Int {
   @gone.get(sex * age_count + age) else 0
 }
 
+pub spec fn Turn.living(self, place: Place, sex: Int, age: Int) -> Int {
+  if place is :at_home { @home(sex, age) } else { @away(sex, age) }
+}
+
 // How many of the people with tickets from this one up draw below the cutoff.
 pub spec fn draws_below(key: Key, ticket: Int, people: Int, cutoff: Int) -> Int {
   claim 0 <= result <= max(people, 0)
@@ -46,6 +50,24 @@ pub spec fn draws_below(key: Key, ticket: Int, people: Int, cutoff: Int) -> Int 
 
   if people <= 0 { return 0 }
   draws_below(key, ticket, people - 1, cutoff) + Int(drawn(key, ticket + people - 1) < cutoff)
+}
+
+// How many of those also draw from `low` up to `high`, by their other tickets.
+pub spec fn draws_both(
+  key: Key,
+  ticket: Int,
+  people: Int,
+  cutoff: Int,
+  other: Int,
+  low: Int,
+  high: Int,
+) -> Int {
+  claim 0 <= result <= draws_below(key, ticket, people, cutoff)
+
+  if people <= 0 { return 0 }
+  last = people - 1
+  draws_both(key, ticket, last, cutoff, other, low, high)
+    + Int(drawn(key, ticket + last) < cutoff and low <= drawn(key, other + last) < high)
 }
 
 pub spec fn Turn.has_bad_harvest(self) -> Bool {
@@ -61,8 +83,13 @@ pub spec fn Turn.leaves(self, sex: Int, age: Int) -> Int {
   if @has_bad_harvest() { @fate(sex, age).leaves_in_bad_year } else { @fate(sex, age).leaves }
 }
 
-pub spec fn Turn.below_at_home(self, question: Question, sex: Int, age: Int, cutoff: Int) -> Int {
-  draws_below(@key, ticket_of(question, sex, age), @home(sex, age), cutoff)
+// The cutoff for dying or moving, by the file's own rates.
+pub spec fn Turn.moves_alone(self, place: Place, sex: Int, age: Int) -> Int {
+  if place is :at_home { @leaves(sex, age) } else { @fate(sex, age).returns }
+}
+
+pub spec fn Turn.below_at_home(self, sex: Int, age: Int, cutoff: Int) -> Int {
+  draws_below(@key, ticket_of(:fate_at_home, sex, age), @home(sex, age), cutoff)
 }
 
 pub spec fn Turn.below_away(self, sex: Int, age: Int, cutoff: Int) -> Int {
@@ -75,7 +102,7 @@ pub spec fn Turn.died(self, sex: Int, age: Int) -> Int {
 
   claim 0 <= result <= @home(sex, age)
 
-  @below_at_home(:fate_at_home, sex, age, @fate(sex, age).dies)
+  @below_at_home(sex, age, @fate(sex, age).dies)
 }
 
 pub spec fn Turn.left(self, sex: Int, age: Int) -> Int {
@@ -91,7 +118,7 @@ pub spec fn Turn.left(self, sex: Int, age: Int) -> Int {
     )
   }
 
-  @below_at_home(:fate_at_home, sex, age, @leaves(sex, age)) - @died(sex, age)
+  @below_at_home(sex, age, @leaves(sex, age)) - @died(sex, age)
 }
 
 pub spec fn Turn.died_away(self, sex: Int, age: Int) -> Int {
@@ -118,24 +145,58 @@ pub spec fn Turn.returned(self, sex: Int, age: Int) -> Int {
   @below_away(sex, age, @fate(sex, age).returns) - @died_away(sex, age)
 }
 
-// The babies of one sex whose mothers are this old.
-pub spec fn Turn.born(self, sex: Int, age: Int) -> Int {
+// How many women of this age can have a baby. Those who are away can only with families.
+pub spec fn Turn.childbearers(self, place: Place, age: Int) -> Int {
+  if place is :away and @odds.adult_age == 0 { 0 } else { @living(place, women, age) }
+}
+
+// The babies of one sex whose mothers are in this place, and this old.
+pub spec fn Turn.born_in(self, place: Place, sex: Int, age: Int) -> Int {
   opaque
 
-  claim 0 <= result <= @home(women, age) by {
+  claim 0 <= result <= @childbearers(place, age) by {
     cutoffs = @odds.babies[age.clamp(0, oldest)]
     higher_cutoff_takes_more(
       @key,
-      ticket_of(:baby, women, age),
-      @home(women, age),
+      ticket_of(place.baby, women, age),
+      @childbearers(place, age),
       cutoffs.first,
       cutoffs.either,
     )
   }
 
+  (cutoffs, ticket) = (@odds.babies[age.clamp(0, oldest)], ticket_of(place.baby, women, age))
+  boys = draws_below(@key, ticket, @childbearers(place, age), cutoffs.first)
+  babies = draws_below(@key, ticket, @childbearers(place, age), cutoffs.either)
+  if sex == men { boys } else { babies - boys }
+}
+
+pub spec fn Turn.born(self, sex: Int, age: Int) -> Int { @born_in(:at_home, sex, age) }
+
+// With families, how many of those babies leave or return, because their own mothers do.
+pub spec fn Turn.carried(self, place: Place, sex: Int, age: Int) -> Int {
+  opaque
+
+  claim 0 <= result <= @born_in(place, sex, age)
+  claim if @odds.adult_age == 0 { result == 0 }
+
+  if @odds.adult_age == 0 { return 0 }
   cutoffs = @odds.babies[age.clamp(0, oldest)]
-  boys = @below_at_home(:baby, women, age, cutoffs.first)
-  if sex == men { boys } else { @below_at_home(:baby, women, age, cutoffs.either) - boys }
+  boys = @moving_below(place, age, cutoffs.first)
+  if sex == men { boys } else { @moving_below(place, age, cutoffs.either) - boys }
+}
+
+// How many women of this age move, and draw below the cutoff for a baby.
+pub spec fn Turn.moving_below(self, place: Place, age: Int, cutoff: Int) -> Int {
+  draws_both(
+    @key,
+    ticket_of(place.baby, women, age),
+    @living(place, women, age),
+    cutoff,
+    ticket_of(place.fate, women, age),
+    @fate(women, age).dies,
+    @moves_alone(place, women, age),
+  )
 }
 
 // Those of this sex and age who are at home when the year ends, and those who are away.
@@ -147,8 +208,12 @@ pub spec fn Turn.away_after(self, sex: Int, age: Int) -> Int {
   @away(sex, age) - @died_away(sex, age) - @returned(sex, age) + @left(sex, age)
 }
 
-// What can be counted in each cohort.
-pub type Measure = home | away | born | died | left | returned
+// What can be counted in each cohort. Babies are counted at their mothers' age.
+pub type Measure = home | away | born | died | left | returned | born_away | carried(Place)
+
+pub spec fn births_in(place: Place) -> Measure {
+  if place is :at_home { :born } else { :born_away }
+}
 
 pub spec fn Turn.measure(self, what: Measure, sex: Int, age: Int) -> Int {
   match what {
@@ -158,6 +223,8 @@ pub spec fn Turn.measure(self, what: Measure, sex: Int, age: Int) -> Int {
     :died => @died(sex, age)
     :left => @left(sex, age)
     :returned => @returned(sex, age)
+    :born_away => @born_in(:away, sex, age)
+    :carried(place) => @carried(place, sex, age)
   }
 }
 
@@ -170,6 +237,15 @@ pub spec fn Turn.under(self, what: Measure, sex: Int, end: Int) -> Int {
 
 pub spec fn Turn.total(self, what: Measure) -> Int {
   @under(what, women, age_count) + @under(what, men, age_count)
+}
+
+// A total as the accounts have it, where those who move include the newborns.
+pub spec fn Turn.accounted(self, what: Measure) -> Int {
+  match what {
+    :left => @total(:left) + @total(:carried(:at_home))
+    :returned => @total(:returned) + @total(:carried(:away))
+    else => @total(what)
+  }
 }
 
 pub spec fn Turn.is_within_limit(self) -> Bool { @total(:home) + @total(:away) <= max_people }
@@ -185,14 +261,24 @@ pub spec fn Turn.aged(self, sex: Int, ages: Ages) -> Int {
 
 pub spec fn Turn.count(self, ages: Ages) -> Int { @aged(women, ages) + @aged(men, ages) }
 
+// The year's babies of one sex who are in this place when it ends.
+pub spec fn Turn.newborns(self, place: Place, sex: Int) -> Int {
+  claim result >= 0
+
+  other: Place = if place is :at_home { :away } else { :at_home }
+  @under(births_in(place), sex, age_count)
+    - @under(:carried(place), sex, age_count)
+    + @under(:carried(other), sex, age_count)
+}
+
 // The next year's cohorts. Anyone who outlives the oldest age stays at it.
 pub spec fn Turn.next_home(self, sex: Int, age: Int) -> Int {
-  if age == 0 { return @under(:born, sex, age_count) }
+  if age == 0 { return @newborns(:at_home, sex) }
   @home_after(sex, age - 1) + if age == oldest { @home_after(sex, age) } else { 0 }
 }
 
 pub spec fn Turn.next_away(self, sex: Int, age: Int) -> Int {
-  if age == 0 { return 0 }
+  if age == 0 { return @newborns(:away, sex) }
   @away_after(sex, age - 1) + if age == oldest { @away_after(sex, age) } else { 0 }
 }
 
@@ -220,9 +306,9 @@ pub spec fn Turn.ends_with(self, sex: Int, home: Cohorts, away: Cohorts) -> Bool
 
 pub spec fn Turn.has_flows(self, flows: Flows) -> Bool {
   flows.births == @total(:born)
-    and flows.arrivals == @total(:returned)
+    and flows.arrivals == @accounted(:returned)
     and flows.deaths == @total(:died)
-    and flows.departures == @total(:left)
+    and flows.departures == @accounted(:left)
 }
 
 // The turn of a lane that has no future to follow.
@@ -295,9 +381,9 @@ pub proof fn accounts_balance(world: World, future: Int, year: Int) {
   claim world.turn(future, year + 1).total(:home)
     == turn.total(:home)
       + turn.total(:born)
-      + turn.total(:returned)
+      + turn.accounted(:returned)
       - turn.total(:died)
-      - turn.total(:left)
+      - turn.accounted(:left)
 
   turns_follow(world, future, year)
   one_sex_balances(turn, world.turn(future, year + 1), women)
@@ -305,7 +391,7 @@ pub proof fn accounts_balance(world: World, future: Int, year: Int) {
 
 // A year's total over `count` futures, from the one numbered `first`.
 pub spec fn World.in_year(self, what: Measure, first: Int, count: Int, year: Int) -> Int {
-  range_list(0, count).sum(lane => @turn(first + lane, year).total(what))
+  range_list(0, count).sum(lane => @turn(first + lane, year).accounted(what))
 }
 
 // How many of a group live in the village.
@@ -321,7 +407,7 @@ pub spec fn World.has_crossed(self, future: Int, threshold: Threshold, by: Int) 
 // A total over a future's first years.
 pub spec fn World.over_years(self, what: Measure, future: Int, years: Int) -> Int {
   if years <= 0 { return 0 }
-  @over_years(what, future, years - 1) + @turn(future, years - 1).total(what)
+  @over_years(what, future, years - 1) + @turn(future, years - 1).accounted(what)
 }
 
 pub spec fn World.any_outgrows(self, first: Int, count: Int, years: Int) -> Bool {

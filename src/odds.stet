@@ -1,11 +1,21 @@
 // A village's rates, as the cutoffs that draws are compared with.
-import ./dice { Cutoff, Cutoffs, certain, is_portion, portion }
-import ./village { Age, BadHarvest, Chance, Multiple, Percent, Village, age_count, men, women }
+import ./dice { Cutoff, Cutoffs, Place, certain, is_portion, portion }
+import ./village {
+  Age, AgeEnd, BadHarvest, Chance, Multiple, Percent, Village, age_count, men, women,
+}
 
 // The cutoffs for one cohort. A draw below `dies` is a death, wherever the person is and whatever
 // the harvest, and any other draw below the cutoff that applies is a move.
 pub data Fate { dies: Cutoff, leaves: Cutoff, leaves_in_bad_year: Cutoff, returns: Cutoff }
   where dies <= leaves and dies <= leaves_in_bad_year and dies <= returns
+
+// The cutoffs for someone who moves by the file's own rates.
+pub fn Fate.alone(self, place: Place, had_bad_harvest: Bool) -> Cutoffs {
+  match place {
+    :at_home => @at_home(had_bad_harvest)
+    :away => @away()
+  }
+}
 
 pub fn Fate.at_home(self, had_bad_harvest: Bool) -> Cutoffs {
   Cutoffs { first: @dies, either: if had_bad_harvest { @leaves_in_bad_year } else { @leaves } }
@@ -22,13 +32,23 @@ pub data Odds {
   bad_harvest: Cutoff,
   babies: [Cutoffs; age_count] = [no_baby; age_count],  // A woman has a boy, or a girl.
   fates: [Fates; 2] = [[stays; age_count]; 2],
+  adult_age: AgeEnd = 0,  // Those who are younger move with their mothers.
 }
+
+pub fn Odds.has_families(self) -> Bool { @adult_age > 0 }
+
+pub fn Odds.has_births(self, place: Place) -> Bool { place is :at_home or @has_families() }
 
 pub fn Odds.new(village: Village) -> Odds {
   claim is_portion(result.bad_harvest, certain, village.bad_harvest.chance.units)
   claim every age in 0..age_count { result.has_rates(village, age) }
+  claim result.adult_age == if village.families is some(ages) { ages.last + 1 } else { 0 }
 
-  var odds = Odds { bad_harvest: portion(certain, village.bad_harvest.chance) }
+  var odds = Odds {
+    bad_harvest: portion(certain, village.bad_harvest.chance),
+    adult_age: village.adult_age(),
+  }
+
   for age in 0..age_count {
     baby = portion(certain, village.births[age])
     odds.babies[age] = Cutoffs { first: portion(baby, village.boys), either: baby }

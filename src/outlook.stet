@@ -84,7 +84,10 @@ fn sum_up(village: Village, odds: Odds, plan: Plan, first: u32, count: u16) -> O
   // Comparing a report with the plain one would show nothing if both came from the lanes.
   claim if plan.is_plain { sum_up_batch never called and lanes.follow never called }
 
-  if plan.is_plain { return sum_up_histories(village, odds, plan, first, count) }
+  if plan.is_plain or odds.has_families() {
+    return sum_up_histories(village, odds, plan, first, count)
+  }
+
   outlook = sum_up_batch(village, odds, plan, first, count) catch batch.Crowded {} {
     return sum_up_histories(village, odds, plan, first, count)
   }
@@ -130,7 +133,7 @@ fn sum_up_histories(village: Village, odds: Odds, plan: Plan, first: u32, count:
 
 // This keeps no histories, but sums up all the lanes as each year ends.
 fn sum_up_batch(village: Village, odds: Odds, plan: Plan, first: u32, count: LaneCount) -> Outlook {
-  proved require village.is_within_limit()
+  proved require village.is_within_limit() and not odds.has_families()
   spec world = World { village, odds, seed: plan.seed }
   claim never panics
   claim if succeeds {

@@ -1,7 +1,7 @@
 // The plain run, which follows one future a person at a time.
-import ./dice { Cutoffs, Key, Keys, first_ticket, keys_after }
+import ./dice { Cutoffs, Key, Keys, Place, first_ticket, keys_after }
 import ./history { Counts, Flows, History, Outgrown, Year }
-import ./model { Turn, World, draws_below }
+import ./model { Turn, World, births_in, draws_below, draws_both }
 import ./odds { Odds }
 import ./village {
   Cohorts, People, Village, age_count, headcount, max_people, men, nobody, oldest, women,
@@ -74,19 +74,30 @@ fn live_year(
   claim headcount(home)
     == headcount(old home) + result.births + result.arrivals - result.deaths - result.departures
 
-  var boys: u32 = 0, girls: u32 = 0
-  for age in 0..age_count {
-    invariant boys == turn.under(:born, men, age) and girls == turn.under(:born, women, age)
-
-    (sons, daughters) =
-      split(home[women][age], odds.babies[age], key, first_ticket(:baby, women, age))
-    boys += sons
-    girls += daughters
-  }
-
-  female =
-    grow_older(edit home[women], edit away[women], women, girls, odds, key, had_bad_harvest, turn)
-  male = grow_older(edit home[men], edit away[men], men, boys, odds, key, had_bad_harvest, turn)
+  here = have_babies(home[women], :at_home, odds, key, had_bad_harvest, turn)
+  there = have_babies(away[women], :away, odds, key, had_bad_harvest, turn)
+  female = grow_older(
+    edit home[women],
+    edit away[women],
+    women,
+    here[women],
+    there[women],
+    odds,
+    key,
+    had_bad_harvest,
+    turn,
+  )
+  male = grow_older(
+    edit home[men],
+    edit away[men],
+    men,
+    here[men],
+    there[men],
+    odds,
+    key,
+    had_bad_harvest,
+    turn,
+  )
   Flows {
     births: female.births + male.births,
     arrivals: female.arrivals + male.arrivals,
@@ -95,12 +106,59 @@ fn live_year(
   }
 }
 
-// Takes one sex through a year.
+// The babies of one sex who are born in one place, and how many of them move with their mothers.
+data Babies { born: u32 = 0, carried: u32 = 0 }
+
+spec fn Babies.are_of(self, turn: Turn, place: Place, sex: Int, end: Int) -> Bool {
+  @born == turn.under(births_in(place), sex, end)
+    and @carried == turn.under(:carried(place), sex, end)
+    and @carried <= @born
+}
+
+// Returns the girls and the boys.
+fn have_babies(
+  mothers: Cohorts,
+  place: Place,
+  odds: Odds,
+  key: Key,
+  had_bad_harvest: Bool,
+  turn: ProofOnly<Turn>,
+) -> [Babies; 2] {
+  proved require turn.odds == odds and turn.key == key and turn.is_small()
+  proved require had_bad_harvest == turn.has_bad_harvest()
+  proved require every age in 0..age_count { mothers[age] == turn.living(place, women, age) }
+  claim never panics
+  claim every sex in 0..2 { result[sex].are_of(turn, place, sex, age_count) }
+
+  var babies = [Babies {}; 2]
+  if not odds.has_births(place) { return babies }
+  for age in 0..age_count {
+    invariant every sex in 0..2 { babies[sex].are_of(turn, place, sex, age) }
+
+    ticket = first_ticket(place.baby, women, age)
+    (sons, daughters) = split(mothers[age], odds.babies[age], key, ticket)
+    babies[men].born += sons
+    babies[women].born += daughters
+    if not odds.has_families() { continue }
+
+    fate = odds.fates[women][age].alone(place, had_bad_harvest)
+    fate_ticket = first_ticket(place.fate, women, age)
+    (carried_sons, carried_daughters) =
+      split_movers(mothers[age], odds.babies[age], key, ticket, fate, fate_ticket)
+    babies[men].carried += carried_sons
+    babies[women].carried += carried_daughters
+  }
+
+  babies
+}
+
+// Takes one sex through a year, with its babies who are born here, at home, and there, away.
 fn grow_older(
   edit home: Cohorts,
   edit away: Cohorts,
   sex: Int,
-  babies: u32,
+  here: Babies,
+  there: Babies,
   odds: Odds,
   key: Key,
   had_bad_harvest: Bool,
@@ -108,22 +166,25 @@ fn grow_older(
 ) -> Flows {
   proved require 0 <= sex < 2 and turn.odds == odds and turn.key == key
   proved require had_bad_harvest == turn.has_bad_harvest()
-    and babies == turn.under(:born, sex, age_count)
+  proved require here.are_of(turn, :at_home, sex, age_count)
+    and there.are_of(turn, :away, sex, age_count)
   proved require every age in 0..age_count {
     home[age] == turn.home(sex, age) and away[age] == turn.away(sex, age)
   }
 
   proved require turn.is_small()
   claim never panics
-  claim turn.ends_with(sex, home, away) and result.births == babies
-  claim result.arrivals == turn.under(:returned, sex, age_count)
+  claim turn.ends_with(sex, home, away) and result.births == here.born
+  claim result.arrivals == turn.under(:returned, sex, age_count) + there.carried
   claim result.deaths == turn.under(:died, sex, age_count)
-  claim result.departures == turn.under(:left, sex, age_count)
+  claim result.departures == turn.under(:left, sex, age_count) + here.carried
   claim home.sum()
     == (old home).sum() + result.births + result.arrivals - result.deaths - result.departures
 
-  var flows = Flows { births: babies }, next_home = nobody, next_away = nobody
-  next_home[0] = babies
+  var flows = Flows { births: here.born, arrivals: there.carried, departures: here.carried }
+  var next_home = nobody, next_away = nobody
+  next_home[0] = remaining(here.born, 0, here.carried) + there.carried
+  next_away[0] = remaining(there.born, 0, there.carried) + here.carried
   for age in 0..age_count {
     invariant next_home.sum()
       == home[..age].sum() + flows.births + flows.arrivals - flows.deaths - flows.departures
@@ -178,6 +239,37 @@ fn split(count: u32, cutoffs: Cutoffs, key: Key, ticket: u32) -> (u32, u32) {
     invariant first == draws_below(key, ticket, person, cutoffs.first)
     invariant first + second == draws_below(key, ticket, person, cutoffs.either)
 
+    drawn = dice.draw(key, ticket + person)
+    if drawn < cutoffs.first { first += 1 } else if drawn < cutoffs.either { second += 1 }
+  }
+
+  (first, second)
+}
+
+// The same, for just those in the cohort whose fate is to move.
+fn split_movers(
+  count: u32,
+  cutoffs: Cutoffs,
+  key: Key,
+  ticket: u32,
+  fate: Cutoffs,
+  fate_ticket: u32,
+) -> (u32, u32) {
+  proved require max(ticket, fate_ticket) + count <= u32.max_value()
+  claim never panics
+  claim result.0
+    == draws_both(key, ticket, count, cutoffs.first, fate_ticket, fate.first, fate.either)
+  claim result.0 + result.1
+    == draws_both(key, ticket, count, cutoffs.either, fate_ticket, fate.first, fate.either)
+
+  var first: u32 = 0, second: u32 = 0
+  for person in 0..count {
+    invariant first
+      == draws_both(key, ticket, person, cutoffs.first, fate_ticket, fate.first, fate.either)
+    invariant first + second
+      == draws_both(key, ticket, person, cutoffs.either, fate_ticket, fate.first, fate.either)
+
+    if not (fate.first <= dice.draw(key, fate_ticket + person) < fate.either) { continue }
     drawn = dice.draw(key, ticket + person)
     if drawn < cutoffs.first { first += 1 } else if drawn < cutoffs.either { second += 1 }
   }

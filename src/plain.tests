@@ -51,3 +51,24 @@ test "each group is counted by its own ages, at home only" {
   expect future.years[1].counts
     == Counts { population: 11, schoolchildren: 1, workers: 2, elders: 8 }
 }
+
+test "with families, a baby born away isn't one of the village's births, and arrives with its mother" {
+  future = future_of("families 0\naway 20 3 5\nbirths 20 100%\nboys 0%\nreturns 20 100% 0%", 1)
+  expect future.years[1].flows == Flows { arrivals: 6 }
+  expect future.home_at_end[women][0] == 3 and future.home_at_end[men][0] == 0
+}
+
+test "a baby whose mother dies stays where it was born" {
+  future = future_of(
+    "families 0\npeople 20 2 0\naway 20 3 0\nbirths 20 100%\ndeaths 0-19 0% 0%\ndeaths 20+ 100% 100%\ndepartures 20 100% 100%\nreturns 0+ 100% 100%",
+    2,
+  )
+  expect future.years[1].flows == Flows { births: 2, deaths: 2 }
+  expect future.years[2].flows == Flows { arrivals: 3 }
+}
+
+test "a mother whom a bad harvest drives away takes her baby" {
+  lines = "people 20 4 0\nbirths 20 100%\ndepartures 20 1% 0%\nharvest 100% x100"
+  expect future_of("families 0\n{lines}", 1).years[1].flows == Flows { births: 4, departures: 8 }
+  expect future_of(lines, 1).years[1].flows == Flows { births: 4, departures: 4 }
+}

@@ -1,6 +1,6 @@
 // Villages for the tests to share.
 import random
-import ./village { Group, Village, age_count }
+import ./village { Ages, Group, Percent, Village, age_count, oldest, women }
 import ./village_file
 
 const upper_tarn_file: [u8] = embed "../examples/upper-tarn.txt"
@@ -55,6 +55,27 @@ pub fn odd_village(seed: Int) -> Village {
   }
 
   village_with(lines)
+}
+
+// The same with families, so that the children have no babies. It has several ages of mothers, and
+// children who may have many, few or none.
+pub fn odd_families(seed: Int) -> Village {
+  var rng = random.new(seed)
+  var place = odd_village(seed)
+  last = [0, 1, 3, 14, 116, 119][rng.below(6)]
+  place.families = Ages { first: 0, last }
+  for age in 0..age_count {
+    if age <= last or rng.chance(0.3) { place.births[age] = 0 }
+  }
+
+  for _ in 0..8 {
+    age = min(last + 1 + rng.below(8), oldest)
+    if age > last { place.births[age] = Percent.units(rng.between(0, 1_000_000)) }
+    place.home[women][age] = u32(rng.below(4))
+    place.away[women][age] = u32(rng.below(3))
+  }
+
+  place
 }
 
 fn odd_chance(edit rng: random.Rng, most: Int) -> Text {

@@ -9,6 +9,9 @@ pub const max_people = 1_000_000
 
 pub type Age = Int where 0 <= it <= oldest
 
+// The first age that's past a band.
+pub type AgeEnd = Int where 0 <= it <= age_count
+
 // A band of ages, which includes both ends.
 pub data Ages { first: Age, last: Age } where first <= last
 
@@ -107,7 +110,7 @@ pub data Village {
 }
 
 // Those who are younger than this move with their mothers. It's 0 if families aren't followed.
-pub fn Village.adult_age(self) -> Int {
+pub fn Village.adult_age(self) -> AgeEnd {
   if @families is some(ages) { ages.last + 1 } else { 0 }
 }
 

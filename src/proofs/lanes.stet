@@ -41,6 +41,31 @@ spec fn are_ready(turns: [Turn], odds: Odds, keys: KeyRows) -> Bool {
   }
 }
 
+spec fn has_harvests(bad_harvest: Row, turns: [Turn]) -> Bool {
+  require turns.size == width
+
+  every lane, turn in turns { (bad_harvest[lane] != 0) == turn.has_bad_harvest() }
+}
+
+spec fn has_women(rows: [Row; age_count], place: Place, turns: [Turn]) -> Bool {
+  require turns.size == width
+
+  every age in 0..age_count {
+    every lane, turn in turns { rows[age][lane] == turn.living(place, women, age) }
+  }
+}
+
+// The babies are those of the mothers who are younger than `end`.
+spec fn Babies.are_of(self, turns: [Turn], place: Place, sex: Int, end: Int) -> Bool {
+  require turns.size == width
+
+  every lane, turn in turns {
+    @born[lane] == turn.under(births_in(place), sex, end)
+      and @carried[lane] == turn.under(:carried(place), sex, end)
+      and @carried[lane] <= @born[lane]
+  }
+}
+
 spec fn KeyRows.at(self, lane: Int) -> Key {
   require 0 <= lane < width
 
@@ -54,9 +79,11 @@ spec fn Events.are_counted(self, turns: [Turn], sex: Int, age: Int) -> Bool {
   every lane, turn in turns {
     (@bad_harvest[lane] != 0) == turn.has_bad_harvest()
       and @births[lane] == counted(turn, :born, sex, age_count)
-      and @arrivals[lane] == counted(turn, :returned, sex, age)
+      and @arrivals[lane]
+        == counted(turn, :returned, sex, age) + counted(turn, :carried(:away), sex, age_count)
       and @deaths[lane] == counted(turn, :died, sex, age)
-      and @departures[lane] == counted(turn, :left, sex, age)
+      and @departures[lane]
+        == counted(turn, :left, sex, age) + counted(turn, :carried(:at_home), sex, age_count)
   }
 }
 

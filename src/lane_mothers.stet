@@ -1,0 +1,118 @@
+// The women in the 32 lanes, as mothers: the babies that they have, and whom they take along.
+part of lanes
+
+// The babies of one sex who are born in one place, and how many of them move with their mothers.
+type Babies { born: Row = zeros, carried: Row = zeros }
+
+// Returns those who stay where they were born, with those who are carried in from the other place.
+inline fn Babies.joined_by(self, others: Babies) -> Row {
+  proved require every lane in 0..width {
+    @carried[lane] <= @born[lane] <= max_people and others.carried[lane] <= max_people
+  }
+
+  claim never panics
+  claim every lane in 0..width {
+    result[lane] == @born[lane] - @carried[lane] + others.carried[lane]
+  }
+
+  var row = zeros
+  for lane in 0..width {
+    row[lane] = @born[lane] - @carried[lane] + others.carried[lane]
+  }
+
+  row
+}
+
+// Returns the girls and the boys.
+simd fn have_babies(
+  mothers: [Row; age_count],
+  place: Place,
+  odds: Odds,
+  keys: KeyRows,
+  bad_harvest: Row,
+  turns: ProofOnly<List<Turn>>,
+) -> [Babies; 2] {
+  proved require are_ready(turns, odds, keys) and has_harvests(bad_harvest, turns)
+  proved require has_women(mothers, place, turns)
+  claim never panics
+  claim result[women].are_of(turns, place, women, age_count)
+    and result[men].are_of(turns, place, men, age_count)
+
+  var girls = Babies {}, boys = Babies {}
+  if not odds.has_births(place) { return [girls, boys] }
+  for age in 0..age_count {
+    invariant girls.are_of(turns, place, women, age) and boys.are_of(turns, place, men, age)
+
+    cutoffs = odds.babies[age]
+    if cutoffs.either == 0 { continue }
+    ticket = first_ticket(place.baby, women, age)
+    (sons, daughters) = split(mothers[age], cutoffs.first, [cutoffs.either; width], keys, ticket)
+    prove every lane, turn in turns {
+      sons[lane] == turn.born_in(place, men, age)
+        and daughters[lane] == turn.born_in(place, women, age)
+    }
+
+    add(edit boys.born, sons)
+    add(edit girls.born, daughters)
+    if not odds.has_families() { continue }
+
+    fate = odds.fates[women][age]
+    moves = moves_alone(fate, place, bad_harvest)
+    fate_ticket = first_ticket(place.fate, women, age)
+    (carried_sons, carried_daughters) =
+      split_movers(mothers[age], cutoffs, keys, ticket, fate.dies, moves, fate_ticket)
+    prove every lane, turn in turns {
+      carried_sons[lane] == turn.carried(place, men, age)
+        and carried_daughters[lane] == turn.carried(place, women, age)
+    }
+
+    add(edit boys.carried, carried_sons)
+    add(edit girls.carried, carried_daughters)
+  }
+
+  [girls, boys]
+}
+
+// Splits a cohort as `split` does, but counts only those whose fate is to move.
+inline fn split_movers(
+  counts: Row,
+  cutoffs: Cutoffs,
+  keys: KeyRows,
+  ticket: u32,
+  dies: u32,
+  moves: Row,
+  fate_ticket: u32,
+) -> (Row, Row) {
+  proved require max(ticket, fate_ticket) <= 1 << 31
+  proved require every lane in 0..width { counts[lane] <= max_people }
+  claim never panics
+  claim every lane in 0..width {
+    (key, people) = (keys.at(lane), counts[lane])
+    result.0[lane] == draws_both(key, ticket, people, cutoffs.first, fate_ticket, dies, moves[lane])
+      and result.0[lane] + result.1[lane]
+        == draws_both(key, ticket, people, cutoffs.either, fate_ticket, dies, moves[lane])
+  }
+
+  var firsts = zeros, eithers = zeros
+  for person in 0..largest(counts) {
+    invariant every lane in 0..width {
+      (key, done) = (keys.at(lane), min(person, counts[lane]))
+      firsts[lane] == draws_both(key, ticket, done, cutoffs.first, fate_ticket, dies, moves[lane])
+        and eithers[lane]
+          == draws_both(key, ticket, done, cutoffs.either, fate_ticket, dies, moves[lane])
+        and firsts[lane] <= eithers[lane] <= person
+    }
+
+    (own_ticket, own_fate_ticket) = (ticket + person, fate_ticket + person)
+    for lane in 0..width {
+      is_mover = person < counts[lane] and dies <= keys.draw(lane, own_fate_ticket) < moves[lane]
+      drawn = if is_mover { keys.draw(lane, own_ticket) } else { certain }
+      firsts[lane] += if drawn < cutoffs.first { 1 } else { 0 }
+      eithers[lane] += if drawn < cutoffs.either { 1 } else { 0 }
+    }
+  }
+
+  var seconds = zeros
+  for lane in 0..width { seconds[lane] = eithers[lane] - firsts[lane] }
+  (firsts, seconds)
+}
