@@ -116,3 +116,119 @@ inline fn split_movers(
   for lane in 0..width { seconds[lane] = eithers[lane] - firsts[lane] }
   (firsts, seconds)
 }
+
+// The chance that a child goes with its possible mothers, in each lane where it has any.
+type ChanceRow = [Chance?; width]
+
+// Returns a row for each age that counts as a child's.
+simd fn chances_of_following(
+  cohorts: [Row; age_count],
+  place: Place,
+  odds: Odds,
+  keys: KeyRows,
+  bad_harvest: Row,
+  turns: ProofOnly<List<Turn>>,
+) -> List<ChanceRow> {
+  proved require are_ready(turns, odds, keys) and has_harvests(bad_harvest, turns)
+  proved require has_women(cohorts, place, turns)
+  claim never panics
+  claim are_chances(result, turns, place, odds.adult_age)
+
+  if not odds.has_families() { return [] }
+
+  // Women of `end` or older can't have a child by any of the birth rates so far, so they get no
+  // draws.
+  var surviving = [zeros; age_count], moving = [zeros; age_count], end = 0
+  for age in 0..age_count {
+    invariant are_drawn(surviving, moving, odds, turns, place, age)
+    invariant every younger in 0..age {
+      odds.weights[younger] == 0 or younger + odds.adult_age < end
+    }
+
+    if age < end {
+      fate = odds.fates[women][age]
+      moves = moves_alone(fate, place, bad_harvest)
+      (died, moved) =
+        split(cohorts[age], fate.dies, moves, keys, first_ticket(place.fate, women, age))
+      surviving[age] = less(cohorts[age], died)
+      moving[age] = moved
+    }
+
+    if odds.weights[age] > 0 { end = age + odds.adult_age + 1 }
+  }
+
+  var chances = List<ChanceRow>()
+  for child in 0..odds.adult_age {
+    invariant are_chances(chances, turns, place, child)
+
+    chances.push(weigh_mothers(surviving, moving, child, odds, proof_only(place), turns))
+  }
+
+  chances
+}
+
+// A sum of weights for each lane.
+type WeightRow = [u64; width]
+
+inline fn weigh_mothers(
+  surviving: [Row; age_count],
+  moving: [Row; age_count],
+  child: Age,
+  odds: Odds,
+  place: ProofOnly<Place>,
+  turns: ProofOnly<List<Turn>>,
+) -> ChanceRow {
+  proved require turns.size == width
+    and every turn in turns { turn.odds == odds and turn.is_small() }
+  proved require child < odds.adult_age
+    and are_drawn(surviving, moving, odds, turns, place, age_count)
+  claim never panics
+  claim every lane, turn in turns { turn.gives(place, child, result[lane]) }
+
+  var all: WeightRow = [0; width], movers: WeightRow = [0; width]
+  for woman in child + 1..age_count {
+    invariant every lane, turn in turns {
+      all[lane] == turn.mothers(place, child, woman).all
+        and movers[lane] == turn.mothers(place, child, woman).moving
+    }
+
+    weight = odds.weights[woman - child - 1]
+    if weight == 0 { continue }
+    add_weight(edit all, weight, surviving[woman])
+    add_weight(edit movers, weight, moving[woman])
+  }
+
+  var chances: ChanceRow = [none; width]
+  for lane in 0..width {
+    chances[lane] = chance_of_following(Int(movers[lane]), Int(all[lane]))
+  }
+
+  chances
+}
+
+inline fn add_weight(edit sum: WeightRow, weight: u32, women_weighed: Row) {
+  proved require every lane in 0..width {
+    sum[lane] + weight * women_weighed[lane] <= u64.max_value()
+  }
+
+  claim never panics
+  claim every lane in 0..width { sum[lane] == (old sum)[lane] + weight * women_weighed[lane] }
+
+  for lane in 0..width { sum[lane] += u64(weight) * u64(women_weighed[lane]) }
+}
+
+// Returns each lane's cutoff for a child's dying or moving.
+inline fn moves_with_mothers(fate: Fate, chances: ChanceRow, alone: Row) -> Row {
+  claim never panics
+  claim every lane in 0..width {
+    result[lane]
+      == if chances[lane] is some(chance) { fate.with_mothers(chance).either } else { alone[lane] }
+  }
+
+  var cutoffs = alone
+  for lane in 0..width {
+    if chances[lane] is some(chance) { cutoffs[lane] = fate.with_mothers(chance).either }
+  }
+
+  cutoffs
+}

@@ -7,10 +7,11 @@ part lane_mothers, proofs/lanes
 import ./dice { Cutoffs, Key, Keys, Place, certain, first_ticket, keys_after }
 import ./history { Counts, Flows, History, Outgrown, Year }
 import ./model { Measure, Turn, World, births_in, draws_below, draws_both }
-import ./odds { Fate, Odds }
+import ./odds { Fate, Odds, chance_of_following }
 import ./plain
 import ./village {
-  Age, Ages, Cohorts, People, Village, age_count, all_ages, max_people, men, nobody, oldest, women,
+  Age, Ages, Chance, Cohorts, People, Village, age_count, all_ages, max_people, men, nobody, oldest,
+  women,
 }
 
 // This is two vectors with AVX-512, and four with AVX2.
@@ -326,6 +327,8 @@ simd fn Batch.live_year(
 
   here = have_babies(@home[women], :at_home, odds, keys, events.bad_harvest, turns)
   there = have_babies(@away[women], :away, odds, keys, events.bad_harvest, turns)
+  leaving = chances_of_following(@home[women], :at_home, odds, keys, events.bad_harvest, turns)
+  returning = chances_of_following(@away[women], :away, odds, keys, events.bad_harvest, turns)
   for sex in 0..2 {
     invariant events.are_counted(turns, sex, age_count)
     invariant every each in 0..2 {
@@ -359,7 +362,7 @@ simd fn Batch.live_year(
 
       // Without these copies, each store below would first copy the whole batch.
       var home = copy @home[sex][age], away = copy @away[sex][age]
-      meet_fates(edit home, edit away, edit events, odds, keys, sex, age, turns)
+      meet_fates(edit home, edit away, edit events, odds, leaving, returning, keys, sex, age, turns)
       @home[sex][age] = zeros
       @away[sex][age] = zeros
       next_age = min(age + 1, oldest)
@@ -390,6 +393,8 @@ inline fn meet_fates(
   edit away: Row,
   edit events: Events,
   odds: Odds,
+  leaving: [ChanceRow],
+  returning: [ChanceRow],
   keys: KeyRows,
   sex: Int,
   age: Age,
@@ -398,6 +403,8 @@ inline fn meet_fates(
   require 0 <= sex < 2
   proved require are_ready(turns, odds, keys) and has_cohort(home, away, turns, sex, age)
   proved require events.are_counted(turns, sex, age + 1)
+  proved require are_chances(leaving, turns, :at_home, odds.adult_age)
+    and are_chances(returning, turns, :away, odds.adult_age)
   claim never panics
   claim has_survivors(home, away, turns, sex, age) and events.are_counted(turns, sex, age)
   claim every lane in 0..width {
@@ -405,8 +412,13 @@ inline fn meet_fates(
   }
 
   fate = odds.fates[sex][age]
-  leaves = moves_alone(fate, :at_home, events.bad_harvest)
-  returns = moves_alone(fate, :away, events.bad_harvest)
+  var leaves = moves_alone(fate, :at_home, events.bad_harvest)
+  var returns = moves_alone(fate, :away, events.bad_harvest)
+  if age < odds.adult_age {
+    leaves = moves_with_mothers(fate, leaving[age], leaves)
+    returns = moves_with_mothers(fate, returning[age], returns)
+  }
+
   (died, left) = split(home, fate.dies, leaves, keys, first_ticket(:fate_at_home, sex, age))
   (died_away, returned) = split(away, fate.dies, returns, keys, first_ticket(:fate_away, sex, age))
   prove every lane, turn in turns {
@@ -515,4 +527,14 @@ inline fn add(edit sum: Row, row: Row) {
   claim every lane in 0..width { sum[lane] == (old sum)[lane] + row[lane] }
 
   for lane in 0..width { sum[lane] += row[lane] }
+}
+
+inline fn less(whole: Row, part: Row) -> Row {
+  proved require every lane in 0..width { part[lane] <= whole[lane] }
+  claim never panics
+  claim every lane in 0..width { result[lane] == whole[lane] - part[lane] }
+
+  var rest = zeros
+  for lane in 0..width { rest[lane] = whole[lane] - part[lane] }
+  rest
 }

@@ -83,6 +83,48 @@ test "a newborn goes with its own mother, and not with some other woman" {
   expect flows.any(year => year.births == 1 and year.arrivals == 1)
 }
 
+// One woman weighing 40% moves, two weighing 5% stay, and one weighing 50% dies. The children's own
+// rate, the harvest, the men and the women in the other place all have to make no difference.
+test "each surviving child moves by the weight of its possible mothers who do" {
+  (here, there) = each(("people", "away"), ("away", "people"))
+  flows = first_years("""
+    families 0-14
+    {here} 9 10 10
+    {here} 35 1 0
+    {here} 36 2 7
+    {here} 37 1 0
+    {there} 36 9 0
+    births 25 40%
+    births 26 5%
+    births 27 50%
+    deaths 0-9 25% 25%
+    deaths 10-36 0% 0%
+    deaths 37+ 100% 100%
+    departures 0-34 10% 10%
+    departures 35 50% 0%
+    returns 0-34 10% 10%
+    returns 35 100% 0%
+    harvest 100% x2
+    """)
+  expect is_binomial(flows.map(year => year.departures + year.arrivals - 1), 20, 0.75 * 0.8)
+}
+
+test "children go by what their mothers do in that future, and not by the mothers' rate" {
+  flows = first_years(
+    "families 0-14\npeople 0-14 15 15\npeople 40 1 0\nbirths 20-39 0.0001%\ndepartures 0+ 30% 30%"
+  )
+  expect flows.all(year => year.departures == 0 or year.departures == 31)
+  expect is_binomial(flows.map(year => year.departures / 31), 1, 0.3)
+}
+
+test "the heaviest mothers that the limit allows take their child, or keep it" {
+  (rate, departures) = each(("100%", 1_000_000), ("0%", 0))
+  place = village_with(
+    "families 0\npeople 0 1 0\npeople 21 999999 0\nbirths 20 100%\ndepartures 0-20 50% 50%\ndepartures 21 {rate} 0%"
+  )
+  expect follow(place, Odds(place), 1, 0, 1, 1)[0].years[1].flows == Flows { departures }
+}
+
 test "bad harvests come at their rate, and the years don't depend on each other" {
   place = village_with("people 30 1 1\nharvest 25% x2")
   var counts = List<Int>()

@@ -223,6 +223,67 @@ fn expect_ledger(lines: Str, rows: Str) {
   })
 }
 
+test "children leave and return with their mothers, until they're too old" with scenarios {
+  lines = """
+    people 0-9 0 0
+    people 10-15 6 6
+    people 16-39 0 0
+    people 40 3 3
+    births 20-29 10%
+    deaths 0+ 0% 0%
+    departures 40 100% 0%
+    returns 42 100% 0%
+    """
+  expect_ledger(lines, """
+    2027                                                18
+    2028       0         0       0          13           5
+    2029       0         0       0           0           5
+    2030       0         9       0           0          14
+    2031       0         0       0           0          14
+    """)
+}
+
+test "a child stays with its mother through a bad harvest, unless it has none" with scenarios {
+  lines = """
+    people 0 0 1
+    people 1-13 0 0
+    people 14 1 1
+    people 15-39 0 0
+    people 40 1 1
+    births 20-29 10%
+    deaths 0+ 0% 0%
+    departures 0-19 50% 50%
+    returns 0+ 0% 0%
+    harvest 100% x2
+    """
+  expect_ledger(lines, """
+    2027                                                 5
+    2028       0         0       0           1           4  bad
+    2029       0         0       0           2           2  bad
+    2030       0         0       0           0           2  bad
+    """)
+}
+
+test "children who were born away come home with their mothers" with scenarios {
+  lines = """
+    people 0-59 0 0
+    people 60 1 1
+    away 25 2 0
+    births 25-28 100%
+    deaths 0+ 0% 0%
+    departures 0+ 0% 0%
+    returns 27 100% 0%
+    """
+  expect_ledger(lines, """
+    2027                                                 2
+    2028       0         0       0           0           2
+    2029       0         0       0           0           2
+    2030       0         8       0           0          10
+    2031       2         0       0           0          12
+    2032       0         0       0           0          12
+    """)
+}
+
 test "a newborn leaves with its mother, and stays if she dies" with scenarios {
   lines = """
     people 0-24 0 0

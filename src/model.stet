@@ -6,8 +6,8 @@ import ./dice { Key, Place, drawn, key_of, ticket_of }
 import ./history { Counts, Flows, History, Year }
 import ./odds { Fate, Odds }
 import ./village {
-  Ages, Cohorts, Group, People, Threshold, Village, age_count, count_aged, headcount, max_people,
-  men, oldest, women,
+  Ages, Chance, Cohorts, Group, People, Threshold, Village, age_count, count_aged, headcount,
+  max_people, men, oldest, women,
 }
 
 // One year of one future: the people at its start, and the dice that decide what becomes of them.
@@ -88,12 +88,76 @@ pub spec fn Turn.moves_alone(self, place: Place, sex: Int, age: Int) -> Int {
   if place is :at_home { @leaves(sex, age) } else { @fate(sex, age).returns }
 }
 
-pub spec fn Turn.below_at_home(self, sex: Int, age: Int, cutoff: Int) -> Int {
-  draws_below(@key, ticket_of(:fate_at_home, sex, age), @home(sex, age), cutoff)
+// How many of a cohort draw below the cutoff for their fate.
+pub spec fn Turn.below(self, place: Place, sex: Int, age: Int, cutoff: Int) -> Int {
+  draws_below(@key, ticket_of(place.fate, sex, age), @living(place, sex, age), cutoff)
 }
 
-pub spec fn Turn.below_away(self, sex: Int, age: Int, cutoff: Int) -> Int {
-  draws_below(@key, ticket_of(:fate_away, sex, age), @away(sex, age), cutoff)
+// How many women of this age survive the year, and how many of those move. Only adults can be
+// mothers, so these go by the file's own rates.
+pub spec fn Turn.women_surviving(self, place: Place, age: Int) -> Int {
+  @living(place, women, age) - @below(place, women, age, @fate(women, age).dies)
+}
+
+pub spec fn Turn.women_moving(self, place: Place, age: Int) -> Int {
+  opaque
+
+  claim 0 <= result <= @women_surviving(place, age) by {
+    higher_cutoff_takes_more(
+      @key,
+      ticket_of(place.fate, women, age),
+      @living(place, women, age),
+      @fate(women, age).dies,
+      @moves_alone(place, women, age),
+    )
+  }
+
+  @below(place, women, age, @moves_alone(place, women, age))
+    - @below(place, women, age, @fate(women, age).dies)
+}
+
+// What a woman of one age weighs, as the possible mother of a child of another.
+pub spec fn Turn.weight(self, woman: Int, child: Int) -> Int {
+  @odds.weights.get(woman - child - 1) else 0
+}
+
+pub spec data Weights { all: Int, moving: Int }
+
+// The weight of a child's possible mothers who are younger than `end`, and of those who move.
+pub spec fn Turn.mothers(self, place: Place, child: Int, end: Int) -> Weights {
+  claim 0 <= result.moving <= result.all
+
+  if end <= 0 { return Weights { all: 0, moving: 0 } }
+  (younger, weight) = (@mothers(place, child, end - 1), @weight(end - 1, child))
+  Weights {
+    all: younger.all + weight * @women_surviving(place, end - 1),
+    moving: younger.moving + weight * @women_moving(place, end - 1),
+  }
+}
+
+// The chance that a survivor goes with its possible mothers, to the nearest millionth. It's none
+// for an adult, and for a child who has no possible mother.
+pub spec fn Turn.follows(self, place: Place, age: Int) -> Int? {
+  opaque
+
+  claim if age >= @odds.adult_age { result is none }
+  claim if result is some(millionths) { 0 <= millionths <= 1_000_000 }
+
+  mothers = @mothers(place, age, age_count)
+  if age >= @odds.adult_age or mothers.all == 0 { return none }
+  (1_000_000 * mothers.moving + mothers.all / 2) / mothers.all
+}
+
+// The cutoff for dying or moving.
+pub spec fn Turn.moves(self, place: Place, sex: Int, age: Int) -> Int {
+  opaque
+
+  claim @fate(sex, age).dies <= result <= dice.certain
+  claim if age >= @odds.adult_age { result == @moves_alone(place, sex, age) }
+
+  millionths = @follows(place, age) else return @moves_alone(place, sex, age)
+  dies = @fate(sex, age).dies
+  dies + ((dice.certain - dies) * millionths + 500_000) / 1_000_000
 }
 
 // These four say how many of one sex and age meet each fate.
@@ -102,7 +166,7 @@ pub spec fn Turn.died(self, sex: Int, age: Int) -> Int {
 
   claim 0 <= result <= @home(sex, age)
 
-  @below_at_home(sex, age, @fate(sex, age).dies)
+  @below(:at_home, sex, age, @fate(sex, age).dies)
 }
 
 pub spec fn Turn.left(self, sex: Int, age: Int) -> Int {
@@ -114,11 +178,11 @@ pub spec fn Turn.left(self, sex: Int, age: Int) -> Int {
       ticket_of(:fate_at_home, sex, age),
       @home(sex, age),
       @fate(sex, age).dies,
-      @leaves(sex, age),
+      @moves(:at_home, sex, age),
     )
   }
 
-  @below_at_home(sex, age, @leaves(sex, age)) - @died(sex, age)
+  @below(:at_home, sex, age, @moves(:at_home, sex, age)) - @died(sex, age)
 }
 
 pub spec fn Turn.died_away(self, sex: Int, age: Int) -> Int {
@@ -126,7 +190,7 @@ pub spec fn Turn.died_away(self, sex: Int, age: Int) -> Int {
 
   claim 0 <= result <= @away(sex, age)
 
-  @below_away(sex, age, @fate(sex, age).dies)
+  @below(:away, sex, age, @fate(sex, age).dies)
 }
 
 pub spec fn Turn.returned(self, sex: Int, age: Int) -> Int {
@@ -138,11 +202,11 @@ pub spec fn Turn.returned(self, sex: Int, age: Int) -> Int {
       ticket_of(:fate_away, sex, age),
       @away(sex, age),
       @fate(sex, age).dies,
-      @fate(sex, age).returns,
+      @moves(:away, sex, age),
     )
   }
 
-  @below_away(sex, age, @fate(sex, age).returns) - @died_away(sex, age)
+  @below(:away, sex, age, @moves(:away, sex, age)) - @died_away(sex, age)
 }
 
 // How many women of this age can have a baby. Those who are away can only with families.

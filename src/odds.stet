@@ -23,6 +23,26 @@ pub fn Fate.at_home(self, had_bad_harvest: Bool) -> Cutoffs {
 
 pub fn Fate.away(self) -> Cutoffs { Cutoffs { first: @dies, either: @returns } }
 
+// The cutoffs for a child whose mothers give it this chance of moving, in place of its own.
+pub inline fn Fate.with_mothers(self, chance: Chance) -> Cutoffs {
+  Cutoffs { first: @dies, either: @dies + portion(certain - @dies, chance) }
+}
+
+// A woman's weight as a child's possible mother is a birth rate, in millionths.
+pub const max_weight = 1_000_000
+
+pub type Weight = u32 where it <= max_weight
+
+// Returns a child's chance of moving, from the weight of its possible mothers who move and of them
+// all. It's none if there are no such women.
+pub inline fn chance_of_following(moving: Int, all: Int) -> Chance? {
+  require 0 <= moving <= all <= max_weight * village.max_people
+  claim never panics
+
+  if all == 0 { return none }
+  Percent.units((moving * Percent(100).units + all / 2) / all)
+}
+
 pub type Fates = [Fate; age_count]
 
 const stays = Fate { dies: 0, leaves: 0, leaves_in_bad_year: 0, returns: 0 }
@@ -32,7 +52,8 @@ pub data Odds {
   bad_harvest: Cutoff,
   babies: [Cutoffs; age_count] = [no_baby; age_count],  // A woman has a boy, or a girl.
   fates: [Fates; 2] = [[stays; age_count]; 2],
-  adult_age: AgeEnd = 0,  // Those who are younger move with their mothers.
+  adult_age: AgeEnd = 0,                          // Those who are younger move with their mothers.
+  weights: [Weight; age_count] = [0; age_count],  // These go by a woman's age at the child's birth.
 }
 
 pub fn Odds.has_families(self) -> Bool { @adult_age > 0 }
@@ -52,6 +73,7 @@ pub fn Odds.new(village: Village) -> Odds {
   for age in 0..age_count {
     baby = portion(certain, village.births[age])
     odds.babies[age] = Cutoffs { first: portion(baby, village.boys), either: baby }
+    odds.weights[age] = u32(village.births[age].units)
     odds.fates[women][age] = Fate(village, women, age)
     odds.fates[men][age] = Fate(village, men, age)
   }
@@ -63,6 +85,7 @@ pub fn Odds.new(village: Village) -> Odds {
 spec fn Odds.has_rates(self, village: Village, age: Age) -> Bool {
   is_portion(@babies[age].either, certain, village.births[age].units)
     and is_portion(@babies[age].first, @babies[age].either, village.boys.units)
+    and @weights[age] == village.births[age].units
     and @fates[women][age].has_rates(village, women, age)
     and @fates[men][age].has_rates(village, men, age)
 }

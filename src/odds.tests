@@ -18,3 +18,12 @@ test "rates become cutoffs" {
 test "a bad harvest never lowers the chance of leaving" (departure: Chance, harvest: BadHarvest) {
   if harvest.can_raise(departure) { expect raised(departure, harvest) >= departure }
 }
+
+test "a child's chance is to the nearest millionth, and exact at 0% and 100%" {
+  most = max_weight * village.max_people
+  expect chance_of_following(0, 0) is none
+  expect chance_of_following(400_000, 500_000) == 80
+  expect chance_of_following(1, 3) == 33.3333 and chance_of_following(2, 3) == 66.6667
+  all = each(1, 3, most)
+  expect chance_of_following(0, all) == 0 and chance_of_following(all, all) == 100
+}

@@ -1,5 +1,5 @@
 import ./plain
-import ./samples { odd_village, upper_tarn, village_with }
+import ./samples { odd_families, odd_village, upper_tarn, village_with }
 
 type FewFutures = Futures where it <= 70
 
@@ -70,6 +70,11 @@ test "an outlook sums up the plain futures" (
   expect_plain_answers(odd_village(shape), Plan { futures, years: 2, seed, is_plain })
 }
 
+test "an outlook sums up the plain futures, with families" {
+  plan = Plan { futures: 35, years: 3, seed: 1, is_plain: each(false, true) }
+  expect_plain_answers(odd_families(each(0..6)), plan)
+}
+
 test "a longer step keeps only its own years, and the last" {
   expect_plain_answers(upper_tarn(), Plan { futures: 3, years: 7, step: each(3, 7, 9), seed: 1 })
 }
@@ -95,7 +100,8 @@ test "a job fits in a batch" (futures: Futures, core_count: CoreCount) {
 }
 
 test "the outlook is the same on any number of cores" {
-  (place, plan) = (upper_tarn(), Plan { futures: 1100, years: 2, seed: 1 })
+  place = Village { ..upper_tarn(), families: each(none, some(Ages { first: 0, last: 14 })) }
+  plan = Plan { futures: 1100, years: 2, seed: 1 }
   expect project_on(each(2, 3, 256), place, plan) == project_on(1, place, plan)
 }
 
@@ -158,28 +164,59 @@ fn expected_flows(place: Village, years: Int) -> [F64; 4] {
   push = 1.0 + F64(place.bad_harvest.chance) / 100.0 * (F64(place.bad_harvest.factor) - 1.0)
   var births = 0.0, arrivals = 0.0, deaths = 0.0, departures = 0.0
   for _ in 0..years {
-    var next_home = [[0.0; 120]; 2], next_away = [[0.0; 120]; 2], babies = 0.0
+    var next_home = [[0.0; 120]; 2], next_away = [[0.0; 120]; 2]
+    var babies = 0.0, babies_leaving = 0.0, babies_away = 0.0, babies_returning = 0.0
     for age in 0..120 {
-      babies += home[women][age] * F64(place.births[age]) / 100.0
       for sex in 0..2 {
         survival = 1.0 - F64(place.deaths[sex][age]) / 100.0
-        left = home[sex][age] * survival * push * F64(place.departures[sex][age]) / 100.0
-        returned = away[sex][age] * survival * F64(place.returns[sex][age]) / 100.0
+        leaving = mothers_rate(place, age, home[women], place.departures[women])
+          else F64(place.departures[sex][age])
+        returning = mothers_rate(place, age, away[women], place.returns[women])
+          else F64(place.returns[sex][age])
+        left = home[sex][age] * survival * push * leaving / 100.0
+        returned = away[sex][age] * survival * returning / 100.0
         next_home[sex][min(age + 1, 119)] += home[sex][age] * survival - left + returned
         next_away[sex][min(age + 1, 119)] += away[sex][age] * survival + left - returned
         arrivals += returned
         deaths += home[sex][age] * (1.0 - survival)
         departures += left
+        if sex == men { continue }
+
+        rate = F64(place.births[age]) / 100.0
+        babies += home[sex][age] * rate
+        if place.families is none { continue }
+        babies_away += away[sex][age] * rate
+        babies_leaving += left * rate
+        babies_returning += returned * rate
       }
     }
 
-    next_home[men][0] = babies * F64(place.boys) / 100.0
-    next_home[women][0] = babies - next_home[men][0]
+    for (sex, share) in [(men, F64(place.boys) / 100.0), (women, 1.0 - F64(place.boys) / 100.0)] {
+      next_home[sex][0] = share * (babies - babies_leaving + babies_returning)
+      next_away[sex][0] = share * (babies_away - babies_returning + babies_leaving)
+    }
+
     births += babies
+    departures += babies_leaving
+    arrivals += babies_returning
     (home, away) = (next_home, next_away)
   }
 
   [births, arrivals, deaths, departures]
+}
+
+// The rate of moving among a child's possible mothers, on average by their weights.
+fn mothers_rate(place: Village, child: Int, cohorts: [F64; 120], rates: village.Rates) -> F64? {
+  if child > (try place.families).last { return none }
+  var all = 0.0, moving = 0.0
+  for woman in child + 1..120 {
+    survivors = cohorts[woman] * (1.0 - F64(place.deaths[women][woman]) / 100.0)
+    weight = survivors * F64(place.births[woman - child - 1])
+    all += weight
+    moving += weight * F64(rates[woman])
+  }
+
+  if all > 0.0 { moving / all } else { none }
 }
 
 test "over a generation, the futures average out to the usual projection" {
@@ -191,5 +228,26 @@ test "over a generation, the futures average out to the usual projection" {
   // of the mean. The totals themselves are from 90 to 160.
   for at, total in [flows.births, flows.arrivals, flows.deaths, flows.departures] {
     expect (F64(total) / F64(plan.futures) - expected[at]).abs() < 4.0
+  }
+}
+
+test "with families, a large village's futures average out to the usual projection" {
+  var place = upper_tarn()
+  place.families = Ages { first: 0, last: 14 }
+  place.bad_harvest.chance = 100
+  for sex in 0..2 {
+    for age in 0..120 {
+      place.home[sex][age] *= 30
+      place.away[sex][age] *= 30
+    }
+  }
+
+  plan = Plan { futures: 32, years: 30, seed: 1 }
+  (flows, expected) = (project(place, plan).flows, expected_flows(place, plan.years))
+
+  // One future's totals have a standard deviation of up to 120, so 100 is about five standard
+  // errors of the mean.
+  for at, total in [flows.births, flows.arrivals, flows.deaths, flows.departures] {
+    expect (F64(total) / F64(plan.futures) - expected[at]).abs() < 100.0
   }
 }

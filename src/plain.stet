@@ -2,9 +2,10 @@
 import ./dice { Cutoffs, Key, Keys, Place, first_ticket, keys_after }
 import ./history { Counts, Flows, History, Outgrown, Year }
 import ./model { Turn, World, births_in, draws_below, draws_both }
-import ./odds { Odds }
+import ./odds { Fate, Odds, chance_of_following }
 import ./village {
-  Cohorts, People, Village, age_count, headcount, max_people, men, nobody, oldest, women,
+  Age, Chance, Cohorts, People, Village, age_count, headcount, max_people, men, nobody, oldest,
+  women,
 }
 
 pub fn follow(village: Village, odds: Odds, seed: Int, future: Int, years: u16) -> History {
@@ -74,35 +75,101 @@ fn live_year(
   claim headcount(home)
     == headcount(old home) + result.births + result.arrivals - result.deaths - result.departures
 
-  here = have_babies(home[women], :at_home, odds, key, had_bad_harvest, turn)
-  there = have_babies(away[women], :away, odds, key, had_bad_harvest, turn)
+  here = Mothers(home[women], :at_home, odds, key, had_bad_harvest, turn)
+  there = Mothers(away[women], :away, odds, key, had_bad_harvest, turn)
   female = grow_older(
     edit home[women],
     edit away[women],
     women,
-    here[women],
-    there[women],
+    here,
+    there,
     odds,
     key,
     had_bad_harvest,
     turn,
   )
-  male = grow_older(
-    edit home[men],
-    edit away[men],
-    men,
-    here[men],
-    there[men],
-    odds,
-    key,
-    had_bad_harvest,
-    turn,
-  )
+  male =
+    grow_older(edit home[men], edit away[men], men, here, there, odds, key, had_bad_harvest, turn)
   Flows {
     births: female.births + male.births,
     arrivals: female.arrivals + male.arrivals,
     deaths: female.deaths + male.deaths,
     departures: female.departures + male.departures,
+  }
+}
+
+// What one place's women do in a year. A child's chance of moving is listed by its age.
+data Mothers { babies: [Babies; 2], chances: List<Chance?> }
+
+spec fn Mothers.are_of(self, turn: Turn, place: Place) -> Bool {
+  (every sex in 0..2 { @babies[sex].are_of(turn, place, sex, age_count) })
+    and are_chances(@chances, turn, place, turn.odds.adult_age)
+}
+
+spec fn are_chances(chances: [Chance?], turn: Turn, place: Place, end: Int) -> Bool {
+  chances.size == end and every age, chance in chances { turn.gives(place, age, chance) }
+}
+
+fn Mothers.new(
+  cohorts: Cohorts,
+  place: Place,
+  odds: Odds,
+  key: Key,
+  had_bad_harvest: Bool,
+  turn: ProofOnly<Turn>,
+) -> Mothers {
+  proved require turn.odds == odds and turn.key == key and turn.is_small()
+  proved require had_bad_harvest == turn.has_bad_harvest()
+  proved require every age in 0..age_count { cohorts[age] == turn.living(place, women, age) }
+  claim never panics
+  claim result.are_of(turn, place)
+
+  babies = have_babies(cohorts, place, odds, key, had_bad_harvest, turn)
+  if not odds.has_families() { return Mothers { babies, chances: [] } }
+
+  var surviving = nobody, moving = nobody
+  for age in 0..age_count {
+    invariant every done in 0..age {
+      surviving[done] == turn.women_surviving(place, done)
+        and moving[done] == turn.women_moving(place, done)
+    }
+
+    fate = odds.fates[women][age].alone(place, had_bad_harvest)
+    (died, moved) = split(cohorts[age], fate, key, first_ticket(place.fate, women, age))
+    surviving[age] = remaining(cohorts[age], died, 0)
+    moving[age] = moved
+  }
+
+  var chances = List<Chance?>()
+  for child in 0..odds.adult_age {
+    invariant are_chances(chances, turn, place, child)
+
+    var all_weight = 0, moving_weight = 0
+    for woman in 0..age_count {
+      invariant all_weight == turn.mothers(place, child, woman).all
+        and moving_weight == turn.mothers(place, child, woman).moving
+
+      proof model.mothers_are_light(turn, place, child, woman + 1)
+      if woman <= child { continue }
+      weight = Int(odds.weights[woman - child - 1])
+      all_weight += weight * surviving[woman]
+      moving_weight += weight * moving[woman]
+    }
+
+    proof model.mothers_are_light(turn, place, child, age_count)
+    chances.push(chance_of_following(moving_weight, all_weight))
+  }
+
+  Mothers { babies, chances }
+}
+
+// Returns the cutoffs for those of this age. An adult, or a child with no possible mother, is
+// alone.
+fn Mothers.cutoffs(self, age: Age, fate: Fate, alone: Cutoffs) -> Cutoffs {
+  if age < @chances.size and @chances[age] is some(chance) {
+    fate.with_mothers(chance)
+  } else {
+    alone
   }
 }
 
@@ -152,13 +219,13 @@ fn have_babies(
   babies
 }
 
-// Takes one sex through a year, with its babies who are born here, at home, and there, away.
+// Takes one sex through a year, given what the mothers do here, at home, and there, away.
 fn grow_older(
   edit home: Cohorts,
   edit away: Cohorts,
   sex: Int,
-  here: Babies,
-  there: Babies,
+  here: Mothers,
+  there: Mothers,
   odds: Odds,
   key: Key,
   had_bad_harvest: Bool,
@@ -166,25 +233,25 @@ fn grow_older(
 ) -> Flows {
   proved require 0 <= sex < 2 and turn.odds == odds and turn.key == key
   proved require had_bad_harvest == turn.has_bad_harvest()
-  proved require here.are_of(turn, :at_home, sex, age_count)
-    and there.are_of(turn, :away, sex, age_count)
+  proved require here.are_of(turn, :at_home) and there.are_of(turn, :away)
   proved require every age in 0..age_count {
     home[age] == turn.home(sex, age) and away[age] == turn.away(sex, age)
   }
 
   proved require turn.is_small()
   claim never panics
-  claim turn.ends_with(sex, home, away) and result.births == here.born
-  claim result.arrivals == turn.under(:returned, sex, age_count) + there.carried
+  claim turn.ends_with(sex, home, away) and result.births == here.babies[sex].born
+  claim result.arrivals == turn.under(:returned, sex, age_count) + there.babies[sex].carried
   claim result.deaths == turn.under(:died, sex, age_count)
-  claim result.departures == turn.under(:left, sex, age_count) + here.carried
+  claim result.departures == turn.under(:left, sex, age_count) + here.babies[sex].carried
   claim home.sum()
     == (old home).sum() + result.births + result.arrivals - result.deaths - result.departures
 
-  var flows = Flows { births: here.born, arrivals: there.carried, departures: here.carried }
+  (ours, theirs) = (here.babies[sex], there.babies[sex])
+  var flows = Flows { births: ours.born, arrivals: theirs.carried, departures: ours.carried }
   var next_home = nobody, next_away = nobody
-  next_home[0] = remaining(here.born, 0, here.carried) + there.carried
-  next_away[0] = remaining(there.born, 0, there.carried) + here.carried
+  next_home[0] = remaining(ours.born, 0, ours.carried) + theirs.carried
+  next_away[0] = remaining(theirs.born, 0, theirs.carried) + ours.carried
   for age in 0..age_count {
     invariant next_home.sum()
       == home[..age].sum() + flows.births + flows.arrivals - flows.deaths - flows.departures
@@ -201,9 +268,10 @@ fn grow_older(
     }
 
     fate = odds.fates[sex][age]
-    (died, left) =
-      split(home[age], fate.at_home(had_bad_harvest), key, first_ticket(:fate_at_home, sex, age))
-    (died_away, returned) = split(away[age], fate.away(), key, first_ticket(:fate_away, sex, age))
+    leaving = here.cutoffs(age, fate, fate.at_home(had_bad_harvest))
+    returning = there.cutoffs(age, fate, fate.away())
+    (died, left) = split(home[age], leaving, key, first_ticket(:fate_at_home, sex, age))
+    (died_away, returned) = split(away[age], returning, key, first_ticket(:fate_away, sex, age))
     prove died == turn.died(sex, age) and left == turn.left(sex, age)
     prove died_away == turn.died_away(sex, age) and returned == turn.returned(sex, age)
 

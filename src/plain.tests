@@ -72,3 +72,16 @@ test "a mother whom a bad harvest drives away takes her baby" {
   expect future_of("families 0\n{lines}", 1).years[1].flows == Flows { births: 4, departures: 8 }
   expect future_of(lines, 1).years[1].flows == Flows { births: 4, departures: 4 }
 }
+
+test "a woman is a possible mother only if she had a birth rate in the year before age 0" {
+  age = each(0..=oldest)
+  lines = "families 0-9\npeople 9 0 1\npeople {age} 1 0\nbirths 20-21 1%\ndepartures 0+ 100% 0%"
+  if age != 9 {
+    expect future_of(lines, 1).years[1].flows.departures == if age is 30 | 31 { 2 } else { 1 }
+  }
+}
+
+test "a child whose possible mothers all die moves by its own rate" {
+  lines = "families 0-9\npeople 9 2 3\naway 9 4 5\npeople 30 1 0\naway 30 1 0\nbirths 20 1%\ndeaths 0-29 0% 0%\ndeaths 30+ 100% 0%\ndepartures 9 100% 0%\nreturns 9 0% 100%"
+  expect future_of(lines, 1).years[1].flows == Flows { arrivals: 5, deaths: 1, departures: 2 }
+}

@@ -66,6 +66,34 @@ spec fn Babies.are_of(self, turns: [Turn], place: Place, sex: Int, end: Int) -> 
   }
 }
 
+// The rows have the women who are younger than `end`, at each age where they can be mothers.
+spec fn are_drawn(
+  surviving: [Row; age_count],
+  moving: [Row; age_count],
+  odds: Odds,
+  turns: [Turn],
+  place: Place,
+  end: Int,
+) -> Bool {
+  require turns.size == width, end <= age_count
+
+  every age in 0..end {
+    (every younger in max(age - odds.adult_age, 0)..age { odds.weights[younger] == 0 })
+      or every lane, turn in turns {
+        surviving[age][lane] == turn.women_surviving(place, age)
+          and moving[age][lane] == turn.women_moving(place, age)
+      }
+  }
+}
+
+spec fn are_chances(chances: [ChanceRow], turns: [Turn], place: Place, end: Int) -> Bool {
+  require turns.size == width
+
+  chances.size == end and every age, row in chances {
+    every lane, turn in turns { turn.gives(place, age, row[lane]) }
+  }
+}
+
 spec fn KeyRows.at(self, lane: Int) -> Key {
   require 0 <= lane < width
 

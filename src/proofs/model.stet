@@ -56,6 +56,21 @@ pub proof fn limit_bounds_all(turn: Turn) {
   }
 }
 
+// The chance is the one with which those of this age go with their mothers.
+pub spec fn Turn.gives(self, place: Place, age: Int, chance: Chance?) -> Bool {
+  if chance is some(given) {
+    @follows(place, age) is some(millionths) and millionths == given.units
+  } else {
+    @follows(place, age) is none
+  }
+}
+
+// No sum of weights can overflow.
+pub proof fn mothers_are_light(turn: Turn, place: Place, child: Int, end: Int) {
+  require turn.is_small(), 0 <= end <= age_count
+  claim turn.mothers(place, child, end).all <= odds.max_weight * max_people
+}
+
 pub proof fn stays_deserted(odds: Odds) {
   spec turn = deserted(odds)
   claim turn.leads_to(turn) and turn.is_within_limit()
