@@ -185,17 +185,26 @@ inline fn weigh_mothers(
   claim never panics
   claim every lane, turn in turns { turn.gives(place, child, result[lane]) }
 
+  // Birth rates come in bands, so women of the same weight are pooled before it's multiplied in.
   var all: WeightRow = [0; width], movers: WeightRow = [0; width]
+  var pooled = zeros, pooled_movers = zeros
   for woman in child + 1..age_count {
     invariant every lane, turn in turns {
-      all[lane] == turn.mothers(place, child, woman).all
-        and movers[lane] == turn.mothers(place, child, woman).moving
+      (weight, so_far) = (turn.weight(woman, child), turn.mothers(place, child, woman))
+      all[lane] + weight * pooled[lane] == so_far.all
+        and movers[lane] + weight * pooled_movers[lane] == so_far.moving
+        and pooled_movers[lane] <= pooled[lane] <= woman * max_people
+        and (pooled[lane] == 0 or (woman < age_count and weight > 0))
     }
 
     weight = odds.weights[woman - child - 1]
     if weight == 0 { continue }
-    add_weight(edit all, weight, surviving[woman])
-    add_weight(edit movers, weight, moving[woman])
+    add(edit pooled, surviving[woman])
+    add(edit pooled_movers, moving[woman])
+    if woman < oldest and odds.weights[woman - child] == weight { continue }
+    add_weight(edit all, weight, pooled)
+    add_weight(edit movers, weight, pooled_movers)
+    (pooled, pooled_movers) = (zeros, zeros)
   }
 
   var chances: ChanceRow = [none; width]
