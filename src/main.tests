@@ -304,6 +304,51 @@ test "a newborn leaves with its mother, and stays if she dies" with scenarios {
     """)
 }
 
+// Of his possible mothers, one weighing 40% leaves and two weighing 5% stay. Another woman dies.
+test "a report counts a boy who leaves in 8 futures of 10" with scenarios {
+  with_tool(() => {
+    lines = """
+      people 0-8 0 0
+      people 9 0 1
+      people 10-34 0 0
+      people 35 1 0
+      people 36 2 0
+      people 37 1 0
+      births 25 40%
+      births 26 5%
+      births 27 50%
+      deaths 0-36 0% 0%
+      deaths 37+ 100% 100%
+      departures 35 100% 0%
+      returns 0+ 0% 0%
+      """
+    outcome = run_command("- --years 1", input: family_file(lines))
+    expect outcome.exit_code == 0 and outcome.stderr == ""
+    [tables, census_chart, last_chart] =
+      outcome.stdout.split_text("\nAGES IN ").list() else panic("there are two charts")
+    expect tables == """
+      Test, 2027 to 2028: 10,000 futures from seed 1
+      Children aged 0-14 move with their mothers, and those born away may come home.
+
+      The file sets no thresholds, so there can be no warnings.
+
+      LIKELY RANGES
+      The middle future, and in brackets the range that holds 8 futures in 10.
+
+      Year  Population  Schoolchildren  Workers     Elders
+            all ages    aged 6-14       aged 15-64  aged 65+
+      2027  5           1               4           0
+      2028  2 (2-3)     0 (0-1)         2           0
+
+      An average year has 0.0 births, 0.0 arrivals, 1.0 deaths and 1.8 departures.
+
+      """
+    expect rows_with_people(census_chart) == ["4 ████ 35-39 0", "0 5-9 █ 1"]
+    expect rows_with_people(last_chart) == ["2 ██ 35-39 0"]
+    expect last_chart.lines().any(row => row.words().list().join(" ") == "0 10-14 ░ 0 (0-1)")
+  })
+}
+
 test "babies born away count toward the limit" with scenarios {
   with_tool(() => {
     lines = """

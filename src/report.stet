@@ -26,7 +26,12 @@ pub fn for_assembly(village: Village, plan: Plan, outlook: Outlook) -> Text {
 fn title(village: Village, plan: Plan) -> Text {
   futures =
     "{Int(plan.futures).with_commas()} {if plan.futures == 1 { "future" } else { "futures" }}"
-  "{printf.replace_control_chars(village.name)}, {village.census_year} to {last_year(village, plan)}: {futures} from seed {plan.seed}\n\n"
+  "{printf.replace_control_chars(village.name)}, {village.census_year} to {last_year(village, plan)}: {futures} from seed {plan.seed}\n{families_line(village)}\n"
+}
+
+fn families_line(village: Village) -> Text {
+  ages = village.families else return ""
+  "Children aged {ages} move with their mothers, and those born away may come home.\n"
 }
 
 const table_heading = "THRESHOLDS\nThe futures that fall below each threshold in any year up to"

@@ -1,6 +1,6 @@
 import random
 import ./history { Counts, Year }
-import ./samples { odd_village, upper_tarn, village_with }
+import ./samples { odd_families, odd_village, upper_tarn, village_with }
 import ./village { Share }
 
 fn year_with(people: Int) -> Year {
@@ -49,6 +49,17 @@ test "a village with no thresholds is told so" {
     """)
 }
 
+test "a report says under its title which children move with their mothers" {
+  (line, ages) = each(("0-14", "0-14"), ("0-0", "0"), ("0-119", "0+"))
+  (place, plan) = (village_with("families {line}"), Plan { futures: 1, years: 1, seed: 1 })
+  expect for_assembly(place, plan, outlook.project(place, plan)).starts_with("""
+    Test, 2000 to 2001: 1 future from seed 1
+    Children aged {ages} move with their mothers, and those born away may come home.
+
+    The file sets no thresholds
+    """)
+}
+
 // Returns what's left of a text without its numbers, bars, spacing and plurals.
 fn wording_of(text: Str) -> Text {
   var plain = ""
@@ -87,8 +98,10 @@ fn expected_on_thresholds(risks: [Risk]) -> Text {
 // A warning needn't say WARNING, so every word of the report has to be accounted for.
 fn expect_no_other_words(place: Village, plan: Plan) {
   projected = outlook.project(place, plan)
+  on_families = "Children aged move with their mothers, and those born away may come home."
   expect wording_of(for_assembly(place, plan, projected)) == wording_of("""
     {place.name}, to : futures from seed
+    {if place.families is none { "" } else { on_families }}
     {expected_on_thresholds(projected.risks)}
     LIKELY RANGES
     The middle future, and in brackets the range that holds futures in
@@ -131,6 +144,10 @@ test "a report has the warnings that are due, and no others anywhere" (shape: In
 
   (futures, years) = (u32(rng.between(1, 20)), u16(rng.between(1, 3)))
   expect_no_other_words(place, Plan { futures, years, step: u16(rng.between(1, 3)), seed })
+}
+
+test "families add their own line to a report, and no warning" {
+  expect_no_other_words(odd_families(each(0..8)), Plan { futures: 5, years: 3, seed: 1 })
 }
 
 test "a village that empties, booms or is large gets no warning that it didn't ask for" {
