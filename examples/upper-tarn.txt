@@ -2,6 +2,9 @@
 village Upper Tarn
 year 2027
 
+# Children of these ages move with their mothers, and women who are away have babies too.
+families 0-14
+
 #       ages   women  men
 people  0-4    12     13
 people  5-9    13     14

@@ -1,4 +1,4 @@
-import ./samples { odd_families, odd_village, upper_tarn, village_with }
+import ./samples { odd_families, odd_village, upper_tarn, upper_tarn_with_families, village_with }
 
 type Count = u8 where it <= width
 type FewYears = u16 where it <= 4
@@ -34,7 +34,7 @@ test "each lane is the plain run, with families" (
 }
 
 test "each lane is the plain run, in Upper Tarn" {
-  place = upper_tarn()
+  place = each(upper_tarn(), upper_tarn_with_families())
   odds = Odds(place)
   expect follow(place, odds, 1, 64, width, 30) == follow_plainly(place, odds, 1, 64, width, 30)
 }

@@ -1,5 +1,5 @@
 import ./plain
-import ./samples { odd_families, odd_village, upper_tarn, village_with }
+import ./samples { odd_families, odd_village, upper_tarn, upper_tarn_with_families, village_with }
 
 type FewFutures = Futures where it <= 70
 
@@ -100,7 +100,7 @@ test "a job fits in a batch" (futures: Futures, core_count: CoreCount) {
 }
 
 test "the outlook is the same on any number of cores" {
-  place = Village { ..upper_tarn(), families: each(none, some(Ages { first: 0, last: 14 })) }
+  place = each(upper_tarn(), upper_tarn_with_families())
   plan = Plan { futures: 1100, years: 2, seed: 1 }
   expect project_on(each(2, 3, 256), place, plan) == project_on(1, place, plan)
 }
@@ -232,8 +232,7 @@ test "over a generation, the futures average out to the usual projection" {
 }
 
 test "with families, a large village's futures average out to the usual projection" {
-  var place = upper_tarn()
-  place.families = Ages { first: 0, last: 14 }
+  var place = upper_tarn_with_families()
   place.bad_harvest.chance = 100
   for sex in 0..2 {
     for age in 0..120 {

@@ -5,7 +5,10 @@ import ./village_file
 
 const upper_tarn_file: [u8] = embed "../examples/upper-tarn.txt"
 
-pub fn upper_tarn() -> Village { village_file.parse(upper_tarn_file.utf8_lossy()) }
+pub fn upper_tarn_with_families() -> Village { village_file.parse(upper_tarn_file.utf8_lossy()) }
+
+// Here everyone moves alone, so that a batch can follow it.
+pub fn upper_tarn() -> Village { village_file.parse(upper_tarn_without(["families 0-14"])) }
 
 // Returns Upper Tarn's file, without the lines that start with these words, such as "people 0-4".
 pub fn upper_tarn_without(forgotten: [Str]) -> Text {

@@ -18,11 +18,18 @@ expect_text() {
   grep -qF -- "$2" "$1" || { echo "expected '$2' in $1, but got: $(cat "$1")"; exit 1; }
 }
 
-example="$(dirname "$0")/../examples/upper-tarn.txt"
+# The tests up to those of families are of Upper Tarn without its line for them.
+with_families="$(dirname "$0")/../examples/upper-tarn.txt"
+example=without-families
+grep -v '^families' "$with_families" > "$example"
 
 # Some of these futures cross each threshold, but only the school's chance reaches its level.
 expect_exit 0 "$PROGRAM" "$example" --futures 500
 diff "$(dirname "$0")/upper-tarn-500.txt" out
+
+# That report and this ledger were printed before there was a line for families.
+expect_exit 0 "$PROGRAM" "$example" --ledger 7 --seed 5
+diff "$(dirname "$0")/upper-tarn-ledger.txt" out
 
 expect_exit 0 "$PROGRAM" "$example"
 expect_text out 'Upper Tarn, 2027 to 2057: 10,000 futures'
@@ -49,10 +56,14 @@ for years in 10 45; do
 done
 
 # The printed accounts balance, until long after the village has emptied.
-expect_exit 0 "$PROGRAM" "$example" --ledger 4294967295 --years 65535
-awk 'NR == 2 { last = $2 }
-  NR > 2 { if ($6 != last + $2 + $3 - $4 - $5 || $6 < 0) wrong = 1; last = $6 }
-  END { exit wrong || NR != 65537 }' out
+expect_balanced_ledger() {
+  expect_exit 0 "$PROGRAM" "$1" --ledger 4294967295 --years 65535
+  awk 'NR == 2 { last = $2 }
+    NR > 2 { if ($6 != last + $2 + $3 - $4 - $5 || $6 < 0) wrong = 1; last = $6 }
+    END { exit wrong || NR != 65537 }' out
+}
+
+expect_balanced_ledger "$example"
 
 # This is the largest census, with everyone in one cohort.
 grep -v -e '^people' -e '^away' "$example" > largest
@@ -66,6 +77,34 @@ sed 's/14%/100%/' "$example" > booming
 expect_exit 1 "$PROGRAM" booming --years 500
 expect_text err 'a future grew past 1,000,000 people'
 [ ! -s out ]
+
+# With families, the school has about a 42% chance of closing. The bus has 20%, and no warning.
+expect_exit 0 "$PROGRAM" "$with_families"
+awk '/^Schoolchildren below/ { school = $5 + 0 } /^Population below/ { bus = $5 + 0 }
+  /^WARNING/ { warnings++ }
+  END { exit !(school > 40 && school < 44 && bus > 18.5 && bus < 21.5 && warnings == 1) }' out
+expect_text out 'WARNING: Schoolchildren below 30 (The school closes)'
+mv out report
+expect_exit 0 "$PROGRAM" "$with_families" --plain
+diff report out
+
+if taskset -c 0 true 2> /dev/null; then
+  expect_exit 0 taskset -c 0 "$PROGRAM" "$with_families"
+  diff report out
+fi
+
+# At its own birth rates, Upper Tarn and those born away would at last outgrow the limit.
+sed 's/14%/7%/' "$with_families" > dwindling
+expect_balanced_ledger dwindling
+
+# This is the largest census again, with nearly everyone a possible mother of the greatest weight.
+grep -v -e '^people' -e '^away' -e '^births' "$with_families" > mothers
+printf 'people 0-14 450 450\npeople 15-29 0 0\npeople 30 999000 0\naway 0-49 100 0\n' >> mothers
+printf 'births 15-29 100%%\n' >> mothers
+expect_exit 0 "$PROGRAM" mothers --futures 33 --years 1
+mv out report
+expect_exit 0 "$PROGRAM" mothers --futures 33 --years 1 --plain
+diff report out
 
 expect_exit 2 "$PROGRAM" missing
 expect_text err 'no such file or folder'
