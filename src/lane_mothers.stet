@@ -45,6 +45,7 @@ simd fn have_babies(
 
     cutoffs = odds.babies[age]
     if cutoffs.either == 0 { continue }
+    proof row_is_small(mothers[age], turns, place, women, age)
     ticket = first_ticket(place.baby, women, age)
     (sons, daughters) = split(mothers[age], cutoffs.first, [cutoffs.either; width], keys, ticket)
     prove every lane, turn in turns {
@@ -146,6 +147,7 @@ simd fn chances_of_following(
     }
 
     if age < end {
+      proof row_is_small(cohorts[age], turns, place, women, age)
       fate = odds.fates[women][age]
       moves = moves_alone(fate, place, bad_harvest)
       (died, moved) =
@@ -199,12 +201,33 @@ inline fn weigh_mothers(
 
     weight = odds.weights[woman - child - 1]
     if weight == 0 { continue }
+    prove every lane, turn in turns {
+      surviving[woman][lane] == turn.women_surviving(place, woman)
+        and moving[woman][lane] == turn.women_moving(place, woman)
+    }
+
+    prove every lane, turn in turns {
+      moving[woman][lane] <= surviving[woman][lane] <= max_people
+    } by {
+      model.cohorts_are_small(turn, place, women, woman)
+    }
+
     add(edit pooled, surviving[woman])
     add(edit pooled_movers, moving[woman])
     if woman < oldest and odds.weights[woman - child] == weight { continue }
+    prove every lane, turn in turns {
+      all[lane] + weight * pooled[lane] <= max_weight * max_people
+    } by {
+      model.mothers_are_light(turn, place, child, woman + 1)
+    }
+
     add_weight(edit all, weight, pooled)
     add_weight(edit movers, weight, pooled_movers)
     (pooled, pooled_movers) = (zeros, zeros)
+  }
+
+  prove every lane, turn in turns { movers[lane] <= all[lane] <= max_weight * max_people } by {
+    model.mothers_are_light(turn, place, child, age_count)
   }
 
   var chances: ChanceRow = [none; width]

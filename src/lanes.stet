@@ -7,7 +7,7 @@ part lane_mothers, proofs/lanes
 import ./dice { Cutoffs, Key, Keys, Place, certain, first_ticket, keys_after }
 import ./history { Counts, Flows, History, Outgrown, Year }
 import ./model { Measure, Turn, World, births_in, draws_below, draws_both }
-import ./odds { Fate, Odds, chance_of_following }
+import ./odds { Fate, Odds, chance_of_following, max_weight }
 import ./plain
 import ./village {
   Age, Ages, Chance, Cohorts, People, Village, age_count, all_ages, max_people, men, nobody, oldest,
@@ -96,7 +96,7 @@ pub fn follow(
     prove every lane in 0..width {
       next[lane].total(:home) + next[lane].total(:away) <= 3 * max_people
     } by {
-      model.only_births_add(turns[lane], next[lane])
+      model.at_most_doubles(turns[lane], next[lane])
     }
 
     population = total(batch.home, all_ages, proof_only(:home), next)
@@ -411,12 +411,18 @@ inline fn meet_fates(
     home[lane] <= 2 * max_people and away[lane] <= 2 * max_people
   }
 
+  proof row_is_small(home, turns, :at_home, sex, age)
+  proof row_is_small(away, turns, :away, sex, age)
   fate = odds.fates[sex][age]
   var leaves = moves_alone(fate, :at_home, events.bad_harvest)
   var returns = moves_alone(fate, :away, events.bad_harvest)
   if age < odds.adult_age {
     leaves = moves_with_mothers(fate, leaving[age], leaves)
     returns = moves_with_mothers(fate, returning[age], returns)
+  }
+
+  prove every lane, turn in turns {
+    leaves[lane] == turn.moves(:at_home, sex, age) and returns[lane] == turn.moves(:away, sex, age)
   }
 
   (died, left) = split(home, fate.dies, leaves, keys, first_ticket(:fate_at_home, sex, age))

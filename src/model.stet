@@ -4,7 +4,7 @@ part proofs/model
 
 import ./dice { Key, Place, drawn, key_of, ticket_of }
 import ./history { Counts, Flows, History, Year }
-import ./odds { Fate, Odds }
+import ./odds { Fate, Odds, max_weight }
 import ./village {
   Ages, Chance, Cohorts, Group, People, Threshold, Village, age_count, count_aged, headcount,
   max_people, men, oldest, women,
@@ -118,6 +118,8 @@ pub spec fn Turn.women_moving(self, place: Place, age: Int) -> Int {
 
 // What a woman of one age weighs, as the possible mother of a child of another.
 pub spec fn Turn.weight(self, woman: Int, child: Int) -> Int {
+  claim 0 <= result <= max_weight
+
   @odds.weights.get(woman - child - 1) else 0
 }
 
@@ -295,6 +297,7 @@ pub spec fn Turn.measure(self, what: Measure, sex: Int, age: Int) -> Int {
 // Adds up the ages below `end`.
 pub spec fn Turn.under(self, what: Measure, sex: Int, end: Int) -> Int {
   claim result >= 0
+  claim if @odds.adult_age == 0 and what is :born_away | :carried(_) { result == 0 }
 
   if end <= 0 { 0 } else { @under(what, sex, end - 1) + @measure(what, sex, end - 1) }
 }
@@ -327,7 +330,7 @@ pub spec fn Turn.count(self, ages: Ages) -> Int { @aged(women, ages) + @aged(men
 
 // The year's babies of one sex who are in this place when it ends.
 pub spec fn Turn.newborns(self, place: Place, sex: Int) -> Int {
-  claim result >= 0
+  claim result >= 0 by { babies_need_mothers(self, place, sex, age_count) }
 
   other: Place = if place is :at_home { :away } else { :at_home }
   @under(births_in(place), sex, age_count)
@@ -451,6 +454,7 @@ pub proof fn accounts_balance(world: World, future: Int, year: Int) {
 
   turns_follow(world, future, year)
   one_sex_balances(turn, world.turn(future, year + 1), women)
+  one_sex_balances(turn, world.turn(future, year + 1), men)
 }
 
 // A year's total over `count` futures, from the one numbered `first`.

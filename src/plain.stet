@@ -134,6 +134,7 @@ fn Mothers.new(
         and moving[done] == turn.women_moving(place, done)
     }
 
+    proof model.cohorts_are_small(turn, place, women, age)
     fate = odds.fates[women][age].alone(place, had_bad_harvest)
     (died, moved) = split(cohorts[age], fate, key, first_ticket(place.fate, women, age))
     surviving[age] = remaining(cohorts[age], died, 0)
@@ -202,6 +203,7 @@ fn have_babies(
   for age in 0..age_count {
     invariant every sex in 0..2 { babies[sex].are_of(turn, place, sex, age) }
 
+    proof model.cohorts_are_small(turn, place, women, age)
     ticket = first_ticket(place.baby, women, age)
     (sons, daughters) = split(mothers[age], odds.babies[age], key, ticket)
     babies[men].born += sons
@@ -267,6 +269,8 @@ fn grow_older(
       }
     }
 
+    proof model.cohorts_are_small(turn, :at_home, sex, age)
+    proof model.cohorts_are_small(turn, :away, sex, age)
     fate = odds.fates[sex][age]
     leaving = here.cutoffs(age, fate, fate.at_home(had_bad_harvest))
     returning = there.cutoffs(age, fate, fate.away())

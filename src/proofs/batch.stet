@@ -73,14 +73,21 @@ spec fn is_at(lane_dice: LaneDice, seed: Int, first: Int, count: Int, year: Int)
 }
 
 spec fn rolls(lane_dice: LaneDice, turns: [Turn]) -> Bool {
-  lane_dice.is_ready() and turns.size == width and every lane in 0..width {
-    lane_dice.key(lane) == turns[lane].key
-      and lane_dice.has_bad_harvest(lane) == turns[lane].has_bad_harvest()
-  }
+  lane_dice.is_ready()
+    and have_no_families(turns)
+    and turns.size == width
+    and every lane in 0..width {
+      lane_dice.key(lane) == turns[lane].key
+        and lane_dice.has_bad_harvest(lane) == turns[lane].has_bad_harvest()
+    }
 }
 
 spec fn have_odds(turns: [Turn], odds: Odds) -> Bool {
   every turn in turns { turn.odds == odds }
+}
+
+spec fn have_no_families(turns: [Turn]) -> Bool {
+  every turn in turns { turn.odds.adult_age == 0 }
 }
 
 spec fn have_fates(turns: [Turn], sex: Int, fates: Fates) -> Bool {
@@ -355,7 +362,7 @@ proof fn cohort_is_counted(
 }
 
 proof fn oldest_are_merged(folk: Folk, was: Folk, next: Folk, sex: Int, turns: [Turn]) {
-  require has_aged(folk, was, sex, age_count, turns), is_whole(next)
+  require has_aged(folk, was, sex, age_count, turns), is_whole(next), have_no_families(turns)
   require every age in 0..oldest {
     next.home.cohorts.get(age) == was.home.cohorts.get(age)
       and next.away.cohorts.get(age) == was.away.cohorts.get(age)
@@ -392,6 +399,7 @@ proof fn sums_match(folk: Folk, sex: Int, turns: [Turn]) {
 // A lane has no more people than there are ranks, and only those who are followed can return.
 proof fn ranks_bound_people(folk: Folk, sex: Int, turns: [Turn], lane: Int, end: Int) {
   require holds(folk, sex, turns), 0 <= lane < width, 0 <= end <= age_count, 0 <= sex < 2
+  require have_no_families(turns)
   decreases end
   claim turns[lane].under(:home, sex, end) <= folk.home.start(end)
   claim turns[lane].under(:returned, sex, end) <= folk.away.start(end)
@@ -403,7 +411,7 @@ proof fn ranks_bound_people(folk: Folk, sex: Int, turns: [Turn], lane: Int, end:
 }
 
 proof fn few_ranks_hold_few_people(folk: [Folk; 2], turns: [Turn]) {
-  require holds(folk[women], women, turns), holds(folk[men], men, turns)
+  require holds(folk[women], women, turns), holds(folk[men], men, turns), have_no_families(turns)
   require ranks_in(folk[women]) + ranks_in(folk[men]) <= max_ranks
   claim every turn in turns { is_few(turn) }
 
@@ -427,9 +435,9 @@ proof fn year_can_start(world: World, first: Int, count: Int, year: Int) {
   spec turns = world.turns(first, count, year, width)
   spec next = world.turns(first, count, year + 1, width)
 
-  require year >= 0
+  require year >= 0, not world.odds.has_families()
 
-  claim have_odds(turns, world.odds) and have_odds(next, world.odds)
+  claim have_no_families(turns) and have_odds(turns, world.odds) and have_odds(next, world.odds)
   claim are_within_census(turns, world.village, year)
   claim every lane in 0..width { is_next(turns[lane], next[lane]) }
 
@@ -481,7 +489,7 @@ proof fn lanes_add_up(
   count: Int,
   year: Int,
 ) {
-  require 0 <= count <= width
+  require 0 <= count <= width, not world.odds.has_families()
   require every lane in 0..width {
     events.at(lane) == world.turns(first, count, year, width)[lane].total(what)
   }

@@ -128,6 +128,17 @@ spec fn is_record(record: [Year], world: World, future: Int, years: Int) -> Bool
     and not world.outgrows(future, years)
 }
 
+proof fn row_is_small(row: Row, turns: [Turn], place: Place, sex: Int, age: Age) {
+  require turns.size == width, 0 <= sex < 2
+  require every lane, turn in turns {
+    turn.is_small() and row[lane] == turn.living(place, sex, age)
+  }
+
+  claim every lane in 0..width { row[lane] <= max_people } by {
+    model.cohorts_are_small(turns[lane], place, sex, age)
+  }
+}
+
 proof fn have_one_list(
   a: [History],
   b: [History],

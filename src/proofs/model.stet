@@ -24,6 +24,27 @@ pub proof fn fates_need_people(turn: Turn, sex: Int, end: Int) {
   claim turn.under(:returned, sex, end) <= turn.under(:away, sex, end)
 }
 
+pub proof fn babies_need_mothers(turn: Turn, place: Place, sex: Int, end: Int) {
+  decreases end
+  claim turn.under(:carried(place), sex, end)
+    <= turn.under(births_in(place), sex, end)
+    <= turn.under(people_in(place), women, end)
+
+  if end > 0 { babies_need_mothers(turn, place, sex, end - 1) }
+}
+
+proof fn one_baby_each_away(turn: Turn, end: Int) {
+  decreases end
+  claim turn.under(:born_away, women, end) + turn.under(:born_away, men, end)
+    <= turn.under(:away, women, end)
+
+  if end > 0 { one_baby_each_away(turn, end - 1) }
+}
+
+spec fn people_in(place: Place) -> Measure {
+  if place is :at_home { :home } else { :away }
+}
+
 // All that can be counted in the turn is within the limit, so no u32 can overflow.
 pub spec fn Turn.is_small(self) -> Bool {
   every what: Measure {
@@ -45,6 +66,9 @@ pub proof fn limit_bounds_all(turn: Turn) {
   } by {
     sums_grow(turn, what, sex, end, age_count)
     fates_need_people(turn, sex, age_count)
+    babies_need_mothers(turn, :at_home, sex, age_count)
+    babies_need_mothers(turn, :away, sex, age_count)
+    cases what
   }
 
   prove every what: Measure {
@@ -54,6 +78,13 @@ pub proof fn limit_bounds_all(turn: Turn) {
       }
     }
   }
+}
+
+pub proof fn cohorts_are_small(turn: Turn, place: Place, sex: Int, age: Int) {
+  require turn.is_small(), 0 <= sex < 2, 0 <= age < age_count
+  claim turn.living(place, sex, age) <= max_people
+
+  prove turn.measure(people_in(place), sex, age) <= max_people
 }
 
 // The chance is the one with which those of this age go with their mothers.
@@ -68,7 +99,21 @@ pub spec fn Turn.gives(self, place: Place, age: Int, chance: Chance?) -> Bool {
 // No sum of weights can overflow.
 pub proof fn mothers_are_light(turn: Turn, place: Place, child: Int, end: Int) {
   require turn.is_small(), 0 <= end <= age_count
-  claim turn.mothers(place, child, end).all <= odds.max_weight * max_people
+  claim turn.mothers(place, child, end).all <= max_weight * max_people
+
+  mothers_weigh_at_most(turn, place, child, end)
+}
+
+proof fn mothers_weigh_at_most(turn: Turn, place: Place, child: Int, end: Int) {
+  decreases end
+  claim turn.mothers(place, child, end).all <= max_weight * turn.under(people_in(place), women, end)
+
+  if end > 0 {
+    mothers_weigh_at_most(turn, place, child, end - 1)
+    surviving = turn.women_surviving(place, end - 1)
+    prove 0 <= surviving <= turn.measure(people_in(place), women, end - 1)
+    prove turn.weight(end - 1, child) * surviving <= max_weight * surviving
+  }
 }
 
 pub proof fn stays_deserted(odds: Odds) {
@@ -97,26 +142,48 @@ pub proof fn cohorts_only_shrink(world: World, future: Int, year: Int, sex: Int,
 pub proof fn only_births_add(turn: Turn, next: Turn) {
   require turn.leads_to(next)
   claim next.total(:home) + next.total(:away)
-    <= turn.total(:home) + turn.total(:away) + turn.total(:born)
+    <= turn.total(:home) + turn.total(:away) + turn.total(:born) + turn.total(:born_away)
 
   prove every sex in 0..2 {
     every end in 0..oldest {
       next.under(:home, sex, end + 1) + next.under(:away, sex, end + 1)
         <= turn.under(:born, sex, age_count)
+          + turn.under(:born_away, sex, age_count)
           + turn.under(:home, sex, end)
           + turn.under(:away, sex, end)
     }
   }
 }
 
+pub proof fn at_most_doubles(turn: Turn, next: Turn) {
+  require turn.leads_to(next), turn.is_within_limit()
+  claim next.total(:home) + next.total(:away) <= 2 * max_people
+
+  only_births_add(turn, next)
+  one_baby_each(turn, age_count)
+  one_baby_each_away(turn, age_count)
+}
+
 proof fn one_sex_balances(turn: Turn, next: Turn, sex: Int) {
   require turn.leads_to(next), 0 <= sex < 2
   claim next.under(:home, sex, age_count)
-    == turn.under(:born, sex, age_count) + stay_home(turn, sex, age_count)
+    == turn.newborns(:at_home, sex) + stay_home(turn, sex, age_count)
 
   prove every end in 0..oldest {
-    next.under(:home, sex, end + 1) == turn.under(:born, sex, age_count) + stay_home(turn, sex, end)
+    next.under(:home, sex, end + 1) == turn.newborns(:at_home, sex) + stay_home(turn, sex, end)
   }
+
+  prove next.under(:home, sex, oldest)
+    == turn.newborns(:at_home, sex) + stay_home(turn, sex, oldest - 1)
+  prove next.home(sex, oldest) == turn.home_after(sex, oldest - 1) + turn.home_after(sex, oldest)
+
+  one_more_stays(turn, sex, oldest - 1)
+  one_more_stays(turn, sex, oldest)
+}
+
+proof fn one_more_stays(turn: Turn, sex: Int, age: Int) {
+  require age >= 0
+  claim stay_home(turn, sex, age + 1) == stay_home(turn, sex, age) + turn.home_after(sex, age)
 }
 
 spec fn stay_home(turn: Turn, sex: Int, end: Int) -> Int {
