@@ -1,12 +1,12 @@
 // What a future is, in exact numbers. None of this is built. The plain run and both kinds of lanes
 // each claim to follow it, which is how they're proved to agree.
-part proofs/model
+part families, proofs/model
 
 import ./dice { Key, Place, drawn, key_of, ticket_of }
 import ./history { Counts, Flows, History, Year }
 import ./odds { Fate, Odds, max_weight }
 import ./village {
-  Ages, Chance, Cohorts, Group, People, Threshold, Village, age_count, count_aged, headcount,
+  Age, Ages, Chance, Cohorts, Group, People, Threshold, Village, age_count, count_aged, headcount,
   max_people, men, oldest, women,
 }
 

@@ -63,7 +63,7 @@ pub fn Odds.has_births(self, place: Place) -> Bool { place is :at_home or @has_f
 pub fn Odds.new(village: Village) -> Odds {
   claim is_portion(result.bad_harvest, certain, village.bad_harvest.chance.units)
   claim every age in 0..age_count { result.has_rates(village, age) }
-  claim result.adult_age == if village.families is some(ages) { ages.last + 1 } else { 0 }
+  claim result.has_families_of(village)
 
   var odds = Odds {
     bad_harvest: portion(certain, village.bad_harvest.chance),
@@ -81,11 +81,16 @@ pub fn Odds.new(village: Village) -> Odds {
   odds
 }
 
+// The children are those of the village's ages, and the weights are its birth rates.
+pub spec fn Odds.has_families_of(self, village: Village) -> Bool {
+  @adult_age == (if village.families is some(ages) { ages.last + 1 } else { 0 })
+    and every age in 0..age_count { @weights[age] == village.births[age].units }
+}
+
 // Each event has its rate's share of the draws, at this age.
 spec fn Odds.has_rates(self, village: Village, age: Age) -> Bool {
   is_portion(@babies[age].either, certain, village.births[age].units)
     and is_portion(@babies[age].first, @babies[age].either, village.boys.units)
-    and @weights[age] == village.births[age].units
     and @fates[women][age].has_rates(village, women, age)
     and @fates[men][age].has_rates(village, men, age)
 }

@@ -47,6 +47,8 @@ pub fn parse(text: Str) -> Village {
     last Reader.check_whole(checked) returned _ and checked.village == result
   }
 
+  claim if succeeds { result.has_only_adult_mothers() }
+
   var reader = Reader {}
   for index, line in with_plain_breaks(text.trim_prefix("\u{feff}")).lines() {
     (content, _comment) = line.cut('#')

@@ -116,6 +116,56 @@ proof fn mothers_weigh_at_most(turn: Turn, place: Place, child: Int, end: Int) {
   }
 }
 
+// The women who have any weight are the possible mothers, and they're adults who move alone.
+proof fn weights_are_the_mothers(turn: Turn, village: Village, place: Place, child: Age, end: Int) {
+  spec mothers = turn.mothers(place, child, end)
+
+  require turn.is_in(village), 0 <= end <= age_count
+  decreases end
+
+  claim (mothers.all > 0)
+    == any woman in 0..end { turn.may_be_mothers(village, place, woman, child) }
+  claim mothers.moving == mothers.all or any woman in 0..end {
+    turn.may_be_mothers(village, place, woman, child)
+      and turn.movers(place, women, woman) < turn.survivors(place, women, woman)
+  }
+
+  claim mothers.moving == 0 or any woman in 0..end {
+    turn.may_be_mothers(village, place, woman, child) and turn.movers(place, women, woman) > 0
+  }
+
+  if end > 0 {
+    weights_are_the_mothers(turn, village, place, child, end - 1)
+    last = end - 1
+    prove turn.survivors(place, women, last) == turn.women_surviving(place, last)
+    prove (turn.weight(last, child) > 0) == (last > child and village.births[last - child - 1] > 0)
+    prove if turn.weight(last, child) > 0 {
+      last >= turn.odds.adult_age
+        and turn.movers(place, women, last) == turn.women_moving(place, last)
+    }
+
+    prove (turn.weight(last, child) * turn.women_surviving(place, last) > 0)
+      == turn.may_be_mothers(village, place, last, child)
+  }
+}
+
+proof fn both_is_within_each(
+  key: Key,
+  ticket: Int,
+  people: Int,
+  cutoff: Int,
+  other: Int,
+  low: Int,
+  high: Int,
+) {
+  spec both = draws_both(key, ticket, people, cutoff, other, low, high)
+  spec between = draws_below(key, other, people, high) - draws_below(key, other, people, low)
+
+  require low <= high, people >= 0
+
+  claim both <= between and draws_below(key, ticket, people, cutoff) - both <= people - between
+}
+
 pub proof fn stays_deserted(odds: Odds) {
   spec turn = deserted(odds)
   claim turn.leads_to(turn) and turn.is_within_limit()
