@@ -84,6 +84,9 @@ fn sum_up(village: Village, odds: Odds, plan: Plan, first: u32, count: u16) -> O
   // Comparing a report with the plain one would show nothing if both came from the lanes.
   claim if plan.is_plain { sum_up_batch never called and lanes.follow never called }
 
+  // Any other run is in lanes, even where a batch can't be used.
+  claim if not plan.is_plain { lanes.follow_plainly never called }
+
   if plan.is_plain or odds.has_families() {
     return sum_up_histories(village, odds, plan, first, count)
   }
