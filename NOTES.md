@@ -22,7 +22,7 @@ None.
 - Without families, each person moves by a chance of their own, and only women at home have babies, who stay even if their mother leaves that year.
 - With families, women who are away have babies too. Those aren't births in the accounts, but they count toward the million.
 - With families, a newborn goes with its own mother. It's a birth and a departure if she leaves that year, and an arrival if she returns. If she stays or dies, it stays where it was born.
-- After that, a child aged A goes with its possible mothers: the women in its place who survive the year, each weighing the birth rate for her age less A + 1. Its chance of moving is the weight of those who move, divided by the weight of them all. That's rounded to the nearest 0.0001%, and then stands in for the file's rate, which a bad harvest doesn't multiply again. A child with no possible mother moves by the file's rates.
+- After that, a child aged A goes with its possible mothers. Each woman aged W in its place who survives the year weighs the birth rate for age W - A - 1, and is one if that is above 0%. Its chance of moving is the weight of those who move, divided by the weight of them all. That's rounded to the nearest 0.0001%, and then stands in for the file's rate, which a bad harvest doesn't multiply again. A child with no possible mother moves by the file's rates.
 - The ages for families start at 0, and can't include one with a birth rate above 0%. So a mother is never a child.
 - A census band's people are spread evenly over its ages, in the same way in every future. A tie goes to the younger age, so one person aged 14-15 is 14.
 - A year's events go by each person's age and place at its start. So a baby faces the rates for age 0 in the year after its birth, and nobody both leaves and returns in one year. A child of the oldest age for families still goes with its mothers in that year.
