@@ -55,15 +55,10 @@ pub proof fn children_go_with_their_mothers(
   claim if all_stay { turn.movers(place, sex, child) == 0 }
 
   weights_are_the_mothers(turn, village, place, child, age_count)
-  mothers = turn.mothers(place, child, age_count)
-  prove mothers.all > 0
-  prove if all_move { turn.follows(place, child) == 1_000_000 } by {
-    unfold turn.follows(place, child)
-  }
 
-  prove if all_stay { turn.follows(place, child) == 0 } by { unfold turn.follows(place, child) }
-  prove if all_move { turn.moves(place, sex, child) == dice.certain }
-  prove if all_stay { turn.moves(place, sex, child) == turn.fate(sex, child).dies }
+  // Rounding leaves 100% and 0% as they are.
+  prove if all_move { turn.follows(place, child) == 1_000_000 }
+  prove if all_stay { turn.follows(place, child) == 0 }
 }
 
 // An adult, and a child with no possible mother, go by the file's own rates and the harvest.

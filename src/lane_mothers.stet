@@ -161,8 +161,6 @@ simd fn chances_of_following(
 
   var chances = List<ChanceRow>()
   for child in 0..odds.adult_age {
-    invariant are_chances(chances, turns, place, child)
-
     chances.push(weigh_mothers(surviving, moving, child, odds, proof_only(place), turns))
   }
 
@@ -201,10 +199,6 @@ inline fn weigh_mothers(
 
     weight = odds.weights[woman - child - 1]
     if weight == 0 { continue }
-    prove every lane, turn in turns {
-      surviving[woman][lane] == turn.women_surviving(place, woman)
-        and moving[woman][lane] == turn.women_moving(place, woman)
-    }
 
     prove every lane, turn in turns {
       moving[woman][lane] <= surviving[woman][lane] <= max_people
@@ -224,10 +218,6 @@ inline fn weigh_mothers(
     add_weight(edit all, weight, pooled)
     add_weight(edit movers, weight, pooled_movers)
     (pooled, pooled_movers) = (zeros, zeros)
-  }
-
-  prove every lane, turn in turns { movers[lane] <= all[lane] <= max_weight * max_people } by {
-    model.mothers_are_light(turn, place, child, age_count)
   }
 
   var chances: ChanceRow = [none; width]

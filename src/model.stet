@@ -454,7 +454,6 @@ pub proof fn accounts_balance(world: World, future: Int, year: Int) {
 
   turns_follow(world, future, year)
   one_sex_balances(turn, world.turn(future, year + 1), women)
-  one_sex_balances(turn, world.turn(future, year + 1), men)
 }
 
 // A year's total over `count` futures, from the one numbered `first`.

@@ -66,9 +66,10 @@ pub proof fn limit_bounds_all(turn: Turn) {
   } by {
     sums_grow(turn, what, sex, end, age_count)
     fates_need_people(turn, sex, age_count)
+
+    // Babies are no more than the women, in either place.
     babies_need_mothers(turn, :at_home, sex, age_count)
     babies_need_mothers(turn, :away, sex, age_count)
-    cases what
   }
 
   prove every what: Measure {
@@ -108,12 +109,7 @@ proof fn mothers_weigh_at_most(turn: Turn, place: Place, child: Int, end: Int) {
   decreases end
   claim turn.mothers(place, child, end).all <= max_weight * turn.under(people_in(place), women, end)
 
-  if end > 0 {
-    mothers_weigh_at_most(turn, place, child, end - 1)
-    surviving = turn.women_surviving(place, end - 1)
-    prove 0 <= surviving <= turn.measure(people_in(place), women, end - 1)
-    prove turn.weight(end - 1, child) * surviving <= max_weight * surviving
-  }
+  if end > 0 { mothers_weigh_at_most(turn, place, child, end - 1) }
 }
 
 // The women who have any weight are the possible mothers, and they're adults who move alone.
@@ -137,15 +133,10 @@ proof fn weights_are_the_mothers(turn: Turn, village: Village, place: Place, chi
   if end > 0 {
     weights_are_the_mothers(turn, village, place, child, end - 1)
     last = end - 1
-    prove turn.survivors(place, women, last) == turn.women_surviving(place, last)
-    prove (turn.weight(last, child) > 0) == (last > child and village.births[last - child - 1] > 0)
     prove if turn.weight(last, child) > 0 {
       last >= turn.odds.adult_age
         and turn.movers(place, women, last) == turn.women_moving(place, last)
     }
-
-    prove (turn.weight(last, child) * turn.women_surviving(place, last) > 0)
-      == turn.may_be_mothers(village, place, last, child)
   }
 }
 
@@ -223,10 +214,7 @@ proof fn one_sex_balances(turn: Turn, next: Turn, sex: Int) {
     next.under(:home, sex, end + 1) == turn.newborns(:at_home, sex) + stay_home(turn, sex, end)
   }
 
-  prove next.under(:home, sex, oldest)
-    == turn.newborns(:at_home, sex) + stay_home(turn, sex, oldest - 1)
-  prove next.home(sex, oldest) == turn.home_after(sex, oldest - 1) + turn.home_after(sex, oldest)
-
+  // The last two cohorts both end up at the oldest age.
   one_more_stays(turn, sex, oldest - 1)
   one_more_stays(turn, sex, oldest)
 }
