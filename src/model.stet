@@ -237,7 +237,11 @@ pub spec fn Turn.born_in(self, place: Place, sex: Int, age: Int) -> Int {
   if sex == men { boys } else { babies - boys }
 }
 
-pub spec fn Turn.born(self, sex: Int, age: Int) -> Int { @born_in(:at_home, sex, age) }
+pub spec fn Turn.born(self, sex: Int, age: Int) -> Int {
+  claim 0 <= result <= @home(women, age)
+
+  @born_in(:at_home, sex, age)
+}
 
 // With families, how many of those babies leave or return, because their own mothers do.
 pub spec fn Turn.carried(self, place: Place, sex: Int, age: Int) -> Int {
