@@ -1,19 +1,21 @@
 # Notes
 
 ## Open questions
-None.
+- **May `--round` narrow a likely range?** Its ticket asks for the nearest multiple of every figure, but that can break rule 5, which the ticket doesn't name. With `--round 10`, Upper Tarn's schoolchildren in 2032 are 43 (39-46), and its elders are 42 (38-46), which both become 40 (40-50) by the nearest, leaving more than 1 future in 10 below the range. So rule 5 is kept: where the nearest multiple lies inside a range, that end goes outward instead, and those two show as 40 (30-50). The cost is wider ranges, and brackets even around a certain 35, which shows as 40 (30-40). If the nearest is wanted all the same, rule 5 and the sentence above the table have to change.
 
 ## Rules that must always hold
 1. Nobody appears or vanishes: each year's population is the last one's, plus births and arrivals, minus deaths and departures.
 2. A future that's followed in a SIMD lane is exactly the one that a plain run gives, person for person.
 3. No age group goes negative.
 4. A warning is issued when the share of futures that cross its threshold reaches the chosen level, and only then. No other part of the report warns, though the file's own words may say anything.
-5. A likely range holds at least 8 futures in 10, with at most 1 in 10 on either side of it.
+5. A likely range holds at least 8 futures in 10, with at most 1 in 10 on either side of it. That goes for a rounded range too.
 6. The futures follow the rates that the census taker entered, and a line that can't be understood is refused, never skipped.
 7. The same file, options and seed give the same report, on any number of cores.
 8. A file that skips an age never gets a report or a ledger. Its `people` lines cover every age from 0 to their oldest, and its lines for `births`, `departures` and `returns` each cover every age from their youngest to their oldest.
 9. With a `families` line, a surviving child who has possible mothers moves if they all move, and stays if they all stay.
 10. A file with no `families` line gives the report and the ledger that it gave before there was such a line, seed for seed.
+11. With `--round N`, every figure in the table of likely ranges after the census year is a multiple of N, and is less than N away from the exact figure.
+12. `--round` changes nothing but that table and the line that it adds above it. Without it, or with `--round 1`, nothing is rounded and there's no such line.
 
 ## Other rules
 - A future has crossed a threshold once any of its years is below it, the census year included. So a village that starts below a threshold always gets its warning, even if it grows from then on.
@@ -35,6 +37,8 @@ None.
 - Years go up to 65,535, and futures up to 4,294,967,295.
 - A warning's level is from 0.1% to 100%, in tenths. Chances are printed rounded down, so one never seems to reach a level that it doesn't, and a tiny one is "<0.1%".
 - With an even number of futures, the middle one is the lower of the two. Each number's middle and range are found separately, so the groups needn't add up to the population.
+- With `--round`, the middle future goes to the nearest multiple, with a half going up. A range's low end goes down and its high end goes up, which is the nearest multiple wherever that keeps rule 5. So a rounded figure can pass the million, and brackets are left out only where both exact ends are the same multiple.
+- The line about rounding writes N as the table writes its figures, with no comma: "multiples of 1000".
 - A line ends at any of Unicode's line breaks: LF, CR LF, CR, a vertical tab, a form feed, U+0085, U+2028 or U+2029. A file may mix them.
 - Two lines of one kind can't cover the same age.
 - A skipped age is only named if the file has no other mistake. The message gives the first of people, births, departures and returns that skips one, and the youngest age that it skips.
