@@ -138,10 +138,23 @@ pub fn Tally.size(self) -> Int {
   @below(max_people + 1)
 }
 
-pub data Range { low: Headcount, middle: Headcount, high: Headcount }
+// Once it's rounded, a range can reach past `max_people`.
+pub data Range { low: Size, middle: Size, high: Size }
+
+// Figures are rounded to multiples of this.
+pub type Rounding = Int where 1 <= it <= 1000
 
 pub fn Range.exactly(people: Headcount) -> Range {
   Range { low: people, middle: people, high: people }
+}
+
+// The ends go outward, since a likely range that was any narrower would leave out too many futures.
+pub fn Range.rounded(self, unit: Rounding) -> Range {
+  Range {
+    low: @low / unit * unit,
+    middle: (@middle + unit / 2) / unit * unit,
+    high: @high.round_up(unit),
+  }
 }
 
 pub Range is Shown {
