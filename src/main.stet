@@ -7,6 +7,7 @@ import system
 import ./outlook
 import ./plan { Futures, Plan, Years }
 import ./report
+import ./tally { Rounding }
 import ./village
 import ./village_file
 
@@ -16,6 +17,7 @@ data Options {
   years: Years = 30,  // how many years to look ahead
   futures: Futures = 10_000,  // how many futures to follow
   step: Years = 5,  // how many years apart the rows of likely ranges are
+  round: Rounding = 1,  // round the table of likely ranges to multiples of N
   seed: Int = 1,  // another seed gives other futures
   ledger: Futures?,  // print only the yearly accounts of future N, counting from 1
   plain: Bool,  // follow one future at a time, which is slower and gives the same answers
@@ -44,9 +46,10 @@ fn read_village(file: cli.FileOrDash) -> village.Village {
 
 fn project(place: village.Village, options: Options) -> Text {
   // A report is only ever of this village's own projection, as the options ask for it.
-  claim before report.for_assembly(shown, plan, summary) {
+  claim before report.for_assembly(shown, plan, summary, unit) {
     shown == place
       and options.asks_for(plan)
+      and unit == options.round
       and any outlook.project(projected, planned) returned made {
         projected == place and planned == plan and identical(made, summary)
       }
@@ -82,7 +85,7 @@ fn project(place: village.Village, options: Options) -> Text {
     return report.ledger(place, outlook.single_future(place, plan, number))
   }
 
-  report.for_assembly(place, plan, outlook.project(place, plan))
+  report.for_assembly(place, plan, outlook.project(place, plan), options.round)
 }
 
 fn run(options: Options) {

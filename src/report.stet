@@ -6,21 +6,22 @@ import ./history { History }
 import ./outlook { Outlook }
 import ./plan { Plan }
 import ./risk { Risk }
+import ./tally { Rounding }
 import ./village { Group, Threshold, Village }
 
-pub fn for_assembly(village: Village, plan: Plan, outlook: Outlook) -> Text {
+pub fn for_assembly(village: Village, plan: Plan, outlook: Outlook, unit: Rounding = 1) -> Text {
   // Apart from their table and their warnings, the report is the same as with no thresholds at all,
   // so it can't warn of one anywhere else.
   claim result
     == title(village.without_thresholds(), plan)
       + thresholds(village, plan, outlook.risks)
       + warnings(village, outlook.risks)
-      + figures(village.without_thresholds(), plan, outlook.without_risks())
+      + figures(village.without_thresholds(), plan, outlook.without_risks(), unit)
 
   title(village, plan)
     + thresholds(village, plan, outlook.risks)
     + warnings(village, outlook.risks)
-    + figures(village, plan, outlook)
+    + figures(village, plan, outlook, unit)
 }
 
 fn title(village: Village, plan: Plan) -> Text {
@@ -140,11 +141,11 @@ fn chance_text(risk: Risk) -> Text {
   if share == 0 and risk.crossed() > 0 { "<0.1%" } else { "{share}%" }
 }
 
-fn figures(village: Village, plan: Plan, outlook: Outlook) -> Text {
-  "\n{ranges(village, plan, outlook)}\n{average_year(plan, outlook)}\n{age_charts(village, plan, outlook)}"
+fn figures(village: Village, plan: Plan, outlook: Outlook, unit: Rounding) -> Text {
+  "\n{ranges(village, plan, outlook, unit)}\n{average_year(plan, outlook)}\n{age_charts(village, plan, outlook)}"
 }
 
-fn ranges(village: Village, plan: Plan, outlook: Outlook) -> Text {
+fn ranges(village: Village, plan: Plan, outlook: Outlook, unit: Rounding) -> Text {
   var titles: List<Text> = ["Year"], ages: List<Text> = [""]
   for group in Group.all {
     titles.push(group.title)
@@ -154,17 +155,31 @@ fn ranges(village: Village, plan: Plan, outlook: Outlook) -> Text {
   var rows: List<List<Text>> = [titles, ages]
   for year in 0..=Int(plan.years) {
     if not plan.has_row(year) { continue }
-    var row: List<Text> = ["{village.census_year + year}"]
-    for group in Group.all { row.push("{outlook.range(year, group)}") }
-    rows.push(row)
+    rows.push(ranges_row(village, outlook, year, unit))
   }
 
   """
     LIKELY RANGES
     The middle future, and in brackets the range that holds 8 futures in 10.
-
+    {rounding_line(village, unit)}
     {unicode.format_table(rows, [])}
     """
+}
+
+// The census is a count, so its row stays exact.
+fn ranges_row(village: Village, outlook: Outlook, year: Int, unit: Rounding) -> List<Text> {
+  var row: List<Text> = ["{village.census_year + year}"]
+  for group in Group.all {
+    exact = outlook.range(year, group)
+    row.push("{if year == 0 { exact } else { exact.rounded(unit) }}")
+  }
+
+  row
+}
+
+fn rounding_line(village: Village, unit: Rounding) -> Text {
+  if unit == 1 { return "" }
+  "After {village.census_year}, the figures are rounded to multiples of {unit}.\n"
 }
 
 fn average_year(plan: Plan, outlook: Outlook) -> Text {

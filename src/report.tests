@@ -168,3 +168,53 @@ test "a ledger has no warnings" (shape: Int, seed: Int) {
   expect wording_of(ledger(place, future))
     == "Year Births Arrivals Deaths Departures Population Harvest{" bad".repeat(bad_years)}"
 }
+
+// Returns the middle, low and high figures of each group in a row of the table of ranges.
+fn figures_in(row: Str) -> List<(Int, Int, Int)> {
+  cells = row.split_text("  ").list().filter(cell => not cell.is_blank())
+  cells[1..].map(cell => {
+    words = cell.replace("(", "").replace(")", "").replace("-", " ")
+    match words.words().map(word => word.to_int() else panic("it's a figure")) {
+      [only] => (only, only, only)
+      [middle, low, high] if low != high => (middle, low, high)
+      else => panic("brackets hold two different ends")
+    }
+  })
+}
+
+test "rounding changes only the table, to the closest multiples that keep each range" (
+  shape: Int,
+  seed: Int,
+) {
+  var rng = random.new(shape)
+  place = if rng.chance(0.5) { upper_tarn() } else { odd_families(shape) }
+  unit = Rounding(rng.between(2, if rng.chance(0.8) { 12 } else { 1000 }))
+  plan = Plan { futures: u32(rng.between(1, 12)), years: 3, step: u16(rng.between(1, 3)), seed }
+  projected = outlook.project(place, plan)
+  exact_report = for_assembly(place, plan, projected)
+  rounded_report = for_assembly(place, plan, projected, unit)
+  var exact = exact_report.lines(), rounded = rounded_report.lines()
+
+  added = (exact.find("LIKELY RANGES") else panic("there's a table")) + 2
+  expect rounded.remove(added)
+    == "After {place.census_year}, the figures are rounded to multiples of {unit}."
+
+  // The table's two lines of headings and the census's row may only be spaced differently.
+  (headings, projections, end) = (added + 1, added + 4, added + 3 + plan.row_count())
+  expect rounded[..headings] == exact[..headings] and rounded[end..] == exact[end..]
+  for at in headings..projections {
+    expect rounded[at].words().list() == exact[at].words().list()
+  }
+
+  for at in projections..end {
+    expect rounded[at].cut(' ').0 == exact[at].cut(' ').0
+    expect figures_in(rounded[at]) == figures_in(exact[at]).map(((middle, low, high)) => {
+      multiples = List.filled_by(high / unit + 2, times => times * unit)
+      (
+        multiples.min_by(near => ((near - middle).abs(), -near)) else panic("there are some"),
+        multiples.last_where(below => below <= low) else panic("0 is one"),
+        multiples.first_where(above => above >= high) else panic("the last is one"),
+      )
+    })
+  }
+}

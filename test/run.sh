@@ -73,6 +73,12 @@ mv out report
 expect_exit 0 "$PROGRAM" largest --futures 33 --years 5 --plain
 diff report out
 
+# If nobody dies or leaves, rounding takes it past the million, which is no failure.
+grep -v -e '^deaths' -e '^departures' largest > lasting
+printf 'deaths 0+ 0%% 0%%\ndepartures 0+ 0%% 0%%\n' >> lasting
+expect_exit 0 "$PROGRAM" lasting --futures 2 --years 1 --round 999
+expect_text out '2028  999999 (999999-1000998)  0 '
+
 sed 's/14%/100%/' "$example" > booming
 expect_exit 1 "$PROGRAM" booming --years 500
 expect_text err 'a future grew past 1,000,000 people'
