@@ -14,7 +14,7 @@ import ./odds { Odds }
 import ./plan as plans { Futures, Plan }
 import ./risk { Risk, Watch }
 import ./survey { Question, answer, is_asked, score }
-import ./tally { Range, Tally }
+import ./tally { Range, Rounding, Tally }
 import ./village { Ages, Group, People, Threshold, Village, group_count, men, women }
 
 pub type Outlook {

@@ -55,6 +55,33 @@ pub proof fn ranges_hold_the_futures(
   }
 }
 
+// However a likely range is rounded, it still has at most 1 future in 10 on either side of it.
+pub proof fn rounded_ranges_hold_the_futures(
+  outlook: Outlook,
+  world: World,
+  plan: Plan,
+  year: Int,
+  group: Group,
+  unit: Rounding,
+) {
+  require outlook.sums_up(world, plan, 0, plan.futures),
+    not world.any_outgrows(0, plan.futures, plan.years)
+  require world.village.is_within_limit(), 0 <= year <= plan.years, plan.has_row(year)
+  claim if outlook.range(year, group).rounded(unit) returns shown {
+    10 * futures_below(world, plan, year, group, shown.low) <= plan.futures
+      and 10 * (plan.futures - futures_below(world, plan, year, group, shown.high + 1))
+        <= plan.futures
+  }
+
+  ranges_hold_the_futures(outlook, world, plan, year, group)
+  prove every lower: Int, higher: Int {
+    if lower <= higher {
+      futures_below(world, plan, year, group, lower)
+        <= futures_below(world, plan, year, group, higher)
+    }
+  }
+}
+
 pub proof fn charts_hold_the_futures(
   outlook: Outlook,
   world: World,

@@ -4,7 +4,7 @@ import unicode
 import ./age_chart
 import ./history { History }
 import ./outlook { Outlook }
-import ./plan { Plan }
+import ./plan as plans { Plan }
 import ./risk { Risk }
 import ./tally { Rounding }
 import ./village { Group, Threshold, Village }
@@ -146,6 +146,13 @@ fn figures(village: Village, plan: Plan, outlook: Outlook, unit: Rounding) -> Te
 }
 
 fn ranges(village: Village, plan: Plan, outlook: Outlook, unit: Rounding) -> Text {
+  // Below its headings, the table has the row of each year that's shown, and no other.
+  claim before unicode.format_table(cells, _) {
+    cells.size == 2 + plan.row_count() and every row in 0..plan.row_count() {
+      cells[2 + row] == ranges_row(village, outlook, plan.year_of(row), unit)
+    }
+  }
+
   var titles: List<Text> = ["Year"], ages: List<Text> = [""]
   for group in Group.all {
     titles.push(group.title)
@@ -153,7 +160,14 @@ fn ranges(village: Village, plan: Plan, outlook: Outlook, unit: Rounding) -> Tex
   }
 
   var rows: List<List<Text>> = [titles, ages]
-  for year in 0..=Int(plan.years) {
+  for year in 0..Int(plan.years) + 1 {
+    invariant rows.size
+      == 2 + if year > plan.years { plan.row_count() } else { year.ceil_div(plan.step) }
+    invariant every row in 0..rows.size - 2 {
+      rows[2 + row] == ranges_row(village, outlook, plan.year_of(row), unit)
+    }
+
+    proof plans.rows_are_years(plan, year)
     if not plan.has_row(year) { continue }
     rows.push(ranges_row(village, outlook, year, unit))
   }
@@ -168,6 +182,12 @@ fn ranges(village: Village, plan: Plan, outlook: Outlook, unit: Rounding) -> Tex
 
 // The census is a count, so its row stays exact.
 fn ranges_row(village: Village, outlook: Outlook, year: Int, unit: Rounding) -> List<Text> {
+  claim result.size == 1 + Group.all.size and result[0] == "{village.census_year + year}"
+  claim every group: Group {
+    exact = outlook.range(year, group)
+    result[1 + Int(group)] == if year == 0 { "{exact}" } else { "{exact.rounded(unit)}" }
+  }
+
   var row: List<Text> = ["{village.census_year + year}"]
   for group in Group.all {
     exact = outlook.range(year, group)

@@ -148,8 +148,23 @@ pub fn Range.exactly(people: Headcount) -> Range {
   Range { low: people, middle: people, high: people }
 }
 
+// Each figure is a multiple that's less than `unit` away. The middle is the nearest one, with a
+// half going up, and the ends take in all that the exact range does.
+pub spec fn Range.is_rounding_of(self, exact: Range, unit: Rounding) -> Bool {
+  @low % unit == 0
+    and @middle % unit == 0
+    and @high % unit == 0
+    and 0 <= exact.low - @low < unit
+    and -unit < 2 * (@middle - exact.middle) <= unit
+    and 0 <= @high - exact.high < unit
+}
+
 // The ends go outward, since a likely range that was any narrower would leave out too many futures.
 pub fn Range.rounded(self, unit: Rounding) -> Range {
+  claim result.is_rounding_of(self, unit)
+  claim if unit == 1 { result == self }
+  claim if @low <= @middle <= @high { result.low <= result.middle <= result.high }
+
   Range {
     low: @low / unit * unit,
     middle: (@middle + unit / 2) / unit * unit,
