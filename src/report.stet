@@ -4,7 +4,7 @@ import unicode
 import ./age_chart
 import ./history { History }
 import ./outlook { Outlook }
-import ./plan as plans { Plan }
+import ./plan { Plan }
 import ./risk { Risk }
 import ./tally { Rounding }
 import ./village { Group, Threshold, Village }
@@ -167,7 +167,6 @@ fn ranges(village: Village, plan: Plan, outlook: Outlook, unit: Rounding) -> Tex
       rows[2 + row] == ranges_row(village, outlook, plan.year_of(row), unit)
     }
 
-    proof plans.rows_are_years(plan, year)
     if not plan.has_row(year) { continue }
     rows.push(ranges_row(village, outlook, year, unit))
   }
