@@ -58,7 +58,8 @@ test "those who are away are followed while they can still return" {
 
 test "a large cohort is left to the other lanes, whether it's in the census or born later" {
   expect Batch(village_with("people 1 1 1\naway 20 0 1000"), 1, 0, width) fails Crowded {}
-  place = village_with("people 20-39 100 0\nbirths 0+ 100%")
+  var place = village_with("people 20-39 100 0")
+  place.births.fill(100)
   var batch = Batch(place, 1, 0, 1)
   expect batch.live_year(place, Odds(place)).births == 100
   expect batch.live_year(place, Odds(place)) fails Crowded {}

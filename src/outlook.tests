@@ -143,7 +143,7 @@ test "Upper Tarn needs no histories" {
 
 test "a village that's crowded from the start, or grows so, has the same answers" {
   place = village_with(
-    "{each("people 20 200 0", "people 20-39 100 0")}\nbirths 20+ 90%\nthreshold workers 101 1%"
+    "{each("people 20 200 0", "people 20-39 100 0")}\nbirths 20-59 90%\nthreshold workers 101 1%"
   )
   plan = Plan { futures: 33, years: 3, seed: 1 }
   expect sum_up_batch(place, Odds(place), plan, 0, 32) fails batch.Crowded {}

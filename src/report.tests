@@ -154,7 +154,7 @@ test "a village that empties, booms or is large gets no warning that it didn't a
   lines = each(
     "people 0 0 0",
     "people 0-99 50 50\ndepartures 0+ 50% 50%\nharvest 100% x2",
-    "people 20 2 0\nbirths 0+ 20%",
+    "people 20 2 0\nbirths 10-59 100%",
     "people 0-99 10000 10000",
   )
   place = village_with("{lines}\nthreshold population 0 0.1%")

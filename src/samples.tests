@@ -40,16 +40,19 @@ fn ages_counted_by(line: Str) -> List<Int> {
 }
 
 // Returns a small village with people at the ends of life, and rates that are often extreme.
+// Its birth rates don't go through the file, so that there can be mothers at the ends of life too.
 pub fn odd_village(seed: Int) -> Village {
   var rng = random.new(seed)
   var lines = "boys {odd_chance(edit rng, 100)}\nharvest {odd_chance(edit rng, 100)} x2\n"
   lines.add("schoolchildren 0-{rng.below(5)}\nelders {115 + rng.below(5)}+\n")
   for group in Group.all { lines.add("threshold {group.name} {rng.below(20)} 50%\n") }
-  for ages in ["0", "1-3", "4-116", "117-118", "119"] {
+  var births = Village {}.births
+  for (first, last) in [(0, 0), (1, 3), (4, 116), (117, 118), (119, 119)] {
+    ages = "{first}-{last}"
+    births[first..last + 1].fill(Percent(odd_percent(edit rng, 100)))
     lines.add("""
       people {ages} {rng.below(6)} {rng.below(6)}
       away {ages} {rng.below(3)} {rng.below(3)}
-      births {ages} {odd_chance(edit rng, 100)}
       deaths {ages} {odd_chance(edit rng, 100)} {odd_chance(edit rng, 100)}
       departures {ages} {odd_chance(edit rng, 50)} {odd_chance(edit rng, 50)}
       returns {ages} {odd_chance(edit rng, 100)} {odd_chance(edit rng, 100)}
@@ -57,7 +60,7 @@ pub fn odd_village(seed: Int) -> Village {
       """)
   }
 
-  village_with(lines)
+  Village { ..village_with(lines), births }
 }
 
 // The same with families, so that the children have no babies. It has several ages of mothers, and
@@ -81,12 +84,12 @@ pub fn odd_families(seed: Int) -> Village {
   place
 }
 
-fn odd_chance(edit rng: random.Rng, most: Int) -> Text {
-  percent = match rng.below(5) {
+fn odd_chance(edit rng: random.Rng, most: Int) -> Text { "{odd_percent(edit rng, most)}%" }
+
+fn odd_percent(edit rng: random.Rng, most: Int) -> Int {
+  match rng.below(5) {
     0 => 0
     1 => most
     else => rng.below(most)
   }
-
-  "{percent}%"
 }
