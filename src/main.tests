@@ -1,6 +1,6 @@
 // These tests run the real main on a simulated machine.
 import server/scenarios { CommandResult, run_command, start_command, write_file }
-import ./samples { upper_tarn_without }
+import ./samples { upper_tarn_replacing, upper_tarn_without }
 
 const hamlet = """
   village Two Chimneys
@@ -236,6 +236,19 @@ test "ages for families are refused if they start late or end late" with scenari
       == refused("line 3: the ages for families must start at 0")
     expect run_command("-", input: file)
       == refused("a child aged 15 could have a baby, so the ages for families must end before that")
+  })
+}
+
+test "a file that gives babies to infants or the very old gets no report and no ledger"
+    with scenarios {
+  with_tool(() => {
+    command = "- --futures 1 --years 1{each("", " --ledger 1")}"
+    expect run_command(command, input: upper_tarn_replacing("births 40-44", "births 40+ 1.5%"))
+      == refused("line 39: a birth rate above 0% must be within ages 10-59")
+
+    too_young = upper_tarn_replacing("births 15-19", "births {each(0, 9)}-19 3%")
+    expect run_command(command, input: too_young.replace("families 0-14", ""))
+      == refused("line 35: a birth rate above 0% must be within ages 10-59")
   })
 }
 

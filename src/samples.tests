@@ -12,11 +12,18 @@ pub fn upper_tarn() -> Village { village_file.parse(upper_tarn_without(["familie
 
 // Returns Upper Tarn's file, without the lines that start with these words, such as "people 0-4".
 pub fn upper_tarn_without(forgotten: [Str]) -> Text {
+  upper_tarn_file.utf8_lossy().lines().filter(line => not forgotten.has(start_of(line))).join("\n")
+}
+
+// Returns Upper Tarn's file, with other lines in place of the one that starts with these words.
+pub fn upper_tarn_replacing(start: Str, lines: Str) -> Text {
   upper_tarn_file.utf8_lossy()
     .lines()
-    .filter(line => not forgotten.has(line.words().list().first_items(2).join(" ")))
+    .map(line => if start_of(line) == start { "{lines}" } else { "{line}" })
     .join("\n")
 }
+
+fn start_of(line: Str) -> Text { line.words().list().first_items(2).join(" ") }
 
 // Returns a village with these lines, where each count and rate that they don't mention is 0.
 pub fn village_with(lines: Str) -> Village {
