@@ -38,6 +38,7 @@ type Failure = outgrown | bad_input(Text) | write_failed(Text)
 
 fn read_village(file: cli.FileOrDash) -> village.Village {
   claim if succeeds { last village_file.parse returned parsed and parsed == result }
+  claim if succeeds { result.has_plausible_births() }
 
   bytes = io.reader_or_stdin(file.path()).read_all() catch e { fail Failure.bad_input("{e}") }
   text = bytes.utf8() else fail Failure.bad_input("the file isn't UTF-8 text")
@@ -92,6 +93,8 @@ fn run(options: Options) {
   claim before project(projected, asked) {
     asked == options and last read_village(options.file) returned parsed and parsed == projected
   }
+
+  claim before project(projected, _) { projected.has_plausible_births() }
 
   claim if succeeds {
     any project returned text { io.printed() == text }

@@ -118,6 +118,11 @@ pub spec fn Village.has_only_adult_mothers(self) -> Bool {
   every age in 0..@adult_age() { @births[age] == 0 }
 }
 
+// Nobody under 10 or over 59 can have a baby.
+pub spec fn Village.has_plausible_births(self) -> Bool {
+  every age in 0..age_count { 10 <= age <= 59 or @births[age] == 0 }
+}
+
 pub fn Village.is_within_limit(self) -> Bool { headcount(@home) + headcount(@away) <= max_people }
 
 pub spec fn Village.without_thresholds(self) -> Village { Village { ..self, thresholds: [] } }

@@ -48,6 +48,7 @@ pub fn parse(text: Str) -> Village {
   }
 
   claim if succeeds { result.has_only_adult_mothers() }
+  claim if succeeds { result.has_plausible_births() }
 
   var reader = Reader {}
   for index, line in with_plain_breaks(text.trim_prefix("\u{feff}")).lines() {

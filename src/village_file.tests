@@ -142,6 +142,26 @@ test "a child can't have a baby, and the youngest who could is named" {
   expect refusal("families 0-14\nbirths 0 1%").starts_with("a child aged 0 could have a baby")
 }
 
+test "a births line is refused just when it gives a baby to someone under 10 or over 59" {
+  ends = [0, 9, 10, 11, 58, 59, 60, 119]
+  for at, first in ends {
+    for last in ends[at..] {
+      file = least.replace("births 30", "births {first}-{last}")
+      expect parse(file.replace("10%", "0.0%")).births.all(rate => rate == 0)
+
+      slight = file.replace("10%", "0.0001%")
+      if first >= 10 and last <= 59 {
+        expect parse(slight).births.count(rate => rate > 0) == last - first + 1
+      } else {
+        expect parse(slight) fails Mistake {
+          line_number: some(4),
+          message: "a birth rate above 0% must be within ages 10-59",
+        }
+      }
+    }
+  }
+}
+
 test "a threshold has a group, a number of people, a level and perhaps a meaning" {
   expect parse(
     "{least}\nthreshold workers 90 12.5% The mill stops\nthreshold workers 5 100%"
