@@ -52,6 +52,8 @@ pub fn parse(text: Str) -> Village {
 
   var reader = Reader {}
   for index, line in with_plain_breaks(text.trim_prefix("\u{feff}")).lines() {
+    invariant reader.village.has_plausible_births()
+
     (content, _comment) = line.cut('#')
     reader.read_line(content.words().list()) catch BadLine(bad) {
       fail Mistake { line_number: index + 1, message: bad.message }
@@ -73,6 +75,8 @@ fn with_plain_breaks(text: Str) -> Text {
 }
 
 fn Reader.read_line(edit self, words: [Str]) {
+  claim if (old @village).has_plausible_births() { @village.has_plausible_births() }
+
   first = words.first() else return
   keyword = Keyword.from_name(first) else {
     known = Keyword.all.map(each => each.name).join(", ")
@@ -83,10 +87,7 @@ fn Reader.read_line(edit self, words: [Str]) {
     (:village, [_, ..]) => @village.name = words[1..].join(" ")
     (:year, [year]) => @village.census_year = u16(parse_whole(year, "a year", u16.max_value()))
     (:people | :away, [ages, female, male]) => @read_census(keyword, ages, [female, male])
-    (:births, [band, rate]) => {
-      ages = @cover(keyword, band)
-      @village.births[ages.first..ages.last + 1].fill(parse_chance(rate))
-    }
+    (:births, [ages, chance]) => @read_births(ages, chance)
     (:boys, [share]) => @village.boys = parse_chance(share)
     (:deaths | :departures | :returns, [ages, female, male]) =>
       @read_rates(keyword, ages, [female, male])
@@ -155,6 +156,18 @@ fn Reader.read_census(edit self, keyword: Keyword, band: Str, counts: [Str; 2]) 
     edit people = if keyword is :away { @village.away } else { @village.home }
     village.spread(edit people[sex], ages, u32(count))
   }
+}
+
+const childbearing = Ages { first: 10, last: 59 }
+
+fn Reader.read_births(edit self, band: Str, chance: Str) {
+  ages = @cover(:births, band)
+  rate = parse_chance(chance)
+  if rate > 0 and (ages.first < childbearing.first or ages.last > childbearing.last) {
+    fail BadLine { message: "a birth rate above 0% must be within ages {childbearing}" }
+  }
+
+  @village.births[ages.first..ages.last + 1].fill(rate)
 }
 
 fn Reader.read_rates(edit self, keyword: Keyword, band: Str, chances: [Str; 2]) {

@@ -139,7 +139,7 @@ test "a child can't have a baby, and the youngest who could is named" {
     .starts_with("a child aged 16 could have a baby")
 
   // This file skips an age too, which is only named if nothing else is wrong.
-  expect refusal("families 0-14\nbirths 0 1%").starts_with("a child aged 0 could have a baby")
+  expect refusal("families 0-14\nbirths 10 1%").starts_with("a child aged 10 could have a baby")
 }
 
 test "a births line is refused just when it gives a baby to someone under 10 or over 59" {
@@ -247,7 +247,8 @@ fn draw_bands(edit rng: random.Rng, kind: Str, usual: Str, zeros: Str) -> List<B
   var bands = List<Band>(), first = 0
   while first < 120 {
     last = if rng.chance(0.3) { first } else { rng.between(first, 119) }
-    bands.push(Band { kind, first, last, numbers: if rng.chance(0.3) { zeros } else { usual } })
+    is_zero = rng.chance(0.3) or (kind == "births" and (first < 10 or last > 59))
+    bands.push(Band { kind, first, last, numbers: if is_zero { zeros } else { usual } })
     first = last + 1
   }
 
