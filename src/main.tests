@@ -467,6 +467,25 @@ test "a report counts a boy who leaves in 8 futures of 10" with scenarios {
   })
 }
 
+// Returns the lines between a report's title and its first blank line.
+fn under_title(file: Str) -> Text {
+  outcome = run_command("- --futures 1 --years 1", input: file)
+  expect outcome.exit_code == 0 and outcome.stderr == ""
+  outcome.stdout.cut_text("\n\n").0.lines()[1..].join("\n")
+}
+
+test "a report points out children who leave more often than any mother" with scenarios {
+  with_tool(() => {
+    boarding = "departures 0-11 1% 1%\ndepartures 12-14 {each("30% 30%", "1% 4.5%")}"
+    file = upper_tarn_replacing("departures 0-14", boarding)
+    expect under_title(file).starts_with("""
+      Children aged 0-14 move with their mothers, and those born away may come home.
+      The rate of leaving at age 12 is above every mother's, so check the families line.
+      """)
+    expect not under_title(file.replace("families 0-14", "families 0-11")).contains("leaving")
+  })
+}
+
 test "babies born away count toward the limit" with scenarios {
   with_tool(() => {
     lines = """
