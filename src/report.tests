@@ -1,7 +1,7 @@
 import random
 import ./history { Counts, Year }
 import ./samples { odd_families, odd_village, upper_tarn, village_with }
-import ./village { Share }
+import ./village { Ages, Percent, Rates, Share, age_count, men, women }
 
 fn year_with(people: Int) -> Year {
   Year { counts: Counts { population: people, schoolchildren: 0, workers: 0, elders: 0 } }
@@ -58,6 +58,51 @@ test "a report says under its title which children move with their mothers" {
 
     The file sets no thresholds
     """)
+}
+
+fn lines_under_title(place: Village) -> List<Text> {
+  plan = Plan { futures: 1, years: 1, seed: 1, is_plain: true }
+  text = for_assembly(place, plan, outlook.project(place, plan))
+  text.cut_text("\n\n").0.lines()[1..].map(line => "{line}")
+}
+
+// There are few of these, so that bands often meet, or reach an end of life.
+const edge_ages = [0, 1, 13, 14, 15, 16, 118, 119]
+
+fn draw_age(edit rng: random.Rng) -> Int { edge_ages[rng.below(edge_ages.size)] }
+
+// Returns rates that are 0% outside a few bands, and that often tie or nearly do.
+fn draw_rates(edit rng: random.Rng) -> Rates {
+  var rates: Rates = [0; age_count]
+  for _ in 0..rng.below(4) {
+    first = draw_age(edit rng)
+    last = max(first, draw_age(edit rng))
+    rates[first..last + 1].fill(Percent.units([1, 40_000, 40_001][rng.below(3)]))
+  }
+
+  rates
+}
+
+test "a report names the youngest child who leaves more often than every mother, if any does" {
+  var rng = random.new(each(0..200))
+  last = draw_age(edit rng)
+  departures = [draw_rates(edit rng), draw_rates(edit rng)]
+
+  var due = List<Text>()
+  for age in 0..=last {
+    for rate in [departures[women][age], departures[men][age]] {
+      if rate > 0 and departures[women][last + 1..].all(mothers => rate > mothers) {
+        due.push(
+          "The rate of leaving at age {age} is above every mother's, so check the families line."
+        )
+      }
+    }
+  }
+
+  lines = lines_under_title(Village { departures, families: Ages { first: 0, last } })
+  expect lines.filter(line => line.contains("leaving")) == due.first_items(1)
+  expect due.is_empty() or lines[1] == due[0]
+  expect not lines_under_title(Village { departures }).any(line => line.contains("leaving"))
 }
 
 // Returns what's left of a text without its numbers, bars, spacing and plurals.
