@@ -27,12 +27,23 @@ pub fn for_assembly(village: Village, plan: Plan, outlook: Outlook, unit: Roundi
 fn title(village: Village, plan: Plan) -> Text {
   futures =
     "{Int(plan.futures).with_commas()} {if plan.futures == 1 { "future" } else { "futures" }}"
-  "{printf.replace_control_chars(village.name)}, {village.census_year} to {last_year(village, plan)}: {futures} from seed {plan.seed}\n{families_line(village)}\n"
+  "{printf.replace_control_chars(village.name)}, {village.census_year} to {last_year(village, plan)}: {futures} from seed {plan.seed}\n{assumptions(village)}\n"
 }
 
-fn families_line(village: Village) -> Text {
-  ages = village.families else return ""
-  "Children aged {ages} move with their mothers, and those born away may come home.\n"
+// The lines under the title, which say what the futures were made from.
+fn assumptions(village: Village) -> Text {
+  var lines = ""
+  if village.families is some(ages) {
+    lines.add("Children aged {ages} move with their mothers, and those born away may come home.\n")
+  }
+
+  if village.youngest_outpacing_mothers() is some(age) {
+    lines.add(
+      "The rate of leaving at age {age} is above every mother's, so check the families line.\n"
+    )
+  }
+
+  lines
 }
 
 const table_heading = "THRESHOLDS\nThe futures that fall below each threshold in any year up to"

@@ -83,26 +83,29 @@ fn draw_rates(edit rng: random.Rng) -> Rates {
   rates
 }
 
-test "a report names the youngest child who leaves more often than every mother, if any does" {
-  var rng = random.new(each(0..200))
-  last = draw_age(edit rng)
-  departures = [draw_rates(edit rng), draw_rates(edit rng)]
-
-  var due = List<Text>()
-  for age in 0..=last {
-    for rate in [departures[women][age], departures[men][age]] {
-      if rate > 0 and departures[women][last + 1..].all(mothers => rate > mothers) {
-        due.push(
-          "The rate of leaving at age {age} is above every mother's, so check the families line."
-        )
+fn expected_on_families(place: Village) -> List<Text> {
+  ages = place.families else return []
+  usual = "Children aged {ages} move with their mothers, and those born away may come home."
+  mothers = place.departures[women][ages.last + 1..]
+  for age in 0..=ages.last {
+    for rate in [place.departures[women][age], place.departures[men][age]] {
+      if rate > 0 and mothers.all(hers => rate > hers) {
+        return [
+          usual,
+          "The rate of leaving at age {age} is above every mother's, so check the families line.",
+        ]
       }
     }
   }
 
-  lines = lines_under_title(Village { departures, families: Ages { first: 0, last } })
-  expect lines.filter(line => line.contains("leaving")) == due.first_items(1)
-  expect due.is_empty() or lines[1] == due[0]
-  expect not lines_under_title(Village { departures }).any(line => line.contains("leaving"))
+  [usual]
+}
+
+test "a report names the youngest child who leaves more often than every mother, if any does" {
+  var rng = random.new(each(0..200))
+  var place = Village { departures: [draw_rates(edit rng), draw_rates(edit rng)] }
+  if rng.chance(0.8) { place.families = Ages { first: 0, last: draw_age(edit rng) } }
+  expect lines_under_title(place) == expected_on_families(place)
 }
 
 // Returns what's left of a text without its numbers, bars, spacing and plurals.
@@ -143,10 +146,9 @@ fn expected_on_thresholds(risks: [Risk]) -> Text {
 // A warning needn't say WARNING, so every word of the report has to be accounted for.
 fn expect_no_other_words(place: Village, plan: Plan) {
   projected = outlook.project(place, plan)
-  on_families = "Children aged move with their mothers, and those born away may come home."
   expect wording_of(for_assembly(place, plan, projected)) == wording_of("""
     {place.name}, to : futures from seed
-    {if place.families is none { "" } else { on_families }}
+    {expected_on_families(place).join(" ")}
     {expected_on_thresholds(projected.risks)}
     LIKELY RANGES
     The middle future, and in brackets the range that holds futures in

@@ -118,6 +118,29 @@ pub spec fn Village.has_only_adult_mothers(self) -> Bool {
   every age in 0..@adult_age() { @births[age] == 0 }
 }
 
+// Girls or boys of this age have a rate of leaving, and it's above that of every adult woman.
+spec fn Village.outpaces_mothers(self, child: Age) -> Bool {
+  any sex in 0..2 {
+    @departures[sex][child] > 0 and every woman in @adult_age()..age_count {
+      @departures[sex][child] > @departures[women][woman]
+    }
+  }
+}
+
+// Children who go with their mothers can't leave at such a rate, so it was probably meant for those
+// who leave alone, as for boarding school.
+pub fn Village.youngest_outpacing_mothers(self) -> Age? {
+  claim if result is some(age) { age < @adult_age() and @outpaces_mothers(age) }
+  claim every age in 0..(result else @adult_age()) { not @outpaces_mothers(age) }
+
+  highest = @departures[women][@adult_age()..].max() else 0  // With families 0+, there's no adult.
+  for age in 0..@adult_age() {
+    if @departures.any(rates => rates[age] > highest) { return age }
+  }
+
+  none
+}
+
 // Nobody under 10 or over 59 can have a baby.
 pub spec fn Village.has_plausible_births(self) -> Bool {
   every age in 0..age_count { 10 <= age <= 59 or @births[age] == 0 }
