@@ -486,6 +486,44 @@ test "a report points out children who leave more often than any mother" with sc
   })
 }
 
+test "a report shows what a file with forgotten lines went without" with scenarios {
+  with_tool(() => {
+    file = upper_tarn_without(["harvest 12%", "away 20-29", "returns 40-69", "departures 0-14"])
+
+    // The children's rate only equals the highest of the women's, so it gets no line.
+    expect under_title("{file}\ndepartures 0-14 4% 4%") == """
+      Children aged 0-14 move with their mothers, and those born away may come home.
+      The census has 300 at home and 26 away.
+      Ages with rates above 0%: births 15-44, departures 0+, returns 0-39.
+      There are no bad harvests.
+      """
+  })
+}
+
+test "under the title, a line of zeros counts as no line" with scenarios {
+  with_tool(() => {
+    file = """
+      village Test
+      year 2027
+      people 0-59 600 600
+      births 0-9 0%
+      births 10-59 4%
+      births 60+ 0%
+      deaths 0+ 1% 1%
+      departures 0-17 0% 0%
+      departures 18 0% 20%
+      returns 0+ 0% 0%
+      harvest 0% x3
+      """
+    expect under_title(file) == """
+      Everyone moves alone, and no child is born away.
+      The census has 1,200 at home and 0 away.
+      Ages with rates above 0%: births 10-59, departures 18, returns none.
+      There are no bad harvests.
+      """
+  })
+}
+
 test "babies born away count toward the limit" with scenarios {
   with_tool(() => {
     lines = """
