@@ -101,11 +101,46 @@ fn expected_on_families(place: Village) -> List<Text> {
   [usual]
 }
 
-test "a report names the youngest child who leaves more often than every mother, if any does" {
-  var rng = random.new(each(0..200))
-  var place = Village { departures: [draw_rates(edit rng), draw_rates(edit rng)] }
+fn expected_span(female: Rates, male: Rates) -> Text {
+  ages = List.filled_by(age_count, age => age).filter(age => female[age] > 0 or male[age] > 0)
+  if ages.is_empty() { "none" } else { "{Ages { first: ages[0], last: ages[ages.size - 1] }}" }
+}
+
+fn expected_under_title(place: Village) -> List<Text> {
+  var lines = expected_on_families(place)
+  if lines.is_empty() {
+    lines.push("Everyone moves alone, and no child is born away.")
+  }
+
+  counts = [place.home, place.away].map(people => village.count_aged(people, village.all_ages))
+  lines.push("The census has {counts[0].with_commas()} at home and {counts[1].with_commas()} away.")
+
+  births = expected_span(place.births, place.births)
+  departures = expected_span(place.departures[women], place.departures[men])
+  returns = expected_span(place.returns[women], place.returns[men])
+  lines.push(
+    "Ages with rates above 0%: births {births}, departures {departures}, returns {returns}."
+  )
+
+  if place.bad_harvest.chance == 0 { lines.push("There are no bad harvests.") }
+  lines
+}
+
+test "the lines under the title are true of the village, and are just those that are due" {
+  var rng = random.new(each(0..200)), place = Village {}
+  for sex in [women, men] {
+    place.home[sex][draw_age(edit rng)] = u32(rng.below(3) * rng.below(600))
+    place.away[sex][draw_age(edit rng)] = u32(rng.below(3) * rng.below(600))
+    place.departures[sex] = draw_rates(edit rng)
+    place.returns[sex] = draw_rates(edit rng)
+  }
+
   if rng.chance(0.8) { place.families = Ages { first: 0, last: draw_age(edit rng) } }
-  expect lines_under_title(place) == expected_on_families(place)
+  place.births = draw_rates(edit rng)
+  place.births[..place.adult_age()].fill(0)
+  place.bad_harvest.chance = Percent.units([0, 1, 1_000_000][rng.below(3)])
+  if rng.chance(0.5) { place.bad_harvest.factor = 3 }
+  expect lines_under_title(place) == expected_under_title(place)
 }
 
 // Returns what's left of a text without its numbers, bars, spacing and plurals.
@@ -148,7 +183,7 @@ fn expect_no_other_words(place: Village, plan: Plan) {
   projected = outlook.project(place, plan)
   expect wording_of(for_assembly(place, plan, projected)) == wording_of("""
     {place.name}, to : futures from seed
-    {expected_on_families(place).join(" ")}
+    {expected_under_title(place).join(" ")}
     {expected_on_thresholds(projected.risks)}
     LIKELY RANGES
     The middle future, and in brackets the range that holds futures in
