@@ -13,7 +13,7 @@
 7. The same file, options and seed give the same report, on any number of cores.
 8. A file that skips an age never gets a report or a ledger. Its `people` lines cover every age from 0 to their oldest, and its lines for `births`, `departures` and `returns` each cover every age from their youngest to their oldest.
 9. With a `families` line, a surviving child who has possible mothers moves if they all move, and stays if they all stay.
-10. An accepted file with no `families` line gives the report and the ledger that it gave before there was such a line, seed for seed.
+10. An accepted file with no `families` line gives the report and the ledger that it gave before there was such a line, seed for seed, apart from the lines under the title.
 11. With `--round N`, every figure in the table of likely ranges after the census year is a multiple of N, and is less than N away from the exact figure.
 12. `--round` changes nothing but that table and the line that it adds above it. Without it, or with `--round 1`, nothing is rounded and there's no such line.
 13. No file that lets anyone under 10 or over 59 have a baby gets a report or a ledger.
@@ -29,6 +29,7 @@
 - After that, a child aged A goes with its possible mothers. Each woman aged W in its place who survives the year weighs the birth rate for age W - A - 1, and is one if that is above 0%. Its chance of moving is the weight of those who move, divided by the weight of them all. That's rounded to the nearest 0.0001%, and then stands in for the file's rate, which a bad harvest doesn't multiply again. A child with no possible mother moves by the file's rates.
 - The ages for families start at 0, and can't include one with a birth rate above 0%. So a mother is never a child.
 - The line about a child's rate of leaving goes by the file's rates, whoever is in the census. "Every mother" is every age of women beyond those for families, with a birth rate or without, so with `families 0+` any rate above 0% gets the line.
+- A `harvest` line with `x1` still has bad harvests, though they change nothing, so the report doesn't say that there are none.
 - A census band's people are spread evenly over its ages, in the same way in every future. A tie goes to the younger age, so one person aged 14-15 is 14.
 - A year's events go by each person's age and place at its start. So a baby faces the rates for age 0 in the year after its birth, and nobody both leaves and returns in one year. A child of the oldest age for families still goes with its mothers in that year.
 - A woman has at most one baby in a year. A mother who dies or moves in that year still has hers.

@@ -33,6 +33,10 @@ test "a village where nothing is left to chance" with scenarios {
       outcome.stdout.split_text("\nAGES IN ").list() else panic("there are two charts")
     expect tables == """
       Two Chimneys, 2027 to 2039: 3 futures from seed 1
+      Everyone moves alone, and no child is born away.
+      The census has 5 at home and 0 away.
+      Ages with rates above 0%: births none, departures none, returns none.
+      There are no bad harvests.
 
       THRESHOLDS
       The futures that fall below each threshold in any year up to 2039.
@@ -447,6 +451,9 @@ test "a report counts a boy who leaves in 8 futures of 10" with scenarios {
     expect tables == """
       Test, 2027 to 2028: 10,000 futures from seed 1
       Children aged 0-14 move with their mothers, and those born away may come home.
+      The census has 5 at home and 0 away.
+      Ages with rates above 0%: births 25-27, departures 35, returns none.
+      There are no bad harvests.
 
       The file sets no thresholds, so there can be no warnings.
 

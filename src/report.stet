@@ -7,7 +7,7 @@ import ./outlook { Outlook }
 import ./plan { Plan }
 import ./risk { Risk }
 import ./tally { Rounding }
-import ./village { Group, Threshold, Village }
+import ./village { Group, Rates, Threshold, Village, headcount, span_of }
 
 pub fn for_assembly(village: Village, plan: Plan, outlook: Outlook, unit: Rounding = 1) -> Text {
   // Apart from their table and their warnings, the report is the same as with no thresholds at all,
@@ -35,6 +35,8 @@ fn assumptions(village: Village) -> Text {
   var lines = ""
   if village.families is some(ages) {
     lines.add("Children aged {ages} move with their mothers, and those born away may come home.\n")
+  } else {
+    lines.add("Everyone moves alone, and no child is born away.\n")
   }
 
   if village.youngest_outpacing_mothers() is some(age) {
@@ -43,7 +45,21 @@ fn assumptions(village: Village) -> Text {
     )
   }
 
+  (home, away) = (headcount(village.home), headcount(village.away))
+  lines.add("The census has {home.with_commas()} at home and {away.with_commas()} away.\n")
+
+  births = span_text([village.births])
+  (departures, returns) = (span_text(village.departures), span_text(village.returns))
+  lines.add(
+    "Ages with rates above 0%: births {births}, departures {departures}, returns {returns}.\n"
+  )
+
+  if village.bad_harvest.chance == 0 { lines.add("There are no bad harvests.\n") }
   lines
+}
+
+fn span_text(tables: [Rates]) -> Text {
+  if span_of(tables) is some(ages) { "{ages}" } else { "none" }
 }
 
 const table_heading = "THRESHOLDS\nThe futures that fall below each threshold in any year up to"

@@ -42,6 +42,10 @@ test "a village with no thresholds is told so" {
   (place, plan) = (village_with("people 1 1 1"), Plan { futures: 1, years: 1, seed: 1 })
   expect for_assembly(place, plan, outlook.project(place, plan)).starts_with("""
     Test, 2000 to 2001: 1 future from seed 1
+    Everyone moves alone, and no child is born away.
+    The census has 2 at home and 0 away.
+    Ages with rates above 0%: births none, departures none, returns none.
+    There are no bad harvests.
 
     The file sets no thresholds, so there can be no warnings.
 
@@ -55,6 +59,9 @@ test "a report says under its title which children move with their mothers" {
   expect for_assembly(place, plan, outlook.project(place, plan)).starts_with("""
     Test, 2000 to 2001: 1 future from seed 1
     Children aged {ages} move with their mothers, and those born away may come home.
+    The census has 0 at home and 0 away.
+    Ages with rates above 0%: births none, departures none, returns none.
+    There are no bad harvests.
 
     The file sets no thresholds
     """)

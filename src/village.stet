@@ -80,6 +80,24 @@ pub type Rates = [Chance; age_count]
 
 const never_happens: Rates = [0; age_count]
 
+spec fn has_rate(tables: [Rates], age: Age) -> Bool {
+  any rates in tables { rates[age] > 0 }
+}
+
+// Returns the ages from the youngest to the oldest at which any of the tables has a rate above 0%.
+pub fn span_of(tables: [Rates]) -> Ages? {
+  claim if result is some(span) { has_rate(tables, span.first) and has_rate(tables, span.last) }
+  claim every age in 0..age_count {
+    if has_rate(tables, age) { result is some(span) and span.first <= age <= span.last }
+  }
+
+  is_above_zero = List.filled_by(age_count, age => tables.any(rates => rates[age] > 0))
+  Ages {
+    first: try is_above_zero.find(true),
+    last: try is_above_zero.find_last_where(is_above => is_above),
+  }
+}
+
 pub type Multiple = Decimal(2)
 pub type Factor = Multiple where 1 <= it <= 1_000_000
 

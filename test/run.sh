@@ -27,7 +27,8 @@ grep -v '^families' "$with_families" > "$example"
 expect_exit 0 "$PROGRAM" "$example" --futures 500
 diff "$(dirname "$0")/upper-tarn-500.txt" out
 
-# That report and this ledger were printed before there was a line for families.
+# Apart from the lines under its title, that report was printed before there was a line for
+# families. So was this ledger.
 expect_exit 0 "$PROGRAM" "$example" --ledger 7 --seed 5
 diff "$(dirname "$0")/upper-tarn-ledger.txt" out
 
@@ -69,6 +70,7 @@ expect_balanced_ledger "$example"
 grep -v -e '^people' -e '^away' "$example" > largest
 printf 'people 0-59 0 0\npeople 60 1000000 0\n' >> largest
 expect_exit 0 "$PROGRAM" largest --futures 33 --years 5
+expect_text out 'The census has 1,000,000 at home and 0 away.'
 mv out report
 expect_exit 0 "$PROGRAM" largest --futures 33 --years 5 --plain
 diff report out

@@ -1,4 +1,7 @@
 Upper Tarn, 2027 to 2057: 500 futures from seed 1
+Everyone moves alone, and no child is born away.
+The census has 300 at home and 51 away.
+Ages with rates above 0%: births 15-44, departures 0+, returns 0-69.
 
 THRESHOLDS
 The futures that fall below each threshold in any year up to 2057.
