@@ -86,6 +86,17 @@ test "a threshold that follows a lone CR still gives its warning" with scenarios
   })
 }
 
+test "pasted direction marks are left out of the title and the warning" with scenarios {
+  with_tool(() => {
+    pasted = hamlet
+      .replace("Two Chimneys", "\u{200f}Two Chimneys\u{200f}")
+      .replace("The fields lie fallow", "The\u{61c} fields\u{200e} lie fallow\u{200f}")
+    report = run_command("- --futures 1 --years 2", input: pasted).stdout
+    expect report.starts_with("Two Chimneys, 2027 to 2029")
+    expect report.contains("WARNING: Workers below 1 (The fields lie fallow): ")
+  })
+}
+
 test "standard input and a plain run give the same report, and another seed doesn't"
     with scenarios {
   with_tool(() => {
