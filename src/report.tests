@@ -26,6 +26,38 @@ test "a file's words can't send commands to the terminal" {
   expect text.contains("WARNING") and not text.contains("\u{1b}")
 }
 
+// What a name or a threshold's words may hold, and how a report shows it.
+table Piece          | typed: Str         | shown: Str {
+  arabic_mark        | "\u{61c}"          | ""
+  left_to_right_mark | "\u{200e}"         | ""
+  right_to_left_mark | "\u{200f}"         | ""
+  hebrew             | "\u{5d0}"          | "\u{5d0}"
+  arabic             | "\u{628}"          | "\u{628}"
+  joiners            | "\u{200c}\u{200d}" | "\u{200c}\u{200d}"
+  spaced             | "a b"              | "a b"
+  escape             | "\u{1b}"           | "\u{fffd}"
+  direction_override | "\u{202e}"         | "\u{fffd}"
+  direction_isolate  | "\u{2067}"         | "\u{fffd}"
+  replacement        | "\u{fffd}"         | "\u{fffd}"
+}
+
+test "the file's words are shown in the same way throughout a report" (pieces: List<Piece>) {
+  typed = pieces.map(piece => piece.typed).join("")
+  shown = pieces.map(piece => piece.shown).join("")
+  reports = [typed, shown].map(words => {
+    threshold = Threshold { group: :elders, people: 1, level: 50, meaning: words }
+    place = Village { name: words, census_year: 2000, thresholds: [threshold] }
+    plan = Plan { futures: 1, years: 1, seed: 1, is_plain: true }
+    for_assembly(place, plan, outlook.project(place, plan))
+  })
+
+  expect reports[0] == reports[1]
+  expect reports[0].starts_with("{shown}, 2000 to 2001")
+  expect reports[0].contains(
+    "WARNING: Elders below 1{if shown == "" { "" } else { " ({shown})" }}: "
+  )
+}
+
 test "each warning that's due has a line, in the file's order" {
   place = village_with(
     "people 64 1 1\nthreshold workers 1 50% A\nthreshold elders 0 1%\nthreshold elders 1 100%"
