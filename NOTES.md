@@ -44,6 +44,7 @@
 - With `--round`, the middle future goes to the nearest multiple, with a half going up. A range's low end goes down and its high end goes up, which is the nearest multiple wherever that keeps rule 5. So a rounded figure can pass the million, and brackets are left out only where both exact ends are the same multiple.
 - The line about rounding writes N as the table writes its figures, with no comma: "multiples of 1000".
 - A line ends at any of Unicode's line breaks: LF, CR LF, CR, a vertical tab, a form feed, U+0085, U+2028 or U+2029. A file may mix them.
+- A report leaves the direction marks U+061C, U+200E and U+200F out of the village's name and a threshold's words. Control characters, and those that override, embed or isolate a direction, are printed as U+FFFD. Words that are nothing but marks get no brackets in a warning.
 - Two lines of one kind can't cover the same age.
 - A skipped age is only named if the file has no other mistake. The message gives the first of people, births, departures and returns that skips one, and the youngest age that it skips.
 - The seed is 1 unless another is given. A future doesn't depend on how many others are followed, and more years only extend it.

@@ -27,7 +27,14 @@ pub fn for_assembly(village: Village, plan: Plan, outlook: Outlook, unit: Roundi
 fn title(village: Village, plan: Plan) -> Text {
   futures =
     "{Int(plan.futures).with_commas()} {if plan.futures == 1 { "future" } else { "futures" }}"
-  "{printf.replace_control_chars(village.name)}, {village.census_year} to {last_year(village, plan)}: {futures} from seed {plan.seed}\n{assumptions(village)}\n"
+  "{printable(village.name)}, {village.census_year} to {last_year(village, plan)}: {futures} from seed {plan.seed}\n{assumptions(village)}\n"
+}
+
+// Shows the file's own words as a table does. Direction marks are left out, and anything else that
+// could upset a terminal is replaced.
+fn printable(words: Str) -> Text {
+  unmarked = words.replace("\u{61c}", "").replace("\u{200e}", "").replace("\u{200f}", "")
+  printf.replace_control_chars(unmarked)
 }
 
 // The lines under the title, which say what the futures were made from.
@@ -152,12 +159,8 @@ fn warning_line(village: Village, threshold: Threshold, year: Int) -> Text {
   claim result.starts_with("WARNING: {name_of(threshold)}")
   claim result.ends_with("{threshold.level}% by {village.census_year + year}.\n")
 
-  meaning = if threshold.meaning.is_empty() {
-    ""
-  } else {
-    " ({printf.replace_control_chars(threshold.meaning)})"
-  }
-
+  words = printable(threshold.meaning)
+  meaning = if words.is_empty() { "" } else { " ({words})" }
   "WARNING: {name_of(threshold)}{meaning}: the chance reaches {threshold.level}% by {village.census_year + year}.\n"
 }
 
