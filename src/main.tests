@@ -119,6 +119,14 @@ test "an option that's out of range is refused" with scenarios {
   })
 }
 
+test "a refusal of too many years, or of no futures, gives the true limits" with scenarios {
+  with_tool(() => {
+    expect run_command("hamlet --years 65536") == refused("--years must be 1 to 65535 (see --help)")
+    expect run_command("hamlet --futures 0")
+      == refused("--futures must be 1 to 4294967295 (see --help)")
+  })
+}
+
 // The rounded report is the exact one, but for these lines in place of its table.
 fn expect_rounded(file: Str, options: Str, unit: Int, lines: Str) {
   exact = run_command("- {options}", input: file).stdout
