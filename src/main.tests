@@ -110,12 +110,28 @@ test "standard input and a plain run give the same report, and another seed does
   })
 }
 
-test "an option that's out of range is refused" with scenarios {
+test "a number that's out of range is refused with the limits, and both limits are accepted"
+    with scenarios {
   with_tool(() => {
-    for option in ["--futures 0", "--years 0", "--years 65536", "--step 0", "--ledger 0"] {
-      outcome = run_command("hamlet {option}")
-      expect outcome.exit_code == 2 and outcome.stderr.contains(option.cut(' ').0)
+    (option, most) = each(
+      ("--years", 65_535),
+      ("--step", 65_535),
+      ("--futures", 4_294_967_295),
+      ("--ledger", 4_294_967_295),
+    )
+    huge = "9".repeat(40)
+    for number in ["0", "-1", "-{huge}", "{most + 1}", "{Int.max_value()}", huge] {
+      expect run_command("hamlet {option} {number}")
+        == refused("{option} must be 1 to {most} (see --help)")
     }
+
+    // The file is only looked for once the options have been accepted.
+    for number in [1, most] {
+      expect run_command("x {option} {number}") == refused("\"x\": no such file or folder")
+    }
+
+    expect run_command("hamlet {option} 2.5")
+      == refused("{option} has to be an integer (see --help)")
   })
 }
 
