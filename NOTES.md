@@ -38,7 +38,7 @@
 - Each year's harvest is independent of the last, and changes only departures. A file is refused if a bad harvest would raise a chance of leaving above 100%.
 - Ages end at 119, and anyone who outlives that stays 119. Groups may overlap, or leave ages out.
 - A future can hold 1,000,000 people, at home and away together, since each person needs a ticket of their own for the dice. A larger census is refused, and if any future grows past that, there's no report.
-- Years go up to 65,535, and futures up to 4,294,967,295.
+- `--years` and `--step` go from 1 to 65,535, and `--futures` and `--ledger` from 1 to 4,294,967,295. Any other whole number is refused with those limits.
 - A warning's level is from 0.1% to 100%, in tenths. Chances are printed rounded down, so one never seems to reach a level that it doesn't, and a tiny one is "<0.1%".
 - With an even number of futures, the middle one is the lower of the two. Each number's middle and range are found separately, so the groups needn't add up to the population.
 - With `--round`, the middle future goes to the nearest multiple, with a half going up. A range's low end goes down and its high end goes up, which is the nearest multiple wherever that keeps rule 5. So a rounded figure can pass the million, and brackets are left out only where both exact ends are the same multiple.

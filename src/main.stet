@@ -112,8 +112,21 @@ fn report_error(exit_code: u8, message: Str) -> u8 {
   io.report(exit_code, "village-futures: {system.unquoted_line(message)}")
 }
 
+// For a number that's out of range, cli gives one limit, none, or those of the integer that holds
+// it.
+fn with_true_limits(take error: cli.Error) -> cli.Error {
+  if error.reason is not :invalid { return error }
+  most: Int = match "{error.name}" {
+    "--years" | "--step" => u16.max_value()
+    "--futures" | "--ledger" => u32.max_value()
+    else => return error
+  }
+
+  cli.invalid("village-futures", "{error.name} must be 1 to {most}")
+}
+
 fn main() -> u8 {
-  options = cli.read<Options>("village-futures") catch e { return cli.report(e) }
+  options = cli.read<Options>("village-futures") catch e { return cli.report(with_true_limits(e)) }
   run(options) catch failure {
     return match failure {
       :outgrown => report_error(
