@@ -1,8 +1,5 @@
 # Notes
 
-## Open questions
-- **May `--round` narrow a likely range?** Its ticket asks for the nearest multiple of every figure, but that can break rule 5, which the ticket doesn't name. With `--round 10`, Upper Tarn's schoolchildren in 2032 are 43 (39-46), and its elders are 42 (38-46), which both become 40 (40-50) by the nearest, leaving more than 1 future in 10 below the range. So rule 5 is kept: where the nearest multiple lies inside a range, that end goes outward instead, and those two show as 40 (30-50). The cost is wider ranges, and brackets even around a certain 35, which shows as 40 (30-40). If the nearest is wanted all the same, rule 5 and the sentence above the table have to change.
-
 ## Rules that must always hold
 1. Nobody appears or vanishes: each year's population is the last one's, plus births and arrivals, minus deaths and departures.
 2. A future that's followed in a SIMD lane is exactly the one that a plain run gives, person for person.
@@ -41,7 +38,7 @@
 - `--years` and `--step` go from 1 to 65,535, and `--futures` and `--ledger` from 1 to 4,294,967,295. Any other whole number is refused with those limits.
 - A warning's level is from 0.1% to 100%, in tenths. Chances are printed rounded down, so one never seems to reach a level that it doesn't, and a tiny one is "<0.1%".
 - With an even number of futures, the middle one is the lower of the two. Each number's middle and range are found separately, so the groups needn't add up to the population.
-- With `--round`, the middle future goes to the nearest multiple, with a half going up. A range's low end goes down and its high end goes up, which is the nearest multiple wherever that keeps rule 5. So a rounded figure can pass the million, and brackets are left out only where both exact ends are the same multiple.
+- With `--round`, the middle future goes to the nearest multiple, with a half going up. A range's low end goes down and its high end goes up, even around a certain figure, to keep rule 5. So a rounded figure can pass the million, and brackets are left out only where both exact ends are the same multiple.
 - The line about rounding writes N as the table writes its figures, with no comma: "multiples of 1000".
 - A line ends at any of Unicode's line breaks: LF, CR LF, CR, a vertical tab, a form feed, U+0085, U+2028 or U+2029. A file may mix them.
 - A report leaves the direction marks U+061C, U+200E and U+200F out of the village's name and a threshold's words. Control characters, and those that override, embed or isolate a direction, are printed as U+FFFD. Words that are nothing but marks get no brackets in a warning.
