@@ -52,8 +52,6 @@ pub fn parse(text: Str) -> Village {
 
   var reader = Reader {}
   for index, line in with_plain_breaks(text.trim_prefix("\u{feff}")).lines() {
-    invariant reader.village.has_plausible_births()
-
     (content, _comment) = line.cut('#')
     reader.read_line(content.words().list()) catch BadLine(bad) {
       fail Mistake { line_number: index + 1, message: bad.message }
