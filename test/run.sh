@@ -101,6 +101,17 @@ if taskset -c 0 true 2> /dev/null; then
   diff report out
 fi
 
+# Boys who leave for boarding school add a line, and change no figure and no warning.
+expect_exit 0 "$PROGRAM" "$with_families" --futures 100
+expect_text out 'Schoolchildren below 30       36   36.0%'
+expect_text out '(The school closes): the chance reaches 25.0% by 2050.'
+mv out report
+grep -v '^departures  0-14' "$with_families" > boarding
+printf 'departures 0-11 1%% 1%%\ndepartures 12-14 1%% 4.5%%\n' >> boarding
+expect_exit 0 "$PROGRAM" boarding --futures 100
+expect_text out 'The rate of leaving at age 12'
+grep -v '^The rate of leaving' out | diff report -
+
 # At its own birth rates, Upper Tarn and those born away would at last outgrow the limit.
 sed 's/14%/7%/' "$with_families" > dwindling
 expect_balanced_ledger dwindling
