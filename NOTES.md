@@ -8,13 +8,10 @@
 5. A likely range holds at least 8 futures in 10, with at most 1 in 10 on either side of it. That goes for a rounded range too.
 6. The futures follow the rates that the census taker entered, and a line that can't be understood is refused, never skipped.
 7. The same file, options and seed give the same report, on any number of cores.
-8. A file that skips an age never gets a report or a ledger. Its `people` lines cover every age from 0 to their oldest, and its lines for `births`, `departures` and `returns` each cover every age from their youngest to their oldest.
+8. A file that skips an age, or that lets anyone under 10 or over 59 have a baby, never gets a report or a ledger. To skip none, its `people` lines cover every age from 0 to their oldest, and its lines for `births`, `departures` and `returns` each cover every age from their youngest to their oldest.
 9. With a `families` line, a surviving child who has possible mothers moves if they all move, and stays if they all stay.
-10. An accepted file with no `families` line gives the report and the ledger that it gave before there was such a line, seed for seed, apart from the lines under the title and any direction marks.
-11. With `--round N`, every figure in the table of likely ranges after the census year is a multiple of N, and is less than N away from the exact figure.
-12. `--round` changes nothing but that table and the line that it adds above it. Without it, or with `--round 1`, nothing is rounded and there's no such line.
-13. No file that lets anyone under 10 or over 59 have a baby gets a report or a ledger.
-14. The lines under a report's title are true of the village that was projected, and each appears just when it's due. None is a warning or changes a figure, and a ledger has none of them.
+10. `--round N` changes nothing but the table of likely ranges and the line that it adds above it. Every figure there after the census year is a multiple of N, and is less than N away from the exact figure. Without it, or with `--round 1`, nothing is rounded and there's no such line.
+11. The lines under a report's title are true of the village that was projected, and each appears just when it's due. None is a warning or changes a figure, and a ledger has none of them.
 
 ## Other rules
 - A future has crossed a threshold once any of its years is below it, the census year included. So a village that starts below a threshold always gets its warning, even if it grows from then on.
