@@ -599,6 +599,115 @@ test "a ledger has one future's accounts" with scenarios {
   })
 }
 
+const chosen_groups_report: [u8] = embed "../test/chosen-groups.txt"
+const close_call_report: [u8] = embed "../test/close-call.txt"
+const crowded_report: [u8] = embed "../test/crowded.txt"
+
+fn expect_report(file: Str, options: Str, expected: [u8]) {
+  with_tool(() => {
+    expect run_command("- {options}", input: file)
+      == CommandResult { exit_code: 0, stdout: expected.utf8_lossy() }
+  })
+}
+
+test "the whole report, for a file with mixed line breaks and its own groups" with scenarios {
+  file = """
+    \u{feff}village Two Chimneys # spring count\r
+    year 2027\rpeople 0-4 0 0
+    people 5 2 1\r
+    people 6-29 0 0
+    people 30 2 0
+    people 31-117 0 0
+    people 118 1 0
+    births 30 100%
+    boys 100%
+    deaths 0+ 0% 0%
+    departures 0+ 0% 0%
+    returns 0+ 0% 0%
+    schoolchildren 7-8
+    workers 8-31
+    elders 119
+    threshold schoolchildren 3 100% The school#house closes\rthreshold workers 2 100%
+
+    """
+  expect_report(file, "--futures 3 --years 3 --step 1 --seed 1", chosen_groups_report)
+}
+
+test "the whole report, with a level that's just reached and one that's just missed"
+    with scenarios {
+  census = upper_tarn_without([
+    "families 0-14",
+    "threshold schoolchildren",
+    "threshold workers",
+    "threshold population",
+  ])
+  file = """
+    {census}
+    threshold population 269 17.3% Just reached
+    threshold population 269 17.4% Just missed
+    threshold workers 140 0.1% Very rare
+    """
+  expect_report(file, "--futures 2000 --years 10 --step 4 --seed 1", close_call_report)
+}
+
+test "the whole report, for a village that gets crowded, from a negative seed" with scenarios {
+  file = """
+    village Boom
+    year 2027
+    people 0-19 0 0
+    people 20-39 100 0
+    births 20-59 90%
+    deaths 0+ 1% 1%
+    departures 0+ 2% 2%
+    returns 0+ 10% 10%
+    threshold workers 90 10%
+    """
+  expect_report(file, "--futures 33 --years 5 --step 5 --seed -7", crowded_report)
+}
+
+test "a ledger can be of a future beyond --futures" with scenarios {
+  with_tool(() => {
+    accounts = """
+      Year  Births  Arrivals  Deaths  Departures  Population  Harvest
+      2027                                               300
+      2028       4         3       2           0         305
+      2029       8         2       3           3         309
+      2030       7         4       3           7         310  bad
+      2031      10         1       2          12         307  bad
+      2032       5         5       1           4         312
+      2033       6         3       2           8         311
+
+      """
+    expect run_command(
+      "- --futures 3 --ledger 9 --years 6 --seed -7",
+      input: upper_tarn_without([]),
+    ) == CommandResult { exit_code: 0, stdout: accounts }
+  })
+}
+
+test "of a missing death rate and a harvest that's too bad, the one at the younger age is named"
+    with scenarios {
+  with_tool(() => {
+    (forgotten, message) = each(
+      ("deaths 95+", "a bad harvest would raise the chance of leaving at age 15 above 100%"),
+      ("deaths 1-4", "no deaths line covers age 1"),
+      ("deaths 15-39", "no deaths line covers age 15"),
+    )
+    expect run_command("-", input: upper_tarn_without([forgotten]).replace("x3", "x21"))
+      == refused(message)
+  })
+}
+
+test "a line that overlaps another, or a count with no oldest age, is refused by its number"
+    with scenarios {
+  with_tool(() => {
+    expect run_command("-", input: "{upper_tarn_without([])}\nreturns 60-79 2% 2%")
+      == refused("line 69: an earlier returns line already covers age 60")
+    expect run_command("-", input: upper_tarn_replacing("people 90-94", "people 90+ 1 1"))
+      == refused("line 26: a count needs the band's oldest age too, as in 80-89")
+  })
+}
+
 test "a reader that goes away ends the tool with 141" with scenarios {
   with_tool(() => {
     process = start_command("hamlet --futures 1")
