@@ -4,14 +4,14 @@ part agenda, promises, proofs/outlook
 import cores
 import parallel
 import ./age_chart { Pyramid, band_count }
-import ./batch { Batch }
-import ./counter { Counter }
+import ./counted_lanes/counted_lanes
 import ./history { Flows, History, Outgrown, Year }
-import ./lane_set { LaneCount }
-import ./lanes
 import ./model { Measure, World }
 import ./odds { Odds }
 import ./plan as plans { Futures, Plan }
+import ./ranked_lanes/batch { Batch }
+import ./ranked_lanes/counter { Counter }
+import ./ranked_lanes/lane_set { LaneCount }
 import ./risk { Risk, Watch }
 import ./survey { Question, answer, is_asked, score }
 import ./tally { Range, Rounding, Tally }
@@ -82,10 +82,12 @@ fn sum_up(village: Village, odds: Odds, plan: Plan, first: u32, count: u16) -> O
   claim if succeeds { result.sums_up(world, plan, first, count) }
 
   // Comparing a report with the plain one would show nothing if both came from the lanes.
-  claim if plan.is_plain { sum_up_batch never called and lanes.follow never called }
+  claim if plan.is_plain {
+    sum_up_batch never called and counted_lanes.follow never called
+  }
 
   // Any other run is in lanes, even where a batch can't be used.
-  claim if not plan.is_plain { lanes.follow_plainly never called }
+  claim if not plan.is_plain { counted_lanes.follow_plainly never called }
 
   if plan.is_plain or odds.has_families() {
     return sum_up_histories(village, odds, plan, first, count)
@@ -116,7 +118,7 @@ fn sum_up_histories(village: Village, odds: Odds, plan: Plan, first: u32, count:
     invariant done <= count and outlook.sums_up(world, plan, first, done)
     invariant not world.any_outgrows(first, done, plan.years)
 
-    group = u8(min(lanes.width, count - done))
+    group = u8(min(counted_lanes.width, count - done))
     for lane, history in follow(village, odds, plan, u32(first + done), group) {
       invariant outlook.sums_up(world, plan, first, done + lane)
 
@@ -278,16 +280,18 @@ pub fn single_future(village: Village, plan: Plan, number: Futures) -> History {
 }
 
 fn follow(village: Village, odds: Odds, plan: Plan, first: u32, count: u8) -> List<History> {
-  require count <= lanes.width, village.is_within_limit()
+  require count <= counted_lanes.width, village.is_within_limit()
   spec world = World { village, odds, seed: plan.seed }
   claim fails == world.any_outgrows(first, count, plan.years)
-  claim if succeeds { lanes.are_histories(result, world, first, count, plan.years) }
-
-  if plan.is_plain {
-    return lanes.follow_plainly(village, odds, plan.seed, first, count, plan.years)
+  claim if succeeds {
+    counted_lanes.are_histories(result, world, first, count, plan.years)
   }
 
-  lanes.follow(village, odds, plan.seed, first, count, plan.years)
+  if plan.is_plain {
+    return counted_lanes.follow_plainly(village, odds, plan.seed, first, count, plan.years)
+  }
+
+  counted_lanes.follow(village, odds, plan.seed, first, count, plan.years)
 }
 
 fn Outlook.new(village: Village, plan: Plan) -> Outlook {

@@ -1,7 +1,7 @@
 // The chance of falling below a threshold, and whether it calls for a warning.
-import ./counter { Counter }
 import ./history { Year }
-import ./lane_set { LaneCount, LaneSet, both, first_lanes, is_in, size_of, width }
+import ./ranked_lanes/counter { Counter }
+import ./ranked_lanes/lane_set { LaneCount, LaneSet, both, first_lanes, is_in, size_of, width }
 import ./village { Share, Threshold }
 
 pub type Risk {

@@ -1,5 +1,5 @@
-import ./lane_set { no_lanes }
 import ./history { Counts }
+import ./ranked_lanes/lane_set { no_lanes }
 import ./village { Level }
 
 // Returns the risk that a school falls below 10, in futures with these numbers of children.

@@ -1,4 +1,4 @@
-import ./samples { odd_families, odd_village, upper_tarn, upper_tarn_with_families, village_with }
+import ../samples { odd_families, odd_village, upper_tarn, upper_tarn_with_families, village_with }
 
 type Count = u8 where it <= width
 type FewYears = u16 where it <= 4

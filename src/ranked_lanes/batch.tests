@@ -1,8 +1,8 @@
-import ./history { Counts, History }
+import ../history { Counts, History }
+import ../plain
+import ../samples { odd_village, upper_tarn, village_with }
+import ../village { Group }
 import ./lane_set { width }
-import ./plain
-import ./samples { odd_village, upper_tarn, village_with }
-import ./village { Group }
 
 type FewLanes = LaneCount where 1 <= it <= 40
 
@@ -56,7 +56,7 @@ test "those who are away are followed while they can still return" {
   expect_plain_futures(village_with(lines), 1, 0, 20, 6)
 }
 
-test "a large cohort is left to the other lanes, whether it's in the census or born later" {
+test "a large cohort is left to the counted lanes, whether it's in the census or born later" {
   expect Batch(village_with("people 1 1 1\naway 20 0 1000"), 1, 0, width) fails Crowded {}
   var place = village_with("people 20-39 100 0")
   place.births.fill(100)

@@ -3,13 +3,13 @@
 part proofs/lane_dice
 
 import masks
-import ./dice { Cutoff, Cutoffs, Key, Keys, certain, drawn, first_ticket, keys_after, ticket_of }
+import ../dice { Cutoff, Cutoffs, Key, Keys, certain, drawn, first_ticket, keys_after, ticket_of }
+import ../odds { Fate }
+import ../village { Age, max_people, women }
 import ./lane_set {
   Gang, LaneCount, LaneSet, all_lanes, either, gang_count, gang_size, gangs_in, is_in, no_lanes,
   width, without,
 }
-import ./odds { Fate }
-import ./village { Age, max_people, women }
 
 // A number for each lane of a gang, and for each lane of every gang.
 type Row = [u32; gang_size]

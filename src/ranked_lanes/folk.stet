@@ -1,10 +1,10 @@
 // The people of one sex in every lane, and what a year's throws make of each of their cohorts.
 part proofs/folk
 
+import ../village { Age, Cohorts, age_count }
 import ./lane_dice { Throw, can_share }
 import ./lane_set { LaneSet, both, either, is_in, no_lanes, times_in, width, without }
 import ./ranks { Pass, Ranks, are_ranks, rank_limit }
-import ./village { Age, Cohorts, age_count }
 
 pub data Folk { home: Ranks, away: Ranks }
 

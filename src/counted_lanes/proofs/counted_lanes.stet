@@ -1,5 +1,5 @@
-// The terms and lemmas that tie the 32 lanes to the model.
-part of lanes
+// The terms and lemmas that tie the counted lanes to the model.
+part of counted_lanes
 
 // The rows hold the people of one turn in each lane.
 spec fn Batch.holds(self, turns: [Turn]) -> Bool {

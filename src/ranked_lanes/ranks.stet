@@ -2,9 +2,9 @@
 // of lanes in which it has more than n people, and so those that need a draw for its person n.
 part proofs/ranks
 
+import ../village { Age, Ages, Cohorts, age_count, oldest }
 import ./counter { Counter }
 import ./lane_set { LaneSet, both, either, has_any, is_in, no_lanes, times_in, width }
-import ./village { Age, Ages, Cohorts, age_count, oldest }
 
 // A year's cohorts are added in order of age. Those who outlive the oldest age make one more, until
 // `merge_oldest`.

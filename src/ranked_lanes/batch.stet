@@ -1,25 +1,25 @@
-// Follows up to 512 futures of a village whose cohorts are small, one in each lane. The people are
-// kept as ranks, so all but the draws takes one instruction for every lane at once. It doesn't
-// follow families.
+// The ranked lanes follow a batch of up to 512 futures of a village whose cohorts are small, one in
+// each lane. The people are kept as ranks, so all but the draws takes one instruction for every
+// lane at once. They don't follow families.
 part proofs/batch
 
+import ../dice { Cutoffs, Key, drawn, keys_after, ticket_of }
+import ../history { Flows }
+import ../model { Measure, Turn, World, draws_below }
+import ../odds { Fate, Fates, Odds }
+import ../village {
+  Age, Ages, People, Village, age_count, all_ages, headcount, max_people, men, nobody, oldest,
+  women,
+}
 import ./counter { Counter, max_number }
-import ./dice { Cutoffs, Key, drawn, keys_after, ticket_of }
 import ./folk { Cohort, Events, Folk, Outcome, overrun }
-import ./history { Flows }
 import ./lane_dice { LaneDice, Throw, no_throw }
 import ./lane_set {
   LaneCount, LaneSet, both, first_lanes, is_in, new_list, no_lanes, times_in, width, without,
 }
-import ./model { Measure, Turn, World, draws_below }
-import ./odds { Fate, Fates, Odds }
 import ./ranks { Ranks, is_cohort }
-import ./village {
-  Age, Ages, People, Village, age_count, all_ages, headcount, max_people, men, nobody, oldest,
-  women,
-}
 
-// These futures have too many people for ranks, so they need src/lanes.stet.
+// These futures have too many people for ranks, so they need the counted lanes.
 pub data Crowded {}
 
 // Sorting a cohort into ranks takes time by the square of its size, however few lanes there are.

@@ -1,5 +1,5 @@
-// The women in the 32 lanes, as mothers: the babies that they have, and whom they take along.
-part of lanes
+// The women in the counted lanes, as mothers: the babies that they have, and whom they take along.
+part of counted_lanes
 
 // The babies of one sex who are born in one place, and how many of them move with their mothers.
 type Babies { born: Row = zeros, carried: Row = zeros }

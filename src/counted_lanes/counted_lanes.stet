@@ -1,15 +1,15 @@
-// Follows a batch of futures side by side, one in each SIMD lane. Each gets the draws that the
-// plain run gives it, so the two agree person for person. This takes cohorts of any size, and keeps
-// each future's history. src/batch.stet is quicker where neither is needed, but it doesn't follow
-// families.
-part lane_mothers, proofs/lanes
+// The counted lanes follow up to 32 futures side by side, with a count for each cohort in each SIMD
+// lane. Each gets the draws that the plain run gives it, so the two agree person for person. They
+// take cohorts of any size, follow families and keep each future's history. The ranked lanes, in
+// src/ranked_lanes/, are quicker where none of that is needed.
+part mothers, proofs/counted_lanes
 
-import ./dice { Cutoffs, Key, Keys, Place, certain, first_ticket, keys_after }
-import ./history { Counts, Flows, History, Outgrown, Year }
-import ./model { Measure, Turn, World, births_in, draws_below, draws_both }
-import ./odds { Fate, Odds, chance_of_following, max_weight }
-import ./plain
-import ./village {
+import ../dice { Cutoffs, Key, Keys, Place, certain, first_ticket, keys_after }
+import ../history { Counts, Flows, History, Outgrown, Year }
+import ../model { Measure, Turn, World, births_in, draws_below, draws_both }
+import ../odds { Fate, Odds, chance_of_following, max_weight }
+import ../plain
+import ../village {
   Age, Ages, Chance, Cohorts, People, Village, age_count, all_ages, max_people, men, nobody, oldest,
   women,
 }

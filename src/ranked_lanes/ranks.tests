@@ -1,6 +1,6 @@
 import random
+import ../village { all_ages, nobody }
 import ./lane_set { first_lanes, width }
-import ./village { all_ages, nobody }
 
 fn numbers_in(sets: [LaneSet]) -> [u16; width] {
   var counter = Counter()
