@@ -83,7 +83,7 @@ fn job_size(futures: Futures, core_count: Int) -> JobSize {
   require core_count > 0
 
   rounds = Int(futures).ceil_div(core_count * lane_set.width)
-  Int(futures).ceil_div(core_count * rounds).round_up(counted_lanes.width)
+  Int(futures).ceil_div(core_count * rounds).round_up(counted_lanes.row_size)
 }
 
 fn Agenda.new(setup: Frozen<Setup>) -> Agenda {

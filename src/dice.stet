@@ -68,10 +68,10 @@ pub spec fn key_of(seed: Int, future: Int, year: Int) -> Key {
 }
 
 // What a draw decides.
-pub type Question = harvest | baby | fate_at_home | fate_away | baby_away
+pub type Decision = harvest | baby | fate_at_home | fate_away | baby_away
 
-// Where someone is at the start of a year, and what they're asked there.
-pub table Place | fate: Question | baby: Question {
+// Where someone is at the start of a year, and what's decided for them there.
+pub table Place | fate: Decision | baby: Decision {
   at_home       | :fate_at_home  | :baby
   away          | :fate_away     | :baby_away
 }
@@ -80,19 +80,19 @@ pub table Place | fate: Question | baby: Question {
 const person_bits = 20
 
 // Returns the ticket of a cohort's first person. The others follow it.
-pub fn first_ticket(question: Question, sex: Int, age: Age) -> u32 {
+pub fn first_ticket(decision: Decision, sex: Int, age: Age) -> u32 {
   require 0 <= sex < 2
-  claim result == ticket_of(question, sex, age)
+  claim result == ticket_of(decision, sex, age)
 
-  u32(((Int(question) * 2 + sex) * age_count + age) << person_bits)
+  u32(((Int(decision) * 2 + sex) * age_count + age) << person_bits)
 }
 
-pub spec fn ticket_of(question: Question, sex: Int, age: Int) -> Int {
-  ((Int(question) * 2 + sex) * age_count + age) << person_bits
+pub spec fn ticket_of(decision: Decision, sex: Int, age: Int) -> Int {
+  ((Int(decision) * 2 + sex) * age_count + age) << person_bits
 }
 
-// No two people share a draw, and nor do two questions about one person.
-pub proof fn tickets_differ(a: (Question, Size, Age, Size), b: (Question, Size, Age, Size)) {
+// No two people share a draw, and nor do two decisions about one person.
+pub proof fn tickets_differ(a: (Decision, Size, Age, Size), b: (Decision, Size, Age, Size)) {
   require a != b, max(a.1, b.1) < 2, max(a.3, b.3) < village.max_people
   claim u32.wrap(ticket_of(a.0, a.1, a.2) + a.3) != u32.wrap(ticket_of(b.0, b.1, b.2) + b.3)
 }

@@ -7,11 +7,11 @@ test "a portion is exact at 0% and 100%, and the smallest chance isn't lost" (sp
 
 test "no two people share a ticket" {
   var next_free = 0
-  for question in Question.all {
+  for decision in Decision.all {
     for sex in 0..2 {
       for age in 0..=oldest {
-        expect first_ticket(question, sex, age) >= next_free
-        next_free = Int(first_ticket(question, sex, age)) + max_people
+        expect first_ticket(decision, sex, age) >= next_free
+        next_free = Int(first_ticket(decision, sex, age)) + max_people
       }
     }
   }

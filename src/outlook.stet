@@ -118,7 +118,7 @@ fn sum_up_histories(village: Village, odds: Odds, plan: Plan, first: u32, count:
     invariant done <= count and outlook.sums_up(world, plan, first, done)
     invariant not world.any_outgrows(first, done, plan.years)
 
-    group = u8(min(counted_lanes.width, count - done))
+    group = u8(min(counted_lanes.row_size, count - done))
     for lane, history in follow(village, odds, plan, u32(first + done), group) {
       invariant outlook.sums_up(world, plan, first, done + lane)
 
@@ -280,7 +280,7 @@ pub fn single_future(village: Village, plan: Plan, number: Futures) -> History {
 }
 
 fn follow(village: Village, odds: Odds, plan: Plan, first: u32, count: u8) -> List<History> {
-  require count <= counted_lanes.width, village.is_within_limit()
+  require count <= counted_lanes.row_size, village.is_within_limit()
   spec world = World { village, odds, seed: plan.seed }
   claim fails == world.any_outgrows(first, count, plan.years)
   claim if succeeds {

@@ -80,7 +80,7 @@ test "a longer step keeps only its own years, and the last" {
 }
 
 test "every future is counted once, when there's more than one round of batches" {
-  futures = u32(lane_set.width + counted_lanes.width + 1)
+  futures = u32(lane_set.width + counted_lanes.row_size + 1)
   var place = upper_tarn()
   place.thresholds[0].people = 47  // Some futures cross this within two years, and some don't.
   expect_plain_answers(place, Plan { futures, years: 2, seed: 1 })
@@ -136,7 +136,7 @@ test "a batch takes any threshold, even one that no count can reach or miss" {
 
 test "Upper Tarn needs no histories" {
   (place, plan) = (upper_tarn(), Plan { futures: 1, years: 50, step: 5, seed: 1 })
-  count = each(1, counted_lanes.width)
+  count = each(1, counted_lanes.row_size)
   expect sum_up_batch(place, Odds(place), plan, 0, count)
     == sum_up_histories(place, Odds(place), plan, 0, u16(count))
 }

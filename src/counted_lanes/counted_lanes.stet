@@ -15,23 +15,23 @@ import ../village {
 }
 
 // This is two vectors with AVX-512, and four with AVX2.
-pub const width = 32
+pub const row_size = 32
 
 // A number for each lane.
-type Row = [u32; width]
+type Row = [u32; row_size]
 
-const zeros: Row = [0; width]
+const zeros: Row = [0; row_size]
 
 // The people of each lane, by sex and age.
 type Rows = [[Row; age_count]; 2]
 
-type Batch { home: Rows, away: Rows }
+type Villagers { home: Rows, away: Rows }
 
 // The two halves of each lane's key.
 type KeyRows { low: Row, high: Row }
 
 // A year's events in each lane.
-type Events { bad_harvest: Row, births: Row, arrivals: Row, deaths: Row, departures: Row }
+type EventRows { bad_harvest: Row, births: Row, arrivals: Row, deaths: Row, departures: Row }
 
 // Returns the histories of `count` futures, starting with the one numbered `first`.
 pub fn follow(
@@ -42,14 +42,14 @@ pub fn follow(
   count: u8,
   years: u16,
 ) -> List<History> {
-  require count <= width, village.is_within_limit()
+  require count <= row_size, village.is_within_limit()
   spec world = World { village, odds, seed }
   claim same as follow_plainly
   claim never panics
   claim fails == any lane in 0..count { world.outgrows(first + lane, years) }
   claim if succeeds { are_histories(result, world, first, count, years) }
 
-  var batch = Batch { home: copies(village.home, count), away: copies(village.away, count) }
+  var villagers = Villagers { home: copies(village.home, count), away: copies(village.away, count) }
   var sources = List.filled_by(count, lane => Keys.new(seed, first + lane))
   census = Year { counts: Counts(village, village.home) }
   var records = List<List<Year>>.filled(count, [census])
@@ -66,14 +66,14 @@ pub fn follow(
   }
 
   for last in 0..Int(years) {
-    spec turns = world.turns(first, count, last, width)
+    spec turns = world.turns(first, count, last, row_size)
 
-    invariant batch.holds(turns) and every turn in turns { turn.is_within_limit() }
+    invariant villagers.holds(turns) and every turn in turns { turn.is_within_limit() }
     invariant every lane, source in sources {
       identical(source, keys_after(seed, first + lane, last))
     }
 
-    invariant every lane in count..width { keys.low[lane] == 0 and keys.high[lane] == 0 }
+    invariant every lane in count..row_size { keys.low[lane] == 0 and keys.high[lane] == 0 }
     invariant every lane, record in records { is_record(record, world, first + lane, last) }
 
     for lane, edit source in sources {
@@ -86,24 +86,24 @@ pub fn follow(
     }
 
     prove every turn in turns { turn.is_small() } by { model.limit_bounds_all(turn) }
-    events = batch.live_year(odds, keys, proof_only(turns))
-    next: ProofOnly<List<Turn>> = proof_only(world.turns(first, count, last + 1, width))
-    prove every lane in 0..width { turns[lane].leads_to(next[lane]) } by {
+    events = villagers.live_year(odds, keys, proof_only(turns))
+    next: ProofOnly<List<Turn>> = proof_only(world.turns(first, count, last + 1, row_size))
+    prove every lane in 0..row_size { turns[lane].leads_to(next[lane]) } by {
       model.turns_follow(world, first + lane, last)
     }
 
-    prove batch.holds(next)
-    prove every lane in 0..width {
+    prove villagers.holds(next)
+    prove every lane in 0..row_size {
       next[lane].total(:home) + next[lane].total(:away) <= 3 * max_people
     } by {
       model.at_most_doubles(turns[lane], next[lane])
     }
 
-    population = total(batch.home, all_ages, proof_only(:home), next)
-    away = total(batch.away, all_ages, proof_only(:away), next)
-    schoolchildren = total(batch.home, village.schoolchildren, proof_only(:home), next)
-    workers = total(batch.home, village.workers, proof_only(:home), next)
-    elders = total(batch.home, village.elders, proof_only(:home), next)
+    population = total(villagers.home, all_ages, proof_only(:home), next)
+    away = total(villagers.away, all_ages, proof_only(:away), next)
+    schoolchildren = total(villagers.home, village.schoolchildren, proof_only(:home), next)
+    workers = total(villagers.home, village.workers, proof_only(:home), next)
+    elders = total(villagers.home, village.elders, proof_only(:home), next)
     for lane, edit record in records {
       invariant records.size == count and every each in 0..count {
         is_record(records[each], world, first + each, last + Int(each < lane))
@@ -135,7 +135,7 @@ pub fn follow(
   for lane, record in take records {
     invariant are_histories(histories, world, first, lane, years)
 
-    histories.push(History { years: record, home_at_end: people_in(batch.home, lane) })
+    histories.push(History { years: record, home_at_end: people_in(villagers.home, lane) })
   }
 
   prove every other: List<History> {
@@ -155,7 +155,7 @@ pub fn follow_plainly(
   count: u8,
   years: u16,
 ) -> List<History> {
-  require count <= width, village.is_within_limit()
+  require count <= row_size, village.is_within_limit()
   spec world = World { village, odds, seed }
   claim never panics
   claim terminates
@@ -183,10 +183,10 @@ pub spec fn are_histories(
 
 // The lanes past `count` are left empty, so they never add to the work.
 fn copies(people: People, count: u8) -> Rows {
-  require count <= width
+  require count <= row_size
   claim every sex in 0..2 {
     every age in 0..age_count {
-      every lane in 0..width {
+      every lane in 0..row_size {
         result[sex][age][lane] == if lane < count { people[sex][age] } else { 0 }
       }
     }
@@ -196,9 +196,9 @@ fn copies(people: People, count: u8) -> Rows {
 }
 
 fn rows_of(cohorts: Cohorts, count: u8) -> [Row; age_count] {
-  require count <= width
+  require count <= row_size
   claim every age in 0..age_count {
-    every lane in 0..width {
+    every lane in 0..row_size {
       result[age][lane] == if lane < count { cohorts[age] } else { 0 }
     }
   }
@@ -209,8 +209,8 @@ fn rows_of(cohorts: Cohorts, count: u8) -> [Row; age_count] {
 }
 
 fn row_of(people: u32, count: u8) -> Row {
-  require count <= width
-  claim every lane in 0..width {
+  require count <= row_size
+  claim every lane in 0..row_size {
     result[lane] == if lane < count { people } else { 0 }
   }
 
@@ -220,7 +220,7 @@ fn row_of(people: u32, count: u8) -> Row {
 }
 
 fn people_in(rows: Rows, lane: Int) -> People {
-  require 0 <= lane < width
+  require 0 <= lane < row_size
   claim every sex in 0..2 {
     every age in 0..age_count { result[sex][age] == rows[sex][age][lane] }
   }
@@ -233,7 +233,7 @@ fn people_in(rows: Rows, lane: Int) -> People {
   people
 }
 
-fn Events.flows(self, lane: Int) -> Flows {
+fn EventRows.flows(self, lane: Int) -> Flows {
   Flows {
     births: @births[lane],
     arrivals: @arrivals[lane],
@@ -248,7 +248,8 @@ simd fn total(
   what: ProofOnly<Measure>,
   turns: ProofOnly<List<Turn>>,
 ) -> Row {
-  proved require turns.size == width and every turn in turns { turn.total(what) <= u32.max_value() }
+  proved require turns.size == row_size
+    and every turn in turns { turn.total(what) <= u32.max_value() }
   proved require every sex in 0..2 {
     every age in 0..age_count {
       every lane, turn in turns { rows[sex][age][lane] == turn.measure(what, sex, age) }
@@ -288,12 +289,12 @@ simd fn total(
   sum
 }
 
-simd fn Batch.live_year(
+simd fn Villagers.live_year(
   edit self,
   odds: Odds,
   keys: KeyRows,
   turns: ProofOnly<List<Turn>>,
-) -> Events {
+) -> EventRows {
   proved require @holds(turns) and are_ready(turns, odds, keys)
   claim never panics
   claim every sex in 0..2 {
@@ -304,7 +305,7 @@ simd fn Batch.live_year(
 
   claim result.are_counted(turns, 2, age_count)
 
-  var events = Events {
+  var events = EventRows {
     bad_harvest: zeros,
     births: zeros,
     arrivals: zeros,
@@ -313,7 +314,7 @@ simd fn Batch.live_year(
   }
 
   harvest_ticket = first_ticket(:harvest, 0, 0)
-  for lane in 0..width {
+  for lane in 0..row_size {
     invariant every done in 0..lane {
       (events.bad_harvest[done] != 0) == turns[done].has_bad_harvest()
     }
@@ -360,7 +361,7 @@ simd fn Batch.live_year(
         has_survivors(@home[sex][age], @away[sex][age], turns, sex, age)
       }
 
-      // Without these copies, each store below would first copy the whole batch.
+      // Without these copies, each store below would first copy all of the rows.
       var home = copy @home[sex][age], away = copy @away[sex][age]
       meet_fates(edit home, edit away, edit events, odds, leaving, returning, keys, sex, age, turns)
       @home[sex][age] = zeros
@@ -391,7 +392,7 @@ simd fn Batch.live_year(
 inline fn meet_fates(
   edit home: Row,
   edit away: Row,
-  edit events: Events,
+  edit events: EventRows,
   odds: Odds,
   leaving: [ChanceRow],
   returning: [ChanceRow],
@@ -407,7 +408,7 @@ inline fn meet_fates(
     and are_chances(returning, turns, :away, odds.adult_age)
   claim never panics
   claim has_survivors(home, away, turns, sex, age) and events.are_counted(turns, sex, age)
-  claim every lane in 0..width {
+  claim every lane in 0..row_size {
     home[lane] <= 2 * max_people and away[lane] <= 2 * max_people
   }
 
@@ -434,7 +435,7 @@ inline fn meet_fates(
       and returned[lane] == turn.returned(sex, age)
   }
 
-  for lane in 0..width {
+  for lane in 0..row_size {
     invariant every each, turn in turns {
       if each < lane {
         home[each] == turn.home_after(sex, age) and away[each] == turn.away_after(sex, age)
@@ -455,13 +456,13 @@ inline fn meet_fates(
 // Returns each lane's cutoff for dying or moving, by the file's own rates.
 inline fn moves_alone(fate: Fate, place: Place, bad_harvest: Row) -> Row {
   claim never panics
-  claim every lane in 0..width {
+  claim every lane in 0..row_size {
     result[lane] == fate.alone(place, bad_harvest[lane] != 0).either
   }
 
-  if place is :away { return [fate.returns; width] }
+  if place is :away { return [fate.returns; row_size] }
   var cutoffs = zeros
-  for lane in 0..width {
+  for lane in 0..row_size {
     cutoffs[lane] = if bad_harvest[lane] != 0 { fate.leaves_in_bad_year } else { fate.leaves }
   }
 
@@ -473,12 +474,12 @@ inline fn moves_alone(fate: Fate, place: Place, bad_harvest: Row) -> Row {
 // draw that's above every cutoff.
 inline fn split(counts: Row, first: u32, either: Row, keys: KeyRows, ticket: u32) -> (Row, Row) {
   proved require ticket <= 1 << 31
-  proved require every lane in 0..width {
+  proved require every lane in 0..row_size {
     counts[lane] <= max_people and first <= either[lane] <= certain
   }
 
   claim never panics
-  claim every lane in 0..width {
+  claim every lane in 0..row_size {
     result.0[lane] == draws_below(keys.at(lane), ticket, counts[lane], first)
       and result.0[lane] + result.1[lane]
         == draws_below(keys.at(lane), ticket, counts[lane], either[lane])
@@ -486,14 +487,14 @@ inline fn split(counts: Row, first: u32, either: Row, keys: KeyRows, ticket: u32
 
   var firsts = zeros, eithers = zeros
   for person in 0..largest(counts) {
-    invariant every lane in 0..width {
+    invariant every lane in 0..row_size {
       firsts[lane] == draws_below(keys.at(lane), ticket, min(person, counts[lane]), first)
         and eithers[lane]
           == draws_below(keys.at(lane), ticket, min(person, counts[lane]), either[lane])
     }
 
     own_ticket = ticket + person
-    for lane in 0..width {
+    for lane in 0..row_size {
       drawn = if person < counts[lane] { keys.draw(lane, own_ticket) } else { certain }
       firsts[lane] += if drawn < first { 1 } else { 0 }
       eithers[lane] += if drawn < either[lane] { 1 } else { 0 }
@@ -501,17 +502,17 @@ inline fn split(counts: Row, first: u32, either: Row, keys: KeyRows, ticket: u32
   }
 
   var seconds = zeros
-  for lane in 0..width { seconds[lane] = eithers[lane] - firsts[lane] }
+  for lane in 0..row_size { seconds[lane] = eithers[lane] - firsts[lane] }
   (firsts, seconds)
 }
 
 inline fn largest(counts: Row) -> u32 {
-  proved require every lane in 0..width { counts[lane] <= max_people }
+  proved require every lane in 0..row_size { counts[lane] <= max_people }
   claim never panics
-  claim result <= max_people and every lane in 0..width { counts[lane] <= result }
+  claim result <= max_people and every lane in 0..row_size { counts[lane] <= result }
 
   var most: u32 = 0
-  for lane in 0..width {
+  for lane in 0..row_size {
     invariant most <= max_people and every done in 0..lane { counts[done] <= most }
 
     most = max(most, counts[lane])
@@ -521,26 +522,26 @@ inline fn largest(counts: Row) -> u32 {
 }
 
 inline fn KeyRows.draw(self, lane: Int, ticket: u32) -> u32 {
-  require 0 <= lane < width
+  require 0 <= lane < row_size
   claim result == dice.drawn(@at(lane), ticket)
 
   dice.draw(Key { low: @low[lane], high: @high[lane] }, ticket)
 }
 
 inline fn add(edit sum: Row, row: Row) {
-  proved require every lane in 0..width { sum[lane] + row[lane] <= u32.max_value() }
+  proved require every lane in 0..row_size { sum[lane] + row[lane] <= u32.max_value() }
   claim never panics
-  claim every lane in 0..width { sum[lane] == (old sum)[lane] + row[lane] }
+  claim every lane in 0..row_size { sum[lane] == (old sum)[lane] + row[lane] }
 
-  for lane in 0..width { sum[lane] += row[lane] }
+  for lane in 0..row_size { sum[lane] += row[lane] }
 }
 
 inline fn less(whole: Row, part: Row) -> Row {
-  proved require every lane in 0..width { part[lane] <= whole[lane] }
+  proved require every lane in 0..row_size { part[lane] <= whole[lane] }
   claim never panics
-  claim every lane in 0..width { result[lane] == whole[lane] - part[lane] }
+  claim every lane in 0..row_size { result[lane] == whole[lane] - part[lane] }
 
   var rest = zeros
-  for lane in 0..width { rest[lane] = whole[lane] - part[lane] }
+  for lane in 0..row_size { rest[lane] = whole[lane] - part[lane] }
   rest
 }

@@ -1,6 +1,6 @@
 import ../samples { odd_families, odd_village, upper_tarn, upper_tarn_with_families, village_with }
 
-type Count = u8 where it <= width
+type Count = u8 where it <= row_size
 type FewYears = u16 where it <= 4
 
 test "each lane is the plain run, in an odd village" (
@@ -36,7 +36,8 @@ test "each lane is the plain run, with families" (
 test "each lane is the plain run, in Upper Tarn" {
   place = each(upper_tarn(), upper_tarn_with_families())
   odds = Odds(place)
-  expect follow(place, odds, 1, 64, width, 30) == follow_plainly(place, odds, 1, 64, width, 30)
+  expect follow(place, odds, 1, 64, row_size, 30)
+    == follow_plainly(place, odds, 1, 64, row_size, 30)
 }
 
 test "a lane fails when it outgrows the limit, and not before" {
@@ -61,8 +62,8 @@ fn first_years(lines: Str) -> List<Flows> {
   place = village_with(lines)
   odds = Odds(place)
   var flows = List<Flows>()
-  for batch in 0..64 {
-    for future in follow(place, odds, 1, u32(batch * width), width, 1) {
+  for round in 0..64 {
+    for future in follow(place, odds, 1, u32(round * row_size), row_size, 1) {
       flows.push(future.years[1].flows)
     }
   }
@@ -128,8 +129,8 @@ test "the heaviest mothers that the limit allows take their child, or keep it" {
 test "bad harvests come at their rate, and the years don't depend on each other" {
   place = village_with("people 30 1 1\nharvest 25% x2")
   var counts = List<Int>()
-  for batch in 0..16 {
-    for future in follow(place, Odds(place), 1, u32(batch * width), width, 12) {
+  for round in 0..16 {
+    for future in follow(place, Odds(place), 1, u32(round * row_size), row_size, 12) {
       counts.push(future.years.count(year => year.had_bad_harvest))
     }
   }

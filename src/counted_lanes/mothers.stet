@@ -6,17 +6,17 @@ type Babies { born: Row = zeros, carried: Row = zeros }
 
 // Returns those who stay where they were born, with those who are carried in from the other place.
 inline fn Babies.joined_by(self, others: Babies) -> Row {
-  proved require every lane in 0..width {
+  proved require every lane in 0..row_size {
     @carried[lane] <= @born[lane] <= max_people and others.carried[lane] <= max_people
   }
 
   claim never panics
-  claim every lane in 0..width {
+  claim every lane in 0..row_size {
     result[lane] == @born[lane] - @carried[lane] + others.carried[lane]
   }
 
   var row = zeros
-  for lane in 0..width {
+  for lane in 0..row_size {
     row[lane] = @born[lane] - @carried[lane] + others.carried[lane]
   }
 
@@ -47,7 +47,7 @@ simd fn have_babies(
     if cutoffs.either == 0 { continue }
     proof row_is_small(mothers[age], turns, place, women, age)
     ticket = first_ticket(place.baby, women, age)
-    (sons, daughters) = split(mothers[age], cutoffs.first, [cutoffs.either; width], keys, ticket)
+    (sons, daughters) = split(mothers[age], cutoffs.first, [cutoffs.either; row_size], keys, ticket)
     prove every lane, turn in turns {
       sons[lane] == turn.born_in(place, men, age)
         and daughters[lane] == turn.born_in(place, women, age)
@@ -85,9 +85,9 @@ inline fn split_movers(
   fate_ticket: u32,
 ) -> (Row, Row) {
   proved require max(ticket, fate_ticket) <= 1 << 31
-  proved require every lane in 0..width { counts[lane] <= max_people }
+  proved require every lane in 0..row_size { counts[lane] <= max_people }
   claim never panics
-  claim every lane in 0..width {
+  claim every lane in 0..row_size {
     (key, people) = (keys.at(lane), counts[lane])
     result.0[lane] == draws_both(key, ticket, people, cutoffs.first, fate_ticket, dies, moves[lane])
       and result.0[lane] + result.1[lane]
@@ -96,7 +96,7 @@ inline fn split_movers(
 
   var firsts = zeros, eithers = zeros
   for person in 0..largest(counts) {
-    invariant every lane in 0..width {
+    invariant every lane in 0..row_size {
       (key, done) = (keys.at(lane), min(person, counts[lane]))
       firsts[lane] == draws_both(key, ticket, done, cutoffs.first, fate_ticket, dies, moves[lane])
         and eithers[lane]
@@ -105,7 +105,7 @@ inline fn split_movers(
     }
 
     (own_ticket, own_fate_ticket) = (ticket + person, fate_ticket + person)
-    for lane in 0..width {
+    for lane in 0..row_size {
       is_mover = person < counts[lane] and dies <= keys.draw(lane, own_fate_ticket) < moves[lane]
       drawn = if is_mover { keys.draw(lane, own_ticket) } else { certain }
       firsts[lane] += if drawn < cutoffs.first { 1 } else { 0 }
@@ -114,12 +114,12 @@ inline fn split_movers(
   }
 
   var seconds = zeros
-  for lane in 0..width { seconds[lane] = eithers[lane] - firsts[lane] }
+  for lane in 0..row_size { seconds[lane] = eithers[lane] - firsts[lane] }
   (firsts, seconds)
 }
 
 // The chance that a child goes with its possible mothers, in each lane where it has any.
-type ChanceRow = [Chance?; width]
+type ChanceRow = [Chance?; row_size]
 
 // Returns a row for each age that counts as a child's.
 simd fn chances_of_following(
@@ -168,7 +168,7 @@ simd fn chances_of_following(
 }
 
 // A sum of weights for each lane.
-type WeightRow = [u64; width]
+type WeightRow = [u64; row_size]
 
 inline fn weigh_mothers(
   surviving: [Row; age_count],
@@ -178,7 +178,7 @@ inline fn weigh_mothers(
   place: ProofOnly<Place>,
   turns: ProofOnly<List<Turn>>,
 ) -> ChanceRow {
-  proved require turns.size == width
+  proved require turns.size == row_size
     and every turn in turns { turn.odds == odds and turn.is_small() }
   proved require child < odds.adult_age
     and are_drawn(surviving, moving, odds, turns, place, age_count)
@@ -186,7 +186,7 @@ inline fn weigh_mothers(
   claim every lane, turn in turns { turn.gives(place, child, result[lane]) }
 
   // Birth rates come in bands, so women of the same weight are pooled before it's multiplied in.
-  var all: WeightRow = [0; width], movers: WeightRow = [0; width]
+  var all: WeightRow = [0; row_size], movers: WeightRow = [0; row_size]
   var pooled = zeros, pooled_movers = zeros
   for woman in child + 1..age_count {
     invariant every lane, turn in turns {
@@ -220,8 +220,8 @@ inline fn weigh_mothers(
     (pooled, pooled_movers) = (zeros, zeros)
   }
 
-  var chances: ChanceRow = [none; width]
-  for lane in 0..width {
+  var chances: ChanceRow = [none; row_size]
+  for lane in 0..row_size {
     chances[lane] = chance_of_following(Int(movers[lane]), Int(all[lane]))
   }
 
@@ -229,26 +229,26 @@ inline fn weigh_mothers(
 }
 
 inline fn add_weight(edit sum: WeightRow, weight: u32, women_weighed: Row) {
-  proved require every lane in 0..width {
+  proved require every lane in 0..row_size {
     sum[lane] + weight * women_weighed[lane] <= u64.max_value()
   }
 
   claim never panics
-  claim every lane in 0..width { sum[lane] == (old sum)[lane] + weight * women_weighed[lane] }
+  claim every lane in 0..row_size { sum[lane] == (old sum)[lane] + weight * women_weighed[lane] }
 
-  for lane in 0..width { sum[lane] += u64(weight) * u64(women_weighed[lane]) }
+  for lane in 0..row_size { sum[lane] += u64(weight) * u64(women_weighed[lane]) }
 }
 
 // Returns each lane's cutoff for a child's dying or moving.
 inline fn moves_with_mothers(fate: Fate, chances: ChanceRow, alone: Row) -> Row {
   claim never panics
-  claim every lane in 0..width {
+  claim every lane in 0..row_size {
     result[lane]
       == if chances[lane] is some(chance) { fate.with_mothers(chance).either } else { alone[lane] }
   }
 
   var cutoffs = alone
-  for lane in 0..width {
+  for lane in 0..row_size {
     if chances[lane] is some(chance) { cutoffs[lane] = fate.with_mothers(chance).either }
   }
 

@@ -12,7 +12,7 @@ import ../village {
   women,
 }
 import ./counter { Counter, max_number }
-import ./folk { Cohort, Events, Folk, Outcome, overrun }
+import ./folk { Cohort, EventSets, Folk, Outcome, overrun }
 import ./lane_dice { LaneDice, Throw, no_throw }
 import ./lane_set {
   LaneCount, LaneSet, both, first_lanes, is_in, new_list, no_lanes, times_in, width, without,
@@ -40,7 +40,7 @@ pub type Batch {
   // These are scratch space.
   next: Folk,
   throws: [List<Throw>; 2] = [[], []],
-  events: Events,
+  events: EventSets,
 
   // These say which futures it follows.
   pub readonly seed: ProofOnly<Int>,
@@ -93,7 +93,7 @@ pub fn Batch.new(village: Village, seed: Int, first: u32, count: LaneCount) -> B
     population,
     ever_lived: headcount(village.home) + headcount(village.away),
     next: Folk(nobody, nobody, lanes),
-    events: Events { died: new_list(), left: new_list(), returned: new_list() },
+    events: EventSets { died: new_list(), left: new_list(), returned: new_list() },
     seed: proof_only(seed),
     first: proof_only(first),
   }
@@ -272,7 +272,7 @@ simd fn have_babies(
   lane_dice: LaneDice,
   odds: Odds,
   edit throws: List<Throw>,
-  edit events: Events,
+  edit events: EventSets,
   turns: ProofOnly<List<Turn>>,
 ) -> [Counter; 2] {
   proved require holds(mothers, women, turns) and rolls(lane_dice, turns) and have_odds(turns, odds)

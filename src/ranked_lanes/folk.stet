@@ -24,7 +24,7 @@ pub fn Folk.new(home: Cohorts, away: Cohorts, lanes: LaneSet) -> Folk {
 }
 
 // For each rank of one sex, the lanes in which that person met each fate this year.
-pub data Events { died: List<LaneSet>, left: List<LaneSet>, returned: List<LaneSet> }
+pub data EventSets { died: List<LaneSet>, left: List<LaneSet>, returned: List<LaneSet> }
 
 // `settle_few` writes this far past the last rank.
 pub const overrun = 3
@@ -105,7 +105,13 @@ pub spec fn Cohort.is_recorded(
 }
 
 // This cohort is the next to be added, and there's room for it and its events.
-pub spec fn Folk.can_settle(self, age: Age, throws: [Throw], next: Folk, events: Events) -> Bool {
+pub spec fn Folk.can_settle(
+  self,
+  age: Age,
+  throws: [Throw],
+  next: Folk,
+  events: EventSets,
+) -> Bool {
   ranks = @home.cohorts.size == age_count and @away.cohorts.size == age_count
   ranks
     and @cohort(age, throws).is_thrown()
@@ -131,7 +137,13 @@ pub spec fn Cohort.has_aged(self, can_return: Bool, was: Folk, next: Folk) -> Bo
     }
 }
 
-pub spec fn Folk.has_recorded(self, age: Int, throws: [Throw], was: Events, now: Events) -> Bool {
+pub spec fn Folk.has_recorded(
+  self,
+  age: Int,
+  throws: [Throw],
+  was: EventSets,
+  now: EventSets,
+) -> Bool {
   cohort = @cohort(age, throws)
   cohort.is_recorded(:dies, was.died, now.died, @home.start(age), @home.start(age + 1))
     and cohort.is_recorded(:leaves, was.left, now.left, @home.start(age), @home.start(age + 1))
@@ -151,7 +163,7 @@ pub inline fn Folk.settle(
   throws: [Throw],
   can_return: Bool,
   edit next: Folk,
-  edit events: Events,
+  edit events: EventSets,
 ) {
   proved require @can_settle(age, throws, next, events)
   claim never panics
@@ -176,7 +188,7 @@ inline fn settle_many(
   throws: [Throw],
   can_return: Bool,
   edit next: Folk,
-  edit events: Events,
+  edit events: EventSets,
 ) {
   proved require folk.can_settle(age, throws, next, events)
   spec cohort = folk.cohort(age, throws)
@@ -260,7 +272,7 @@ inline fn settle_few<n>(
   throws: [Throw],
   can_return: Bool,
   edit next: Folk,
-  edit events: Events,
+  edit events: EventSets,
 ) {
   require throws.size == n
   proved require n <= overrun

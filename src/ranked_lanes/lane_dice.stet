@@ -12,19 +12,19 @@ import ./lane_set {
 }
 
 // A number for each lane of a gang, and for each lane of every gang.
-type Row = [u32; gang_size]
-type Rows = [Row; gang_count]
+type GangRow = [u32; gang_size]
+type GangRows = [GangRow; gang_count]
 
-const zeros: Rows = [[0; gang_size]; gang_count]
+const zeros: GangRows = [[0; gang_size]; gang_count]
 
 // The first people of each cohort have most of the draws. More tables would crowd the cache.
 const prepared_people = 3
 
 pub type LaneDice {
-  low: Rows = zeros,  // These are the halves of each lane's key.
-  high: Rows = zeros,
+  low: GangRows = zeros,  // These are the halves of each lane's key.
+  high: GangRows = zeros,
   prepared: [Prepared; prepared_people] = [Prepared { top: zeros, rest: zeros }; prepared_people],
-  leaving: Rows = zeros,  // Each lane's limit for leaving, which goes by its harvest.
+  leaving: GangRows = zeros,  // Each lane's limit for leaving, which goes by its harvest.
   bad_harvest: LaneSet = no_lanes,
   leaving_cutoffs: (Cutoff, Cutoff) = (0, 0),  // What `leaving` was made from.
   sources: List<Keys>,
@@ -312,7 +312,7 @@ inline fn limit_of(cutoff: Cutoff) -> u32 { cutoff % certain * 4 }
 // Which sets of a Throw are wanted, and their limits. The one for leaving is each lane's own.
 data Limits { dies: u32, can_leave: Bool, returns: u32? }
 
-inline fn LaneDice.judge(self, gang: Gang, draws: Row, limits: Limits, edit throw: Throw) {
+inline fn LaneDice.judge(self, gang: Gang, draws: GangRow, limits: Limits, edit throw: Throw) {
   claim every lane in 0..gang_size { @has_judged(throw, limits, gang, lane, draws[lane]) }
   claim every other in 0..gang_count {
     other == gang
@@ -326,7 +326,7 @@ inline fn LaneDice.judge(self, gang: Gang, draws: Row, limits: Limits, edit thro
   if limits.returns is some(limit) { throw.returns[gang] = below(draws, [limit; gang_size]) }
 }
 
-inline fn below(draws: Row, limits: Row) -> u16 {
+inline fn below(draws: GangRow, limits: GangRow) -> u16 {
   claim every lane in 0..gang_size { has_bit(result, lane) == (draws[lane] < limits[lane]) }
 
   masks.bitmask_x16(lane => draws[lane] < limits[lane])
@@ -340,7 +340,7 @@ inline fn LaneDice.find_leaving(edit self) {
   for gang in 0..gang_count { @leaving[gang] = choose(@bad_harvest[gang], raised, usual) }
 }
 
-inline fn choose(lanes: u16, if_in: u32, if_not: u32) -> Row {
+inline fn choose(lanes: u16, if_in: u32, if_not: u32) -> GangRow {
   claim every lane in 0..gang_size {
     result[lane] == if has_bit(lanes, lane) { if_in } else { if_not }
   }
@@ -348,7 +348,7 @@ inline fn choose(lanes: u16, if_in: u32, if_not: u32) -> Row {
   row_of(lane => if lanes & (u16(1) << lane) != 0 { if_in } else { if_not })
 }
 
-inline fn row_of(number: fn(masks.Lane16) -> u32) -> Row {
+inline fn row_of(number: fn(masks.Lane16) -> u32) -> GangRow {
   claim every lane in 0..gang_size { result[lane] == number(lane) }
 
   var row = [u32(0); gang_size]
@@ -437,7 +437,12 @@ inline fn is_nearly_all(gangs: u32) -> Bool { gangs.count_ones() >= 26 }
 const lag = 4
 
 // This loop is unrolled, and its three stages work on different gangs so that none of them waits.
-inline fn LaneDice.draw_all(self, start_of: fn(Gang) -> Row, limits: Limits, edit throw: Throw) {
+inline fn LaneDice.draw_all(
+  self,
+  start_of: fn(Gang) -> GangRow,
+  limits: Limits,
+  edit throw: Throw,
+) {
   claim every gang in 0..gang_count { @has_judged_gang(throw, limits, gang, start_of(gang)) }
 
   var rows = zeros
@@ -467,7 +472,7 @@ inline fn LaneDice.draw_all(self, start_of: fn(Gang) -> Row, limits: Limits, edi
 inline fn LaneDice.draw_some(
   self,
   gangs: u32,
-  start_of: fn(Gang) -> Row,
+  start_of: fn(Gang) -> GangRow,
   limits: Limits,
   edit throw: Throw,
 ) {
@@ -499,7 +504,7 @@ inline fn LaneDice.draw_some(
 // These four are the steps of dice.draw.
 inline fn offset_of(ticket: u32) -> u32 { ticket *% 0x9e37_79b9 }
 
-inline fn start(low: Row, offsets: Row) -> Row {
+inline fn start(low: GangRow, offsets: GangRow) -> GangRow {
   claim every lane in 0..gang_size { result[lane] == started(low[lane], offsets[lane]) }
 
   row_of(lane => {
@@ -508,13 +513,13 @@ inline fn start(low: Row, offsets: Row) -> Row {
   })
 }
 
-inline fn stir(row: Row) -> Row {
+inline fn stir(row: GangRow) -> GangRow {
   claim every lane in 0..gang_size { result[lane] == stirred(row[lane]) }
 
   row_of(lane => row[lane] *% 0x21f0_aaad)
 }
 
-inline fn finish(row: Row, high: Row) -> Row {
+inline fn finish(row: GangRow, high: GangRow) -> GangRow {
   claim every lane in 0..gang_size { result[lane] == finished(row[lane], high[lane]) }
 
   row_of(lane => (row[lane] ^ (row[lane] >> 15) ^ high[lane]) *% 0x735a_2d97)
@@ -523,13 +528,13 @@ inline fn finish(row: Row, high: Row) -> Row {
 // What `start` would work out again for person n of every cohort. A cohort's first ticket ends in
 // 20 zeros, so it changes only the top 12 bits of the sum. Those are kept twice over, where the sum
 // has them and where the shift puts them. That leaves an addition and one instruction of logic.
-type Prepared { top: Rows, rest: Rows }
+type Prepared { top: GangRows, rest: GangRows }
 
 const top_bits: u32 = 0xfff0_0000
 
 inline fn twice(top: u32) -> u32 { top | (top >> 16) }
 
-inline fn Prepared.set(edit self, gang: Gang, low: Row, person: u32) {
+inline fn Prepared.set(edit self, gang: Gang, low: GangRow, person: u32) {
   claim @is_for(gang, low, person)
   claim every other in 0..gang_count {
     other == gang or (@top[other] == (old @top)[other] and @rest[other] == (old @rest)[other])
@@ -540,7 +545,7 @@ inline fn Prepared.set(edit self, gang: Gang, low: Row, person: u32) {
   @rest[gang] = start(row_of(lane => sums[lane] & ~top_bits), [0; gang_size])
 }
 
-inline fn Prepared.start(self, gang: Gang, cohort_ticket: u32) -> Row {
+inline fn Prepared.start(self, gang: Gang, cohort_ticket: u32) -> GangRow {
   claim every lane in 0..gang_size {
     result[lane]
       == ((@top[gang][lane] +% twice(offset_of(cohort_ticket))) & twice(top_bits))

@@ -2,8 +2,8 @@
 part of counted_lanes
 
 // The rows hold the people of one turn in each lane.
-spec fn Batch.holds(self, turns: [Turn]) -> Bool {
-  turns.size == width and every sex in 0..2 {
+spec fn Villagers.holds(self, turns: [Turn]) -> Bool {
+  turns.size == row_size and every sex in 0..2 {
     every age in 0..age_count {
       has_cohort(@home[sex][age], @away[sex][age], turns, sex, age)
     }
@@ -11,44 +11,44 @@ spec fn Batch.holds(self, turns: [Turn]) -> Bool {
 }
 
 spec fn has_cohort(home: Row, away: Row, turns: [Turn], sex: Int, age: Int) -> Bool {
-  require turns.size == width
+  require turns.size == row_size
 
-  every lane in 0..width {
+  every lane in 0..row_size {
     home[lane] == turns[lane].home(sex, age) and away[lane] == turns[lane].away(sex, age)
   }
 }
 
 spec fn has_survivors(home: Row, away: Row, turns: [Turn], sex: Int, age: Int) -> Bool {
-  require turns.size == width
+  require turns.size == row_size
 
-  every lane in 0..width {
+  every lane in 0..row_size {
     home[lane] == turns[lane].home_after(sex, age)
       and away[lane] == turns[lane].away_after(sex, age)
   }
 }
 
 spec fn has_next_cohort(home: Row, away: Row, turns: [Turn], sex: Int, age: Int) -> Bool {
-  require turns.size == width
+  require turns.size == row_size
 
-  every lane in 0..width {
+  every lane in 0..row_size {
     home[lane] == turns[lane].next_home(sex, age) and away[lane] == turns[lane].next_away(sex, age)
   }
 }
 
 spec fn are_ready(turns: [Turn], odds: Odds, keys: KeyRows) -> Bool {
-  turns.size == width and every lane, turn in turns {
+  turns.size == row_size and every lane, turn in turns {
     turn.odds == odds and turn.key == keys.at(lane) and turn.is_small()
   }
 }
 
 spec fn has_harvests(bad_harvest: Row, turns: [Turn]) -> Bool {
-  require turns.size == width
+  require turns.size == row_size
 
   every lane, turn in turns { (bad_harvest[lane] != 0) == turn.has_bad_harvest() }
 }
 
 spec fn has_women(rows: [Row; age_count], place: Place, turns: [Turn]) -> Bool {
-  require turns.size == width
+  require turns.size == row_size
 
   every age in 0..age_count {
     every lane, turn in turns { rows[age][lane] == turn.living(place, women, age) }
@@ -57,7 +57,7 @@ spec fn has_women(rows: [Row; age_count], place: Place, turns: [Turn]) -> Bool {
 
 // The babies are those of the mothers who are younger than `end`.
 spec fn Babies.are_of(self, turns: [Turn], place: Place, sex: Int, end: Int) -> Bool {
-  require turns.size == width
+  require turns.size == row_size
 
   every lane, turn in turns {
     @born[lane] == turn.under(births_in(place), sex, end)
@@ -75,7 +75,7 @@ spec fn are_drawn(
   place: Place,
   end: Int,
 ) -> Bool {
-  require turns.size == width, end <= age_count
+  require turns.size == row_size, end <= age_count
 
   every age in 0..end {
     (every younger in max(age - odds.adult_age, 0)..age { odds.weights[younger] == 0 })
@@ -87,7 +87,7 @@ spec fn are_drawn(
 }
 
 spec fn are_chances(chances: [ChanceRow], turns: [Turn], place: Place, end: Int) -> Bool {
-  require turns.size == width
+  require turns.size == row_size
 
   chances.size == end and every age, row in chances {
     every lane, turn in turns { turn.gives(place, age, row[lane]) }
@@ -95,14 +95,14 @@ spec fn are_chances(chances: [ChanceRow], turns: [Turn], place: Place, end: Int)
 }
 
 spec fn KeyRows.at(self, lane: Int) -> Key {
-  require 0 <= lane < width
+  require 0 <= lane < row_size
 
   Key { low: @low[lane], high: @high[lane] }
 }
 
 // The events that have been counted are those of the earlier sex, and of this one from `age` up.
-spec fn Events.are_counted(self, turns: [Turn], sex: Int, age: Int) -> Bool {
-  require turns.size == width
+spec fn EventRows.are_counted(self, turns: [Turn], sex: Int, age: Int) -> Bool {
+  require turns.size == row_size
 
   every lane, turn in turns {
     (@bad_harvest[lane] != 0) == turn.has_bad_harvest()
@@ -129,12 +129,12 @@ spec fn is_record(record: [Year], world: World, future: Int, years: Int) -> Bool
 }
 
 proof fn row_is_small(row: Row, turns: [Turn], place: Place, sex: Int, age: Age) {
-  require turns.size == width, 0 <= sex < 2
+  require turns.size == row_size, 0 <= sex < 2
   require every lane, turn in turns {
     turn.is_small() and row[lane] == turn.living(place, sex, age)
   }
 
-  claim every lane in 0..width { row[lane] <= max_people } by {
+  claim every lane in 0..row_size { row[lane] <= max_people } by {
     model.cohorts_are_small(turns[lane], place, sex, age)
   }
 }

@@ -105,7 +105,7 @@ spec fn are_within_census(turns: [Turn], village: Village, year: Int) -> Bool {
   }
 }
 
-spec fn has_room(folk: Folk, throws: [List<Throw>], events: Events) -> Bool {
+spec fn has_room(folk: Folk, throws: [List<Throw>], events: EventSets) -> Bool {
   throws.size == 2
     and folk.home.start(age_count) + overrun <= min(events.died.size, events.left.size)
     and folk.away.start(age_count) + overrun <= events.returned.size
@@ -114,7 +114,7 @@ spec fn has_room(folk: Folk, throws: [List<Throw>], events: Events) -> Bool {
     }
 }
 
-spec fn have_same_sizes(a: Events, b: Events) -> Bool {
+spec fn have_same_sizes(a: EventSets, b: EventSets) -> Bool {
   a.died.size == b.died.size and a.left.size == b.left.size and a.returned.size == b.returned.size
 }
 
@@ -145,7 +145,7 @@ spec fn has_aged(folk: Folk, next: Folk, sex: Int, end: Int, turns: [Turn]) -> B
 }
 
 // The events are those of everyone who was younger than `end`.
-spec fn has_counted(folk: Folk, events: Events, sex: Int, end: Int, turns: [Turn]) -> Bool {
+spec fn has_counted(folk: Folk, events: EventSets, sex: Int, end: Int, turns: [Turn]) -> Bool {
   (home, away) = (folk.home.start(end), folk.away.start(end))
   turns.size == width
     and home <= min(events.died.size, events.left.size)
@@ -310,7 +310,7 @@ proof fn cohort_can_settle(
   folk: Folk,
   throws: [Throw],
   next: Folk,
-  events: Events,
+  events: EventSets,
   sex: Int,
   age: Age,
   turns: [Turn],
@@ -347,8 +347,8 @@ proof fn cohort_has_aged(
 proof fn cohort_is_counted(
   folk: Folk,
   throws: [Throw],
-  was: Events,
-  now: Events,
+  was: EventSets,
+  now: EventSets,
   sex: Int,
   age: Age,
   turns: [Turn],

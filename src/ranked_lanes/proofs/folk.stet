@@ -35,7 +35,7 @@ proof fn nobody_is_past_the_end(cohort: Cohort, outcome: Outcome, size: Int, end
   if size < end { nobody_is_past_the_end(cohort, outcome, size, end - 1, lane) }
 }
 
-spec fn Events.keeps(self, was: Events, home_start: Int, away_start: Int) -> Bool {
+spec fn EventSets.keeps(self, was: EventSets, home_start: Int, away_start: Int) -> Bool {
   @died.size == was.died.size
     and @left.size == was.left.size
     and @returned.size == was.returned.size
@@ -45,7 +45,7 @@ spec fn Events.keeps(self, was: Events, home_start: Int, away_start: Int) -> Boo
     and every at in 0..away_start { @returned[at] == was.returned[at] }
 }
 
-proof fn all_is_recorded(folk: Folk, age: Age, throws: [Throw], was: Events, now: Events) {
+proof fn all_is_recorded(folk: Folk, age: Age, throws: [Throw], was: EventSets, now: EventSets) {
   spec cohort = folk.cohort(age, throws)
 
   require folk.home.cohorts.size == age_count,

@@ -1,7 +1,7 @@
 // The terms and lemmas that the lane dice's proofs use.
 part of lane_dice
 
-spec fn are_prepared(prepared: [Prepared; prepared_people], low: Rows, gangs: Int) -> Bool {
+spec fn are_prepared(prepared: [Prepared; prepared_people], low: GangRows, gangs: Int) -> Bool {
   require gangs <= gang_count
 
   every person in 0..prepared_people {
@@ -10,7 +10,7 @@ spec fn are_prepared(prepared: [Prepared; prepared_people], low: Rows, gangs: In
 }
 
 spec fn is_leaving(
-  leaving: Rows,
+  leaving: GangRows,
   bad_harvest: LaneSet,
   cutoffs: (Cutoff, Cutoff),
   gangs: Int,
@@ -75,7 +75,7 @@ spec fn LaneDice.has_judged_gang(
   throw: Throw,
   limits: Limits,
   gang: Gang,
-  starts: Row,
+  starts: GangRow,
 ) -> Bool {
   every lane in 0..gang_size {
     @has_judged(throw, limits, gang, lane, finished(stirred(starts[lane]), @high[gang][lane]))
@@ -154,7 +154,7 @@ spec fn long_draw(key: Key, ticket: Int) -> u32 {
 
 spec fn is_first_ticket(ticket: u32) -> Bool { ticket % (1 << 20) == 0 and ticket < 1 << 31 }
 
-spec fn Prepared.is_for(self, gang: Gang, low: Row, person: u32) -> Bool {
+spec fn Prepared.is_for(self, gang: Gang, low: GangRow, person: u32) -> Bool {
   every lane in 0..gang_size {
     sum = offset_of(person) +% low[lane]
     @top[gang][lane] == twice(sum & top_bits) and @rest[gang][lane] == started(sum & ~top_bits, 0)
