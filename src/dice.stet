@@ -67,13 +67,24 @@ pub spec fn key_of(seed: Int, future: Int, year: Int) -> Key {
   keys_after(seed, future, year).advanced().1
 }
 
-// What a draw decides.
-pub type Decision = harvest | baby | fate_at_home | fate_away | baby_away
+// Where someone is at the start of a year.
+pub type Place = at_home | away
 
-// Where someone is at the start of a year, and what's decided for them there.
-pub table Place | fate: Decision | baby: Decision {
-  at_home       | :fate_at_home  | :baby
-  away          | :fate_away     | :baby_away
+// Where someone ends the year if they move.
+pub spec fn Place.other(self) -> Place {
+  if self is :at_home { :away } else { :at_home }
+}
+
+// What a draw decides.
+pub type Decision = harvest | baby(Place) | fate(Place)
+
+// Each decision has its own block of tickets. Renumbering them would change every seed's futures.
+table block_of(decision: Decision) -> Int {
+  :harvest        => 0
+  :baby(:at_home) => 1
+  :fate(:at_home) => 2
+  :fate(:away)    => 3
+  :baby(:away)    => 4
 }
 
 // This leaves room for village.max_people in a single cohort.
@@ -84,11 +95,11 @@ pub fn first_ticket(decision: Decision, sex: Int, age: Age) -> u32 {
   require 0 <= sex < 2
   claim result == ticket_of(decision, sex, age)
 
-  u32(((Int(decision) * 2 + sex) * age_count + age) << person_bits)
+  u32(((block_of(decision) * 2 + sex) * age_count + age) << person_bits)
 }
 
 pub spec fn ticket_of(decision: Decision, sex: Int, age: Int) -> Int {
-  ((Int(decision) * 2 + sex) * age_count + age) << person_bits
+  ((block_of(decision) * 2 + sex) * age_count + age) << person_bits
 }
 
 // No two people share a draw, and nor do two decisions about one person.

@@ -7,7 +7,7 @@ test "a portion is exact at 0% and 100%, and the smallest chance isn't lost" (sp
 
 test "no two people share a ticket" {
   var next_free = 0
-  for decision in Decision.all {
+  for decision in [Decision.harvest, :baby(:at_home), :fate(:at_home), :fate(:away), :baby(:away)] {
     for sex in 0..2 {
       for age in 0..=oldest {
         expect first_ticket(decision, sex, age) >= next_free

@@ -97,10 +97,10 @@ pub proof fn newborns_keep_their_mothers(turn: Turn, place: Place, age: Age) {
 
   both_is_within_each(
     turn.key,
-    ticket_of(place.baby, women, age),
+    ticket_of(:baby(place), women, age),
     turn.living(place, women, age),
     turn.odds.babies[age].either,
-    ticket_of(place.fate, women, age),
+    ticket_of(:fate(place), women, age),
     turn.fate(women, age).dies,
     turn.moves_alone(place, women, age),
   )

@@ -90,7 +90,7 @@ pub spec fn Turn.moves_alone(self, place: Place, sex: Int, age: Int) -> Int {
 
 // How many of a cohort draw below the cutoff for their fate.
 pub spec fn Turn.below(self, place: Place, sex: Int, age: Int, cutoff: Int) -> Int {
-  draws_below(@key, ticket_of(place.fate, sex, age), @living(place, sex, age), cutoff)
+  draws_below(@key, ticket_of(:fate(place), sex, age), @living(place, sex, age), cutoff)
 }
 
 // How many women of this age survive the year, and how many of those move. Only adults can be
@@ -105,7 +105,7 @@ pub spec fn Turn.women_moving(self, place: Place, age: Int) -> Int {
   claim 0 <= result <= @women_surviving(place, age) by {
     higher_cutoff_takes_more(
       @key,
-      ticket_of(place.fate, women, age),
+      ticket_of(:fate(place), women, age),
       @living(place, women, age),
       @fate(women, age).dies,
       @moves_alone(place, women, age),
@@ -177,7 +177,7 @@ pub spec fn Turn.left(self, sex: Int, age: Int) -> Int {
   claim 0 <= result <= @home(sex, age) - @died(sex, age) by {
     higher_cutoff_takes_more(
       @key,
-      ticket_of(:fate_at_home, sex, age),
+      ticket_of(:fate(:at_home), sex, age),
       @home(sex, age),
       @fate(sex, age).dies,
       @moves(:at_home, sex, age),
@@ -201,7 +201,7 @@ pub spec fn Turn.returned(self, sex: Int, age: Int) -> Int {
   claim 0 <= result <= @away(sex, age) - @died_away(sex, age) by {
     higher_cutoff_takes_more(
       @key,
-      ticket_of(:fate_away, sex, age),
+      ticket_of(:fate(:away), sex, age),
       @away(sex, age),
       @fate(sex, age).dies,
       @moves(:away, sex, age),
@@ -224,14 +224,14 @@ pub spec fn Turn.born_in(self, place: Place, sex: Int, age: Int) -> Int {
     cutoffs = @odds.babies[age.clamp(0, oldest)]
     higher_cutoff_takes_more(
       @key,
-      ticket_of(place.baby, women, age),
+      ticket_of(:baby(place), women, age),
       @childbearers(place, age),
       cutoffs.first,
       cutoffs.either,
     )
   }
 
-  (cutoffs, ticket) = (@odds.babies[age.clamp(0, oldest)], ticket_of(place.baby, women, age))
+  (cutoffs, ticket) = (@odds.babies[age.clamp(0, oldest)], ticket_of(:baby(place), women, age))
   boys = draws_below(@key, ticket, @childbearers(place, age), cutoffs.first)
   babies = draws_below(@key, ticket, @childbearers(place, age), cutoffs.either)
   if sex == men { boys } else { babies - boys }
@@ -260,10 +260,10 @@ pub spec fn Turn.carried(self, place: Place, sex: Int, age: Int) -> Int {
 pub spec fn Turn.moving_below(self, place: Place, age: Int, cutoff: Int) -> Int {
   draws_both(
     @key,
-    ticket_of(place.baby, women, age),
+    ticket_of(:baby(place), women, age),
     @living(place, women, age),
     cutoff,
-    ticket_of(place.fate, women, age),
+    ticket_of(:fate(place), women, age),
     @fate(women, age).dies,
     @moves_alone(place, women, age),
   )

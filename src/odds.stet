@@ -11,17 +11,14 @@ pub data Fate { dies: Cutoff, leaves: Cutoff, leaves_in_bad_year: Cutoff, return
 
 // The cutoffs for someone who moves by the file's own rates.
 pub fn Fate.alone(self, place: Place, had_bad_harvest: Bool) -> Cutoffs {
-  match place {
-    :at_home => @at_home(had_bad_harvest)
-    :away => @away()
+  moves = match place {
+    :at_home if had_bad_harvest => @leaves_in_bad_year
+    :at_home => @leaves
+    :away => @returns
   }
-}
 
-pub fn Fate.at_home(self, had_bad_harvest: Bool) -> Cutoffs {
-  Cutoffs { first: @dies, either: if had_bad_harvest { @leaves_in_bad_year } else { @leaves } }
+  Cutoffs { first: @dies, either: moves }
 }
-
-pub fn Fate.away(self) -> Cutoffs { Cutoffs { first: @dies, either: @returns } }
 
 // The cutoffs for a child whose mothers give it this chance of moving, in place of its own.
 pub inline fn Fate.with_mothers(self, chance: Chance) -> Cutoffs {

@@ -9,9 +9,9 @@ test "rates become cutoffs" {
   expect odds.bad_harvest == eighth
   expect odds.babies[20] == Cutoffs { first: eighth, either: 4 * eighth }
   fate = odds.fates[men][20]
-  expect fate.at_home(false) == Cutoffs { first: 4 * eighth, either: 5 * eighth }
-  expect fate.at_home(true) == Cutoffs { first: 4 * eighth, either: certain }
-  expect fate.away() == Cutoffs { first: 4 * eighth, either: 6 * eighth }
+  expect fate.alone(:at_home, false) == Cutoffs { first: 4 * eighth, either: 5 * eighth }
+  expect fate.alone(:at_home, true) == Cutoffs { first: 4 * eighth, either: certain }
+  expect fate.alone(:away, each(false, true)) == Cutoffs { first: 4 * eighth, either: 6 * eighth }
   expect odds.fates[women] == [stays; age_count] and odds.babies[21] == no_baby
 }
 

@@ -136,7 +136,7 @@ fn Mothers.new(
 
     proof model.cohorts_are_small(turn, place, women, age)
     fate = odds.fates[women][age].alone(place, had_bad_harvest)
-    (died, moved) = split(cohorts[age], fate, key, first_ticket(place.fate, women, age))
+    (died, moved) = split(cohorts[age], fate, key, first_ticket(:fate(place), women, age))
     surviving[age] = remaining(cohorts[age], died, 0)
     moving[age] = moved
   }
@@ -204,14 +204,14 @@ fn have_babies(
     invariant every sex in 0..2 { babies[sex].are_of(turn, place, sex, age) }
 
     proof model.cohorts_are_small(turn, place, women, age)
-    ticket = first_ticket(place.baby, women, age)
+    ticket = first_ticket(:baby(place), women, age)
     (sons, daughters) = split(mothers[age], odds.babies[age], key, ticket)
     babies[men].born += sons
     babies[women].born += daughters
     if not odds.has_families() { continue }
 
     fate = odds.fates[women][age].alone(place, had_bad_harvest)
-    fate_ticket = first_ticket(place.fate, women, age)
+    fate_ticket = first_ticket(:fate(place), women, age)
     (carried_sons, carried_daughters) =
       split_movers(mothers[age], odds.babies[age], key, ticket, fate, fate_ticket)
     babies[men].carried += carried_sons
@@ -272,10 +272,10 @@ fn grow_older(
     proof model.cohorts_are_small(turn, :at_home, sex, age)
     proof model.cohorts_are_small(turn, :away, sex, age)
     fate = odds.fates[sex][age]
-    leaving = here.cutoffs(age, fate, fate.at_home(had_bad_harvest))
-    returning = there.cutoffs(age, fate, fate.away())
-    (died, left) = split(home[age], leaving, key, first_ticket(:fate_at_home, sex, age))
-    (died_away, returned) = split(away[age], returning, key, first_ticket(:fate_away, sex, age))
+    leaving = here.cutoffs(age, fate, fate.alone(:at_home, had_bad_harvest))
+    returning = there.cutoffs(age, fate, fate.alone(:away, had_bad_harvest))
+    (died, left) = split(home[age], leaving, key, first_ticket(:fate(:at_home), sex, age))
+    (died_away, returned) = split(away[age], returning, key, first_ticket(:fate(:away), sex, age))
     prove died == turn.died(sex, age) and left == turn.left(sex, age)
     prove died_away == turn.died_away(sex, age) and returned == turn.returned(sex, age)
 

@@ -426,8 +426,9 @@ inline fn meet_fates(
     leaves[lane] == turn.moves(:at_home, sex, age) and returns[lane] == turn.moves(:away, sex, age)
   }
 
-  (died, left) = split(home, fate.dies, leaves, keys, first_ticket(:fate_at_home, sex, age))
-  (died_away, returned) = split(away, fate.dies, returns, keys, first_ticket(:fate_away, sex, age))
+  (died, left) = split(home, fate.dies, leaves, keys, first_ticket(:fate(:at_home), sex, age))
+  (died_away, returned) =
+    split(away, fate.dies, returns, keys, first_ticket(:fate(:away), sex, age))
   prove every lane, turn in turns {
     died[lane] == turn.died(sex, age)
       and left[lane] == turn.left(sex, age)

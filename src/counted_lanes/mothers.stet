@@ -46,7 +46,7 @@ simd fn have_babies(
     cutoffs = odds.babies[age]
     if cutoffs.either == 0 { continue }
     proof row_is_small(mothers[age], turns, place, women, age)
-    ticket = first_ticket(place.baby, women, age)
+    ticket = first_ticket(:baby(place), women, age)
     (sons, daughters) = split(mothers[age], cutoffs.first, [cutoffs.either; row_size], keys, ticket)
     prove every lane, turn in turns {
       sons[lane] == turn.born_in(place, men, age)
@@ -59,7 +59,7 @@ simd fn have_babies(
 
     fate = odds.fates[women][age]
     moves = moves_alone(fate, place, bad_harvest)
-    fate_ticket = first_ticket(place.fate, women, age)
+    fate_ticket = first_ticket(:fate(place), women, age)
     (carried_sons, carried_daughters) =
       split_movers(mothers[age], cutoffs, keys, ticket, fate.dies, moves, fate_ticket)
     prove every lane, turn in turns {
@@ -151,7 +151,7 @@ simd fn chances_of_following(
       fate = odds.fates[women][age]
       moves = moves_alone(fate, place, bad_harvest)
       (died, moved) =
-        split(cohorts[age], fate.dies, moves, keys, first_ticket(place.fate, women, age))
+        split(cohorts[age], fate.dies, moves, keys, first_ticket(:fate(place), women, age))
       surviving[age] = less(cohorts[age], died)
       moving[age] = moved
     }

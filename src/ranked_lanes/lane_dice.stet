@@ -193,14 +193,14 @@ pub inline fn LaneDice.throw_fates(
   claim never panics
   claim @is_ready() and @is_like(old self)
   claim every person, lanes in home {
-    @decides_home(throws[person], lanes, ticket_of(:fate_at_home, sex, age) + person, fate)
+    @decides_home(throws[person], lanes, ticket_of(:fate(:at_home), sex, age) + person, fate)
   }
 
   claim every person, lanes in away {
     @decides(
       throws[throws.size - 1 - person],
       lanes,
-      ticket_of(:fate_away, sex, age) + person,
+      ticket_of(:fate(:away), sex, age) + person,
       fate.dies,
       fate.returns,
     )
@@ -211,8 +211,8 @@ pub inline fn LaneDice.throw_fates(
     @find_leaving()
   }
 
-  home_ticket = first_ticket(:fate_at_home, sex, age)
-  away_ticket = first_ticket(:fate_away, sex, age)
+  home_ticket = first_ticket(:fate(:at_home), sex, age)
+  away_ticket = first_ticket(:fate(:away), sex, age)
   (dies, returns) = (limit_of(fate.dies), limit_of(fate.returns))
   at_home = Limits { dies, can_leave: true, returns: none }
   anywhere = Limits { dies, can_leave: true, returns }
@@ -292,7 +292,13 @@ pub inline fn LaneDice.throw_baby(
 ) {
   proved require @is_ready() and person <= max_people
   claim never panics
-  claim @decides(throw, lanes, ticket_of(:baby, women, age) + person, cutoffs.first, cutoffs.either)
+  claim @decides(
+    throw,
+    lanes,
+    ticket_of(:baby(:at_home), women, age) + person,
+    cutoffs.first,
+    cutoffs.either,
+  )
 
   limits = Limits {
     dies: limit_of(cutoffs.first),
@@ -300,7 +306,7 @@ pub inline fn LaneDice.throw_baby(
     returns: limit_of(cutoffs.either),
   }
 
-  @draw_for(lanes, first_ticket(:baby, women, age), person, limits, edit throw)
+  @draw_for(lanes, first_ticket(:baby(:at_home), women, age), person, limits, edit throw)
   if cutoffs.first == certain { throw.dies = all_lanes }
   if cutoffs.either == certain { throw.returns = all_lanes }
 }

@@ -51,16 +51,16 @@ test "each lane's fates are the plain draws, shared or not" (seed: Int, first: u
   lane_dice.throw_fates(sex, age, fate, home, away, edit throws)
   for lane in 0..width {
     key = second_key(seed, first + lane)
-    cutoffs = fate.at_home(dice.draw(key, first_ticket(:harvest, 0, 0)) < certain / 2)
+    cutoffs = fate.alone(:at_home, dice.draw(key, first_ticket(:harvest, 0, 0)) < certain / 2)
     for person in 0..5 {
       if has_lane(home[person], lane) {
-        drawn = dice.draw(key, first_ticket(:fate_at_home, sex, age) + u32(person))
+        drawn = dice.draw(key, first_ticket(:fate(:at_home), sex, age) + u32(person))
         expect has_lane(throws[person].dies, lane) == (drawn < dies)
         expect has_lane(throws[person].leaves, lane) == (drawn < cutoffs.either)
       }
 
       if has_lane(away[person], lane) {
-        drawn = dice.draw(key, first_ticket(:fate_away, sex, age) + u32(person))
+        drawn = dice.draw(key, first_ticket(:fate(:away), sex, age) + u32(person))
         throw = throws[throws.size - 1 - person]
         expect has_lane(throw.dies, lane) == (drawn < dies)
         expect has_lane(throw.returns, lane) == (drawn < fate.returns)
@@ -77,14 +77,17 @@ test "each lane's babies are the plain draws" (seed: Int, first: u32, age: Age) 
   dice_for(seed, first).throw_baby(age, person, cutoffs, lanes, edit throw)
   for lane in 0..width {
     if not has_lane(lanes, lane) { continue }
-    drawn = dice.draw(second_key(seed, first + lane), first_ticket(:baby, women, age) + u32(person))
+    drawn = dice.draw(
+      second_key(seed, first + lane),
+      first_ticket(:baby(:at_home), women, age) + u32(person),
+    )
     expect has_lane(throw.boy(), lane) == (drawn < boys)
     expect has_lane(throw.baby(), lane) == (drawn < cutoffs.either)
   }
 }
 
 test "a draw that equals its cutoff isn't below it" {
-  drawn = dice.draw(second_key(1, 0), first_ticket(:baby, women, 20))
+  drawn = dice.draw(second_key(1, 0), first_ticket(:baby(:at_home), women, 20))
   cutoffs = Cutoffs { first: drawn, either: drawn + 1 }
   var throw = no_throw
   dice_for(1, 0).throw_baby(20, 0, cutoffs, each(first_lanes(1), all_lanes), edit throw)

@@ -209,7 +209,7 @@ proof fn babies_are_the_models(
   cutoffs: Cutoffs,
   turns: [Turn],
 ) {
-  spec ticket = ticket_of(:baby, women, age)
+  spec ticket = ticket_of(:baby(:at_home), women, age)
 
   require rolls(lane_dice, turns), is_cohort(cohort.home), cohort.throws.size == cohort.home.size
   require every lane in 0..width {
@@ -275,7 +275,7 @@ proof fn fates_are_the_models(
     lane_dice.decides_home(
       cohort.throws[person],
       lanes,
-      ticket_of(:fate_at_home, sex, age) + person,
+      ticket_of(:fate(:at_home), sex, age) + person,
       fate,
     )
   }
@@ -285,7 +285,7 @@ proof fn fates_are_the_models(
     lane_dice.decides(
       throw,
       lanes,
-      ticket_of(:fate_away, sex, age) + person,
+      ticket_of(:fate(:away), sex, age) + person,
       fate.dies,
       fate.returns,
     )
@@ -297,7 +297,7 @@ proof fn fates_are_the_models(
     (turn, away) = (turns[lane], times_in(lane, cohort.away))
     (home, leaves) = (turn.home(sex, age), turn.leaves(sex, age))
     (home_ticket, away_ticket) =
-      (ticket_of(:fate_at_home, sex, age), ticket_of(:fate_away, sex, age))
+      (ticket_of(:fate(:at_home), sex, age), ticket_of(:fate(:away), sex, age))
     counts_draws(cohort, :dies, lane, turn.key, home_ticket, home, 0, fate.dies)
     counts_draws(cohort, :leaves, lane, turn.key, home_ticket, home, fate.dies, leaves)
     counts_draws(cohort, :stays, lane, turn.key, home_ticket, home, leaves, dice.certain)
