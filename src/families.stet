@@ -2,15 +2,6 @@
 // birth rates and by who really moves, and not by the model's sums of weights.
 part of model
 
-// How many of a cohort survive the year, and how many of those leave or return.
-pub spec fn Turn.survivors(self, place: Place, sex: Int, age: Int) -> Int {
-  @living(place, sex, age) - if place is :at_home { @died(sex, age) } else { @died_away(sex, age) }
-}
-
-pub spec fn Turn.movers(self, place: Place, sex: Int, age: Int) -> Int {
-  if place is :at_home { @left(sex, age) } else { @returned(sex, age) }
-}
-
 // Some women of this age survive in the child's place, and had a birth rate when it was born.
 pub spec fn Turn.may_be_mothers(
   self,
@@ -37,22 +28,22 @@ pub proof fn children_go_with_their_mothers(
 ) {
   spec all_move = every woman in 0..age_count {
     if turn.may_be_mothers(village, place, woman, child) {
-      turn.movers(place, women, woman) == turn.survivors(place, women, woman)
+      turn.moved(place, women, woman) == turn.survivors(place, women, woman)
     }
   }
 
   spec all_stay = every woman in 0..age_count {
-    if turn.may_be_mothers(village, place, woman, child) { turn.movers(place, women, woman) == 0 }
+    if turn.may_be_mothers(village, place, woman, child) { turn.moved(place, women, woman) == 0 }
   }
 
   require turn.is_in(village), child < village.adult_age()
   require any woman in 0..age_count { turn.may_be_mothers(village, place, woman, child) }
 
   claim if all_move {
-    turn.movers(place, sex, child) == turn.survivors(place, sex, child)
+    turn.moved(place, sex, child) == turn.survivors(place, sex, child)
   }
 
-  claim if all_stay { turn.movers(place, sex, child) == 0 }
+  claim if all_stay { turn.moved(place, sex, child) == 0 }
 
   weights_are_the_mothers(turn, village, place, child, age_count)
 
@@ -87,13 +78,13 @@ pub proof fn chances_are_close(turn: Turn, place: Place, sex: Int, child: Age) {
 // of one age, there's one who moves for each baby who does, and one who doesn't for each other
 // baby.
 pub proof fn newborns_keep_their_mothers(turn: Turn, place: Place, age: Age) {
-  spec born = turn.born_in(place, women, age) + turn.born_in(place, men, age)
+  spec born = turn.born(place, women, age) + turn.born(place, men, age)
   spec carried = turn.carried(place, women, age) + turn.carried(place, men, age)
 
-  require 0 < turn.odds.adult_age <= age
+  require turn.odds.has_families(), age >= turn.odds.adult_age
 
-  claim carried <= turn.movers(place, women, age)
-  claim born - carried <= turn.living(place, women, age) - turn.movers(place, women, age)
+  claim carried <= turn.moved(place, women, age)
+  claim born - carried <= turn.living(place, women, age) - turn.moved(place, women, age)
 
   both_is_within_each(
     turn.key,

@@ -78,14 +78,10 @@ pub spec fn Turn.fate(self, sex: Int, age: Int) -> Fate {
   @odds.fates[sex.clamp(women, men)][age.clamp(0, oldest)]
 }
 
-// The cutoff for dying or leaving, which goes by the harvest.
-pub spec fn Turn.leaves(self, sex: Int, age: Int) -> Int {
-  if @has_bad_harvest() { @fate(sex, age).leaves_in_bad_year } else { @fate(sex, age).leaves }
-}
-
-// The cutoff for dying or moving, by the file's own rates.
+// The cutoff for dying or moving, by the file's own rates. Only leaving goes by the harvest.
 pub spec fn Turn.moves_alone(self, place: Place, sex: Int, age: Int) -> Int {
-  if place is :at_home { @leaves(sex, age) } else { @fate(sex, age).returns }
+  if place is :away { return @fate(sex, age).returns }
+  if @has_bad_harvest() { @fate(sex, age).leaves_in_bad_year } else { @fate(sex, age).leaves }
 }
 
 // How many of a cohort draw below the cutoff for their fate.
@@ -162,62 +158,42 @@ pub spec fn Turn.moves(self, place: Place, sex: Int, age: Int) -> Int {
   dies + ((dice.certain - dies) * millionths + 500_000) / 1_000_000
 }
 
-// These four say how many of one sex and age meet each fate.
-pub spec fn Turn.died(self, sex: Int, age: Int) -> Int {
+// How many of a cohort die, and how many leave or return.
+pub spec fn Turn.died(self, place: Place, sex: Int, age: Int) -> Int {
   opaque
 
-  claim 0 <= result <= @home(sex, age)
+  claim 0 <= result <= @living(place, sex, age)
 
-  @below(:at_home, sex, age, @fate(sex, age).dies)
+  @below(place, sex, age, @fate(sex, age).dies)
 }
 
-pub spec fn Turn.left(self, sex: Int, age: Int) -> Int {
+pub spec fn Turn.moved(self, place: Place, sex: Int, age: Int) -> Int {
   opaque
 
-  claim 0 <= result <= @home(sex, age) - @died(sex, age) by {
+  claim 0 <= result <= @survivors(place, sex, age) by {
     higher_cutoff_takes_more(
       @key,
-      ticket_of(:fate(:at_home), sex, age),
-      @home(sex, age),
+      ticket_of(:fate(place), sex, age),
+      @living(place, sex, age),
       @fate(sex, age).dies,
-      @moves(:at_home, sex, age),
+      @moves(place, sex, age),
     )
   }
 
-  @below(:at_home, sex, age, @moves(:at_home, sex, age)) - @died(sex, age)
+  @below(place, sex, age, @moves(place, sex, age)) - @died(place, sex, age)
 }
 
-pub spec fn Turn.died_away(self, sex: Int, age: Int) -> Int {
-  opaque
-
-  claim 0 <= result <= @away(sex, age)
-
-  @below(:away, sex, age, @fate(sex, age).dies)
-}
-
-pub spec fn Turn.returned(self, sex: Int, age: Int) -> Int {
-  opaque
-
-  claim 0 <= result <= @away(sex, age) - @died_away(sex, age) by {
-    higher_cutoff_takes_more(
-      @key,
-      ticket_of(:fate(:away), sex, age),
-      @away(sex, age),
-      @fate(sex, age).dies,
-      @moves(:away, sex, age),
-    )
-  }
-
-  @below(:away, sex, age, @moves(:away, sex, age)) - @died_away(sex, age)
+pub spec fn Turn.survivors(self, place: Place, sex: Int, age: Int) -> Int {
+  @living(place, sex, age) - @died(place, sex, age)
 }
 
 // How many women of this age can have a baby. Those who are away can only with families.
 pub spec fn Turn.childbearers(self, place: Place, age: Int) -> Int {
-  if place is :away and @odds.adult_age == 0 { 0 } else { @living(place, women, age) }
+  if place is :away and not @odds.has_families() { 0 } else { @living(place, women, age) }
 }
 
 // The babies of one sex whose mothers are in this place, and this old.
-pub spec fn Turn.born_in(self, place: Place, sex: Int, age: Int) -> Int {
+pub spec fn Turn.born(self, place: Place, sex: Int, age: Int) -> Int {
   opaque
 
   claim 0 <= result <= @childbearers(place, age) by {
@@ -237,20 +213,14 @@ pub spec fn Turn.born_in(self, place: Place, sex: Int, age: Int) -> Int {
   if sex == men { boys } else { babies - boys }
 }
 
-pub spec fn Turn.born(self, sex: Int, age: Int) -> Int {
-  claim 0 <= result <= @home(women, age)
-
-  @born_in(:at_home, sex, age)
-}
-
 // With families, how many of those babies leave or return, because their own mothers do.
 pub spec fn Turn.carried(self, place: Place, sex: Int, age: Int) -> Int {
   opaque
 
-  claim 0 <= result <= @born_in(place, sex, age)
-  claim if @odds.adult_age == 0 { result == 0 }
+  claim 0 <= result <= @born(place, sex, age)
+  claim if not @odds.has_families() { result == 0 }
 
-  if @odds.adult_age == 0 { return 0 }
+  if not @odds.has_families() { return 0 }
   cutoffs = @odds.babies[age.clamp(0, oldest)]
   boys = @moving_below(place, age, cutoffs.first)
   if sex == men { boys } else { @moving_below(place, age, cutoffs.either) - boys }
@@ -269,13 +239,9 @@ pub spec fn Turn.moving_below(self, place: Place, age: Int, cutoff: Int) -> Int 
   )
 }
 
-// Those of this sex and age who are at home when the year ends, and those who are away.
-pub spec fn Turn.home_after(self, sex: Int, age: Int) -> Int {
-  @home(sex, age) - @died(sex, age) - @left(sex, age) + @returned(sex, age)
-}
-
-pub spec fn Turn.away_after(self, sex: Int, age: Int) -> Int {
-  @away(sex, age) - @died_away(sex, age) - @returned(sex, age) + @left(sex, age)
+// Those of this sex and age who are in this place when the year ends.
+pub spec fn Turn.living_after(self, place: Place, sex: Int, age: Int) -> Int {
+  @survivors(place, sex, age) - @moved(place, sex, age) + @moved(place.other(), sex, age)
 }
 
 // What can be counted in each cohort. Babies are counted at their mothers' age.
@@ -289,11 +255,11 @@ pub spec fn Turn.measure(self, what: Measure, sex: Int, age: Int) -> Int {
   match what {
     :home => @home(sex, age)
     :away => @away(sex, age)
-    :born => @born(sex, age)
-    :died => @died(sex, age)
-    :left => @left(sex, age)
-    :returned => @returned(sex, age)
-    :born_away => @born_in(:away, sex, age)
+    :born => @born(:at_home, sex, age)
+    :died => @died(:at_home, sex, age)
+    :left => @moved(:at_home, sex, age)
+    :returned => @moved(:away, sex, age)
+    :born_away => @born(:away, sex, age)
     :carried(place) => @carried(place, sex, age)
   }
 }
@@ -301,7 +267,7 @@ pub spec fn Turn.measure(self, what: Measure, sex: Int, age: Int) -> Int {
 // Adds up the ages below `end`.
 pub spec fn Turn.under(self, what: Measure, sex: Int, end: Int) -> Int {
   claim result >= 0
-  claim if @odds.adult_age == 0 and what is :born_away | :carried(_) { result == 0 }
+  claim if not @odds.has_families() and what is :born_away | :carried(_) { result == 0 }
 
   if end <= 0 { 0 } else { @under(what, sex, end - 1) + @measure(what, sex, end - 1) }
 }
@@ -336,27 +302,23 @@ pub spec fn Turn.count(self, ages: Ages) -> Int { @aged(women, ages) + @aged(men
 pub spec fn Turn.newborns(self, place: Place, sex: Int) -> Int {
   claim result >= 0 by { babies_need_mothers(self, place, sex, age_count) }
 
-  other: Place = if place is :at_home { :away } else { :at_home }
   @under(births_in(place), sex, age_count)
     - @under(:carried(place), sex, age_count)
-    + @under(:carried(other), sex, age_count)
+    + @under(:carried(place.other()), sex, age_count)
 }
 
 // The next year's cohorts. Anyone who outlives the oldest age stays at it.
-pub spec fn Turn.next_home(self, sex: Int, age: Int) -> Int {
-  if age == 0 { return @newborns(:at_home, sex) }
-  @home_after(sex, age - 1) + if age == oldest { @home_after(sex, age) } else { 0 }
-}
-
-pub spec fn Turn.next_away(self, sex: Int, age: Int) -> Int {
-  if age == 0 { return @newborns(:away, sex) }
-  @away_after(sex, age - 1) + if age == oldest { @away_after(sex, age) } else { 0 }
+pub spec fn Turn.next_cohort(self, place: Place, sex: Int, age: Int) -> Int {
+  if age == 0 { return @newborns(place, sex) }
+  @living_after(place, sex, age - 1)
+    + if age == oldest { @living_after(place, sex, age) } else { 0 }
 }
 
 pub spec fn Turn.leads_to(self, next: Turn) -> Bool {
   every sex in 0..2 {
     every age in 0..age_count {
-      next.home(sex, age) == @next_home(sex, age) and next.away(sex, age) == @next_away(sex, age)
+      next.home(sex, age) == @next_cohort(:at_home, sex, age)
+        and next.away(sex, age) == @next_cohort(:away, sex, age)
     }
   }
 }
@@ -371,7 +333,7 @@ pub spec fn Turn.starts_with(self, home: People, away: People) -> Bool {
 
 pub spec fn Turn.ends_with(self, sex: Int, home: Cohorts, away: Cohorts) -> Bool {
   every age in 0..age_count {
-    home[age] == @next_home(sex, age) and away[age] == @next_away(sex, age)
+    home[age] == @next_cohort(:at_home, sex, age) and away[age] == @next_cohort(:away, sex, age)
   }
 }
 
@@ -416,8 +378,8 @@ pub spec fn World.turn(self, future: Int, year: Int) -> Turn {
 
   last = @turn(future, year - 1)
   Turn {
-    at_home: cohorts.map(at => last.next_home(at / age_count, at % age_count)),
-    gone: cohorts.map(at => last.next_away(at / age_count, at % age_count)),
+    at_home: cohorts.map(at => last.next_cohort(:at_home, at / age_count, at % age_count)),
+    gone: cohorts.map(at => last.next_cohort(:away, at / age_count, at % age_count)),
     odds: @odds,
     key,
   }

@@ -259,11 +259,11 @@ fn grow_older(
       == home[..age].sum() + flows.births + flows.arrivals - flows.deaths - flows.departures
     invariant every next in 0..age_count {
       if next == oldest and age == oldest {
-        next_home[next] == turn.home_after(sex, next - 1)
-          and next_away[next] == turn.away_after(sex, next - 1)
+        next_home[next] == turn.living_after(:at_home, sex, next - 1)
+          and next_away[next] == turn.living_after(:away, sex, next - 1)
       } else if next <= age {
-        next_home[next] == turn.next_home(sex, next)
-          and next_away[next] == turn.next_away(sex, next)
+        next_home[next] == turn.next_cohort(:at_home, sex, next)
+          and next_away[next] == turn.next_cohort(:away, sex, next)
       } else {
         next_home[next] == 0 and next_away[next] == 0
       }
@@ -276,8 +276,8 @@ fn grow_older(
     returning = there.cutoffs(age, fate, fate.alone(:away, had_bad_harvest))
     (died, left) = split(home[age], leaving, key, first_ticket(:fate(:at_home), sex, age))
     (died_away, returned) = split(away[age], returning, key, first_ticket(:fate(:away), sex, age))
-    prove died == turn.died(sex, age) and left == turn.left(sex, age)
-    prove died_away == turn.died_away(sex, age) and returned == turn.returned(sex, age)
+    prove died == turn.died(:at_home, sex, age) and left == turn.moved(:at_home, sex, age)
+    prove died_away == turn.died(:away, sex, age) and returned == turn.moved(:away, sex, age)
 
     next_age = min(age + 1, oldest)
     next_home[next_age] += remaining(home[age], died, left) + returned

@@ -430,16 +430,17 @@ inline fn meet_fates(
   (died_away, returned) =
     split(away, fate.dies, returns, keys, first_ticket(:fate(:away), sex, age))
   prove every lane, turn in turns {
-    died[lane] == turn.died(sex, age)
-      and left[lane] == turn.left(sex, age)
-      and died_away[lane] == turn.died_away(sex, age)
-      and returned[lane] == turn.returned(sex, age)
+    died[lane] == turn.died(:at_home, sex, age)
+      and left[lane] == turn.moved(:at_home, sex, age)
+      and died_away[lane] == turn.died(:away, sex, age)
+      and returned[lane] == turn.moved(:away, sex, age)
   }
 
   for lane in 0..row_size {
     invariant every each, turn in turns {
       if each < lane {
-        home[each] == turn.home_after(sex, age) and away[each] == turn.away_after(sex, age)
+        home[each] == turn.living_after(:at_home, sex, age)
+          and away[each] == turn.living_after(:away, sex, age)
       } else {
         home[each] == turn.home(sex, age) and away[each] == turn.away(sex, age)
       }

@@ -49,8 +49,7 @@ simd fn have_babies(
     ticket = first_ticket(:baby(place), women, age)
     (sons, daughters) = split(mothers[age], cutoffs.first, [cutoffs.either; row_size], keys, ticket)
     prove every lane, turn in turns {
-      sons[lane] == turn.born_in(place, men, age)
-        and daughters[lane] == turn.born_in(place, women, age)
+      sons[lane] == turn.born(place, men, age) and daughters[lane] == turn.born(place, women, age)
     }
 
     add(edit boys.born, sons)

@@ -123,11 +123,11 @@ proof fn weights_are_the_mothers(turn: Turn, village: Village, place: Place, chi
     == any woman in 0..end { turn.may_be_mothers(village, place, woman, child) }
   claim mothers.moving == mothers.all or any woman in 0..end {
     turn.may_be_mothers(village, place, woman, child)
-      and turn.movers(place, women, woman) < turn.survivors(place, women, woman)
+      and turn.moved(place, women, woman) < turn.survivors(place, women, woman)
   }
 
   claim mothers.moving == 0 or any woman in 0..end {
-    turn.may_be_mothers(village, place, woman, child) and turn.movers(place, women, woman) > 0
+    turn.may_be_mothers(village, place, woman, child) and turn.moved(place, women, woman) > 0
   }
 
   if end > 0 {
@@ -135,7 +135,7 @@ proof fn weights_are_the_mothers(turn: Turn, village: Village, place: Place, chi
     last = end - 1
     prove if turn.weight(last, child) > 0 {
       last >= turn.odds.adult_age
-        and turn.movers(place, women, last) == turn.women_moving(place, last)
+        and turn.moved(place, women, last) == turn.women_moving(place, last)
     }
   }
 }
@@ -221,7 +221,8 @@ proof fn one_sex_balances(turn: Turn, next: Turn, sex: Int) {
 
 proof fn one_more_stays(turn: Turn, sex: Int, age: Int) {
   require age >= 0
-  claim stay_home(turn, sex, age + 1) == stay_home(turn, sex, age) + turn.home_after(sex, age)
+  claim stay_home(turn, sex, age + 1)
+    == stay_home(turn, sex, age) + turn.living_after(:at_home, sex, age)
 }
 
 spec fn stay_home(turn: Turn, sex: Int, end: Int) -> Int {

@@ -296,7 +296,9 @@ simd fn have_babies(
     }
 
     prove if cutoffs.either == 0 {
-      every turn in turns { turn.born(women, age) == 0 and turn.born(men, age) == 0 }
+      every turn in turns {
+        turn.born(:at_home, women, age) == 0 and turn.born(:at_home, men, age) == 0
+      }
     }
 
     if cutoffs.either == 0 { continue }

@@ -22,8 +22,8 @@ spec fn has_survivors(home: Row, away: Row, turns: [Turn], sex: Int, age: Int) -
   require turns.size == row_size
 
   every lane in 0..row_size {
-    home[lane] == turns[lane].home_after(sex, age)
-      and away[lane] == turns[lane].away_after(sex, age)
+    home[lane] == turns[lane].living_after(:at_home, sex, age)
+      and away[lane] == turns[lane].living_after(:away, sex, age)
   }
 }
 
@@ -31,7 +31,8 @@ spec fn has_next_cohort(home: Row, away: Row, turns: [Turn], sex: Int, age: Int)
   require turns.size == row_size
 
   every lane in 0..row_size {
-    home[lane] == turns[lane].next_home(sex, age) and away[lane] == turns[lane].next_away(sex, age)
+    home[lane] == turns[lane].next_cohort(:at_home, sex, age)
+      and away[lane] == turns[lane].next_cohort(:away, sex, age)
   }
 }
 

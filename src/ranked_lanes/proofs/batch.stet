@@ -48,10 +48,10 @@ spec fn holds_next(folk: Folk, sex: Int, turns: [Turn]) -> Bool {
   opaque
   is_whole(folk) and turns.size == width and every age in 0..age_count {
     every lane in 0..width {
-      folk.home.people(age, lane) == turns[lane].next_home(sex, age)
+      folk.home.people(age, lane) == turns[lane].next_cohort(:at_home, sex, age)
         and is_followed(
           folk.away.people(age, lane),
-          turns[lane].next_away(sex, age),
+          turns[lane].next_cohort(:away, sex, age),
           turns[lane],
           sex,
           age,
@@ -87,7 +87,7 @@ spec fn have_odds(turns: [Turn], odds: Odds) -> Bool {
 }
 
 spec fn have_no_families(turns: [Turn]) -> Bool {
-  every turn in turns { turn.odds.adult_age == 0 }
+  every turn in turns { not turn.odds.has_families() }
 }
 
 spec fn have_fates(turns: [Turn], sex: Int, fates: Fates) -> Bool {
@@ -132,10 +132,10 @@ spec fn has_aged(folk: Folk, next: Folk, sex: Int, end: Int, turns: [Turn]) -> B
     })
     and every age in 1..end + 1 {
       every lane in 0..width {
-        next.home.people(age, lane) == turns[lane].home_after(sex, age - 1)
+        next.home.people(age, lane) == turns[lane].living_after(:at_home, sex, age - 1)
           and is_followed(
             next.away.people(age, lane),
-            turns[lane].away_after(sex, age - 1),
+            turns[lane].living_after(:away, sex, age - 1),
             turns[lane],
             sex,
             min(age, oldest),
@@ -166,11 +166,12 @@ spec fn is_decided(cohort: Cohort, sex: Int, age: Int, turns: [Turn]) -> Bool {
 }
 
 spec fn is_decided_in(lane: Int, cohort: Cohort, sex: Int, age: Int, turn: Turn) -> Bool {
-  stay_away = turn.away(sex, age) - turn.died_away(sex, age) - turn.returned(sex, age)
-  cohort.all(:dies, lane) == turn.died(sex, age)
-    and cohort.all(:leaves, lane) == turn.left(sex, age)
-    and cohort.all(:stays, lane) == turn.home(sex, age) - turn.died(sex, age) - turn.left(sex, age)
-    and cohort.all(:returns, lane) == turn.returned(sex, age)
+  stay_away = turn.away(sex, age) - turn.died(:away, sex, age) - turn.moved(:away, sex, age)
+  cohort.all(:dies, lane) == turn.died(:at_home, sex, age)
+    and cohort.all(:leaves, lane) == turn.moved(:at_home, sex, age)
+    and cohort.all(:stays, lane)
+      == turn.home(sex, age) - turn.died(:at_home, sex, age) - turn.moved(:at_home, sex, age)
+    and cohort.all(:returns, lane) == turn.moved(:away, sex, age)
     and (cohort.all(:stays_away, lane) == stay_away
       or not can_return(turn.odds.fates[sex.clamp(women, men)], age))
 }
@@ -222,8 +223,8 @@ proof fn babies_are_the_models(
   }
 
   claim every lane in 0..width {
-    cohort.all(:has_boy, lane) == turns[lane].born(men, age)
-      and cohort.all(:has_girl, lane) == turns[lane].born(women, age)
+    cohort.all(:has_boy, lane) == turns[lane].born(:at_home, men, age)
+      and cohort.all(:has_girl, lane) == turns[lane].born(:at_home, women, age)
   } by {
     turn = turns[lane]
     counts_draws(cohort, :has_boy, lane, turn.key, ticket, turn.home(women, age), 0, cutoffs.first)
@@ -295,7 +296,7 @@ proof fn fates_are_the_models(
 
   prove every lane in 0..width { is_decided_in(lane, cohort, sex, age, turns[lane]) } by {
     (turn, away) = (turns[lane], times_in(lane, cohort.away))
-    (home, leaves) = (turn.home(sex, age), turn.leaves(sex, age))
+    (home, leaves) = (turn.home(sex, age), turn.moves_alone(:at_home, sex, age))
     (home_ticket, away_ticket) =
       (ticket_of(:fate(:at_home), sex, age), ticket_of(:fate(:away), sex, age))
     counts_draws(cohort, :dies, lane, turn.key, home_ticket, home, 0, fate.dies)
@@ -406,7 +407,7 @@ proof fn ranks_bound_people(folk: Folk, sex: Int, turns: [Turn], lane: Int, end:
 
   if end > 0 {
     ranks_bound_people(folk, sex, turns, lane, end - 1)
-    unfold turns[lane].returned(sex, end - 1)
+    unfold turns[lane].moved(:away, sex, end - 1)
   }
 }
 
