@@ -44,30 +44,45 @@ pub fn follow(village: Village, odds: Odds, seed: Int, future: Int, years: u16) 
     invariant every at, year in record { world.has_year(future, at, year) }
 
     proof model.limit_bounds_all(turn)
-    key = keys.next_year()
-    had_bad_harvest = dice.draw(key, first_ticket(:harvest, 0, 0)) < odds.bad_harvest
-    flows = live_year(edit home, edit away, odds, key, had_bad_harvest, proof_only(turn))
+    luck = Luck(odds, keys.next_year(), proof_only(turn))
+    flows = live_year(edit home, edit away, luck)
     proof model.turns_follow(world, future, done)
     proof model.counts_match(world, future, done + 1, home, away)
     if headcount(home) + headcount(away) > max_people { fail Outgrown {} }
-    record.push(Year { counts: Counts(village, home), flows, had_bad_harvest })
+    record.push(Year {
+      counts: Counts(village, home),
+      flows,
+      had_bad_harvest: luck.had_bad_harvest,
+    })
   }
 
   History { years: record, home_at_end: home }
 }
 
+// All that decides one year of one future. The proofs compare that year with the model's `turn`.
+type Luck { odds: read Odds, key: Key, had_bad_harvest: Bool, turn: ProofOnly<Turn> }
+  claim @turn.odds == @odds and @turn.key == @key and @turn.is_small()
+  claim @had_bad_harvest == @turn.has_bad_harvest()
+
+fn Luck.new(odds: read Odds, key: Key, turn: ProofOnly<Turn>) -> Luck {
+  proved require turn.odds == odds and turn.key == key and turn.is_small()
+
+  had_bad_harvest = dice.draw(key, first_ticket(:harvest, 0, 0)) < odds.bad_harvest
+  Luck { odds, key, had_bad_harvest, turn }
+}
+
+// Returns this year's cutoffs for those who move by the file's own rates.
+inline fn Luck.alone(self, place: Place, sex: Int, age: Age) -> Cutoffs {
+  require 0 <= sex < 2
+
+  @odds.fates[sex][age].alone(place, @had_bad_harvest)
+}
+
 // Every draw is for someone as they were at the start of the year, so the year's babies meet their
 // first risks in the next.
-fn live_year(
-  edit home: People,
-  edit away: People,
-  odds: Odds,
-  key: Key,
-  had_bad_harvest: Bool,
-  turn: ProofOnly<Turn>,
-) -> Flows {
-  proved require turn.starts_with(home, away) and turn.odds == odds and turn.key == key
-  proved require had_bad_harvest == turn.has_bad_harvest() and turn.is_small()
+fn live_year(edit home: People, edit away: People, luck: Luck) -> Flows {
+  spec turn = luck.turn
+  proved require turn.starts_with(home, away)
   claim never panics
   claim turn.has_flows(result)
   claim turn.ends_with(women, home[women], away[women])
@@ -75,27 +90,11 @@ fn live_year(
   claim headcount(home)
     == headcount(old home) + result.births + result.arrivals - result.deaths - result.departures
 
-  here = Mothers(home[women], :at_home, odds, key, had_bad_harvest, turn)
-  there = Mothers(away[women], :away, odds, key, had_bad_harvest, turn)
-  female = grow_older(
-    edit home[women],
-    edit away[women],
-    women,
-    here,
-    there,
-    odds,
-    key,
-    had_bad_harvest,
-    turn,
-  )
-  male =
-    grow_older(edit home[men], edit away[men], men, here, there, odds, key, had_bad_harvest, turn)
-  Flows {
-    births: female.births + male.births,
-    arrivals: female.arrivals + male.arrivals,
-    deaths: female.deaths + male.deaths,
-    departures: female.departures + male.departures,
-  }
+  here = Mothers(home[women], :at_home, luck)
+  there = Mothers(away[women], :away, luck)
+  female = grow_older(edit home[women], edit away[women], women, here, there, luck)
+  male = grow_older(edit home[men], edit away[men], men, here, there, luck)
+  female.plus(male)
 }
 
 // What one place's women do in a year. A child's chance of moving is listed by its age.
@@ -110,22 +109,26 @@ spec fn are_chances(chances: [Chance?], turn: Turn, place: Place, end: Int) -> B
   chances.size == end and every age, chance in chances { turn.gives(place, age, chance) }
 }
 
-fn Mothers.new(
-  cohorts: Cohorts,
-  place: Place,
-  odds: Odds,
-  key: Key,
-  had_bad_harvest: Bool,
-  turn: ProofOnly<Turn>,
-) -> Mothers {
-  proved require turn.odds == odds and turn.key == key and turn.is_small()
-  proved require had_bad_harvest == turn.has_bad_harvest()
+fn Mothers.new(cohorts: Cohorts, place: Place, luck: Luck) -> Mothers {
+  spec turn = luck.turn
   proved require every age in 0..age_count { cohorts[age] == turn.living(place, women, age) }
   claim never panics
   claim result.are_of(turn, place)
 
-  babies = have_babies(cohorts, place, odds, key, had_bad_harvest, turn)
-  if not odds.has_families() { return Mothers { babies, chances: [] } }
+  Mothers {
+    babies: have_babies(cohorts, place, luck),
+    chances: chances_of_following(cohorts, place, luck),
+  }
+}
+
+// Returns the chance of going with one place's women, for each age that counts as a child's.
+fn chances_of_following(cohorts: Cohorts, place: Place, luck: Luck) -> List<Chance?> {
+  spec turn = luck.turn
+  proved require every age in 0..age_count { cohorts[age] == turn.living(place, women, age) }
+  claim never panics
+  claim are_chances(result, turn, place, turn.odds.adult_age)
+
+  if not luck.odds.has_families() { return [] }
 
   var surviving = nobody, moving = nobody
   for age in 0..age_count {
@@ -135,14 +138,14 @@ fn Mothers.new(
     }
 
     proof model.cohorts_are_small(turn, place, women, age)
-    fate = odds.fates[women][age].alone(place, had_bad_harvest)
-    (died, moved) = split(cohorts[age], fate, key, first_ticket(:fate(place), women, age))
+    fate = luck.alone(place, women, age)
+    (died, moved) = split(cohorts[age], fate, luck.key, first_ticket(:fate(place), women, age))
     surviving[age] = remaining(cohorts[age], died, 0)
     moving[age] = moved
   }
 
   var chances = List<Chance?>()
-  for child in 0..odds.adult_age {
+  for child in 0..luck.odds.adult_age {
     invariant are_chances(chances, turn, place, child)
 
     var all_weight = 0, moving_weight = 0
@@ -152,7 +155,7 @@ fn Mothers.new(
 
       proof model.mothers_are_light(turn, place, child, woman + 1)
       if woman <= child { continue }
-      weight = Int(odds.weights[woman - child - 1])
+      weight = Int(luck.odds.weights[woman - child - 1])
       all_weight += weight * surviving[woman]
       moving_weight += weight * moving[woman]
     }
@@ -161,16 +164,18 @@ fn Mothers.new(
     chances.push(chance_of_following(moving_weight, all_weight))
   }
 
-  Mothers { babies, chances }
+  chances
 }
 
 // Returns the cutoffs for those of this age. An adult, or a child with no possible mother, is
 // alone.
-fn Mothers.cutoffs(self, age: Age, fate: Fate, alone: Cutoffs) -> Cutoffs {
+inline fn Mothers.cutoffs(self, place: Place, sex: Int, age: Age, luck: Luck) -> Cutoffs {
+  require 0 <= sex < 2
+
   if age < @chances.size and @chances[age] is some(chance) {
-    fate.with_mothers(chance)
+    luck.odds.fates[sex][age].with_mothers(chance)
   } else {
-    alone
+    luck.alone(place, sex, age)
   }
 }
 
@@ -184,36 +189,28 @@ spec fn Babies.are_of(self, turn: Turn, place: Place, sex: Int, end: Int) -> Boo
 }
 
 // Returns the girls and the boys.
-fn have_babies(
-  mothers: Cohorts,
-  place: Place,
-  odds: Odds,
-  key: Key,
-  had_bad_harvest: Bool,
-  turn: ProofOnly<Turn>,
-) -> [Babies; 2] {
-  proved require turn.odds == odds and turn.key == key and turn.is_small()
-  proved require had_bad_harvest == turn.has_bad_harvest()
+fn have_babies(mothers: Cohorts, place: Place, luck: Luck) -> [Babies; 2] {
+  spec turn = luck.turn
   proved require every age in 0..age_count { mothers[age] == turn.living(place, women, age) }
   claim never panics
   claim every sex in 0..2 { result[sex].are_of(turn, place, sex, age_count) }
 
   var babies = [Babies {}; 2]
-  if not odds.has_births(place) { return babies }
+  if not luck.odds.has_births(place) { return babies }
   for age in 0..age_count {
     invariant every sex in 0..2 { babies[sex].are_of(turn, place, sex, age) }
 
     proof model.cohorts_are_small(turn, place, women, age)
     ticket = first_ticket(:baby(place), women, age)
-    (sons, daughters) = split(mothers[age], odds.babies[age], key, ticket)
+    (sons, daughters) = split(mothers[age], luck.odds.babies[age], luck.key, ticket)
     babies[men].born += sons
     babies[women].born += daughters
-    if not odds.has_families() { continue }
+    if not luck.odds.has_families() { continue }
 
-    fate = odds.fates[women][age].alone(place, had_bad_harvest)
+    fate = luck.alone(place, women, age)
     fate_ticket = first_ticket(:fate(place), women, age)
     (carried_sons, carried_daughters) =
-      split_movers(mothers[age], odds.babies[age], key, ticket, fate, fate_ticket)
+      split_movers(mothers[age], luck.odds.babies[age], luck.key, ticket, fate, fate_ticket)
     babies[men].carried += carried_sons
     babies[women].carried += carried_daughters
   }
@@ -228,19 +225,14 @@ fn grow_older(
   sex: Int,
   here: Mothers,
   there: Mothers,
-  odds: Odds,
-  key: Key,
-  had_bad_harvest: Bool,
-  turn: ProofOnly<Turn>,
+  luck: Luck,
 ) -> Flows {
-  proved require 0 <= sex < 2 and turn.odds == odds and turn.key == key
-  proved require had_bad_harvest == turn.has_bad_harvest()
-  proved require here.are_of(turn, :at_home) and there.are_of(turn, :away)
+  spec turn = luck.turn
+  proved require 0 <= sex < 2 and here.are_of(turn, :at_home) and there.are_of(turn, :away)
   proved require every age in 0..age_count {
     home[age] == turn.home(sex, age) and away[age] == turn.away(sex, age)
   }
 
-  proved require turn.is_small()
   claim never panics
   claim turn.ends_with(sex, home, away) and result.births == here.babies[sex].born
   claim result.arrivals == turn.under(:returned, sex, age_count) + there.babies[sex].carried
@@ -271,11 +263,11 @@ fn grow_older(
 
     proof model.cohorts_are_small(turn, :at_home, sex, age)
     proof model.cohorts_are_small(turn, :away, sex, age)
-    fate = odds.fates[sex][age]
-    leaving = here.cutoffs(age, fate, fate.alone(:at_home, had_bad_harvest))
-    returning = there.cutoffs(age, fate, fate.alone(:away, had_bad_harvest))
-    (died, left) = split(home[age], leaving, key, first_ticket(:fate(:at_home), sex, age))
-    (died_away, returned) = split(away[age], returning, key, first_ticket(:fate(:away), sex, age))
+    leaving = here.cutoffs(:at_home, sex, age, luck)
+    returning = there.cutoffs(:away, sex, age, luck)
+    (died, left) = split(home[age], leaving, luck.key, first_ticket(:fate(:at_home), sex, age))
+    (died_away, returned) =
+      split(away[age], returning, luck.key, first_ticket(:fate(:away), sex, age))
     prove died == turn.died(:at_home, sex, age) and left == turn.moved(:at_home, sex, age)
     prove died_away == turn.died(:away, sex, age) and returned == turn.moved(:away, sex, age)
 
