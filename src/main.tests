@@ -1,6 +1,6 @@
 // These tests run the real main on a simulated machine.
 import server/scenarios { CommandResult, run_command, start_command, write_file }
-import ./samples { upper_tarn_replacing, upper_tarn_without }
+import ./samples { example_file, example_file_replacing, example_file_without }
 
 const hamlet = """
   village Two Chimneys
@@ -156,7 +156,7 @@ fn expect_rounded(file: Str, options: Str, unit: Int, lines: Str) {
 
 test "--round rounds the table after the census year, and says so" with scenarios {
   with_tool(() => {
-    (families, alone) = (upper_tarn_without([]), upper_tarn_without(["families 0-14"]))
+    (families, alone) = (example_file(), example_file_without(["families 0-14"]))
     expect_rounded(families, "--futures 50 --years 30 --step 30 --seed 156", 5, """
       After 2027, the figures are rounded to multiples of 5.
 
@@ -231,9 +231,9 @@ test "a certain figure between two multiples is kept inside its brackets" with s
 test "--round 1 changes nothing, and a ledger ignores --round" with scenarios {
   with_tool(() => {
     (command, unit) = each(("- --futures 20 --years 5", 1), ("- --ledger 7 --years 4", 10))
-    exact = run_command(command, input: upper_tarn_without([]))
+    exact = run_command(command, input: example_file())
     expect exact.exit_code == 0
-    expect run_command("{command} --round {unit}", input: upper_tarn_without([])) == exact
+    expect run_command("{command} --round {unit}", input: example_file()) == exact
   })
 }
 
@@ -282,10 +282,10 @@ test "a file that gives babies to infants or the very old gets no report and no 
     with scenarios {
   with_tool(() => {
     command = "- --futures 1 --years 1{each("", " --ledger 1")}"
-    expect run_command(command, input: upper_tarn_replacing("births 40-44", "births 40+ 1.5%"))
+    expect run_command(command, input: example_file_replacing("births 40-44", "births 40+ 1.5%"))
       == refused("line 39: a birth rate above 0% must be within ages 10-59")
 
-    too_young = upper_tarn_replacing("births 15-19", "births {each(0, 9)}-19 3%")
+    too_young = example_file_replacing("births 15-19", "births {each(0, 9)}-19 3%")
     expect run_command(command, input: too_young.replace("families 0-14", ""))
       == refused("line 35: a birth rate above 0% must be within ages 10-59")
   })
@@ -298,13 +298,13 @@ fn refused_for_skipping(kind: Str, age: Int) -> CommandResult {
 test "a file with a forgotten line gets no report and no ledger" with scenarios {
   with_tool(() => {
     command = "- --futures 1 --years 1{each("", " --ledger 1")}"
-    expect run_command(command, input: upper_tarn_without(["people 20-24"]))
+    expect run_command(command, input: example_file_without(["people 20-24"]))
       == refused_for_skipping("people", 20)
-    expect run_command(command, input: upper_tarn_without(["departures 15-24"]))
+    expect run_command(command, input: example_file_without(["departures 15-24"]))
       == refused_for_skipping("departures", 15)
-    expect run_command(command, input: upper_tarn_without(["people 0-4", "people 40-44"]))
+    expect run_command(command, input: example_file_without(["people 0-4", "people 40-44"]))
       == refused_for_skipping("people", 0)
-    expect run_command(command, input: upper_tarn_without(["returns 20-39"]))
+    expect run_command(command, input: example_file_without(["returns 20-39"]))
       == refused_for_skipping("returns", 20)
   })
 }
@@ -329,11 +329,11 @@ test "a skipped age of births is named before one of returns, whatever the file'
 
 test "any other mistake is named before a skipped age" with scenarios {
   with_tool(() => {
-    expect run_command("-", input: upper_tarn_without(["people 20-24", "deaths 95+"]))
+    expect run_command("-", input: example_file_without(["people 20-24", "deaths 95+"]))
       == refused("no deaths line covers age 95")
-    expect run_command("-", input: upper_tarn_without(["people 0-4", "year 2027"]))
+    expect run_command("-", input: example_file_without(["people 0-4", "year 2027"]))
       == refused("there's no year line, such as \"year 2027\"")
-    expect run_command("-", input: upper_tarn_without(["people 0-4"]).replace("x3", "x21"))
+    expect run_command("-", input: example_file_without(["people 0-4"]).replace("x3", "x21"))
       == refused("a bad harvest would raise the chance of leaving at age 15 above 100%")
   })
 }
@@ -519,7 +519,7 @@ fn under_title(file: Str) -> Text {
 test "a report points out children who leave more often than any mother" with scenarios {
   with_tool(() => {
     boarding = "departures 0-11 1% 1%\ndepartures 12-14 {each("30% 30%", "1% 4.5%")}"
-    file = upper_tarn_replacing("departures 0-14", boarding)
+    file = example_file_replacing("departures 0-14", boarding)
     expect under_title(file).starts_with("""
       Children aged 0-14 move with their mothers, and those born away may come home.
       The rate of leaving at age 12 is above every mother's, so check the families line.
@@ -530,7 +530,7 @@ test "a report points out children who leave more often than any mother" with sc
 
 test "a report shows what a file with forgotten lines went without" with scenarios {
   with_tool(() => {
-    file = upper_tarn_without(["harvest 12%", "away 20-29", "returns 40-69", "departures 0-14"])
+    file = example_file_without(["harvest 12%", "away 20-29", "returns 40-69", "departures 0-14"])
 
     // The children's rate only equals the highest of the women's, so it gets no line.
     expect under_title("{file}\ndepartures 0-14 4% 4%") == """
@@ -635,7 +635,7 @@ test "the whole report, for a file with mixed line breaks and its own groups" wi
 
 test "the whole report, with a level that's just reached and one that's just missed"
     with scenarios {
-  census = upper_tarn_without([
+  census = example_file_without([
     "families 0-14",
     "threshold schoolchildren",
     "threshold workers",
@@ -678,10 +678,8 @@ test "a ledger can be of a future beyond --futures" with scenarios {
       2033       6         3       2           8         311
 
       """
-    expect run_command(
-      "- --futures 3 --ledger 9 --years 6 --seed -7",
-      input: upper_tarn_without([]),
-    ) == CommandResult { exit_code: 0, stdout: accounts }
+    expect run_command("- --futures 3 --ledger 9 --years 6 --seed -7", input: example_file())
+      == CommandResult { exit_code: 0, stdout: accounts }
   })
 }
 
@@ -693,7 +691,7 @@ test "of a missing death rate and a harvest that's too bad, the one at the young
       ("deaths 1-4", "no deaths line covers age 1"),
       ("deaths 15-39", "no deaths line covers age 15"),
     )
-    expect run_command("-", input: upper_tarn_without([forgotten]).replace("x3", "x21"))
+    expect run_command("-", input: example_file_without([forgotten]).replace("x3", "x21"))
       == refused(message)
   })
 }
@@ -701,9 +699,9 @@ test "of a missing death rate and a harvest that's too bad, the one at the young
 test "a line that overlaps another, or a count with no oldest age, is refused by its number"
     with scenarios {
   with_tool(() => {
-    expect run_command("-", input: "{upper_tarn_without([])}\nreturns 60-79 2% 2%")
+    expect run_command("-", input: example_file() + "returns 60-79 2% 2%")
       == refused("line 69: an earlier returns line already covers age 60")
-    expect run_command("-", input: upper_tarn_replacing("people 90-94", "people 90+ 1 1"))
+    expect run_command("-", input: example_file_replacing("people 90-94", "people 90+ 1 1"))
       == refused("line 26: a count needs the band's oldest age too, as in 80-89")
   })
 }

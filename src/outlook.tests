@@ -1,5 +1,7 @@
 import ./plain
-import ./samples { odd_families, odd_village, upper_tarn, upper_tarn_with_families, village_with }
+import ./samples {
+  odd_families, odd_village, upper_tarn, upper_tarn_without_families, village_with,
+}
 
 type FewFutures = Futures where it <= 70
 
@@ -76,19 +78,24 @@ test "an outlook sums up the plain futures, with families" {
 }
 
 test "a longer step keeps only its own years, and the last" {
-  expect_plain_answers(upper_tarn(), Plan { futures: 3, years: 7, step: each(3, 7, 9), seed: 1 })
+  expect_plain_answers(upper_tarn_without_families(), Plan {
+    futures: 3,
+    years: 7,
+    step: each(3, 7, 9),
+    seed: 1,
+  })
 }
 
 test "every future is counted once, when there's more than one round of batches" {
   futures = u32(lane_set.width + counted_lanes.row_size + 1)
-  var place = upper_tarn()
+  var place = upper_tarn_without_families()
   place.thresholds[0].people = 47  // Some futures cross this within two years, and some don't.
   expect_plain_answers(place, Plan { futures, years: 2, seed: 1 })
 }
 
 test "every future is counted once, in full batches" {
   set_time_limit(120s)
-  var place = upper_tarn()
+  var place = upper_tarn_without_families()
   place.thresholds[0].people = 48
   expect_plain_answers(place, Plan { futures: u32(16 * lane_set.width + 1), years: 1, seed: 1 })
 }
@@ -100,14 +107,14 @@ test "a job fits in a batch" (futures: Futures, core_count: CoreCount) {
 }
 
 test "the outlook is the same on any number of cores" {
-  place = each(upper_tarn(), upper_tarn_with_families())
+  place = each(upper_tarn_without_families(), upper_tarn())
   plan = Plan { futures: 1100, years: 2, seed: 1 }
   expect project_on(each(2, 3, 256), place, plan) == project_on(1, place, plan)
 }
 
 // A test's `work_through` ends each job before it takes the next, so this takes its place.
 test "jobs that overlap can end in any order" {
-  (place, plan) = (upper_tarn(), Plan { futures: 7, years: 2, seed: 1 })
+  (place, plan) = (upper_tarn_without_families(), Plan { futures: 7, years: 2, seed: 1 })
   setup = Frozen.of(Setup { village: place, odds: Odds(place), plan })
   var agenda = Agenda(setup), jobs = List<Job>()
   while agenda.take_job(3) is some(job) { jobs.push(job) }
@@ -129,13 +136,13 @@ test "a batch is summed up as its histories would be" (shape: Int, seed: Int, co
 }
 
 test "a batch takes any threshold, even one that no count can reach or miss" {
-  var place = upper_tarn()
+  var place = upper_tarn_without_families()
   place.thresholds[0].people = each(-1, 0, 65_536)
   expect_plain_answers(place, Plan { futures: 2, years: 1, seed: 1 })
 }
 
 test "Upper Tarn needs no histories" {
-  (place, plan) = (upper_tarn(), Plan { futures: 1, years: 50, step: 5, seed: 1 })
+  (place, plan) = (upper_tarn_without_families(), Plan { futures: 1, years: 50, step: 5, seed: 1 })
   count = each(1, counted_lanes.row_size)
   expect sum_up_batch(place, Odds(place), plan, 0, count)
     == sum_up_histories(place, Odds(place), plan, 0, u16(count))
@@ -220,7 +227,7 @@ fn mothers_rate(place: Village, child: Int, cohorts: [F64; 120], rates: village.
 }
 
 test "over a generation, the futures average out to the usual projection" {
-  (place, plan) = (upper_tarn(), Plan { futures: 320, years: 30, seed: 1 })
+  (place, plan) = (upper_tarn_without_families(), Plan { futures: 320, years: 30, seed: 1 })
   flows = project(place, plan).flows
   expected = expected_flows(place, plan.years)
 
@@ -232,7 +239,7 @@ test "over a generation, the futures average out to the usual projection" {
 }
 
 test "with families, a large village's futures average out to the usual projection" {
-  var place = upper_tarn_with_families()
+  var place = upper_tarn()
   place.bad_harvest.chance = 100
   for sex in 0..2 {
     for age in 0..120 {

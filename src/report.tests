@@ -1,6 +1,6 @@
 import random
 import ./history { Counts, Year }
-import ./samples { odd_families, odd_village, upper_tarn, village_with }
+import ./samples { odd_families, odd_village, upper_tarn_without_families, village_with }
 import ./village { Ages, Percent, Rates, Share, age_count, men, women }
 
 fn year_with(people: Int) -> Year {
@@ -247,7 +247,7 @@ const file_words: List<Text> = [
 
 test "a report has the warnings that are due, and no others anywhere" (shape: Int, seed: Int) {
   var rng = random.new(shape)
-  var place = if rng.chance(0.5) { upper_tarn() } else { odd_village(shape) }
+  var place = if rng.chance(0.5) { upper_tarn_without_families() } else { odd_village(shape) }
   place.name = file_words[rng.below(file_words.size)]
 
   // These are near the census, so that often some futures cross and others don't.
@@ -308,7 +308,7 @@ test "rounding changes only the table, to the closest multiples that keep each r
   seed: Int,
 ) {
   var rng = random.new(shape)
-  place = if rng.chance(0.5) { upper_tarn() } else { odd_families(shape) }
+  place = if rng.chance(0.5) { upper_tarn_without_families() } else { odd_families(shape) }
   unit = Rounding(rng.between(2, if rng.chance(0.8) { 12 } else { 1000 }))
   plan = Plan { futures: u32(rng.between(1, 12)), years: 3, step: u16(rng.between(1, 3)), seed }
   projected = outlook.project(place, plan)

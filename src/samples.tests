@@ -3,21 +3,26 @@ import random
 import ./village { Ages, Group, Percent, Village, age_count, oldest, women }
 import ./village_file
 
-const upper_tarn_file: [u8] = embed "../examples/upper-tarn.txt"
+const example_bytes: [u8] = embed "../examples/upper-tarn.txt"
 
-pub fn upper_tarn_with_families() -> Village { village_file.parse(upper_tarn_file.utf8_lossy()) }
+pub fn example_file() -> Text { example_bytes.utf8_lossy() }
+
+// The example's village, just as its file has it.
+pub fn upper_tarn() -> Village { village_file.parse(example_file()) }
 
 // Here everyone moves alone, so that a batch can follow it.
-pub fn upper_tarn() -> Village { village_file.parse(upper_tarn_without(["families 0-14"])) }
-
-// Returns Upper Tarn's file, without the lines that start with these words, such as "people 0-4".
-pub fn upper_tarn_without(forgotten: [Str]) -> Text {
-  upper_tarn_file.utf8_lossy().lines().filter(line => not forgotten.has(start_of(line))).join("\n")
+pub fn upper_tarn_without_families() -> Village {
+  village_file.parse(example_file_without(["families 0-14"]))
 }
 
-// Returns Upper Tarn's file, with other lines in place of the one that starts with these words.
-pub fn upper_tarn_replacing(start: Str, lines: Str) -> Text {
-  upper_tarn_file.utf8_lossy()
+// Returns the example's file, without the lines that start with these words, such as "people 0-4".
+pub fn example_file_without(forgotten: [Str]) -> Text {
+  example_file().lines().filter(line => not forgotten.has(start_of(line))).join("\n")
+}
+
+// Returns the example's file, with other lines in place of the one that starts with these words.
+pub fn example_file_replacing(start: Str, lines: Str) -> Text {
+  example_file()
     .lines()
     .map(line => if start_of(line) == start { "{lines}" } else { "{line}" })
     .join("\n")

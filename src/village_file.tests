@@ -1,6 +1,6 @@
 import random
 import ./odds { Odds }
-import ./samples { upper_tarn_without }
+import ./samples { example_file, example_file_without }
 
 // The fewest lines that make a village of thirty-year-olds.
 const least = """
@@ -179,13 +179,11 @@ test "a level is a percentage above 0" {
   expect refusal("threshold elders 5 {level}").starts_with("line 1: \"{level}\" isn't a level")
 }
 
-const example: [u8] = embed "../examples/upper-tarn.txt"
-
 test "a damaged file is refused, or else gives a village that can be followed" (
   position: u16,
   new_byte: u8?,
 ) {
-  var damaged = copy example
+  var damaged = example_file().into_bytes()
   index = Int(position) % damaged.size
   if new_byte is some(byte) { damaged[index] = byte } else { damaged.truncate(index) }
   read = parse(damaged.utf8_lossy()) catch _mistake { return }
@@ -228,7 +226,7 @@ fn typed_with(endings: Endings, lines: [Str]) -> Text {
 }
 
 test "no line is skipped, however the lines around it end" (endings: Endings, position: u8) {
-  usual = example.utf8_lossy()
+  usual = example_file()
   var lines = usual.lines().filter(line => not line.is_empty())
   expect parse(typed_with(endings, lines)) == parse(usual)
 
@@ -310,10 +308,10 @@ test "forgotten lines are refused just when they skip an age, and otherwise coun
 
 test "the only lines of ages that can be lost unnoticed are those that README.md names" {
   var unnoticed = List<Text>()
-  for line in example.utf8_lossy().lines() {
+  for line in example_file().lines() {
     [kind, ages, ..] = line.words().list() else continue
     if kind is not "people" | "away" | "births" | "deaths" | "departures" | "returns" { continue }
-    _ = parse(upper_tarn_without(["{kind} {ages}"])) catch _mistake { continue }
+    _ = parse(example_file_without(["{kind} {ages}"])) catch _mistake { continue }
     unnoticed.push("{kind} {ages}")
   }
 

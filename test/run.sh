@@ -19,36 +19,36 @@ expect_text() {
 }
 
 # The tests up to those of families are of Upper Tarn without its line for them.
-with_families="$(dirname "$0")/../examples/upper-tarn.txt"
-example=without-families
-grep -v '^families' "$with_families" > "$example"
+example="$(dirname "$0")/../examples/upper-tarn.txt"
+without_families=without-families
+grep -v '^families' "$example" > "$without_families"
 
 # Some of these futures cross each threshold, but only the school's chance reaches its level.
-expect_exit 0 "$PROGRAM" "$example" --futures 500
+expect_exit 0 "$PROGRAM" "$without_families" --futures 500
 diff "$(dirname "$0")/upper-tarn-500.txt" out
 
 # Apart from the lines under its title, that report was printed before there was a line for
 # families. So was this ledger.
-expect_exit 0 "$PROGRAM" "$example" --ledger 7 --seed 5
+expect_exit 0 "$PROGRAM" "$without_families" --ledger 7 --seed 5
 diff "$(dirname "$0")/upper-tarn-ledger.txt" out
 
-expect_exit 0 "$PROGRAM" "$example"
+expect_exit 0 "$PROGRAM" "$without_families"
 expect_text out 'Upper Tarn, 2027 to 2057: 10,000 futures'
 
 expect_text out 'WARNING: Schoolchildren below 30 (The school closes)'
 mv out report
 
 # The other tests run vector code a lane at a time, and this has the real instructions.
-expect_exit 0 "$PROGRAM" "$example" --plain
+expect_exit 0 "$PROGRAM" "$without_families" --plain
 diff report out
 
 if taskset -c 0 true 2> /dev/null; then
-  expect_exit 0 taskset -c 0 "$PROGRAM" "$example"
+  expect_exit 0 taskset -c 0 "$PROGRAM" "$without_families"
   diff report out
 fi
 
 # Certain events have their own code, and this village gets too crowded for ranks as it grows.
-sed -e 's/14%/100%/' -e 's/38%/100%/' -e 's/3%     3%/100% 3%/' "$example" > growing
+sed -e 's/14%/100%/' -e 's/38%/100%/' -e 's/3%     3%/100% 3%/' "$without_families" > growing
 for years in 10 45; do
   expect_exit 0 "$PROGRAM" growing --futures 1100 --years "$years" --step 1
   mv out report
@@ -64,10 +64,10 @@ expect_balanced_ledger() {
     END { exit wrong || NR != 65537 }' out
 }
 
-expect_balanced_ledger "$example"
+expect_balanced_ledger "$without_families"
 
 # This is the largest census, with everyone in one cohort.
-grep -v -e '^people' -e '^away' "$example" > largest
+grep -v -e '^people' -e '^away' "$without_families" > largest
 printf 'people 0-59 0 0\npeople 60 1000000 0\n' >> largest
 expect_exit 0 "$PROGRAM" largest --futures 33 --years 5
 expect_text out 'The census has 1,000,000 at home and 0 away.'
@@ -81,43 +81,43 @@ printf 'deaths 0+ 0%% 0%%\ndepartures 0+ 0%% 0%%\n' >> lasting
 expect_exit 0 "$PROGRAM" lasting --futures 2 --years 1 --round 999
 expect_text out '2028  999999 (999999-1000998)  0 '
 
-sed 's/14%/100%/' "$example" > booming
+sed 's/14%/100%/' "$without_families" > booming
 expect_exit 1 "$PROGRAM" booming --years 500
 expect_text err 'a future grew past 1,000,000 people'
 [ ! -s out ]
 
 # With families, the school has about a 42% chance of closing. The bus has 20%, and no warning.
-expect_exit 0 "$PROGRAM" "$with_families"
+expect_exit 0 "$PROGRAM" "$example"
 awk '/^Schoolchildren below/ { school = $5 + 0 } /^Population below/ { bus = $5 + 0 }
   /^WARNING/ { warnings++ }
   END { exit !(school > 40 && school < 44 && bus > 18.5 && bus < 21.5 && warnings == 1) }' out
 expect_text out 'WARNING: Schoolchildren below 30 (The school closes)'
 mv out report
-expect_exit 0 "$PROGRAM" "$with_families" --plain
+expect_exit 0 "$PROGRAM" "$example" --plain
 diff report out
 
 if taskset -c 0 true 2> /dev/null; then
-  expect_exit 0 taskset -c 0 "$PROGRAM" "$with_families"
+  expect_exit 0 taskset -c 0 "$PROGRAM" "$example"
   diff report out
 fi
 
 # Boys who leave for boarding school add a line, and change no figure and no warning.
-expect_exit 0 "$PROGRAM" "$with_families" --futures 100
+expect_exit 0 "$PROGRAM" "$example" --futures 100
 expect_text out 'Schoolchildren below 30       36   36.0%'
 expect_text out '(The school closes): the chance reaches 25.0% by 2050.'
 mv out report
-grep -v '^departures  0-14' "$with_families" > boarding
+grep -v '^departures  0-14' "$example" > boarding
 printf 'departures 0-11 1%% 1%%\ndepartures 12-14 1%% 4.5%%\n' >> boarding
 expect_exit 0 "$PROGRAM" boarding --futures 100
 expect_text out 'The rate of leaving at age 12'
 grep -v '^The rate of leaving' out | diff report -
 
 # At its own birth rates, Upper Tarn and those born away would at last outgrow the limit.
-sed 's/14%/7%/' "$with_families" > dwindling
+sed 's/14%/7%/' "$example" > dwindling
 expect_balanced_ledger dwindling
 
 # This is the largest census again, with nearly everyone a possible mother of the greatest weight.
-grep -v -e '^people' -e '^away' -e '^births' "$with_families" > mothers
+grep -v -e '^people' -e '^away' -e '^births' "$example" > mothers
 printf 'people 0-14 450 450\npeople 15-29 0 0\npeople 30 999000 0\naway 0-49 100 0\n' >> mothers
 printf 'births 15-29 100%%\n' >> mothers
 expect_exit 0 "$PROGRAM" mothers --futures 33 --years 1

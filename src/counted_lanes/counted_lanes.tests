@@ -1,4 +1,6 @@
-import ../samples { odd_families, odd_village, upper_tarn, upper_tarn_with_families, village_with }
+import ../samples {
+  odd_families, odd_village, upper_tarn, upper_tarn_without_families, village_with,
+}
 
 type Count = u8 where it <= row_size
 type FewYears = u16 where it <= 4
@@ -34,7 +36,7 @@ test "each lane is the plain run, with families" (
 }
 
 test "each lane is the plain run, in Upper Tarn" {
-  place = each(upper_tarn(), upper_tarn_with_families())
+  place = each(upper_tarn_without_families(), upper_tarn())
   odds = Odds(place)
   expect follow(place, odds, 1, 64, row_size, 30)
     == follow_plainly(place, odds, 1, 64, row_size, 30)

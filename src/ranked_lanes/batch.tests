@@ -1,6 +1,6 @@
 import ../history { Counts, History }
 import ../plain
-import ../samples { odd_village, upper_tarn, village_with }
+import ../samples { odd_village, upper_tarn_without_families, village_with }
 import ../village { Group }
 import ./lane_set { width }
 
@@ -45,7 +45,7 @@ test "each lane is the plain run, in an odd village" (
 test "each lane is the plain run, in Upper Tarn" {
   set_time_limit(120s)
   (count, years) = each((width, u16(8)), (17, u16(130)))
-  expect_plain_futures(upper_tarn(), 1, 64, count, years)
+  expect_plain_futures(upper_tarn_without_families(), 1, 64, count, years)
 }
 
 test "those who are away are followed while they can still return" {

@@ -1,7 +1,5 @@
 import random
-import ./lane_set { all_lanes, first_lanes }
-
-fn has_lane(set: LaneSet, lane: Int) -> Bool { (set[lane / 16] >> (lane % 16)) & 1 == 1 }
+import ./lane_set { all_lanes, first_lanes, has_lane }
 
 fn any_sets(edit rng: random.Rng, count: u8) -> List<LaneSet> {
   var sets = List.filled(count, no_lanes)

@@ -1,7 +1,5 @@
 import random
-import ./lane_set { both, first_lanes, width }
-
-fn has_lane(set: LaneSet, lane: Int) -> Bool { (set[lane / 16] >> (lane % 16)) & 1 == 1 }
+import ./lane_set { both, first_lanes, has_lane, width }
 
 fn second_key(seed: Int, future: Int) -> Key {
   var keys = Keys.new(seed, future)

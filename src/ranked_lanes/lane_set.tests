@@ -1,4 +1,4 @@
-fn has_lane(set: LaneSet, lane: Int) -> Bool { (set[lane / 16] >> (lane % 16)) & 1 == 1 }
+pub fn has_lane(set: LaneSet, lane: Int) -> Bool { (set[lane / 16] >> (lane % 16)) & 1 == 1 }
 
 test "the first lanes are those below the count" {
   count = each(0, 1, 15, 16, 17, 511, 512)
