@@ -3,6 +3,12 @@ import ./history { Counts, Year }
 import ./samples { odd_families, odd_village, upper_tarn_without_families, village_with }
 import ./village { Ages, Percent, Rates, Share, age_count, men, women }
 
+// Projects the village for one year, and returns its report with nothing rounded.
+fn report_of(place: Village, futures: u32 = 1, is_plain: Bool = false) -> Text {
+  plan = Plan { futures, years: 1, seed: 1, is_plain }
+  for_assembly(place, plan, outlook.project(place, plan))
+}
+
 fn year_with(people: Int) -> Year {
   Year { counts: Counts { population: people, schoolchildren: 0, workers: 0, elders: 0 } }
 }
@@ -20,9 +26,8 @@ test "a tiny chance isn't printed as none, or a near certainty as certain" {
 
 test "a file's words can't send commands to the terminal" {
   place = village_with("people 1 1 1\nthreshold workers 1 50% \u{1b}[2J")
-  plan = Plan { futures: 1, years: 1, seed: 1 }
   named = Village { ..place, name: "\u{1b}[2J" }
-  text = for_assembly(named, plan, outlook.project(named, plan))
+  text = report_of(named)
   expect text.contains("WARNING") and not text.contains("\u{1b}")
 }
 
@@ -47,8 +52,7 @@ test "the file's words are shown in the same way throughout a report" (pieces: L
   reports = [typed, shown].map(words => {
     threshold = Threshold { group: :elders, people: 1, level: 50, meaning: words }
     place = Village { name: words, census_year: 2000, thresholds: [threshold] }
-    plan = Plan { futures: 1, years: 1, seed: 1, is_plain: true }
-    for_assembly(place, plan, outlook.project(place, plan))
+    report_of(place, is_plain: true)
   })
 
   expect reports[0] == reports[1]
@@ -62,8 +66,7 @@ test "each warning that's due has a line, in the file's order" {
   place = village_with(
     "people 64 1 1\nthreshold workers 1 50% A\nthreshold elders 0 1%\nthreshold elders 1 100%"
   )
-  plan = Plan { futures: 2, years: 1, seed: 1 }
-  text = for_assembly(place, plan, outlook.project(place, plan))
+  text = report_of(place, futures: 2)
   expect text.lines().filter(line => line.contains("WARNING")) == [
     "WARNING: Workers below 1 (A): the chance reaches 50.0% by 2001.",
     "WARNING: Elders below 1: the chance reaches 100.0% by 2000.",
@@ -71,8 +74,7 @@ test "each warning that's due has a line, in the file's order" {
 }
 
 test "a village with no thresholds is told so" {
-  (place, plan) = (village_with("people 1 1 1"), Plan { futures: 1, years: 1, seed: 1 })
-  expect for_assembly(place, plan, outlook.project(place, plan)).starts_with("""
+  expect report_of(village_with("people 1 1 1")).starts_with("""
     Test, 2000 to 2001: 1 future from seed 1
     Everyone moves alone, and no child is born away.
     The census has 2 at home and 0 away.
@@ -87,8 +89,7 @@ test "a village with no thresholds is told so" {
 
 test "a report says under its title which children move with their mothers" {
   (line, ages) = each(("0-14", "0-14"), ("0-0", "0"), ("0-119", "0+"))
-  (place, plan) = (village_with("families {line}"), Plan { futures: 1, years: 1, seed: 1 })
-  expect for_assembly(place, plan, outlook.project(place, plan)).starts_with("""
+  expect report_of(village_with("families {line}")).starts_with("""
     Test, 2000 to 2001: 1 future from seed 1
     Children aged {ages} move with their mothers, and those born away may come home.
     The census has 0 at home and 0 away.
@@ -100,8 +101,7 @@ test "a report says under its title which children move with their mothers" {
 }
 
 fn lines_under_title(place: Village) -> List<Text> {
-  plan = Plan { futures: 1, years: 1, seed: 1, is_plain: true }
-  text = for_assembly(place, plan, outlook.project(place, plan))
+  text = report_of(place, is_plain: true)
   text.cut_text("\n\n").0.lines()[1..].map(line => "{line}")
 }
 

@@ -18,6 +18,23 @@ expect_text() {
   grep -qF -- "$2" "$1" || { echo "expected '$2' in $1, but got: $(cat "$1")"; exit 1; }
 }
 
+# Runs the program with these arguments, in lanes and with --plain, and leaves the report in out.
+expect_same_as_plain() {
+  expect_exit 0 "$PROGRAM" "$@" --plain
+  mv out plain
+  expect_exit 0 "$PROGRAM" "$@"
+  diff plain out
+}
+
+# Runs the program again on one core, if it can, and compares that with the report in out.
+expect_same_on_one_core() {
+  if taskset -c 0 true 2> /dev/null; then
+    mv out report
+    expect_exit 0 taskset -c 0 "$PROGRAM" "$@"
+    diff report out
+  fi
+}
+
 # The tests up to those of families are of Upper Tarn without its line for them.
 example="$(dirname "$0")/../examples/upper-tarn.txt"
 without_families=without-families
@@ -32,28 +49,16 @@ diff "$(dirname "$0")/upper-tarn-500.txt" out
 expect_exit 0 "$PROGRAM" "$without_families" --ledger 7 --seed 5
 diff "$(dirname "$0")/upper-tarn-ledger.txt" out
 
-expect_exit 0 "$PROGRAM" "$without_families"
-expect_text out 'Upper Tarn, 2027 to 2057: 10,000 futures'
-
-expect_text out 'WARNING: Schoolchildren below 30 (The school closes)'
-mv out report
-
 # The other tests run vector code a lane at a time, and this has the real instructions.
-expect_exit 0 "$PROGRAM" "$without_families" --plain
-diff report out
-
-if taskset -c 0 true 2> /dev/null; then
-  expect_exit 0 taskset -c 0 "$PROGRAM" "$without_families"
-  diff report out
-fi
+expect_same_as_plain "$without_families"
+expect_text out 'Upper Tarn, 2027 to 2057: 10,000 futures'
+expect_text out 'WARNING: Schoolchildren below 30 (The school closes)'
+expect_same_on_one_core "$without_families"
 
 # Certain events have their own code, and this village gets too crowded for ranks as it grows.
 sed -e 's/14%/100%/' -e 's/38%/100%/' -e 's/3%     3%/100% 3%/' "$without_families" > growing
 for years in 10 45; do
-  expect_exit 0 "$PROGRAM" growing --futures 1100 --years "$years" --step 1
-  mv out report
-  expect_exit 0 "$PROGRAM" growing --futures 1100 --years "$years" --step 1 --plain
-  diff report out
+  expect_same_as_plain growing --futures 1100 --years "$years" --step 1
 done
 
 # The printed accounts balance, until long after the village has emptied.
@@ -69,11 +74,8 @@ expect_balanced_ledger "$without_families"
 # This is the largest census, with everyone in one cohort.
 grep -v -e '^people' -e '^away' "$without_families" > largest
 printf 'people 0-59 0 0\npeople 60 1000000 0\n' >> largest
-expect_exit 0 "$PROGRAM" largest --futures 33 --years 5
+expect_same_as_plain largest --futures 33 --years 5
 expect_text out 'The census has 1,000,000 at home and 0 away.'
-mv out report
-expect_exit 0 "$PROGRAM" largest --futures 33 --years 5 --plain
-diff report out
 
 # If nobody dies or leaves, rounding takes it past the million, which is no failure.
 grep -v -e '^deaths' -e '^departures' largest > lasting
@@ -87,19 +89,12 @@ expect_text err 'a future grew past 1,000,000 people'
 [ ! -s out ]
 
 # With families, the school has about a 42% chance of closing. The bus has 20%, and no warning.
-expect_exit 0 "$PROGRAM" "$example"
+expect_same_as_plain "$example"
 awk '/^Schoolchildren below/ { school = $5 + 0 } /^Population below/ { bus = $5 + 0 }
   /^WARNING/ { warnings++ }
   END { exit !(school > 40 && school < 44 && bus > 18.5 && bus < 21.5 && warnings == 1) }' out
 expect_text out 'WARNING: Schoolchildren below 30 (The school closes)'
-mv out report
-expect_exit 0 "$PROGRAM" "$example" --plain
-diff report out
-
-if taskset -c 0 true 2> /dev/null; then
-  expect_exit 0 taskset -c 0 "$PROGRAM" "$example"
-  diff report out
-fi
+expect_same_on_one_core "$example"
 
 # Boys who leave for boarding school add a line, and change no figure and no warning.
 expect_exit 0 "$PROGRAM" "$example" --futures 100
@@ -120,10 +115,7 @@ expect_balanced_ledger dwindling
 grep -v -e '^people' -e '^away' -e '^births' "$example" > mothers
 printf 'people 0-14 450 450\npeople 15-29 0 0\npeople 30 999000 0\naway 0-49 100 0\n' >> mothers
 printf 'births 15-29 100%%\n' >> mothers
-expect_exit 0 "$PROGRAM" mothers --futures 33 --years 1
-mv out report
-expect_exit 0 "$PROGRAM" mothers --futures 33 --years 1 --plain
-diff report out
+expect_same_as_plain mothers --futures 33 --years 1
 
 expect_exit 2 "$PROGRAM" missing
 expect_text err 'no such file or folder'
