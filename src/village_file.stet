@@ -89,29 +89,13 @@ fn Reader.read_line(edit self, words: [Str]) {
     (:boys, [share]) => @village.boys = parse_chance(share)
     (:deaths | :departures | :returns, [ages, female, male]) =>
       @read_rates(keyword, ages, [female, male])
-    (:harvest, [chance, factor]) => {
-      @village.bad_harvest = BadHarvest {
-        chance: parse_chance(chance),
-        factor: parse_factor(factor),
-      }
-    }
+    (:harvest, [chance, factor]) => @village.bad_harvest = parse_harvest(chance, factor)
     (:schoolchildren, [ages]) => @village.schoolchildren = parse_ages(ages)
     (:workers, [ages]) => @village.workers = parse_ages(ages)
     (:elders, [ages]) => @village.elders = parse_ages(ages)
-    (:threshold, [group, people, level, ..]) => @village.thresholds.push(Threshold {
-      group: parse_group(group),
-      people: parse_whole(people, "a number of people", max_people),
-      level: parse_level(level),
-      meaning: words[4..].join(" "),
-    })
-    (:families, [band]) => {
-      ages = parse_ages(band)
-      if ages.first != 0 {
-        fail BadLine { message: "the ages for families must start at 0" }
-      }
-
-      @village.families = ages
-    }
+    (:threshold, [group, people, level, ..]) =>
+      @village.thresholds.push(parse_threshold(group, people, level, words[4..]))
+    (:families, [ages]) => @village.families = parse_families(ages)
     else => fail BadLine { message: "expected a line like \"{keyword.name} {keyword.example}\"" }
   }
 
@@ -196,36 +180,52 @@ fn Reader.check_whole(self) {
 
   claim if succeeds { @village.has_only_adult_mothers() }
 
-  for keyword in Keyword.all {
-    if keyword.is_required and not @seen.has(keyword) {
-      message = "there's no {keyword.name} line, such as \"{keyword.name} {keyword.example}\""
-      fail Mistake { line_number: none, message }
-    }
-  }
+  // Only the first of these is named, so a skipped age is only named if nothing else is wrong.
+  mistake =
+    @missing_line() else @youngest_bad_rate() else @child_with_birth_rate() else @skipped_age()
+  if mistake is some(message) { fail Mistake { line_number: none, message } }
+}
 
+// Each of these checks returns the message for the first mistake that it finds.
+fn Reader.missing_line(self) -> Text? {
+  keyword = try Keyword.all.first_where(each => each.is_required and not @seen.has(each))
+  "there's no {keyword.name} line, such as \"{keyword.name} {keyword.example}\""
+}
+
+// These two checks share a loop so that the mistake at the younger age is named, whichever kind it
+// is. At the same age, that's the missing death rate.
+fn Reader.youngest_bad_rate(self) -> Text? {
   for age in 0..=oldest {
-    if not @covered.has((:deaths, age)) {
-      fail Mistake { line_number: none, message: "no deaths line covers age {age}" }
-    }
-
-    if @village.departures.any(rates => not @village.bad_harvest.can_raise(rates[age])) {
-      message = "a bad harvest would raise the chance of leaving at age {age} above 100%"
-      fail Mistake { line_number: none, message }
-    }
+    mistake = @missing_death_rate(age) else @impossible_harvest(age)
+    if mistake is not none { return mistake }
   }
 
-  if @village.births[..@village.adult_age()].find_where(rate => rate > 0) is some(age) {
-    message = "a child aged {age} could have a baby, so the ages for families must end before that"
-    fail Mistake { line_number: none, message }
-  }
+  none
+}
 
-  // This comes last, so that any other mistake is the one that's named.
+fn Reader.missing_death_rate(self, age: Age) -> Text? {
+  if @covered.has((:deaths, age)) { return none }
+  "no deaths line covers age {age}"
+}
+
+fn Reader.impossible_harvest(self, age: Age) -> Text? {
+  if @village.departures.all(rates => @village.bad_harvest.can_raise(rates[age])) { return none }
+  "a bad harvest would raise the chance of leaving at age {age} above 100%"
+}
+
+fn Reader.child_with_birth_rate(self) -> Text? {
+  age = try @village.births[..@village.adult_age()].find_where(rate => rate > 0)
+  "a child aged {age} could have a baby, so the ages for families must end before that"
+}
+
+fn Reader.skipped_age(self) -> Text? {
   for keyword in [Keyword.people, :births, :departures, :returns] {
     if @youngest_skipped(keyword) is some(age) {
-      message = "no {keyword.name} line covers age {age}; a line of zeros will do if there are none"
-      fail Mistake { line_number: none, message }
+      return "no {keyword.name} line covers age {age}; a line of zeros will do if there are none"
     }
   }
+
+  none
 }
 
 // No line of this kind covers the age, though one covers an older age. A rate can start at any age,
@@ -266,6 +266,15 @@ fn parse_ages(word: Str) -> Ages {
   Ages { first, last }
 }
 
+fn parse_families(word: Str) -> Ages {
+  ages = parse_ages(word)
+  if ages.first != 0 {
+    fail BadLine { message: "the ages for families must start at 0" }
+  }
+
+  ages
+}
+
 // The sign is required, since 0.05 might mean either 5% or a twentieth of 1%.
 fn parse_chance(word: Str) -> Chance {
   if word.strip_suffix("%") is some(number)
@@ -277,6 +286,10 @@ fn parse_chance(word: Str) -> Chance {
   fail BadLine { message: "\"{word}\" isn't a chance from 0% to 100%, with up to 4 decimal places" }
 }
 
+fn parse_harvest(chance: Str, factor: Str) -> BadHarvest {
+  BadHarvest { chance: parse_chance(chance), factor: parse_factor(factor) }
+}
+
 fn parse_factor(word: Str) -> Factor {
   if word.strip_prefix("x") is some(number)
       and Multiple.read(number) is some(multiple)
@@ -286,6 +299,15 @@ fn parse_factor(word: Str) -> Factor {
 
   fail BadLine {
     message: "\"{word}\" isn't a factor from x1 to x1000000, with up to 2 decimal places",
+  }
+}
+
+fn parse_threshold(group: Str, people: Str, level: Str, meaning: [Str]) -> Threshold {
+  Threshold {
+    group: parse_group(group),
+    people: parse_whole(people, "a number of people", max_people),
+    level: parse_level(level),
+    meaning: meaning.join(" "),
   }
 }
 
