@@ -5,7 +5,7 @@ import cli
 import io
 import system
 import ./outlook
-import ./plan { Futures, Plan, Years }
+import ./plan { Futures, Plan, Years, futures_limits, years_limits }
 import ./report
 import ./tally { Rounding }
 import ./village
@@ -112,17 +112,18 @@ fn report_error(exit_code: u8, message: Str) -> u8 {
   io.report(exit_code, "village-futures: {system.unquoted_line(message)}")
 }
 
-// For a number that's out of range, cli gives one limit, none, or those of the integer that holds
-// it.
+// Rewords the refusal of a number that's out of range, so that it gives both of the option's
+// limits. Left to itself, cli would say that --years 65536 "must be from 0 to 65535", though 0 is
+// refused too.
 fn with_true_limits(take error: cli.Error) -> cli.Error {
   if error.reason is not :invalid { return error }
-  most: Int = match "{error.name}" {
-    "--years" | "--step" => u16.max_value()
-    "--futures" | "--ledger" => u32.max_value()
+  (least, most) = match "{error.name}" {
+    "--years" | "--step" => years_limits
+    "--futures" | "--ledger" => futures_limits
     else => return error
   }
 
-  cli.invalid("village-futures", "{error.name} must be 1 to {most}")
+  cli.invalid("village-futures", "{error.name} must be {least} to {most}")
 }
 
 fn main() -> u8 {

@@ -1,7 +1,10 @@
 // What the user asks for.
 
 pub type Years = u16 where it >= 1
+pub const years_limits: (Int, Int) = (1, u16.max_value())
+
 pub type Futures = u32 where it >= 1
+pub const futures_limits: (Int, Int) = (1, u32.max_value())
 
 // Which futures to follow, and whether to do so without the lanes.
 pub data Plan { futures: Futures, years: Years, step: Years = 1, seed: Int, is_plain: Bool = false }
