@@ -5,20 +5,23 @@ import ./age_chart
 import ./history { History }
 import ./outlook { Outlook }
 import ./plan { Plan }
+import ./preamble
 import ./risk { Risk }
 import ./tally { Rounding }
-import ./village { Group, Rates, Threshold, Village, headcount, span_of }
+import ./village { Group, Threshold, Village }
 
 pub fn for_assembly(village: Village, plan: Plan, outlook: Outlook, unit: Rounding = 1) -> Text {
   // Apart from their table and their warnings, the report is the same as with no thresholds at all,
   // so it can't warn of one anywhere else.
   claim result
     == title(village.without_thresholds(), plan)
+      + preamble.text(village.without_thresholds())
       + thresholds(village, plan, outlook.risks)
       + warnings(village, outlook.risks)
       + figures(village.without_thresholds(), plan, outlook.without_risks(), unit)
 
   title(village, plan)
+    + preamble.text(village)
     + thresholds(village, plan, outlook.risks)
     + warnings(village, outlook.risks)
     + figures(village, plan, outlook, unit)
@@ -27,46 +30,7 @@ pub fn for_assembly(village: Village, plan: Plan, outlook: Outlook, unit: Roundi
 fn title(village: Village, plan: Plan) -> Text {
   futures =
     "{Int(plan.futures).with_commas()} {if plan.futures == 1 { "future" } else { "futures" }}"
-  "{printable(village.name)}, {village.census_year} to {last_year(village, plan)}: {futures} from seed {plan.seed}\n{assumptions(village)}\n"
-}
-
-// Shows the file's own words as a table does. Direction marks are left out, and anything else that
-// could upset a terminal is replaced.
-fn printable(words: Str) -> Text {
-  unmarked = words.replace("\u{61c}", "").replace("\u{200e}", "").replace("\u{200f}", "")
-  printf.replace_control_chars(unmarked)
-}
-
-// The lines under the title, which say what the futures were made from.
-fn assumptions(village: Village) -> Text {
-  var lines = ""
-  if village.families is some(ages) {
-    lines.add("Children aged {ages} move with their mothers, and those born away may come home.\n")
-  } else {
-    lines.add("Everyone moves alone, and no child is born away.\n")
-  }
-
-  if village.youngest_outpacing_mothers() is some(age) {
-    lines.add(
-      "The rate of leaving at age {age} is above every mother's, so check the families line.\n"
-    )
-  }
-
-  (home, away) = (headcount(village.home), headcount(village.away))
-  lines.add("The census has {home.with_commas()} at home and {away.with_commas()} away.\n")
-
-  births = span_text([village.births])
-  (departures, returns) = (span_text(village.departures), span_text(village.returns))
-  lines.add(
-    "Ages with rates above 0%: births {births}, departures {departures}, returns {returns}.\n"
-  )
-
-  if village.bad_harvest.chance == 0 { lines.add("There are no bad harvests.\n") }
-  lines
-}
-
-fn span_text(tables: [Rates]) -> Text {
-  if span_of(tables) is some(ages) { "{ages}" } else { "none" }
+  "{printable(village.name)}, {village.census_year} to {last_year(village, plan)}: {futures} from seed {plan.seed}\n"
 }
 
 const table_heading = "THRESHOLDS\nThe futures that fall below each threshold in any year up to"
@@ -253,6 +217,13 @@ fn age_charts(village: Village, plan: Plan, outlook: Outlook) -> Text {
 }
 
 fn last_year(village: Village, plan: Plan) -> Int { village.census_year + plan.years }
+
+// Shows the file's own words as a table does. Direction marks are left out, and anything else that
+// could upset a terminal is replaced.
+fn printable(words: Str) -> Text {
+  unmarked = words.replace("\u{61c}", "").replace("\u{200e}", "").replace("\u{200f}", "")
+  printf.replace_control_chars(unmarked)
+}
 
 // Returns one future's accounts, with a row for each year.
 pub fn ledger(village: Village, history: History) -> Text {

@@ -80,24 +80,6 @@ pub type Rates = [Chance; age_count]
 
 const never_happens: Rates = [0; age_count]
 
-spec fn has_rate(tables: [Rates], age: Age) -> Bool {
-  any rates in tables { rates[age] > 0 }
-}
-
-// Returns the ages from the youngest to the oldest at which any of the tables has a rate above 0%.
-pub fn span_of(tables: [Rates]) -> Ages? {
-  claim if result is some(span) { has_rate(tables, span.first) and has_rate(tables, span.last) }
-  claim every age in 0..age_count {
-    if has_rate(tables, age) { result is some(span) and span.first <= age <= span.last }
-  }
-
-  is_above_zero = List.filled_by(age_count, age => tables.any(rates => rates[age] > 0))
-  Ages {
-    first: try is_above_zero.find(true),
-    last: try is_above_zero.find_last_where(is_above => is_above),
-  }
-}
-
 pub type Multiple = Decimal(2)
 pub type Factor = Multiple where 1 <= it <= 1_000_000
 
@@ -134,29 +116,6 @@ pub fn Village.adult_age(self) -> AgeEnd {
 
 pub spec fn Village.has_only_adult_mothers(self) -> Bool {
   every age in 0..@adult_age() { @births[age] == 0 }
-}
-
-// Girls or boys of this age have a rate of leaving, and it's above that of every adult woman.
-spec fn Village.outpaces_mothers(self, child: Age) -> Bool {
-  any sex in 0..2 {
-    @departures[sex][child] > 0 and every woman in @adult_age()..age_count {
-      @departures[sex][child] > @departures[women][woman]
-    }
-  }
-}
-
-// Children who go with their mothers can't leave at such a rate, so it was probably meant for those
-// who leave alone, as for boarding school.
-pub fn Village.youngest_outpacing_mothers(self) -> Age? {
-  claim if result is some(age) { age < @adult_age() and @outpaces_mothers(age) }
-  claim every age in 0..(result else @adult_age()) { not @outpaces_mothers(age) }
-
-  highest = @departures[women][@adult_age()..].max() else 0  // With families 0+, there's no adult.
-  for age in 0..@adult_age() {
-    if @departures.any(rates => rates[age] > highest) { return age }
-  }
-
-  none
 }
 
 // Nobody under 10 or over 59 can have a baby.
