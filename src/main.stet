@@ -4,6 +4,7 @@
 import cli
 import io
 import system
+import ./ledger
 import ./outlook
 import ./plan { Futures, Plan, Years, futures_limits, years_limits }
 import ./report
@@ -61,14 +62,14 @@ fn project(place: village.Village, options: Options) -> Text {
   }
 
   // A ledger is only ever of the future whose number was given.
-  claim before report.ledger(shown, accounts) {
+  claim before ledger.text(shown, accounts) {
     shown == place and any outlook.single_future(followed, plan, number) returned made {
       followed == place and options.asks_for(plan) and options.ledger == number and made == accounts
     }
   }
 
   claim if succeeds and options.ledger is not none {
-    last report.ledger returned text and text == result
+    last ledger.text returned text and text == result
   }
 
   // It only fails if a future outgrew the limit.
@@ -83,7 +84,7 @@ fn project(place: village.Village, options: Options) -> Text {
   }
 
   if options.ledger is some(number) {
-    return report.ledger(place, outlook.single_future(place, plan, number))
+    return ledger.text(place, outlook.single_future(place, plan, number))
   }
 
   report.for_assembly(place, plan, outlook.project(place, plan), options.round)

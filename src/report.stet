@@ -2,7 +2,6 @@
 import printf
 import unicode
 import ./age_chart
-import ./history { History }
 import ./outlook { Outlook }
 import ./plan { Plan }
 import ./preamble
@@ -10,7 +9,7 @@ import ./risk { Risk }
 import ./tally { Rounding }
 import ./village { Group, Threshold, Village }
 
-pub fn for_assembly(village: Village, plan: Plan, outlook: Outlook, unit: Rounding = 1) -> Text {
+pub fn for_assembly(village: Village, plan: Plan, outlook: Outlook, unit: Rounding) -> Text {
   // Apart from their table and their warnings, the report is the same as with no thresholds at all,
   // so it can't warn of one anywhere else.
   claim result
@@ -223,24 +222,4 @@ fn last_year(village: Village, plan: Plan) -> Int { village.census_year + plan.y
 fn printable(words: Str) -> Text {
   unmarked = words.replace("\u{61c}", "").replace("\u{200e}", "").replace("\u{200f}", "")
   printf.replace_control_chars(unmarked)
-}
-
-// Returns one future's accounts, with a row for each year.
-pub fn ledger(village: Village, history: History) -> Text {
-  var rows: List<List<Text>> = [
-    ["Year", "Births", "Arrivals", "Deaths", "Departures", "Population", "Harvest"],
-  ]
-  for at, year in history.years {
-    flows = [year.flows.births, year.flows.arrivals, year.flows.deaths, year.flows.departures]
-    var row: List<Text> = ["{village.census_year + at}"]
-    for flow in flows {
-      row.push(if at == 0 { "" } else { "{flow}" })
-    }
-
-    row.push("{year.counts.population}")
-    if year.had_bad_harvest { row.push("bad") }
-    rows.push(row)
-  }
-
-  unicode.format_table(rows, [:left, :right, :right, :right, :right, :right])
 }

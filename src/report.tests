@@ -6,7 +6,7 @@ import ./village { Ages, Percent, Rates, Share, age_count, men, women }
 // Projects the village for one year, and returns its report with nothing rounded.
 fn report_of(place: Village, futures: u32 = 1, is_plain: Bool = false) -> Text {
   plan = Plan { futures, years: 1, seed: 1, is_plain }
-  for_assembly(place, plan, outlook.project(place, plan))
+  for_assembly(place, plan, outlook.project(place, plan), unit: 1)
 }
 
 fn year_with(people: Int) -> Year {
@@ -183,7 +183,7 @@ test "the lines under the title are true of the village, and are just those that
 }
 
 // Returns what's left of a text without its numbers, bars, spacing and plurals.
-fn wording_of(text: Str) -> Text {
+pub fn wording_of(text: Str) -> Text {
   var plain = ""
   for char in text.replace("futures", "future").replace("people", "person").chars {
     is_figure = char is '0'..='9' | ',' | '.' | '%' | '<' | '(' | ')' | '-' | '+' | '█' | '▒' | '░'
@@ -220,7 +220,7 @@ fn expected_on_thresholds(risks: [Risk]) -> Text {
 // A warning needn't say WARNING, so every word of the report has to be accounted for.
 fn expect_no_other_words(place: Village, plan: Plan) {
   projected = outlook.project(place, plan)
-  expect wording_of(for_assembly(place, plan, projected)) == wording_of("""
+  expect wording_of(for_assembly(place, plan, projected, unit: 1)) == wording_of("""
     {place.name}, to : futures from seed
     {expected_under_title(place).join(" ")}
     {expected_on_thresholds(projected.risks)}
@@ -282,14 +282,6 @@ test "a village that empties, booms or is large gets no warning that it didn't a
   expect_no_other_words(place, Plan { futures: 2, years: 20, step: 5, seed: 1 })
 }
 
-test "a ledger has no warnings" (shape: Int, seed: Int) {
-  (place, plan) = (odd_village(shape), Plan { futures: 1, years: 3, seed })
-  future = outlook.single_future(place, plan, 1)
-  bad_years = future.years.count(year => year.had_bad_harvest)
-  expect wording_of(ledger(place, future))
-    == "Year Births Arrivals Deaths Departures Population Harvest{" bad".repeat(bad_years)}"
-}
-
 // Returns the middle, low and high figures of each group in a row of the table of ranges.
 fn figures_in(row: Str) -> List<(Int, Int, Int)> {
   cells = row.split_text("  ").list().filter(cell => not cell.is_blank())
@@ -312,7 +304,7 @@ test "rounding changes only the table, to the closest multiples that keep each r
   unit = Rounding(rng.between(2, if rng.chance(0.8) { 12 } else { 1000 }))
   plan = Plan { futures: u32(rng.between(1, 12)), years: 3, step: u16(rng.between(1, 3)), seed }
   projected = outlook.project(place, plan)
-  exact_report = for_assembly(place, plan, projected)
+  exact_report = for_assembly(place, plan, projected, unit: 1)
   rounded_report = for_assembly(place, plan, projected, unit)
   var exact = exact_report.lines(), rounded = rounded_report.lines()
 
