@@ -49,8 +49,3 @@ pub data History { years: List<Year>, home_at_end: People }
 
 // A future had more than village.max_people at the end of a year.
 pub data Outgrown {}
-
-pub fn Year.follows_from(self, last: Year) -> Bool {
-  @counts.population
-    == last.counts.population + @flows.births + @flows.arrivals - @flows.deaths - @flows.departures
-}

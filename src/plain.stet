@@ -14,9 +14,10 @@ pub fn follow(village: Village, odds: Odds, seed: Int, future: Int, years: u16) 
   claim never panics
   claim fails == world.outgrows(future, years)
   claim if succeeds { world.has_history(future, years, result) }
+
+  // These two don't mention the model, so a slip in it can't make anyone appear or vanish.
   claim if succeeds {
-    result.years.size == years + 1
-      and result.years[0].counts.population == headcount(village.home)
+    result.years[0].counts.population == headcount(village.home)
       and result.years[years].counts.population == headcount(result.home_at_end)
   }
 

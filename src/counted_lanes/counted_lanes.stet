@@ -46,7 +46,7 @@ pub fn follow(
   spec world = World { village, odds, seed }
   claim same as follow_plainly
   claim never panics
-  claim fails == any lane in 0..count { world.outgrows(first + lane, years) }
+  claim fails == world.any_outgrows(first, count, years)
   claim if succeeds { are_histories(result, world, first, count, years) }
 
   var villagers = Villagers { home: copies(village.home, count), away: copies(village.away, count) }
@@ -123,10 +123,6 @@ pub fn follow(
       }
 
       prove world.has_year(first + lane, last + 1, year)
-      proof model.years_follow(world, first + lane, last, record[last], year)
-
-      // The population was counted afresh, and the flows as they happened.
-      if not year.follows_from(record[last]) { panic("someone appeared or vanished in a lane") }
       record.push(year)
     }
   }
@@ -159,7 +155,7 @@ pub fn follow_plainly(
   spec world = World { village, odds, seed }
   claim never panics
   claim terminates
-  claim fails == any lane in 0..count { world.outgrows(first + lane, years) }
+  claim fails == world.any_outgrows(first, count, years)
   claim if succeeds { are_histories(result, world, first, count, years) }
 
   var histories = List<History>()

@@ -257,16 +257,3 @@ pub proof fn band_matches(turn: Turn, sex: Int, home: Cohorts, ages: Ages) {
   require every age in 0..age_count { home[age] == turn.home(sex, age) }
   claim home[ages.first..ages.last + 1].sum() == turn.aged(sex, ages)
 }
-
-pub proof fn years_follow(world: World, future: Int, year: Int, last: Year, next: Year) {
-  require year >= 0, world.has_year(future, year, last), world.has_year(future, year + 1, next)
-  claim next.counts.population
-    == last.counts.population
-      + next.flows.births
-      + next.flows.arrivals
-      - next.flows.deaths
-      - next.flows.departures
-  claim last.counts.population >= 0
-
-  accounts_balance(world, future, year)
-}

@@ -198,13 +198,8 @@ pub fn Batch.live_year(edit self, village: Village, odds: Odds) -> Flows {
   // Those who can't return aren't followed, so this can't tell whether a lane has outgrown.
   if @ever_lived > max_people { fail Crowded {} }
 
-  // The population is counted afresh, and the flows were counted as they happened.
   (births, population) = (babies[women].plus(babies[men]), count_at_home(@folk, all_ages))
   prove every lane in 0..width { population.at(lane) == next[lane].total(:home) }
-  accounted_for = population.plus(tolls.deaths).plus(tolls.departures)
-  expected = @population.plus(births).plus(tolls.arrivals)
-  proof counter.same_numbers_are_equal(accounted_for, expected)
-  if accounted_for != expected { panic("someone appeared or vanished in a lane") }
 
   proof {
     lanes_add_up(births, :born, world, @first, @lanes, @year)

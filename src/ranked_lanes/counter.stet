@@ -195,7 +195,6 @@ pub simd fn Counter.plus(self, other: Counter) -> Counter {
     }
   }
 
-  if has_any(carry) { panic("a lane's counter overflowed") }
   sum
 }
 

@@ -46,29 +46,6 @@ proof fn parts_grow(digits: Digits, low: Int, high: Int, lane: Int) {
   claim low_part(digits, low, lane) <= low_part(digits, high, lane)
 }
 
-// A number can only be written in one way.
-pub proof fn same_numbers_are_equal(a: Counter, b: Counter) {
-  require every lane in 0..width { a.at(lane) == b.at(lane) }
-  claim a == b
-
-  prove every lane in 0..width {
-    every digit in 0..digit_count { is_in(lane, a.digits[digit]) == is_in(lane, b.digits[digit]) }
-  } by {
-    same_number_has_same_digits(a.digits, b.digits, digit_count, lane)
-  }
-
-  prove every digit in 0..digit_count { a.digits[digit] == b.digits[digit] } by {
-    lane_set.same_lanes_are_equal(a.digits[digit], b.digits[digit])
-  }
-}
-
-proof fn same_number_has_same_digits(a: Digits, b: Digits, count: Int, lane: Int) {
-  require 0 <= count <= digit_count, low_part(a, count, lane) == low_part(b, count, lane)
-  claim every digit in 0..count { is_in(lane, a[digit]) == is_in(lane, b[digit]) }
-
-  if count > 0 { same_number_has_same_digits(a, b, count - 1, lane) }
-}
-
 // A lane's number, while its lowest four digits are kept apart.
 spec fn so_far(
   digits: Digits,

@@ -11,16 +11,6 @@ pub proof fn all_are_in(lane: Int) {
   claim is_in(lane, all_lanes) == (0 <= lane < width)
 }
 
-pub proof fn same_lanes_are_equal(a: LaneSet, b: LaneSet) {
-  require every lane in 0..width { is_in(lane, a) == is_in(lane, b) }
-  claim a == b
-
-  prove every gang in 0..gang_count { a[gang] == b[gang] } by {
-    lane = gang * gang_size + (a[gang] ^ b[gang]).trailing_zeros()
-    prove if a[gang] != b[gang] { is_in(lane, a) != is_in(lane, b) }
-  }
-}
-
 proof fn some_lane_is_in(set: LaneSet) {
   claim (any gang in 0..gang_count { set[gang] != 0 }) == any lane in 0..width { is_in(lane, set) }
 }
