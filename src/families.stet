@@ -47,8 +47,10 @@ pub proof fn children_go_with_their_mothers(
 
   weights_are_the_mothers(turn, village, place, child, age_count)
 
-  // Rounding leaves 100% and 0% as they are.
+  // Rounding leaves 100% as it is.
   prove if all_move { turn.follows(place, child) == 1_000_000 }
+
+  // Nor does it change 0%.
   prove if all_stay { turn.follows(place, child) == 0 }
 }
 

@@ -79,10 +79,6 @@ pub fn Watch.add_year(edit self, people: Counter) {
 
   never_below = both(@never_below, people.at_least(@threshold.people))
   spec years = @years + [people]
-  prove every lane in 0..width {
-    is_in(lane, never_below)
-      == (lane < @lanes and not is_ever_below(years, @threshold.people, lane))
-  }
 
   prove every end in 0..width + 1 {
     range_list(0, end).count(lane => is_in(lane, never_below))

@@ -77,10 +77,6 @@ pub fn follow(
     invariant every lane, record in records { is_record(record, world, first + lane, last) }
 
     for lane, edit source in sources {
-      invariant sources.size == count and every each in 0..count {
-        identical(sources[each], keys_after(seed, first + each, last + Int(each < lane)))
-      }
-
       key = source.next_year()
       (keys.low[lane], keys.high[lane]) = (key.low, key.high)
     }
@@ -311,10 +307,6 @@ simd fn Villagers.live_year(
 
   harvest_ticket = first_ticket(:harvest, 0, 0)
   for lane in 0..row_size {
-    invariant every done in 0..lane {
-      (events.bad_harvest[done] != 0) == turns[done].has_bad_harvest()
-    }
-
     events.bad_harvest[lane] = if keys.draw(lane, harvest_ticket) < odds.bad_harvest {
       1
     } else {
@@ -338,12 +330,11 @@ simd fn Villagers.live_year(
       }
     }
 
-    spec before = self
-
     // Going from the oldest down, each cohort's next place has already been vacated.
     for age in reverse 0..age_count {
       invariant events.are_counted(turns, sex, age)
-      invariant @home[1 - sex] == before.home[1 - sex] and @away[1 - sex] == before.away[1 - sex]
+
+      // The younger cohorts haven't been touched, and the older ones are done.
       invariant every younger in 0..age {
         has_cohort(@home[sex][younger], @away[sex][younger], turns, sex, younger)
       }
@@ -433,15 +424,6 @@ inline fn meet_fates(
   }
 
   for lane in 0..row_size {
-    invariant every each, turn in turns {
-      if each < lane {
-        home[each] == turn.living_after(:at_home, sex, age)
-          and away[each] == turn.living_after(:away, sex, age)
-      } else {
-        home[each] == turn.home(sex, age) and away[each] == turn.away(sex, age)
-      }
-    }
-
     home[lane] = home[lane] - died[lane] - left[lane] + returned[lane]
     away[lane] = away[lane] - died_away[lane] - returned[lane] + left[lane]
   }

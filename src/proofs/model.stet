@@ -214,8 +214,10 @@ proof fn one_sex_balances(turn: Turn, next: Turn, sex: Int) {
     next.under(:home, sex, end + 1) == turn.newborns(:at_home, sex) + stay_home(turn, sex, end)
   }
 
-  // The last two cohorts both end up at the oldest age.
+  // The last cohort but one reaches the oldest age.
   one_more_stays(turn, sex, oldest - 1)
+
+  // The last cohort stays at it.
   one_more_stays(turn, sex, oldest)
 }
 

@@ -196,11 +196,6 @@ proof fn years_add_up(world: World, first: Int, count: Int, year: Int) {
   claim every what: Measure {
     all_years(world, what, first, count, year + 1)
       == all_years(world, what, first, count, year) + world.in_year(what, first, count, year)
-  } by {
-    prove every end in 0..count + 1 {
-      all_years(world, what, first, end, year + 1)
-        == all_years(world, what, first, end, year) + world.in_year(what, first, end, year)
-    }
   }
 }
 

@@ -449,11 +449,10 @@ simd fn Batch.grow_older(
 
     if age == 0 { continue }
     throws = @throws[(age - 1) % 2][..last_thrown]
-    spec before = (@next, @events)
+    spec before = @next
     proof cohort_can_settle(folk, throws, @next, @events, sex, age - 1, turns)
     folk.settle(age - 1, throws, min(age, oldest) <= last_return, edit @next, edit @events)
-    proof cohort_has_aged(folk, throws, before.0, @next, fates, sex, age - 1, turns)
-    proof cohort_is_counted(folk, throws, before.1, @events, sex, age - 1, turns)
+    proof cohort_has_aged(folk, throws, before, @next, fates, sex, age - 1, turns)
   }
 
   spec unmerged = @next

@@ -243,8 +243,6 @@ pub simd fn Counter.numbers(self) -> [u16; width] {
 
   var numbers = [u16(0); width]
   for digit, set in @digits {
-    invariant every lane in 0..width { numbers[lane] == low_part(@digits, digit, lane) }
-
     if not has_any(set) { continue }
     value = u16(1 << digit)
     for gang in 0..gang_count {

@@ -321,9 +321,6 @@ inline fn sort_few<n>(
 
   var at_home = [no_lanes; n], gone = [no_lanes; n]
   for person in 0..n {
-    invariant cohort.is_written(:dies, deaths, 0, person)
-      and cohort.is_written(:leaves, departures, 0, person)
-
     invariant every lane in 0..width {
       times_in(lane, at_home) == cohort.from_both_ends(:stays, :returns, person, lane) <= person
         and times_in(lane, gone)

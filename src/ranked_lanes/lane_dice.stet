@@ -226,10 +226,6 @@ pub inline fn LaneDice.throw_fates(
   }
 
   for person in throws.size - away.size..home.size {
-    invariant every done in 0..person {
-      @has_thrown(throws[done], at_home, home[done], home_ticket + done)
-    }
-
     invariant every done in throws.size - person..away.size {
       @has_thrown(throws[throws.size - 1 - done], gone, away[done], away_ticket + done)
     }

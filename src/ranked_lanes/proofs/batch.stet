@@ -345,23 +345,6 @@ proof fn cohort_has_aged(
   unfold is_decided(cohort, sex, age, turns)
 }
 
-proof fn cohort_is_counted(
-  folk: Folk,
-  throws: [Throw],
-  was: EventSets,
-  now: EventSets,
-  sex: Int,
-  age: Age,
-  turns: [Turn],
-) {
-  spec cohort = folk.cohort(age, throws)
-
-  require has_counted(folk, was, sex, age, turns), is_decided(cohort, sex, age, turns)
-  require folk.has_recorded(age, throws, was, now)
-
-  claim has_counted(folk, now, sex, age + 1, turns) and have_same_sizes(now, was)
-}
-
 proof fn oldest_are_merged(folk: Folk, was: Folk, next: Folk, sex: Int, turns: [Turn]) {
   require has_aged(folk, was, sex, age_count, turns), is_whole(next), have_no_families(turns)
   require every age in 0..oldest {
@@ -405,10 +388,7 @@ proof fn ranks_bound_people(folk: Folk, sex: Int, turns: [Turn], lane: Int, end:
   claim turns[lane].under(:home, sex, end) <= folk.home.start(end)
   claim turns[lane].under(:returned, sex, end) <= folk.away.start(end)
 
-  if end > 0 {
-    ranks_bound_people(folk, sex, turns, lane, end - 1)
-    unfold turns[lane].moved(:away, sex, end - 1)
-  }
+  if end > 0 { ranks_bound_people(folk, sex, turns, lane, end - 1) }
 }
 
 proof fn few_ranks_hold_few_people(folk: [Folk; 2], turns: [Turn]) {
