@@ -23,11 +23,12 @@
 - A woman has at most one baby in a year. A mother who dies or moves in that year still has hers.
 - The chances of leaving and returning apply to those who survive the year.
 - People who are away grow older and die at the village's rates, though their deaths aren't in its accounts. Anyone who outlives 119, at home or away, stays 119.
-- Each year's harvest is independent of the last, and changes only departures. With `x1` there are still bad harvests, though they change nothing, so the report doesn't say that there are none.
+- Each year's harvest is independent of the last, and changes only departures. The report says that there are no bad harvests only if the `harvest` line is missing or its chance is 0%, and not for `x1`, though that changes nothing.
 - A census band is spread in the same way in every future. A tie goes to the younger age, so one person aged 14-15 is 14.
 - Two lines of one kind can't cover the same age. Groups may overlap, or leave ages out.
 - A refusal names one mistake. Of an age with no death rate and one at which a bad harvest would raise a chance above 100%, it names the younger, or the death rate if they're the same. A skipped age is only named if the file has no other mistake. The message then gives the first of people, births, departures and returns that skips one, and the youngest age that it skips.
-- The line about a child's rate of leaving goes by the file's rates, whoever is in the census. With `families 0+` there are no older women, so any rate above 0% gets the line.
+- The line about a child's rate of leaving goes by the file's rates, whoever is in the census. "Every mother" is every age of women beyond those for families, with a birth rate or without, so with `families 0+` any rate above 0% gets the line.
+- Each span under the title runs from the youngest to the oldest age with a rate above 0% for either sex, or is `none`.
 - A rounded figure can pass the million, and its brackets are left out only where both exact ends are the same multiple. The line about rounding writes N with no comma, as the table does: "multiples of 1000".
 - A line ends at any of Unicode's line breaks: LF, CR LF, CR, a vertical tab, a form feed, U+0085, U+2028 or U+2029. A file may mix them.
 - A report leaves the direction marks U+061C, U+200E and U+200F out of the village's name and a threshold's words. Control characters, and those that override, embed or isolate a direction, are printed as U+FFFD. Words that are nothing but marks get no brackets in a warning.
